@@ -1,0 +1,76 @@
+// File locks, and the rule for when one is in a request's way.
+import json { Json }
+
+pub type Mode = shared | exclusive
+pub type Kind = flock | posix | ofd | lease
+
+// Files are compared by this and never by name, since links give one file many names.
+pub data FileId { device: Int, inode: Int }
+
+// A lock that the job holds. `holder` describes the process, for reports.
+pub data Lock { file: FileId, kind: Kind, mode: Mode, holder: Text }
+
+// A file that urgent work will lock, and how.
+pub data Need { path: Text, mode: Mode = :exclusive }
+
+pub type Lookup = found(FileId) | missing | failed(Text)
+
+// The locks of a frozen job, and where each needed path led while it was frozen.
+pub data Snapshot { locks: List<Lock>, files: Map<Text, Lookup> }
+
+// What one check of the job found. :unconfirmed says why it isn't known to be stopped, or why its
+// locks aren't known.
+pub type Inspection = frozen(Snapshot) | unconfirmed(Text)
+
+// A lock as reports name it. It's the same lock whichever process of the job has it.
+pub data NamedLock { path: Text, kind: Kind, mode: Mode }
+pub data UnknownFile { path: Text }
+pub type Cause = lock(NamedLock) | unknown_file(UnknownFile) | unconfirmed
+
+// A reason not to grant a request now. `detail` names the lock's holder, or what went wrong.
+pub data Obstacle { cause: Cause, detail: Text }
+
+pub Cause is Json { tag = :member("type") }
+
+// A request doesn't say which kind of lock it will take or on which bytes, so neither is compared.
+fn Lock.blocks(self, file: FileId, mode: Mode) -> Bool {
+  @file == file and (@mode is :exclusive or mode is :exclusive)
+}
+
+// The need's file is known, and any lock that the job has on it can be shared with the need.
+pub spec fn is_free(snapshot: Snapshot, need: Need) -> Bool {
+  match snapshot.files.get(need.path) {
+    some(:found(file)) => every lock in snapshot.locks {
+      if lock.file == file { lock.mode is :shared and need.mode is :shared }
+    }
+    some(:missing) => true
+    some(:failed(_)) | none => false
+  }
+}
+
+pub spec fn is_safe(inspection: Inspection, needs: [Need]) -> Bool {
+  inspection is :frozen(snapshot) and every need in needs { is_free(snapshot, need) }
+}
+
+fn Snapshot.obstacles(self, need: Need) -> List<Obstacle> {
+  claim result.is_empty() == is_free(self, need)
+
+  unknown = Cause.unknown_file(UnknownFile { path: need.path })
+  match @files.get(need.path) else panic("every needed path is looked up") {
+    :missing => []
+    :failed(detail) => [Obstacle { cause: unknown, detail }]
+    :found(file) => @locks.filter(lock => lock.blocks(file, need.mode)).map(lock => Obstacle {
+      cause: :lock(NamedLock { path: need.path, kind: lock.kind, mode: lock.mode }),
+      detail: lock.holder,
+    })
+  }
+}
+
+pub fn Inspection.obstacles(self, needs: [Need]) -> List<Obstacle> {
+  claim result.is_empty() == is_safe(self, needs)
+
+  match self {
+    :unconfirmed(detail) => [Obstacle { cause: :unconfirmed, detail }]
+    :frozen(snapshot) => needs.flat_map(need => snapshot.obstacles(need))
+  }
+}

@@ -1,0 +1,19 @@
+// Values that several modules' tests share. Files are numbered, and file 1 is at /1.
+import ./locks { Cause, FileId, Inspection, Lock, Lookup, Mode, NamedLock, Need, Snapshot }
+
+pub fn file(number: Int) -> FileId { FileId { device: 1, inode: number } }
+
+pub fn need(number: Int, mode: Mode = :exclusive) -> Need { Need { path: "/{number}", mode } }
+
+pub fn lock(number: Int, mode: Mode = :exclusive) -> Lock {
+  Lock { file: file(number), kind: :flock, mode, holder: "indexer" }
+}
+
+pub fn lock_on(number: Int) -> Cause {
+  :lock(NamedLock { path: "/{number}", kind: :flock, mode: :exclusive })
+}
+
+// A frozen job with these locks, on a machine that has the files 1 to 3.
+pub fn frozen(held: [Lock]) -> Inspection {
+  :frozen(Snapshot { locks: held, files: Map.of([1, 2, 3], n => ("/{n}", Lookup.found(file(n)))) })
+}
