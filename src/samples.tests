@@ -1,5 +1,6 @@
 // Values that several modules' tests share. Files are numbered, and file 1 is at /1.
 import ./locks { Cause, FileId, Inspection, Lock, Lookup, Mode, NamedLock, Need, Snapshot }
+import ./waits { Wait }
 
 pub fn file(number: Int) -> FileId { FileId { device: 1, inode: number } }
 
@@ -16,4 +17,10 @@ pub fn lock_on(number: Int) -> Cause {
 // A frozen job with these locks, on a machine that has the files 1 to 3.
 pub fn frozen(held: [Lock]) -> Inspection {
   :frozen(Snapshot { locks: held, files: Map.of([1, 2, 3], n => ("/{n}", Lookup.found(file(n)))) })
+}
+
+pub fn at(elapsed: Duration) -> MonotonicTime { MonotonicTime.distant_past() + elapsed }
+
+pub fn wait_on(number: Int, waited: Duration) -> Wait {
+  Wait { cause: lock_on(number), detail: "indexer", waited }
 }
