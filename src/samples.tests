@@ -1,5 +1,6 @@
 // Values that several modules' tests share. Files are numbered, and file 1 is at /1.
 import ./locks { Cause, FileId, Inspection, Lock, Lookup, Mode, NamedLock, Need, Snapshot }
+import ./requests { Request }
 import ./waits { Wait }
 
 pub fn file(number: Int) -> FileId { FileId { device: 1, inode: number } }
@@ -23,4 +24,8 @@ pub fn at(elapsed: Duration) -> MonotonicTime { MonotonicTime.distant_past() + e
 
 pub fn wait_on(number: Int, waited: Duration) -> Wait {
   Wait { cause: lock_on(number), detail: "indexer", waited }
+}
+
+pub fn request(number: Int, wait: Duration = 5s, hold: Duration = 60s) -> Request {
+  Request { needs: [need(number)], wait, hold }
 }

@@ -1,0 +1,178 @@
+// The requests that are waiting or granted, and the rules for answering them. It uses no ports.
+import json { Json }
+import time
+import ./locks { Inspection, Need }
+import ./waits { Meter, Totals, Wait }
+
+pub type Id = Int
+
+pub type Patience = time.Milliseconds where it >= 0s, "can't be negative"
+pub type Hold = time.Milliseconds where it >= 1ms, "has to be at least 1ms"
+
+// `wait` is how long it may wait for a grant, and `hold` is how long the grant lasts.
+pub data Request { needs: List<Need>, wait: Patience, hold: Hold }
+
+pub Request is Json {
+  needs as "files"
+  wait as "wait_ms"
+  hold as "hold_ms"
+}
+
+pub table Refusal   | message: Str {
+  timed_out         | "no safe moment was found in time"
+  paused_for_others | "the job has to stay paused for other requests"
+  job_ended         | "the job has ended"
+}
+
+// The request was granted if there's no refusal.
+pub data Answer { id: Id, refusal: Refusal?, waited: Duration, waits: List<Wait> }
+
+pub data Waiter {
+  id: Id,
+  request: Request,
+  arrived: MonotonicTime,
+  meter: Meter,
+  is_checked: Bool = false,
+}
+
+// Even a request that won't wait gets one check.
+fn Waiter.is_overdue(self, now: MonotonicTime) -> Bool { @is_checked and now >= @deadline() }
+
+fn Waiter.deadline(self) -> MonotonicTime { @arrived + @request.wait }
+
+fn Waiter.answer(self, refusal: Refusal?, now: MonotonicTime) -> Answer {
+  Answer { id: @id, refusal, waited: now - @arrived, waits: (copy @meter).finish(now) }
+}
+
+pub data Grant { id: Id, needs: List<Need>, expires: MonotonicTime }
+
+pub type Book {
+  pub readonly waiters: List<Waiter> = [],
+  pub readonly grants: List<Grant> = [],
+  pub readonly totals: Totals,
+}
+
+pub fn Book.new() -> Book { Book { totals: Totals.new() } }
+
+pub fn Book.is_paused(self) -> Bool { not @grants.is_empty() }
+
+pub fn Book.add(edit self, id: Id, request: Request, now: MonotonicTime) {
+  claim @grants == old @grants
+
+  @waiters.push(Waiter { id, request, arrived: now, meter: Meter.new(now) })
+}
+
+// Grants each waiting request that has nothing in its way.
+pub fn Book.grant_safe(edit self, inspection: Inspection, now: MonotonicTime) -> List<Answer> {
+  // A new grant is safe, and no earlier one is lost.
+  claim every grant in @grants {
+    (old @grants).has(grant) or locks.is_safe(inspection, grant.needs)
+  }
+
+  claim every grant in old @grants { @grants.has(grant) }
+
+  // Whoever is answered has a grant for the files and the time that they asked for.
+  claim every answer in result {
+    any waiter in old @waiters {
+      waiter.id == answer.id
+        and locks.is_safe(inspection, waiter.request.needs)
+        and @grants.has(waiter.grant(now))
+    }
+  }
+
+  // Nobody waits without a reason.
+  claim every waiter in @waiters { not locks.is_safe(inspection, waiter.request.needs) }
+  claim result.size + @waiters.size == (old @waiters).size
+
+  var answers = List<Answer>()
+  for waiter in replace(edit @waiters, []) {
+    obstacles = inspection.obstacles(waiter.request.needs)
+    if obstacles.is_empty() {
+      @grants.push(waiter.grant(now))
+      answers.push(waiter.answer(none, now))
+    } else {
+      var meter = waiter.meter
+      meter.record(obstacles, now)
+      @waiters.push(Waiter { ..waiter, meter, is_checked: true })
+    }
+  }
+
+  for answer in answers { @totals.add(answer.waits) }
+
+  answers
+}
+
+fn Waiter.grant(self, now: MonotonicTime) -> Grant {
+  claim result.id == @id and result.needs == @request.needs
+  claim result.expires == now + @request.hold
+
+  Grant { id: @id, needs: @request.needs, expires: now + @request.hold }
+}
+
+pub fn Book.refuse_overdue(edit self, now: MonotonicTime) -> List<Answer> {
+  claim @grants == old @grants
+  claim every answer in result {
+    answer.refusal is not none and any waiter in old @waiters {
+      waiter.id == answer.id and now >= waiter.arrived + waiter.request.wait
+    }
+  }
+
+  claim every waiter in @waiters {
+    not waiter.is_checked or now < waiter.arrived + waiter.request.wait
+  }
+
+  claim result.size + @waiters.size == (old @waiters).size
+
+  refusal: Refusal = if @is_paused() { :paused_for_others } else { :timed_out }
+  var answers = List<Answer>()
+  for waiter in replace(edit @waiters, []) {
+    if waiter.is_overdue(now) {
+      answers.push(waiter.answer(refusal, now))
+    } else {
+      @waiters.push(waiter)
+    }
+  }
+
+  for answer in answers { @totals.add(answer.waits) }
+
+  answers
+}
+
+// Refuses everyone who is still waiting when the job ends.
+pub fn Book.close(take self, now: MonotonicTime) -> List<Answer> {
+  @waiters.map(waiter => waiter.answer(:job_ended, now))
+}
+
+// Drops a waiting request whose caller has gone. A grant outlives its caller.
+pub fn Book.withdraw(edit self, id: Id, now: MonotonicTime) {
+  claim @grants == old @grants
+
+  position = @waiters.find_where(waiter => waiter.id == id) else return
+  waiter = @waiters.remove(position)
+  @totals.add(waiter.meter.finish(now))
+}
+
+// Ends a grant. Returns false if it had already ended or expired.
+pub fn Book.release(edit self, id: Id, now: MonotonicTime) -> Bool {
+  claim every grant in old @grants { grant.id == id or @grants.has(grant) }
+  claim every grant in @grants {
+    (old @grants).has(grant) and (grant.id != id or grant.expires <= now)
+  }
+
+  if not @grants.any(grant => grant.id == id and now < grant.expires) { return false }
+  @grants.retain(grant => grant.id != id)
+  true
+}
+
+pub fn Book.expire(edit self, now: MonotonicTime) -> List<Id> {
+  claim @grants == (old @grants).filter(grant => now < grant.expires)
+
+  expired = @grants.filter(grant => now >= grant.expires).map(grant => grant.id)
+  @grants.retain(grant => now < grant.expires)
+  expired
+}
+
+// The next time that a grant expires or a wait runs out.
+pub fn Book.next_deadline(self) -> MonotonicTime? {
+  (@grants.map(grant => grant.expires) + @waiters.map(waiter => waiter.deadline())).min()
+}

@@ -1,0 +1,85 @@
+import ./samples { at, frozen, lock, request, wait_on }
+
+// Requests 1 and 2 arrive at the start, each for the file with its number.
+fn two_waiters() -> Book {
+  var book = Book.new()
+  for number in 1..=2 { book.add(number, request(number), at(0s)) }
+  book
+}
+
+fn two_grants() -> Book {
+  var book = two_waiters()
+  _ = book.grant_safe(frozen([lock(2)]), at(0s))
+  _ = book.grant_safe(frozen([]), at(3s))
+  book
+}
+
+test "a request is granted once its lock is free, and told what it waited for" {
+  var book = two_waiters()
+  expect book.grant_safe(frozen([lock(1)]), at(1s))
+    == [Answer { id: 2, refusal: none, waited: 1s, waits: [] }]
+  expect book.grant_safe(frozen([]), at(3s))
+    == [Answer { id: 1, refusal: none, waited: 3s, waits: [wait_on(1, 2s)] }]
+  expect book.totals.longest_first().map(total => total.wait) == [wait_on(1, 2s)]
+}
+
+test "nothing is granted unless the job is confirmed stopped" {
+  var book = two_waiters()
+  expect book.grant_safe(:unconfirmed("busy"), at(0s)).is_empty()
+  expect not book.is_paused()
+}
+
+test "a request is refused when its wait is over, and not before" {
+  var book = two_waiters()
+  _ = book.grant_safe(frozen([lock(1)]), at(0s))
+  expect book.next_deadline() == at(5s)
+  expect book.refuse_overdue(at(5s - 1us)).is_empty()
+  expect book.refuse_overdue(at(5s))
+    == [Answer { id: 1, refusal: :paused_for_others, waited: 5s, waits: [wait_on(1, 5s)] }]
+}
+
+test "a request that won't wait still gets one check" {
+  var book = Book.new()
+  book.add(1, request(1, wait: 0s), at(0s))
+  expect book.refuse_overdue(at(1s)).is_empty()
+  _ = book.grant_safe(frozen([lock(1)]), at(1s))
+  expect book.refuse_overdue(at(1s))
+    == [Answer { id: 1, refusal: :timed_out, waited: 1s, waits: [wait_on(1, 0s)] }]
+}
+
+test "the pause lasts until the last grant is released" {
+  var book = two_grants()
+  first = each(1, 2)
+  expect book.release(first, at(4s))
+  expect not book.release(first, at(4s))
+  expect book.is_paused()
+  expect book.release(3 - first, at(4s))
+  expect not book.is_paused()
+}
+
+test "a grant's time counts from when it was granted" {
+  var book = two_grants()
+  expect book.expire(at(60s - 1us)).is_empty()
+  expect not book.release(1, at(60s))
+  expect book.expire(at(60s)) == [1]
+  expect book.expire(at(63s)) == [2]
+  expect book.next_deadline() is none
+}
+
+test "the longest wait and hold don't wrap around" {
+  var book = Book.new()
+  book.add(1, request(1, wait: forever, hold: forever), at(1h))
+  _ = book.grant_safe(frozen([lock(1)]), at(1h))
+  expect book.refuse_overdue(at(2h)).is_empty()
+  expect book.grant_safe(frozen([]), at(2h)).size == 1
+  expect book.expire(at(3h)).is_empty()
+}
+
+test "a caller who leaves isn't granted, but its waiting is counted" {
+  var book = two_waiters()
+  _ = book.grant_safe(frozen([lock(1), lock(2)]), at(0s))
+  book.withdraw(1, at(2s))
+  expect book.totals.longest_first().map(total => total.wait) == [wait_on(1, 2s)]
+  expect book.close(at(3s))
+    == [Answer { id: 2, refusal: :job_ended, waited: 3s, waits: [wait_on(2, 3s)] }]
+}
