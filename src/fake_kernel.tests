@@ -1,0 +1,114 @@
+// A kernel whose job can fork and exit between any two calls, and takes its time to stop.
+import io
+import unix { SignalKind }
+import ./kernel { Kernel, Process, ProcessId, State, Thread }
+
+pub const keeper_pid = 2
+pub const leader_pid = 3
+
+// Something that a running process does. The number picks the process.
+pub type Step = idle | fork(u8) | exit(u8) | exit_and_be_reaped(u8) | notice_signal(u8)
+
+pub type Flaw = stuck_on_disk | other_user
+
+data Entry { parent: Int, state: State = :active, is_stopping: Bool = false, flaw: Flaw? = none }
+
+pub type Table {
+  entries: Map<Int, Entry>,
+  next_pid: Int,
+  steps: List<Step> = [],
+  sent: List<(Int, SignalKind)> = [],
+}
+
+pub fn Table.new() -> Table {
+  entries = [(keeper_pid, Entry { parent: 1 }), (leader_pid, Entry { parent: keeper_pid })]
+  Table { entries: Map.of_pairs(entries), next_pid: leader_pid + 1 }
+}
+
+pub shared port World = Table { fork, set_state, set_flaw, plan, pids, signals, look, list, send }
+
+pub fn Table.fork(edit self, parent: Int) -> Int {
+  @entries[@next_pid] = Entry { parent }
+  @next_pid += 1
+  @next_pid - 1
+}
+
+pub fn Table.set_state(edit self, pid: Int, state: State) { @entries[pid].state = state }
+pub fn Table.set_flaw(edit self, pid: Int, flaw: Flaw?) { @entries[pid].flaw = flaw }
+pub fn Table.plan(edit self, steps: [Step]) { @steps = steps.reversed() }
+pub fn Table.signals(self) -> List<(Int, SignalKind)> { @sent }
+
+pub fn Table.pids(self, state: State) -> List<Int> {
+  @entries.keys().filter(pid => pid != keeper_pid and @entries[pid].state == state)
+}
+
+fn Table.pick(self, choice: u8) -> Int? {
+  running = @pids(:active)
+  if running.is_empty() { none } else { running[Int(choice) % running.size] }
+}
+
+fn Entry.notice_signal(edit self) {
+  if @is_stopping and @state is :active and @flaw is none {
+    @state = :stopped
+    @is_stopping = false
+  }
+}
+
+fn Table.exit(edit self, pid: Int, is_reaped: Bool) {
+  @entries[pid].state = :exited
+  for _, edit entry in @entries {
+    if entry.parent == pid { entry.parent = keeper_pid }
+  }
+
+  if is_reaped { @entries.swap_remove(pid) }
+}
+
+// Takes the next step. Once there are none left, signals take effect at once.
+fn Table.advance(edit self) {
+  step = @steps.pop() else {
+    for _, edit entry in @entries { entry.notice_signal() }
+    return
+  }
+
+  match step {
+    :idle => {}
+    :fork(choice) => _ = @fork(@pick(choice) else return)
+    :exit(choice) => @exit(@pick(choice) else return, false)
+    :exit_and_be_reaped(choice) => @exit(@pick(choice) else return, true)
+    :notice_signal(choice) => if @pick(choice) is some(pid) { @entries[pid].notice_signal() }
+  }
+}
+
+pub fn Table.look(edit self, pid: Int) -> Process? {
+  @advance()
+  entry = try @entries.get(pid)
+  threads: List<Thread> = [Thread { id: pid, state: entry.state }]
+  Process { id: ProcessId { pid, start_time: 0 }, parent: entry.parent, name: "job", threads }
+}
+
+pub fn Table.list(edit self, parent: Int) -> List<Int> {
+  @advance()
+  @entries.keys().filter(pid => @entries[pid].parent == parent)
+}
+
+// Returns false if the signal isn't allowed.
+pub fn Table.send(edit self, pid: Int, kind: SignalKind) -> Bool {
+  @advance()
+  edit entry = @entries.get(pid) else return true
+  if entry.flaw == :other_user { return false }
+  if kind is :stop | :cont { entry.is_stopping = kind is :stop }
+  if kind is :cont and entry.state is :stopped { entry.state = :active }
+  @sent.push((pid, kind))
+  true
+}
+
+pub data FakeKernel {}
+
+pub FakeKernel is Kernel {
+  fn process(self, pid: Int) -> Process? { World.look(pid) }
+  fn children(self, process: Process) -> List<Int> { World.list(process.id.pid) }
+
+  fn signal(self, process: ProcessId, kind: SignalKind) {
+    if not World.send(process.pid, kind) { fail io.Error { path: "pid", reason: :denied } }
+  }
+}

@@ -1,0 +1,132 @@
+// Freezes and thaws a tree of processes that may be forking and exiting all the while.
+import tasks
+import ./kernel { Kernel, Process, ProcessId }
+
+// A tree that's still changing after this many passes is left for the next check.
+const max_passes = 20
+const poll_interval = 200us
+
+pub type NotFrozen = wont_stop(Text) | keeps_changing | ended
+
+pub NotFrozen is Shown {
+  fn text(self) -> Text {
+    match self {
+      :wont_stop(process) => "{process} hasn't stopped"
+      :keeps_changing => "its processes keep changing"
+      :ended => "it has ended"
+    }
+  }
+}
+
+pub type Job<K: Kernel> {
+  pub readonly kernel: K,
+
+  // The job is every descendant of this process, which adopts its orphans and is never stopped.
+  keeper: Int,
+
+  // The processes to continue, parents first. One that was already stopped isn't among them.
+  stopped_here: Set<ProcessId>,
+}
+
+pub fn Job.new<K: Kernel>(take kernel: K, keeper: Int) -> Job<K> {
+  Job { kernel, keeper, stopped_here: Set() }
+}
+
+// One pass down the tree. It's quiet if no process was running, and none went or moved.
+data Pass { processes: List<Process> = [], is_quiet: Bool = true }
+
+// Stops the job and returns its processes. Each generation gets `patience` to stop. After a
+// failure some may be stopped, so the job still has to be thawed.
+//
+// A process that exits during a pass can hand its children to a part of the tree that has already
+// been read. So the result only counts once two quiet passes in a row agree.
+pub fn Job.freeze(edit self, patience: Duration) -> List<Process> {
+  claim if succeeds {
+    every process in result {
+      every thread in process.threads { thread.state is :stopped | :exited }
+    }
+  }
+
+  var previous = Pass { is_quiet: false }
+  for _ in 0..max_passes {
+    pass = @stop_tree(patience)
+    if pass.is_quiet and pass == previous { return pass.processes }
+    previous = pass
+  }
+
+  fail NotFrozen.keeps_changing
+}
+
+// Parents stop before their children are signaled. Otherwise a shell would see its child stop and
+// carry on without it, and a parent in vfork could never stop at all.
+fn Job.stop_tree(edit self, patience: Duration) -> Pass {
+  claim if succeeds and result.is_quiet { result.processes.all(process => process.is_still()) }
+
+  var pass = Pass {}, generation: List<Process> = [@find_keeper()]
+  while not generation.is_empty() {
+    generation = @children_of(generation, edit pass.is_quiet)
+    if not generation.all(process => process.is_still()) {
+      pass.is_quiet = false
+      generation = @stop_all(generation, patience)
+    }
+
+    pass.processes.extend(generation)
+  }
+
+  pass
+}
+
+fn Job.find_keeper(self) -> Process {
+  keeper = @kernel.process(@keeper) else fail NotFrozen.ended
+  if keeper.has_exited() { fail NotFrozen.ended }
+  keeper
+}
+
+fn Job.children_of(self, parents: [Process], edit is_quiet: Bool) -> List<Process> {
+  var children = List<Process>()
+  for parent in parents {
+    for pid in @kernel.children(parent) {
+      if @kernel.process(pid) is some(child) and child.parent == parent.id.pid {
+        children.push(child)
+      } else {
+        is_quiet = false
+      }
+    }
+  }
+
+  children
+}
+
+// Returns the processes as they are once they've stopped, without any that have gone.
+fn Job.stop_all(edit self, take processes: List<Process>, patience: Duration) -> List<Process> {
+  for process in processes {
+    if process.is_still() { continue }
+    @kernel.signal(process.id, :stop)
+    @stopped_here.add(process.id)
+  }
+
+  deadline = Clock.monotonic() + patience
+  loop {
+    _ = tasks.sleep(poll_interval)
+    is_last_look = Clock.monotonic() >= deadline
+    processes = processes.filter_map(process => @reread(process.id))
+    running = processes.first_where(process => not process.is_still()) else return processes
+    if is_last_look { fail NotFrozen.wont_stop(running.label()) }
+  }
+}
+
+fn Job.reread(self, id: ProcessId) -> Process? {
+  process = try @kernel.process(id.pid)
+  if process.id == id { process } else { none }
+}
+
+pub fn Job.is_thawed(self) -> Bool { @stopped_here.is_empty() }
+
+// Continues children before their parents, so that no parent finds its child stopped.
+pub fn Job.thaw(edit self) {
+  claim @is_thawed()
+
+  for id in reverse replace(edit @stopped_here, Set()).keys() {
+    @kernel.signal(id, :cont) catch e { Log.line("lockpause: can't continue {e}") }
+  }
+}

@@ -1,0 +1,64 @@
+import io
+import ./fake_kernel { FakeKernel, Step, Table, World, keeper_pid, leader_pid }
+
+with World = Table.new()
+
+fn new_job() -> Job<FakeKernel> { Job.new(FakeKernel {}, keeper_pid) }
+
+test "parents stop first and continue last" {
+  child = World.fork(leader_pid)
+  var job = new_job()
+  expect job.freeze(1s).map(process => process.id.pid) == [leader_pid, child]
+  job.thaw()
+  expect World.signals()
+    == [(leader_pid, :stop), (child, :stop), (child, :cont), (leader_pid, :cont)]
+}
+
+test "a process that was already stopped stays stopped" {
+  child = World.fork(leader_pid)
+  World.set_state(child, :stopped)
+  var job = new_job()
+  expect job.freeze(1s).size == 2
+  job.thaw()
+  expect World.pids(:stopped) == [child]
+}
+
+test "a process that doesn't stop is named, and the rest can be thawed" {
+  World.set_flaw(World.fork(leader_pid), :stuck_on_disk)
+  var job = new_job()
+  expect job.freeze(10ms) fails NotFrozen.wont_stop("job (pid 4)")
+  job.thaw()
+  expect World.pids(:stopped).is_empty()
+}
+
+test "a process that can't be signaled fails the freeze" {
+  World.set_flaw(World.fork(leader_pid), :other_user)
+  var job = new_job()
+  expect job.freeze(1s) fails io.Error { reason: :denied, .. }
+}
+
+test "a job whose keeper has gone isn't taken for an empty one" {
+  World.set_state(keeper_pid, :exited)
+  var job = new_job()
+  expect job.freeze(1s) fails NotFrozen.ended
+}
+
+fn expect_complete_freeze(steps: [Step]) {
+  _ = World.fork(World.fork(leader_pid))
+  World.plan(steps)
+  var job = new_job()
+  found = job.freeze(1s).map(process => process.id.pid)
+  expect World.pids(:active).is_empty()
+  expect World.pids(:stopped).all(pid => found.has(pid))
+  job.thaw()
+  expect World.pids(:stopped).is_empty()
+}
+
+test "an orphan that's made at any point of a freeze is stopped too" {
+  delay = List.filled(each(0..30), Step.notice_signal(0))
+  expect_complete_freeze(delay + [:fork(0), each(Step.exit(0), Step.exit_and_be_reaped(0))])
+}
+
+test "no process escapes, however the job forks and exits" (steps: List<Step>) {
+  expect_complete_freeze(steps)
+}
