@@ -2,6 +2,8 @@
 import io
 import unix { SignalKind }
 import ./kernel { Kernel, Process, ProcessId, State, Thread }
+import ./locks { Lock, Lookup }
+import ./samples
 
 pub const keeper_pid = 2
 pub const leader_pid = 3
@@ -17,6 +19,8 @@ pub type Table {
   entries: Map<Int, Entry>,
   next_pid: Int,
   steps: List<Step> = [],
+  locks: List<(Int, Lock)> = [],
+  hides_descriptors: Bool = false,
   sent: List<(Int, SignalKind)> = [],
 }
 
@@ -25,7 +29,21 @@ pub fn Table.new() -> Table {
   Table { entries: Map.of_pairs(entries), next_pid: leader_pid + 1 }
 }
 
-pub shared port World = Table { fork, set_state, set_flaw, plan, pids, signals, look, list, send }
+pub shared port World = Table {
+  fork,
+  set_state,
+  set_flaw,
+  plan,
+  pids,
+  signals,
+  look,
+  list,
+  send,
+  lock,
+  unlock,
+  hide_descriptors,
+  locks_of,
+}
 
 pub fn Table.fork(edit self, parent: Int) -> Int {
   @entries[@next_pid] = Entry { parent }
@@ -37,6 +55,15 @@ pub fn Table.set_state(edit self, pid: Int, state: State) { @entries[pid].state 
 pub fn Table.set_flaw(edit self, pid: Int, flaw: Flaw?) { @entries[pid].flaw = flaw }
 pub fn Table.plan(edit self, steps: [Step]) { @steps = steps.reversed() }
 pub fn Table.signals(self) -> List<(Int, SignalKind)> { @sent }
+
+pub fn Table.lock(edit self, pid: Int, file: Int) { @locks.push((pid, samples.lock(file))) }
+pub fn Table.unlock(edit self, pid: Int) { @locks.retain(held => held.0 != pid) }
+pub fn Table.hide_descriptors(edit self) { @hides_descriptors = true }
+
+pub fn Table.locks_of(self, pid: Int, by_descriptor: Bool) -> List<Lock> {
+  if by_descriptor and @hides_descriptors { return [] }
+  @locks.filter(held => held.0 == pid).map(held => held.1)
+}
 
 pub fn Table.pids(self, state: State) -> List<Int> {
   @entries.keys().filter(pid => pid != keeper_pid and @entries[pid].state == state)
@@ -105,8 +132,20 @@ pub fn Table.send(edit self, pid: Int, kind: SignalKind) -> Bool {
 pub data FakeKernel {}
 
 pub FakeKernel is Kernel {
-  fn process(self, pid: Int) -> Process? { World.look(pid) }
-  fn children(self, process: Process) -> List<Int> { World.list(process.id.pid) }
+  fn process(self, pid: Int) -> Kernel.process { :ok(World.look(pid)) }
+  fn children(self, process: Process) -> Kernel.children { :ok(World.list(process.id.pid)) }
+
+  fn open_locks(self, process: Process) -> Kernel.open_locks {
+    :ok(World.locks_of(process.id.pid, true))
+  }
+
+  fn listed_locks(self, processes: [Process]) -> Kernel.listed_locks {
+    :ok(processes.flat_map(process => World.locks_of(process.id.pid, false)))
+  }
+
+  fn look_up(self, path: Str) -> Lookup {
+    :found(samples.file(path.trim_prefix("/").to_int() else return :missing))
+  }
 
   fn signal(self, process: ProcessId, kind: SignalKind) {
     if not World.send(process.pid, kind) { fail io.Error { path: "pid", reason: :denied } }

@@ -1,6 +1,7 @@
 // Freezes and thaws a tree of processes that may be forking and exiting all the while.
 import tasks
 import ./kernel { Kernel, Process, ProcessId }
+import ./locks { Inspection, Need, Snapshot }
 
 // A tree that's still changing after this many passes is left for the next check.
 const max_passes = 20
@@ -18,9 +19,7 @@ pub NotFrozen is Shown {
   }
 }
 
-pub type Job<K: Kernel> {
-  pub readonly kernel: K,
-
+pub type Job {
   // The job is every descendant of this process, which adopts its orphans and is never stopped.
   keeper: Int,
 
@@ -28,8 +27,34 @@ pub type Job<K: Kernel> {
   stopped_here: Set<ProcessId>,
 }
 
-pub fn Job.new<K: Kernel>(take kernel: K, keeper: Int) -> Job<K> {
-  Job { kernel, keeper, stopped_here: Set() }
+pub fn Job.new(keeper: Int) -> Job { Job { keeper, stopped_here: Set() } }
+
+// Freezes the job and finds what it has locked. `wanted` has the needs of each request. Whatever
+// the result, the job has to be thawed afterward.
+pub fn Job.inspect(edit self, wanted: [List<Need>], patience: Duration) -> Inspection {
+  claim if result is :frozen(_) { Job.freeze returned _ }
+  claim before Job.snapshot(_, _, _) { last Job.freeze returned _ }
+
+  processes = @freeze(patience) catch e { return :unconfirmed("{e}") }
+  snapshot = @snapshot(processes, wanted) catch e { return :unconfirmed("{e}") }
+  :frozen(snapshot)
+}
+
+fn Job.snapshot(self, processes: [Process], wanted: [List<Need>]) -> Snapshot {
+  var snapshot = Snapshot { locks: [], files: Map() }
+  for process in processes { snapshot.locks.append(kernel.open_locks(process)) }
+  for needs in wanted {
+    for need in needs {
+      if not snapshot.files.has(need.path) { snapshot.files[need.path] = Kernel.look_up(need.path) }
+    }
+  }
+
+  // If every request is blocked already, the slow table would only keep the job from unlocking.
+  if wanted.any(needs => not snapshot.has_conflict(needs)) {
+    snapshot.locks.append(kernel.listed_locks(processes))
+  }
+
+  snapshot
 }
 
 // One pass down the tree. It's quiet if no process was running, and none went or moved.
@@ -77,7 +102,7 @@ fn Job.stop_tree(edit self, patience: Duration) -> Pass {
 }
 
 fn Job.find_keeper(self) -> Process {
-  keeper = @kernel.process(@keeper) else fail NotFrozen.ended
+  keeper = kernel.process(@keeper) else fail NotFrozen.ended
   if keeper.has_exited() { fail NotFrozen.ended }
   keeper
 }
@@ -85,8 +110,8 @@ fn Job.find_keeper(self) -> Process {
 fn Job.children_of(self, parents: [Process], edit is_quiet: Bool) -> List<Process> {
   var children = List<Process>()
   for parent in parents {
-    for pid in @kernel.children(parent) {
-      if @kernel.process(pid) is some(child) and child.parent == parent.id.pid {
+    for pid in kernel.children(parent) {
+      if kernel.process(pid) is some(child) and child.parent == parent.id.pid {
         children.push(child)
       } else {
         is_quiet = false
@@ -101,7 +126,7 @@ fn Job.children_of(self, parents: [Process], edit is_quiet: Bool) -> List<Proces
 fn Job.stop_all(edit self, take processes: List<Process>, patience: Duration) -> List<Process> {
   for process in processes {
     if process.is_still() { continue }
-    @kernel.signal(process.id, :stop)
+    Kernel.signal(process.id, :stop)
     @stopped_here.add(process.id)
   }
 
@@ -116,7 +141,7 @@ fn Job.stop_all(edit self, take processes: List<Process>, patience: Duration) ->
 }
 
 fn Job.reread(self, id: ProcessId) -> Process? {
-  process = try @kernel.process(id.pid)
+  process = try kernel.process(id.pid)
   if process.id == id { process } else { none }
 }
 
@@ -127,6 +152,6 @@ pub fn Job.thaw(edit self) {
   claim @is_thawed()
 
   for id in reverse replace(edit @stopped_here, Set()).keys() {
-    @kernel.signal(id, :cont) catch e { Log.line("lockpause: can't continue {e}") }
+    Kernel.signal(id, :cont) catch e { Log.line("lockpause: can't continue {e}") }
   }
 }

@@ -1,9 +1,10 @@
 import io
 import ./fake_kernel { FakeKernel, Step, Table, World, keeper_pid, leader_pid }
+import ./samples { lock_on, need }
 
-with World = Table.new()
+with World = Table.new(), Kernel = FakeKernel {}
 
-fn new_job() -> Job<FakeKernel> { Job.new(FakeKernel {}, keeper_pid) }
+fn new_job() -> Job { Job.new(keeper_pid) }
 
 test "parents stop first and continue last" {
   child = World.fork(leader_pid)
@@ -61,4 +62,18 @@ test "an orphan that's made at any point of a freeze is stopped too" {
 
 test "no process escapes, however the job forks and exits" (steps: List<Step>) {
   expect_complete_freeze(steps)
+}
+
+test "a grandchild's lock is found, even if no descriptor shows it" {
+  World.lock(World.fork(World.fork(leader_pid)), 1)
+  if each(false, true) { World.hide_descriptors() }
+  var job = new_job()
+  inspection = job.inspect([[need(1)]], 1s)
+  expect inspection.obstacles([need(1)]).map(obstacle => obstacle.cause) == [lock_on(1)]
+}
+
+test "an inspection says why the job isn't frozen" {
+  World.set_flaw(leader_pid, :stuck_on_disk)
+  var job = new_job()
+  expect job.inspect([[need(1)]], 10ms) == :unconfirmed("job (pid 3) hasn't stopped")
 }

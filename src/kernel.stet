@@ -1,6 +1,7 @@
 // All that the wrapper asks of the operating system about the job. src/procfs provides it.
 import io
 import unix { SignalKind }
+import ./locks { Lock, Lookup }
 
 // A pid may be reused, but not along with its start time.
 pub data ProcessId { pid: Int, start_time: Int }
@@ -19,8 +20,49 @@ pub fn Process.has_exited(self) -> Bool { @threads.all(thread => thread.state is
 pub fn Process.label(self) -> Text { "{@name} (pid {@id.pid})" }
 
 // A process may go at any time, and then it has no children and no locks, and ignores signals.
-pub trait Kernel {
-  process(self, pid: Int) -> Process? fails io.Error
-  children(self, process: Process) -> List<Int> fails io.Error
-  signal(self, process: ProcessId, kind: SignalKind) fails io.Error
+pub port Kernel {
+  process(pid: Int) within forever -> ok(Process?) | failed(io.Error)
+  children(process: Process) within forever -> ok(List<Int>) | failed(io.Error)
+  signal(process: ProcessId, kind: SignalKind) fails io.Error
+
+  // The locks on a process's open descriptors, including those that another process took for it.
+  open_locks(process: Process) within forever -> ok(List<Lock>) | failed(io.Error)
+
+  // The locks that the machine's table lists under these processes. It has some that no descriptor
+  // shows, such as one that a memory mapping keeps, but reading it takes about 10 ms.
+  listed_locks(processes: [Process]) within forever -> ok(List<Lock>) | failed(io.Error)
+
+  look_up(path: Str) -> Lookup
+}
+
+pub fn process(pid: Int) -> Process? {
+  match Kernel.process(pid) {
+    :ok(found) => found
+    :failed(e) => fail e
+    :timed_out | :canceled | :malformed => fail NoAnswer {}
+  }
+}
+
+pub fn children(parent: Process) -> List<Int> {
+  match Kernel.children(parent) {
+    :ok(found) => found
+    :failed(e) => fail e
+    :timed_out | :canceled | :malformed => fail NoAnswer {}
+  }
+}
+
+pub fn open_locks(holder: Process) -> List<Lock> {
+  match Kernel.open_locks(holder) {
+    :ok(found) => found
+    :failed(e) => fail e
+    :timed_out | :canceled | :malformed => fail NoAnswer {}
+  }
+}
+
+pub fn listed_locks(holders: [Process]) -> List<Lock> {
+  match Kernel.listed_locks(holders) {
+    :ok(found) => found
+    :failed(e) => fail e
+    :timed_out | :canceled | :malformed => fail NoAnswer {}
+  }
 }

@@ -52,6 +52,13 @@ pub spec fn is_safe(inspection: Inspection, needs: [Need]) -> Bool {
   inspection is :frozen(snapshot) and every need in needs { is_free(snapshot, need) }
 }
 
+// Whether the job is known to hold a lock that's in the way.
+pub fn Snapshot.has_conflict(self, needs: [Need]) -> Bool {
+  needs.any(need => {
+    @files.get(need.path) is some(:found(file)) and @locks.any(lock => lock.blocks(file, need.mode))
+  })
+}
+
 fn Snapshot.obstacles(self, need: Need) -> List<Obstacle> {
   claim result.is_empty() == is_free(self, need)
 

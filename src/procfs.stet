@@ -1,33 +1,29 @@
 // The real kernel, as /proc shows it.
+import file_details
 import io
 import system
 import unix { SignalKind }
 import ./kernel { Kernel, Process, ProcessId, State, Thread }
+import ./lock_lines
+import ./locks { FileId, Lock, Lookup }
 
 pub data Procfs {}
 
 pub Procfs is Kernel {
-  fn process(self, pid: Int) -> Process? {
-    main = try read_stat(pid, pid)
-    var threads = List<Thread>()
-    for id in numbers_in("/proc/{pid}/task") {
-      if read_stat(pid, id) is some(stat) { threads.push(Thread { id, state: stat.state }) }
-    }
-
-    id = ProcessId { pid, start_time: main.start_time }
-    Process { id, parent: main.parent, name: main.name, threads }
+  fn process(self, pid: Int) -> Kernel.process {
+    :ok(read_process(pid) catch e { return :failed(e) })
   }
 
-  // A child is listed only under the thread that started it.
-  fn children(self, process: Process) -> List<Int> {
-    var pids = List<Int>()
-    for thread in process.threads {
-      path: Path = "/proc/{process.id.pid}/task/{thread.id}/children"
-      listing = read_if_present(path) else continue
-      for word in listing.words() { pids.push(word.to_int() else fail io.error(path, :invalid)) }
-    }
+  fn children(self, process: Process) -> Kernel.children {
+    :ok(read_children(process) catch e { return :failed(e) })
+  }
 
-    pids
+  fn open_locks(self, process: Process) -> Kernel.open_locks {
+    :ok(read_open_locks(process) catch e { return :failed(e) })
+  }
+
+  fn listed_locks(self, processes: [Process]) -> Kernel.listed_locks {
+    :ok(read_listed_locks(processes) catch e { return :failed(e) })
   }
 
   fn signal(self, process: ProcessId, kind: SignalKind) {
@@ -36,6 +32,71 @@ pub Procfs is Kernel {
       :failed(reason) => fail io.Error { path: "pid {process.pid}", reason }
     }
   }
+
+  fn look_up(self, path: Str) -> Lookup {
+    file = identify(system.any_path(path)) catch e { return :failed("{e.reason}") }
+    :found(file else return :missing)
+  }
+}
+
+fn read_process(pid: Int) -> Process? {
+  main = try read_stat(pid, pid)
+  var threads = List<Thread>()
+  for id in numbers_in("/proc/{pid}/task") {
+    if read_stat(pid, id) is some(stat) { threads.push(Thread { id, state: stat.state }) }
+  }
+
+  id = ProcessId { pid, start_time: main.start_time }
+  Process { id, parent: main.parent, name: main.name, threads }
+}
+
+// A child is listed only under the thread that started it.
+fn read_children(process: Process) -> List<Int> {
+  var pids = List<Int>()
+  for thread in process.threads {
+    path: Path = "/proc/{process.id.pid}/task/{thread.id}/children"
+    listing = read_if_present(path) else continue
+    for word in listing.words() { pids.push(word.to_int() else fail io.error(path, :invalid)) }
+  }
+
+  pids
+}
+
+fn read_open_locks(process: Process) -> List<Lock> {
+  // The process's own folder shows no descriptors once its first thread has exited.
+  thread = process.threads.first_where(each => each.state is not :exited) else return []
+  folder: Path = "/proc/{process.id.pid}/task/{thread.id}"
+  var found = List<Lock>()
+  for descriptor in numbers_in("{folder}/fdinfo") {
+    path: Path = "{folder}/fdinfo/{descriptor}"
+    info = read_if_present(path) else continue
+    lines = lock_lines.in_fdinfo(info.utf8_lossy()) else fail io.error(path, :invalid)
+    if lines.is_empty() { continue }
+
+    // On btrfs and overlayfs, the device in a lock's line isn't the one that stat gives.
+    link: Path = "{folder}/fd/{descriptor}"
+    file = identify(link.any_links()) else continue
+    for line in lines {
+      found.push(Lock { file, kind: line.kind, mode: line.mode, holder: process.label() })
+    }
+  }
+
+  found
+}
+
+fn read_listed_locks(processes: [Process]) -> List<Lock> {
+  holders = Map.of(processes, process => (process.id.pid, process.label()))
+  path: Path = "/proc/locks"
+  lines = lock_lines.in_table(io.read_text(path)) else fail io.error(path, :invalid)
+  lines.filter_map(line => {
+    Lock { file: line.file, kind: line.kind, mode: line.mode, holder: try holders.get(line.pid) }
+  })
+}
+
+// This never opens the file, which could block or break a lease.
+fn identify(path: Path) -> FileId? {
+  metadata = try file_details.metadata(path, true)
+  FileId { device: metadata.device, inode: metadata.inode }
 }
 
 // Returns none if the thread has gone. If it goes during the read, the error is ESRCH, which has
