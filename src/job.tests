@@ -1,4 +1,5 @@
 import io
+import sim
 import ./fake_kernel { FakeKernel, Step, Table, World, keeper_pid, leader_pid }
 import ./samples { lock_on, need }
 
@@ -45,6 +46,7 @@ test "a job whose keeper has gone isn't taken for an empty one" {
 }
 
 fn expect_complete_freeze(steps: [Step]) {
+  sim.set_max_delay(0ms)  // The steps delay the stops, and mustn't use up the freeze's patience.
   _ = World.fork(World.fork(leader_pid))
   World.plan(steps)
   var job = new_job()

@@ -1,0 +1,80 @@
+// Decides when the job is checked, kept frozen and let go.
+import ./job { Job }
+import ./kernel { Kernel }
+import ./requests { Answer, Book, Id, Request }
+
+// How often a paused job is looked at again.
+const watch_interval = 100ms
+
+// The bounds on how long a check waits for a process to stop. No request is handled meanwhile.
+const min_patience = 100ms
+const max_patience = 1s
+
+// `slice` is about how long the job runs between checks while requests wait.
+pub type Supervisor {
+  pub readonly book: Book,
+  job: Job,
+  slice: Duration,
+  next_check: MonotonicTime,
+}
+
+pub fn Supervisor.new(take job: Job, slice: Duration) -> Supervisor {
+  Supervisor { book: Book.new(), job, slice, next_check: Clock.monotonic() }
+}
+
+pub fn Supervisor.ask(edit self, id: Id, request: Request) {
+  @next_check = Clock.monotonic()
+  @book.add(id, request, @next_check)
+}
+
+pub fn Supervisor.withdraw(edit self, id: Id) { @book.withdraw(id, Clock.monotonic()) }
+
+pub fn Supervisor.release(edit self, id: Id) -> Bool { @book.release(id, Clock.monotonic()) }
+
+// How long `step` has nothing to do, unless a request comes or goes.
+pub fn Supervisor.idle_time(self) -> Duration {
+  deadline = @book.next_deadline() else return forever
+  max(min(deadline, @next_check) - Clock.monotonic(), 0s)
+}
+
+// Does whatever is due, and returns the answers to send.
+pub fn Supervisor.step(edit self) -> List<Answer> {
+  claim if @book.is_paused() { Kernel.signal(kind: :cont) never called }
+  claim @book.is_paused() or @job.is_thawed()
+
+  started = Clock.monotonic()
+  for id in @book.expire(started) { Log.line("lockpause: pause {id} expired") }
+
+  is_check_due = started >= @next_check
+  var answers: List<Answer> = if is_check_due { @check(started) } else { [] }
+  now = Clock.monotonic()
+  answers.append(@book.refuse_overdue(now))
+
+  if @book.is_paused() {
+    if is_check_due { @next_check = now + watch_interval }
+  } else if is_check_due or not @job.is_thawed() {
+    @job.thaw()
+
+    // A job that's slow to check still gets about half of the time, to reach its unlock.
+    @next_check = Clock.monotonic() + jittered(max(@slice, now - started))
+  }
+
+  answers
+}
+
+fn Supervisor.check(edit self, now: MonotonicTime) -> List<Answer> {
+  // A grant never rests on an earlier check.
+  claim before Book.grant_safe(_, used, _) {
+    last Job.inspect returned found and identical(found, used)
+  }
+
+  deadline = @book.next_deadline() else return []
+  if @book.waiters.is_empty() { return [] }
+
+  wanted = @book.waiters.map(waiter => waiter.request.needs)
+  inspection = @job.inspect(wanted, (deadline - now).clamp(min_patience, max_patience))
+  @book.grant_safe(inspection, Clock.monotonic())
+}
+
+// A fixed slice could fall in step with the job's own rhythm, and always find the lock held.
+fn jittered(slice: Duration) -> Duration { slice / 100 * (50 + Random.below(101)) }

@@ -1,0 +1,131 @@
+import sim
+import tasks
+import ./fake_kernel { FakeKernel, Table, World, keeper_pid, leader_pid }
+import ./samples { lock_on, request }
+
+with World = Table.new(), Kernel = FakeKernel {}
+
+fn new_supervisor() -> Supervisor {
+  sim.set_max_delay(0ms)  // These tests look at the job just before and after each deadline.
+  Supervisor.new(Job.new(keeper_pid), 5ms)
+}
+
+fn is_running() -> Bool { World.pids(:stopped).is_empty() }
+
+fn is_frozen() -> Bool { World.pids(:active).is_empty() }
+
+// Steps only when it asks to, as the wrapper's loop does.
+fn Supervisor.run_for(edit self, duration: Duration) -> List<Answer> {
+  end = Clock.monotonic() + duration
+  var answers = @step()
+  while @idle_time() <= end - Clock.monotonic() {
+    _ = tasks.sleep(@idle_time())
+    answers.append(@step())
+  }
+
+  _ = tasks.sleep(end - Clock.monotonic())
+  answers
+}
+
+test "the job keeps running until it lets go of the lock" {
+  World.lock(leader_pid, 1)
+  var supervisor = new_supervisor()
+  supervisor.ask(1, request(1))
+  expect supervisor.run_for(200ms).is_empty()
+  expect is_running()
+
+  World.unlock(leader_pid)
+  [answer] = supervisor.run_for(10ms) else panic("expected one answer")
+  expect answer.refusal is none and is_frozen()
+  expect answer.waits.map(wait => wait.cause) == [lock_on(1)]
+  expect 199ms <= answer.waits[0].waited <= 210ms
+}
+
+test "the job stays paused until one grant is released and the other expires" {
+  var supervisor = new_supervisor()
+  supervisor.ask(1, request(1))
+  supervisor.ask(2, request(2, hold: 1s))
+  expect supervisor.run_for(500ms).size == 2
+  expect supervisor.release(1)
+  _ = supervisor.run_for(499ms)
+  expect is_frozen()
+  _ = supervisor.run_for(2ms)
+  expect is_running()
+  expect supervisor.idle_time() == forever
+}
+
+test "a request that conflicts with the frozen job waits for the pause to end, or is refused" {
+  World.lock(leader_pid, 2)
+  var supervisor = new_supervisor()
+  supervisor.ask(1, request(1))
+  _ = supervisor.run_for(10ms)
+  supervisor.ask(2, request(2, wait: 1s))
+  supervisor.ask(3, request(2, wait: 5s))
+  expect supervisor.run_for(2s) is [Answer { id: 2, refusal: some(:paused_for_others), .. }]
+  expect World.signals() == [(leader_pid, :stop)]
+
+  expect supervisor.release(1)
+  expect supervisor.run_for(20ms).is_empty() and is_running()
+  World.unlock(leader_pid)
+  expect supervisor.run_for(20ms) is [Answer { id: 3, refusal: none, .. }]
+}
+
+test "a job that won't stop gets the request refused, and runs on" {
+  World.set_flaw(World.fork(leader_pid), :stuck_on_disk)
+  var supervisor = new_supervisor()
+  supervisor.ask(1, request(1, wait: 300ms))
+  [answer] = supervisor.run_for(310ms) else panic("expected one answer")
+  expect answer.refusal == :timed_out and is_running()
+  expect answer.waits.map(wait => wait.detail) == ["job (pid 4) hasn't stopped"]
+}
+
+type File = Int where 1 <= it <= 3
+
+type Event =
+  | ask(file: File, wait_ms: u8, hold_ms: u8)
+  | release_oldest
+  | job_locks(File)
+  | job_unlocks
+  | pass(ms: u8)
+
+// A grant as its caller knows it.
+data Promise { id: Id, file: File, until: MonotonicTime }
+
+test "every promise is kept, whatever the callers and the job do" (events: List<Event>) {
+  worker = World.fork(leader_pid)
+  var supervisor = new_supervisor(), locked = Set<Int>()
+  var unanswered = Map<Id, Promise>(), promises = List<Promise>()
+  for id, event in events + [:pass(255), :pass(255), :pass(255)] {
+    var elapsed = 0s
+    match event {
+      :ask(file, wait_ms, hold_ms) => {
+        hold = 1ms * (Int(hold_ms) + 1)
+        unanswered[id] = Promise { id, file, until: Clock.monotonic() + hold }
+        supervisor.ask(id, request(file, 1ms * Int(wait_ms), hold))
+      }
+      :release_oldest => if not promises.is_empty() {
+        expect supervisor.release(promises.remove(0).id)
+      }
+      :job_locks(file) => if is_running() and locked.add(file) { World.lock(worker, file) }
+      :job_unlocks => if is_running() {
+        locked.clear()
+        World.unlock(worker)
+      }
+      :pass(ms) => elapsed = 1ms * Int(ms)
+    }
+
+    for answer in supervisor.run_for(elapsed) {
+      asked = unanswered.swap_remove(answer.id) else panic("answered twice")
+      if answer.refusal is none {
+        promises.push(Promise { ..asked, until: asked.until + answer.waited })
+      }
+    }
+
+    now = Clock.monotonic()
+    promises.retain(promise => now < promise.until)
+    expect if promises.is_empty() { is_running() } else { is_frozen() }
+    expect not promises.any(promise => locked.has(promise.file))
+  }
+
+  expect unanswered.is_empty() and is_running()
+}
