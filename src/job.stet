@@ -25,6 +25,9 @@ pub type Job {
 
   // The processes to continue, parents first. One that was already stopped isn't among them.
   stopped_here: Set<ProcessId>,
+
+  // The processes as the last inspection found them, if it succeeded and no thaw has followed.
+  inspected: List<Process>? = none,
 }
 
 pub fn Job.new(keeper: Int) -> Job { Job { keeper, stopped_here: Set() } }
@@ -35,9 +38,17 @@ pub fn Job.inspect(edit self, wanted: [List<Need>], patience: Duration) -> Inspe
   claim if result is :frozen(_) { Job.freeze returned _ }
   claim before Job.snapshot(_, _, _) { last Job.freeze returned _ }
 
+  @inspected = none
   processes = @freeze(patience) catch e { return :unconfirmed("{e}") }
   snapshot = @snapshot(processes, wanted) catch e { return :unconfirmed("{e}") }
+  @inspected = processes
   :frozen(snapshot)
+}
+
+// Whether the job is known to be just as it was last inspected. Anyone may send it a SIGCONT.
+pub fn Job.is_undisturbed(self) -> Bool {
+  processes = @inspected else return false
+  processes.all(process => kernel.process(process.id.pid) == process) catch _ { false }
 }
 
 fn Job.snapshot(self, processes: [Process], wanted: [List<Need>]) -> Snapshot {

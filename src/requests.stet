@@ -172,6 +172,26 @@ pub fn Book.expire(edit self, now: MonotonicTime) -> List<Id> {
   expired
 }
 
+// Ends the grants whose files the job has come to lock after all, since keeping it frozen for them
+// would block the very work that they're for.
+pub fn Book.revoke_blocked(edit self, inspection: Inspection) -> List<Id> {
+  claim every grant in old @grants { @grants.has(grant) == not is_blocked(grant, inspection) }
+  claim every grant in @grants { (old @grants).has(grant) }
+
+  revoked = @grants.filter(grant => is_blocked(grant, inspection)).map(grant => grant.id)
+  @grants.retain(grant => not is_blocked(grant, inspection))
+  revoked
+}
+
+fn is_blocked(grant: Grant, inspection: Inspection) -> Bool {
+  // Mere doubt never ends a pause.
+  claim if result {
+    inspection is :frozen(_) and not locks.is_safe(inspection, grant.needs)
+  }
+
+  inspection is :frozen(snapshot) and snapshot.has_conflict(grant.needs)
+}
+
 // The next time that a grant expires or a wait runs out.
 pub fn Book.next_deadline(self) -> MonotonicTime? {
   (@grants.map(grant => grant.expires) + @waiters.map(waiter => waiter.deadline())).min()

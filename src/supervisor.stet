@@ -69,10 +69,15 @@ fn Supervisor.check(edit self, now: MonotonicTime) -> List<Answer> {
   }
 
   deadline = @book.next_deadline() else return []
-  if @book.waiters.is_empty() { return [] }
+  if @book.waiters.is_empty() and @job.is_undisturbed() { return [] }
 
-  wanted = @book.waiters.map(waiter => waiter.request.needs)
+  wanted =
+    @book.waiters.map(waiter => waiter.request.needs) + @book.grants.map(grant => grant.needs)
   inspection = @job.inspect(wanted, (deadline - now).clamp(min_patience, max_patience))
+  for id in @book.revoke_blocked(inspection) {
+    Log.line("lockpause: pause {id} is revoked, since the job now locks a file that it needs")
+  }
+
   @book.grant_safe(inspection, Clock.monotonic())
 }
 

@@ -79,6 +79,31 @@ test "a job that won't stop gets the request refused, and runs on" {
   expect answer.waits.map(wait => wait.detail) == ["job (pid 4) hasn't stopped"]
 }
 
+test "a job that someone else continues is frozen again, and only blocked grants are revoked" {
+  var supervisor = new_supervisor()
+  for number in 1..=2 { supervisor.ask(number, request(number)) }
+  _ = supervisor.run_for(10ms)
+
+  World.set_state(leader_pid, :active)
+  World.lock(World.fork(leader_pid), 2)
+  _ = supervisor.run_for(watch_interval)
+  expect is_frozen()
+  expect not supervisor.release(2)
+  expect supervisor.release(1)
+}
+
+test "a check that fails doesn't end a pause, and grants no more" {
+  var supervisor = new_supervisor()
+  supervisor.ask(1, request(1))
+  _ = supervisor.run_for(10ms)
+
+  World.set_flaw(World.fork(leader_pid), :stuck_on_disk)
+  supervisor.ask(2, request(2, wait: 0s))
+  expect supervisor.run_for(1s) is [Answer { id: 2, refusal: some(_), .. }]
+  expect World.pids(:stopped) == [leader_pid]
+  expect supervisor.release(1)
+}
+
 type File = Int where 1 <= it <= 3
 
 type Event =
