@@ -10,8 +10,11 @@ pub data FileId { device: Int, inode: Int }
 // A lock that the job holds. `holder` describes the process, for reports.
 pub data Lock { file: FileId, kind: Kind, mode: Mode, holder: Text }
 
+// The wrapper's working folder isn't its callers'.
+pub type AbsolutePath = Text where it.starts_with("/"), "has to be an absolute path"
+
 // A file that urgent work will lock, and how.
-pub data Need { path: Text, mode: Mode = :exclusive }
+pub data Need { path: AbsolutePath, mode: Mode = :exclusive }
 
 pub type Lookup = found(FileId) | missing | failed(Text)
 

@@ -6,11 +6,12 @@ import ./waits { Meter, Totals, Wait }
 
 pub type Id = Int
 
-pub type Patience = time.Milliseconds where it >= 0s, "can't be negative"
+pub type Needs = List<Need> where not it.is_empty(), "has to name a file"
+pub type MaxWait = time.Milliseconds where it >= 0s, "can't be negative"
 pub type Hold = time.Milliseconds where it >= 1ms, "has to be at least 1ms"
 
 // `wait` is how long it may wait for a grant, and `hold` is how long the grant lasts.
-pub data Request { needs: List<Need>, wait: Patience, hold: Hold }
+pub data Request { needs: Needs, wait: MaxWait, hold: Hold }
 
 pub Request is Json {
   needs as "files"
@@ -38,7 +39,7 @@ pub data Waiter {
 // Even a request that won't wait gets one check.
 fn Waiter.is_overdue(self, now: MonotonicTime) -> Bool { @is_checked and now >= @deadline() }
 
-fn Waiter.deadline(self) -> MonotonicTime { @arrived + @request.wait }
+pub fn Waiter.deadline(self) -> MonotonicTime { @arrived + @request.wait }
 
 fn Waiter.answer(self, refusal: Refusal?, now: MonotonicTime) -> Answer {
   Answer { id: @id, refusal, waited: now - @arrived, waits: (copy @meter).finish(now) }

@@ -1,0 +1,42 @@
+import ./samples { at, frozen, lock, need, request, wait_on }
+
+test "each call is read" {
+  files = `[{"path":"/1"},{"path":"/2","mode":"shared"}]`
+  expect read_call(`{"type":"pause","wait_ms":0,"hold_ms":1500,"files":` + files + "}")
+    == :pause(Request { needs: [need(1), need(2, :shared)], wait: 0s, hold: 1.5s })
+  expect read_call(`{"type":"release","id":7}`) == :release(Release { id: 7 })
+  expect read_call(`{"type":"status"}`) == :status
+}
+
+test "a call that makes no sense is invalid" {
+  expect read_call(
+    each(
+      "",
+      `{"type":"dance"}`,
+      `{"type":"pause","files":[],"wait_ms":1,"hold_ms":1}`,
+      `{"type":"pause","files":[{"path":"map.db"}],"wait_ms":1,"hold_ms":1}`,
+      `{"type":"pause","files":[{"path":"/1","mdoe":"shared"}],"wait_ms":1,"hold_ms":1}`,
+      `{"type":"pause","files":[{"path":"/1"}],"wait_ms":-1,"hold_ms":1}`,
+      `{"type":"pause","files":[{"path":"/1"}],"wait_ms":1,"hold_ms":0}`,
+    )
+  ) fails Invalid { .. }
+}
+
+test "a refusal names each lock and its wait" {
+  answer = Answer { id: 7, refusal: :timed_out, waited: 2s, waits: [wait_on(1, 1.5s)] }
+  expect json.encode(reply_for(answer))
+    == `{"type":"refused","reason":"timed_out","waited_ms":2000,"waits":[{"cause":`
+      + `{"type":"lock","path":"/1","kind":"flock","mode":"exclusive"},`
+      + `"detail":"indexer","waited_ms":1500}]}`
+}
+
+test "the status lists who is granted and who is waiting" {
+  var book = Book.new()
+  for number in 1..=2 { book.add(number, request(number), at(0s)) }
+  _ = book.grant_safe(frozen([lock(2)]), at(0s))
+  expect status_of(book, at(1s)) == Status {
+    granted: [Entry { id: 1, files: [need(1)], remaining_ms: 59s }],
+    waiting: [Entry { id: 2, files: [need(2)], remaining_ms: 4s }],
+    totals: [],
+  }
+}
