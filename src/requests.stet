@@ -140,8 +140,11 @@ pub fn Book.refuse_overdue(edit self, now: MonotonicTime) -> List<Answer> {
 }
 
 // Refuses everyone who is still waiting when the job ends.
-pub fn Book.close(take self, now: MonotonicTime) -> List<Answer> {
-  @waiters.map(waiter => waiter.answer(:job_ended, now))
+pub fn Book.close(edit self, now: MonotonicTime) -> List<Answer> {
+  answers = replace(edit @waiters, []).map(waiter => waiter.answer(:job_ended, now))
+  for answer in answers { @totals.add(answer.waits) }
+
+  answers
 }
 
 // Drops a waiting request whose caller has gone. A grant outlives its caller.

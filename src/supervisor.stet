@@ -31,6 +31,8 @@ pub fn Supervisor.withdraw(edit self, id: Id) { @book.withdraw(id, Clock.monoton
 
 pub fn Supervisor.release(edit self, id: Id) -> Bool { @book.release(id, Clock.monotonic()) }
 
+pub fn Supervisor.close(edit self) -> List<Answer> { @book.close(Clock.monotonic()) }
+
 // How long `step` has nothing to do, unless a request comes or goes.
 pub fn Supervisor.idle_time(self) -> Duration {
   deadline = @book.next_deadline() else return forever

@@ -1,0 +1,107 @@
+// The control socket, which passes calls to the supervisor and sends back its answers.
+import conns { Conns }
+import json
+import net
+import tasks
+import ./protocol { Invalid, Reply }
+import ./requests { Answer, Id }
+import ./supervisor { Supervisor }
+
+// This is several times what a command line can hold.
+const max_call_bytes = 16 << 20
+
+pub type Control {
+  listener: net.Conn,
+
+  // A connection's key is also the id of the request that it makes.
+  connections: Conns<Id>,
+  next_id: Id,
+
+  // What has arrived on each connection whose line isn't complete yet.
+  partial_calls: Map<Id, List<u8>>,
+}
+
+pub fn Control.listen(socket: Path) -> Control {
+  limits = conns.Limits {
+    max_unsent_bytes: max_call_bytes,
+    max_connections: 10_000,
+    idle_timeout: forever,
+    write_timeout: 30s,
+  }
+
+  Control {
+    listener: net.listen_at(socket),
+    connections: Conns<Id>.new(limits),
+    // Ids start anywhere, so that one from before a restart doesn't release someone else's pause.
+    next_id: 1 + Random.below(1_000_000_000),
+    partial_calls: Map(),
+  }
+}
+
+// Sends replies, and returns once `serve` has something to do. Canceling it loses nothing.
+pub fn Control.wait(edit self) { @connections.wait_and_accept([@listener.id()]) }
+
+pub fn Control.serve(edit self, edit supervisor: Supervisor) {
+  while @connections.next() is some(event) {
+    match take event {
+      :accepted(connection, _) => {
+        if @connections.add(@next_id, take connection) { @partial_calls[@next_id] = [] }
+        @next_id += 1
+      }
+      :data(id, bytes) => @receive(id, bytes, edit supervisor)
+      :read_closed(id) | :closed(id, _) => {
+        supervisor.withdraw(id)
+        @hang_up(id)
+      }
+      :writable(_) => {}
+    }
+  }
+}
+
+fn Control.receive(edit self, id: Id, bytes: [u8], edit supervisor: Supervisor) {
+  var line = @partial_calls.swap_remove(id) else return
+  (part, after_newline) = bytes.cut('\n')
+  line.extend(part)
+  if line.size > max_call_bytes {
+    @reply(id, :invalid(Invalid { message: "the call is too long" }))
+  } else if after_newline is none {
+    @partial_calls[id] = line
+  } else {
+    @dispatch(id, line, edit supervisor)
+  }
+}
+
+fn Control.dispatch(edit self, id: Id, line: [u8], edit supervisor: Supervisor) {
+  call = protocol.read_call(line) catch e { return @reply(id, :invalid(e)) }
+  match call {
+    :pause(request) => supervisor.ask(id, request)
+    :release(pause) => @reply(id, if supervisor.release(pause.id) { :released } else { :not_held })
+    :status => @reply(id, :status(protocol.status_of(supervisor.book, Clock.monotonic())))
+  }
+}
+
+pub fn Control.send_answers(edit self, answers: [Answer]) {
+  for answer in answers { @reply(answer.id, protocol.reply_for(answer)) }
+}
+
+fn Control.reply(edit self, id: Id, reply: Reply) {
+  // A connection's first send is never refused as full, so this only fails if the caller has gone.
+  _ = @connections.send(id, "{json.encode(reply)}\n")
+  @hang_up(id)
+}
+
+fn Control.hang_up(edit self, id: Id) {
+  @partial_calls.swap_remove(id)
+  @connections.close(id)
+}
+
+// Gives the last replies a moment to go out.
+pub fn Control.close(take self) {
+  for id in @partial_calls.keys() { @hang_up(id) }
+
+  tasks.limit_waits(1s, () => {
+    while not @connections.is_empty() and not tasks.is_canceled() {
+      if @connections.next() is none { @connections.wait() }
+    }
+  })
+}

@@ -1,0 +1,38 @@
+// The wrapper's event loop, which runs for as long as the job does.
+import exec
+import tasks
+import ./control { Control }
+import ./launch
+import ./supervisor { Supervisor }
+
+// Returns the job's exit code.
+pub fn run(socket: Path, slice: Duration, program: Setting, arguments: [Text]) -> u8 {
+  // The socket comes first, so that a second wrapper fails before it starts a second job.
+  var control = Control.listen(socket)
+  (child, job) = launch.start(program, arguments)
+  var supervisor = Supervisor.new(job, slice)
+  loop {
+    idle_time = supervisor.idle_time()
+    (_, end, _) =
+      tasks.race(() => control.wait(), () => exec.wait_for_end(child), () => tasks.sleep(idle_time))
+
+    if exit_code_of(end) is some(exit_code) {
+      control.send_answers(supervisor.close())
+      control.close()
+      return exit_code
+    }
+
+    control.serve(edit supervisor)
+    control.send_answers(supervisor.step())
+  }
+}
+
+// Returns none if the job is still there.
+fn exit_code_of(end: exec.StopResult) -> u8? {
+  match end {
+    :exited(code) => u8(code)
+    :killed(signal) => u8(128 + signal)
+    :timed_out => none
+    :gone => panic("only this loop waits for the job")
+  }
+}

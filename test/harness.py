@@ -1,0 +1,126 @@
+"""Runs the built wrapper on real jobs, and checks it without using its own ways of looking."""
+import fcntl
+import glob
+import json
+import os
+import socket
+import subprocess
+import sys
+import tempfile
+import textwrap
+import time
+
+PROGRAM = os.environ["PROGRAM"]
+
+
+def eventually(condition, seconds=30):
+    deadline = time.monotonic() + seconds
+    while not condition():
+        assert time.monotonic() < deadline, "timed out"
+        time.sleep(0.005)
+
+
+def shell(line):
+    return ["bash", "-c", line]
+
+
+def python(source):
+    prelude = "import ctypes, fcntl, os, signal, struct, threading, time\n"
+    prelude += "def ready(): open('ready', 'w').close()\n"
+    return [sys.executable, "-c", prelude + textwrap.dedent(source)]
+
+
+def can_flock(path):
+    with open(path, "a") as file:
+        try:
+            fcntl.flock(file, fcntl.LOCK_EX | fcntl.LOCK_NB)
+            return True
+        except BlockingIOError:
+            return False
+
+
+def connect():
+    connection = socket.socket(socket.AF_UNIX)
+    connection.connect("job.sock")
+    connection.settimeout(60)
+    return connection
+
+
+def send(**call):
+    connection = connect()
+    connection.sendall(json.dumps(call).encode() + b"\n")
+    return connection
+
+
+def receive(connection):
+    with connection, connection.makefile() as reader:
+        return json.loads(reader.readline())
+
+
+def ask(*paths, mode="exclusive", wait_ms=30_000, hold_ms=60_000):
+    files = [{"path": os.path.abspath(path), "mode": mode} for path in paths]
+    return send(type="pause", files=files, wait_ms=wait_ms, hold_ms=hold_ms)
+
+
+def pause(*paths, **options):
+    return receive(ask(*paths, **options))
+
+
+def release(grant):
+    assert grant["type"] == "granted", grant
+    return receive(send(type="release", id=grant["id"]))["type"]
+
+
+def status():
+    return receive(send(type="status"))
+
+
+class Wrapper:
+    """A wrapper around a job, which creates the file `ready` once the test may begin."""
+
+    def __init__(self, job):
+        self.mark = f"JOB_FOLDER={os.getcwd()}"
+        with open("log", "w") as log:
+            command = [PROGRAM, "run", "--socket", "job.sock", "env", self.mark, *job]
+            self.process = subprocess.Popen(command, stdin=subprocess.DEVNULL, stderr=log)
+
+    def __enter__(self):
+        try:
+            eventually(lambda: os.path.exists("ready"))
+        except AssertionError:
+            self.__exit__()
+            raise
+        return self
+
+    def __exit__(self, *_):
+        self.process.kill()
+        self.process.wait()
+
+    def threads(self):
+        """The state of each live thread of the job, found by its environment, not its parents."""
+        states = {}
+        for folder in glob.glob("/proc/[0-9]*/task/*"):
+            try:
+                with open(f"{folder}/environ", "rb") as environ, open(f"{folder}/stat") as stat:
+                    if self.mark.encode() in environ.read().split(b"\0"):
+                        states[int(os.path.basename(folder))] = stat.read().rsplit(") ", 1)[1][0]
+            except OSError:
+                pass  # It has exited, or isn't ours.
+        return states
+
+    def is_frozen(self):
+        return set(self.threads().values()) == {"T"}
+
+    def is_running(self):
+        states = self.threads().values()
+        return len(states) > 0 and "T" not in states
+
+
+def case(test):
+    """Runs a test at once, in a folder of its own."""
+    top = os.getcwd()
+    with tempfile.TemporaryDirectory(dir=top) as folder:
+        os.chdir(folder)
+        test()
+        os.chdir(top)
+    print("ok", test.__name__, flush=True)

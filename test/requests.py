@@ -1,0 +1,84 @@
+#!/usr/bin/env python3
+"""Overlapping requests, over the socket."""
+from concurrent.futures import ThreadPoolExecutor
+
+from harness import *
+
+
+@case
+def a_pause_lasts_until_every_grant_has_ended():
+    with Wrapper(shell("touch ready; sleep 99 | sleep 99")) as wrapper:
+        long, brief = pause("map"), pause("map", hold_ms=50)
+        eventually(lambda: len(status()["granted"]) == 1)
+        assert release(brief) == "not_held"
+        assert wrapper.is_frozen()
+        assert release(long) == "released"
+        assert wrapper.is_running()
+
+        assert pause("map", hold_ms=50)["type"] == "granted"
+        eventually(wrapper.is_running)
+
+
+@case
+def a_conflict_with_the_frozen_job_waits_or_is_refused():
+    job = "flock map sh -c 'touch ready; until [ -e go ]; do sleep 0.01; done'; sleep 99"
+    with Wrapper(shell(job)) as wrapper:
+        first, patient = pause("routes"), ask("map")
+        open("go", "w").close()
+        assert pause("map", wait_ms=300)["reason"] == "paused_for_others"
+        assert wrapper.is_frozen() and not can_flock("map")
+
+        release(first)
+        grant = receive(patient)
+        assert wrapper.is_frozen() and can_flock("map")
+        assert grant["waits"][0]["cause"]["path"] == os.path.abspath("map")
+        assert 0 < grant["waits"][0]["waited_ms"] <= grant["waited_ms"]
+
+
+@case
+def many_callers_at_once_never_find_their_file_locked():
+    job = """
+        for file in 0 1 2; do
+          while :; do flock $file sleep 0.004; (setsid sleep 0.01 &); sleep 0.002; done &
+        done
+        touch ready"""
+
+    def plan_routes(caller):
+        for _ in range(20):
+            grant = pause(str(caller % 3))
+            assert wrapper.is_frozen() and can_flock(str(caller % 3)), grant
+            assert release(grant) == "released"
+            time.sleep(0.02)
+
+    with Wrapper(shell(job)) as wrapper, ThreadPoolExecutor(3) as pool:
+        list(pool.map(plan_routes, range(3)))
+
+
+@case
+def careless_callers_hold_nobody_up():
+    with Wrapper(shell("flock map sh -c 'touch ready; sleep 99'")) as wrapper:
+        slow, leaver = connect(), ask("map")
+        slow.sendall(b'{"type":')
+        eventually(lambda: status()["waiting"])
+        leaver.close()
+        eventually(lambda: not status()["waiting"])
+        assert wrapper.is_running()
+
+        assert receive(send(type="dance"))["type"] == "invalid"
+        endless = connect()
+        endless.sendall(b" " * ((16 << 20) + 1))
+        assert receive(endless) == {"type": "invalid", "message": "the call is too long"}
+        slow.sendall(b'"status"}\n')
+        assert receive(slow)["type"] == "status"
+
+
+@case
+def the_end_of_the_job_answers_whoever_is_waiting():
+    job = "exec 9>map; flock 9; touch ready; sleep 99"
+    with Wrapper(shell(job)) as wrapper:
+        assert pause("routes")["type"] == "granted"
+        waiting = ask("map")
+        eventually(lambda: status()["waiting"])
+        os.killpg(os.getpgid(min(wrapper.threads())), 9)
+        assert receive(waiting)["reason"] == "job_ended"
+        assert wrapper.process.wait(30) == 137
