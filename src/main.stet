@@ -1,24 +1,48 @@
 // The command line.
 import cli
 import io
+import ./client
 import ./kernel { Kernel }
 import ./launch
+import ./locks { Mode, Need }
 import ./procfs { Procfs }
+import ./protocol { Release }
+import ./requests { Id, Request }
 import ./wrapper
 
 // Pauses a background job at a moment when it holds none of the locks that urgent work needs.
 type Action =
   | run(program: cli.Setting, arguments: cli.Rest, Run)  // run a job, and take requests to pause it
+  | pause(Pause)  // ask for a pause, and print its id
+  | release(id: Id, Target)  // end a pause
+  | status(Target)  // show the requests, and the waiting so far
 
 data Run {
-  socket: cli.File,    // where to listen for requests
-  slice: Slice = 5ms,  // about how long the job runs between checks
+  socket: cli.File,     // where to listen for requests
+  slice: Period = 5ms,  // about how long the job runs between checks
 }
 
-type Slice = Duration where it >= 1ms, "has to be at least 1ms"
+data Pause {
+  socket: cli.File,        // the wrapper's socket
+  files: List<cli.File>,   // the files that will be locked for writing
+  shared: List<cli.File>,  // a file that will only be locked for reading
+  wait: MaxWait = 5s,      // how long to wait for a safe moment
+  hold: Period = 60s,      // when the pause expires, if it isn't released
+  json: Bool,              // print the reply as JSON
+} where not files.is_empty() or not shared.is_empty(), "name at least one file"
+
+data Target {
+  socket: cli.File,  // the wrapper's socket
+  json: Bool,        // print the reply as JSON
+}
+
+type Period = Duration where it >= 1ms, "has to be at least 1ms"
+type MaxWait = Duration where it >= 0s, "can't be negative"
 
 Action is cli.Cli
 Run is cli.Cli { socket as "-s --socket PATH" }
+Pause is cli.Cli { socket as "-s --socket PATH", files as "FILE" }
+Target is cli.Cli { socket as "-s --socket PATH" }
 
 // As in env and timeout, this keeps the wrapper's own failures apart from the job's.
 const wrapper_failed: u8 = 125
@@ -36,9 +60,36 @@ fn run(options: Run, program: cli.Setting, arguments: [Text]) -> u8 {
   }
 }
 
-fn main() -> u8 {
-  action = cli.read<Action>("lockpause") catch e { return cli.report(e) }
+fn need_of(file: cli.File, mode: Mode) -> Need {
+  name = file.text()
+  Need { path: if name.starts_with("/") { name } else { "{io.real_path(".")}/{name}" }, mode }
+}
+
+fn pause(options: Pause) -> u8 {
+  for file in options.files + options.shared {
+    // Any other trouble with a file is for the wrapper to judge, since its rights may differ.
+    is_missing = (not io.exists(file.path())) catch _ { false }
+    if is_missing {
+      Log.line("lockpause: {file} doesn't exist, so for now it counts as unlocked")
+    }
+  }
+
+  needs = options.files.map(file => need_of(file, :exclusive))
+    + options.shared.map(file => need_of(file, :shared))
+  request = Request { needs, wait: options.wait, hold: options.hold }
+  client.run(options.socket.path(), :pause(request), options.json)
+}
+
+fn perform(action: Action) -> u8 {
   match action {
     :run(program, arguments, options) => run(options, program, arguments.texts())
+    :pause(options) => pause(options)
+    :release(id, target) => client.run(target.socket.path(), :release(Release { id }), target.json)
+    :status(target) => client.run(target.socket.path(), :status, target.json)
   }
+}
+
+fn main() -> u8 {
+  action = cli.read<Action>("lockpause") catch e { return cli.report(e) }
+  perform(action) catch e { io.report(3, "lockpause: {e}") }
 }

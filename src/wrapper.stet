@@ -1,8 +1,10 @@
 // The wrapper's event loop, which runs for as long as the job does.
 import exec
+import io
 import tasks
 import ./control { Control }
 import ./launch
+import ./report
 import ./supervisor { Supervisor }
 
 // Returns the job's exit code.
@@ -19,6 +21,8 @@ pub fn run(socket: Path, slice: Duration, program: Setting, arguments: [Text]) -
     if exit_code_of(end) is some(exit_code) {
       control.send_answers(supervisor.close())
       control.close()
+      summary = report.total_lines(supervisor.book.totals.longest_first())
+      if not summary.is_empty() { io.print_error("lockpause: {summary.trim_end()}") }
       return exit_code
     }
 

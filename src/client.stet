@@ -1,0 +1,44 @@
+// The commands that talk to a running wrapper.
+import error
+import io
+import json
+import net
+import streams
+import system
+import tasks
+import ./protocol { Call, Reply }
+import ./report
+
+// How long the wrapper may take to reply, on top of a request's own wait.
+const reply_allowance = 30s
+
+// Makes the call, prints its reply and returns the exit code.
+pub fn run(socket: Path, call: Call, as_json: Bool) -> u8 {
+  reply = exchange(socket, call)
+  if as_json {
+    Console.print(json.encode(reply))
+  } else if reply is :status(_) {
+    io.write_stdout(report.describe(reply))
+  } else {
+    // Only the id goes to standard output, for a script to keep.
+    if reply is :granted(grant) { Console.print("{grant.id}") }
+    if reply is not :released { io.print_error(report.describe(reply).trim_end()) }
+  }
+
+  match reply {
+    :granted(_) | :released | :status(_) => 0
+    :refused(_) | :not_held => 1
+    :invalid(_) => 2
+  }
+}
+
+fn exchange(socket: Path, call: Call) -> Reply {
+  wait: Duration = if call is :pause(request) { request.wait } else { 0s }
+  tasks.limit_waits(wait + reply_allowance, () => {
+    connection = net.connect_at(socket)
+    connection.add("{json.encode(call)}\n")
+    var lines = streams.LineReader.new(system.no_limit)
+    if not connection.next_line(edit lines) { fail error.other("the wrapper hung up") }
+    json.decode<Reply>(lines.line())
+  })
+}

@@ -1,0 +1,63 @@
+#!/usr/bin/env python3
+"""The command line: what each command prints, and its exit code."""
+import re
+
+from harness import *
+
+
+def command(action, *arguments, input=""):
+    words = [PROGRAM, action, "-s", "job.sock", *arguments]
+    done = subprocess.run(words, input=input, capture_output=True, text=True, timeout=60)
+    return done.returncode, done.stdout, done.stderr
+
+
+@case
+def pause_status_and_release():
+    job = "flock -s map sh -c 'touch ready; until [ -e go ]; do sleep 0.01; done'"
+    with Wrapper(shell(job)) as wrapper:
+        assert command("status") == (0, "running\n", "")
+        code, output, errors = command("pause", "--wait", "100ms", "map")
+        assert (code, output) == (1, "")
+        assert re.fullmatch(r"refused after .*\n  \S+s /.*/map: shared flock held by .*\n", errors)
+
+        code, output, errors = command("pause", "--shared", "map", "typo")
+        assert code == 0 and wrapper.is_frozen() and "doesn't exist" in errors
+        pause_id = output.strip()
+        assert command("status")[1].startswith(f"paused\n  {pause_id} granted, ")
+        assert json.loads(command("status", "--json")[1])["totals"][0]["requests"] == 1
+        assert command("release", pause_id) == (0, "", "")
+        assert command("release", pause_id)[0] == 1
+
+        open("go", "w").close()
+        assert wrapper.process.wait(30) == 0
+        assert re.fullmatch(r"lockpause: waiting caused:\n.*/map.* 1 request\n", open("log").read())
+
+
+@case
+def a_name_need_not_be_utf8():
+    with Wrapper(shell(r"flock $'m\xff p' sh -c 'touch ready; sleep 99'")):
+        code, _, errors = command("pause", "--wait", "100ms", b"m\xff p")
+        assert code == 1 and "exclusive flock" in errors, errors
+
+
+@case
+def mistakes_have_their_own_exit_codes():
+    assert command("pause")[0] == 2
+    assert command("pause", "--hold", "0s", "map")[0] == 2
+    assert command("status")[0] == 3
+    assert command("run", "./nothing")[0] == 127
+    assert command("run", "/dev/null")[0] == 126
+
+
+@case
+def the_job_keeps_its_streams_and_exit_code():
+    assert command("run", "sh", "-c", "cat; echo b >&2; exit 7", input="a") == (7, "a", "b\n")
+    assert command("run", "sh", "-c", "kill $$")[0] == 143
+    assert command("run", "true") == (0, "", "")
+
+
+@case
+def a_second_wrapper_on_the_socket_starts_no_job():
+    with Wrapper(shell("touch ready; sleep 99")):
+        assert command("run", "touch", "started")[0] == 125
+        assert not os.path.exists("started") and status()
