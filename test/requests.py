@@ -79,6 +79,6 @@ def the_end_of_the_job_answers_whoever_is_waiting():
         assert pause("routes")["type"] == "granted"
         waiting = ask("map")
         eventually(lambda: status()["waiting"])
-        os.killpg(os.getpgid(min(wrapper.threads())), 9)
+        os.killpg(os.getpgid(min(wrapper.threads())), signal.SIGKILL)
         assert receive(waiting)["reason"] == "job_ended"
         assert wrapper.process.wait(30) == 137

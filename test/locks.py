@@ -1,0 +1,112 @@
+#!/usr/bin/env python3
+"""Each way that a real job can hold a lock, or be hard to stop."""
+from harness import *
+
+
+def expect_conflict(job, kind, path="map"):
+    with open("map", "w") as file:
+        file.write("aisles")
+    with Wrapper(job) as wrapper:
+        reply = pause(path, wait_ms=300)
+        assert reply["type"] == "refused", reply
+        assert kind in [wait["cause"].get("kind") for wait in reply["waits"]], reply
+        assert wrapper.is_running()
+        assert pause("routes")["type"] == "granted"
+        assert wrapper.is_frozen()
+
+
+def holding(source):
+    return python(f"fd = os.open('map', os.O_RDWR)\n{source}\nready(); time.sleep(99)")
+
+
+@case
+def a_posix_lock_on_a_few_bytes():
+    expect_conflict(holding("fcntl.lockf(fd, fcntl.LOCK_EX, 2, 3)"), "posix")
+
+
+@case
+def an_ofd_lock_which_has_no_pid():
+    whole_file = "struct.pack('hhqqq', fcntl.F_WRLCK, 0, 0, 0, 0)"
+    expect_conflict(holding(f"fcntl.fcntl(fd, fcntl.F_OFD_SETLK, {whole_file})"), "ofd")
+
+
+@case
+def a_lease_which_the_check_must_not_break():
+    expect_conflict(holding("fcntl.fcntl(fd, fcntl.F_SETLEASE, fcntl.F_WRLCK)"), "lease")
+
+
+@case
+def a_lock_that_only_a_mapping_keeps():
+    map_it = "ctypes.CDLL(None).mmap(None, ctypes.c_size_t(6), 1, 1, fd, ctypes.c_long(0))"
+    expect_conflict(holding(f"fcntl.flock(fd, fcntl.LOCK_EX); {map_it}; os.close(fd)"), "flock")
+
+
+@case
+def a_lock_whose_taker_has_exited():
+    expect_conflict(shell("exec 9<map; flock 9; touch ready; sleep 99"), "flock")
+
+
+@case
+def a_lock_in_a_daemon_that_outlives_the_command():
+    expect_conflict(shell("(setsid flock map sh -c 'touch ready; sleep 99' &)"), "flock")
+
+
+@case
+def a_lock_under_another_name():
+    job = "ln map hard; ln -s hard soft; flock map sh -c 'touch ready; sleep 99'"
+    expect_conflict(shell(job), "flock", "soft")
+
+
+@case
+def a_lock_in_the_child_of_a_second_thread():
+    start = """os.system("flock map sh -c 'touch ready; sleep 99'")"""
+    expect_conflict(python(f"threading.Thread(target=lambda: {start}).start()"), "flock")
+
+
+@case
+def a_lock_in_a_process_whose_first_thread_has_exited():
+    job = """
+        fd = os.open('map', os.O_RDWR)
+        fcntl.fcntl(fd, fcntl.F_OFD_SETLK, struct.pack('hhqqq', fcntl.F_WRLCK, 0, 0, 0, 0))
+        threading.Thread(target=lambda: (time.sleep(0.1), ready(), time.sleep(99))).start()
+        ctypes.CDLL(None).pthread_exit(None)"""
+    expect_conflict(python(job), "ofd")
+
+
+@case
+def a_job_that_is_only_waiting_for_the_lock_does_not_get_it_while_paused():
+    with open("map", "w") as ours:
+        fcntl.flock(ours, fcntl.LOCK_EX)
+        with Wrapper(shell("touch ready; flock map sleep 99")):
+            time.sleep(0.1)
+            grant = pause("map")
+            fcntl.flock(ours, fcntl.LOCK_UN)
+            time.sleep(0.1)
+            assert can_flock("map")
+            release(grant)
+            eventually(lambda: not can_flock("map"))
+
+
+@case
+def a_job_that_keeps_starting_threads_and_vforking():
+    job = """
+        def spawn(): os.waitpid(os.posix_spawnp('true', ['true'], os.environ), 0)
+        ready()
+        while True:
+            threads = [threading.Thread(target=spawn) for _ in range(3)]
+            for thread in threads: thread.start()
+            for thread in threads: thread.join()"""
+    with Wrapper(python(job)) as wrapper:
+        for _ in range(50):
+            grant = pause("map")
+            assert wrapper.is_frozen(), (grant, wrapper.threads())
+            release(grant)
+
+
+@case
+def a_job_that_someone_else_continues_is_frozen_again():
+    with Wrapper(python("ready(); time.sleep(99)")) as wrapper:
+        grant = pause("map")
+        os.kill(min(wrapper.threads()), signal.SIGCONT)
+        eventually(wrapper.is_frozen)
+        assert release(grant) == "released" and wrapper.is_running()
