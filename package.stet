@@ -5,6 +5,6 @@ limits src/main.stet
   may run anything
   may read anything
   may listen on $--socket
-  may connect to $--socket
+  may connect to $--socket, args
   only src/launch may use exec.any_program
   only src/procfs may use system.any_path
