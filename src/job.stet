@@ -1,5 +1,6 @@
 // Freezes and thaws a tree of processes that may be forking and exiting all the while.
 import tasks
+import unix { SignalKind }
 import ./kernel { Kernel, Process, ProcessId }
 import ./locks { Inspection, Need, Snapshot }
 
@@ -23,24 +24,24 @@ pub type Job {
   // The job is every descendant of this process, which adopts its orphans and is never stopped.
   keeper: Int,
 
-  // The processes to continue, parents first. One that was already stopped isn't among them.
-  stopped_here: Set<ProcessId>,
+  // Parents come first. A process that a freeze found already stopped is left out.
+  to_continue: Set<ProcessId>,
 
   // The processes as the last inspection found them, if it succeeded and no thaw has followed.
   inspected: List<Process>? = none,
 }
 
-pub fn Job.new(keeper: Int) -> Job { Job { keeper, stopped_here: Set() } }
+pub fn Job.new(keeper: Int) -> Job { Job { keeper, to_continue: Set() } }
 
 // Freezes the job and finds what it has locked. `wanted` has the needs of each request. Whatever
 // the result, the job has to be thawed afterward.
 pub fn Job.inspect(edit self, wanted: [List<Need>], patience: Duration) -> Inspection {
   claim if result is :frozen(_) { Job.freeze returned _ }
-  claim before Job.snapshot(_, _, _) { last Job.freeze returned _ }
+  claim before take_snapshot(_, _) { last Job.freeze returned _ }
 
   @inspected = none
   processes = @freeze(patience) catch e { return :unconfirmed("{e}") }
-  snapshot = @snapshot(processes, wanted) catch e { return :unconfirmed("{e}") }
+  snapshot = take_snapshot(processes, wanted) catch e { return :unconfirmed("{e}") }
   @inspected = processes
   :frozen(snapshot)
 }
@@ -51,7 +52,7 @@ pub fn Job.is_undisturbed(self) -> Bool {
   processes.all(process => kernel.process(process.id.pid) == process) catch _ { false }
 }
 
-fn Job.snapshot(self, processes: [Process], wanted: [List<Need>]) -> Snapshot {
+fn take_snapshot(processes: [Process], wanted: [List<Need>]) -> Snapshot {
   var snapshot = Snapshot { locks: [], files: Map() }
   for process in processes { snapshot.locks.append(kernel.open_locks(process)) }
   for needs in wanted {
@@ -100,7 +101,7 @@ fn Job.stop_tree(edit self, patience: Duration) -> Pass {
 
   var pass = Pass {}, generation: List<Process> = [@find_keeper()]
   while not generation.is_empty() {
-    generation = @children_of(generation, edit pass.is_quiet)
+    generation = children_of(generation, edit pass.is_quiet)
     if not generation.all(process => process.is_still()) {
       pass.is_quiet = false
       generation = @stop_all(generation, patience)
@@ -118,7 +119,7 @@ fn Job.find_keeper(self) -> Process {
   keeper
 }
 
-fn Job.children_of(self, parents: [Process], edit is_quiet: Bool) -> List<Process> {
+fn children_of(parents: [Process], edit is_quiet: Bool) -> List<Process> {
   var children = List<Process>()
   for parent in parents {
     for pid in kernel.children(parent) {
@@ -138,31 +139,58 @@ fn Job.stop_all(edit self, take processes: List<Process>, patience: Duration) ->
   for process in processes {
     if process.is_still() { continue }
     Kernel.signal(process.id, :stop)
-    @stopped_here.add(process.id)
+    @to_continue.add(process.id)
   }
 
   deadline = Clock.monotonic() + patience
   loop {
     _ = tasks.sleep(poll_interval)
     is_last_look = Clock.monotonic() >= deadline
-    processes = processes.filter_map(process => @reread(process.id))
+    processes = processes.filter_map(process => reread(process.id))
     running = processes.first_where(process => not process.is_still()) else return processes
     if is_last_look { fail NotFrozen.wont_stop(running.label()) }
   }
 }
 
-fn Job.reread(self, id: ProcessId) -> Process? {
+fn reread(id: ProcessId) -> Process? {
   process = try kernel.process(id.pid)
   if process.id == id { process } else { none }
 }
 
-pub fn Job.is_thawed(self) -> Bool { @stopped_here.is_empty() }
+// Sends a signal to every process, and leaves the job frozen. They act on it at the next thaw, even
+// those that something else had stopped.
+pub fn Job.deliver(edit self, kind: SignalKind, patience: Duration) {
+  // This only keeps a new child from being missed. A job that won't freeze is signaled all the
+  // same.
+  _ = @freeze(patience) catch _ { [] }
+
+  for process in @list_processes() {
+    Kernel.signal(process.id, kind) catch e {
+      Log.line("lockpause: can't signal {e}")
+      continue
+    }
+
+    @to_continue.add(process.id)
+  }
+}
+
+fn Job.list_processes(self) -> List<Process> {
+  var pass = Pass {}, generation: List<Process> = [@find_keeper()]
+  while not generation.is_empty() {
+    generation = children_of(generation, edit pass.is_quiet)
+    pass.processes.extend(generation)
+  }
+
+  pass.processes
+}
+
+pub fn Job.is_thawed(self) -> Bool { @to_continue.is_empty() }
 
 // Continues children before their parents, so that no parent finds its child stopped.
 pub fn Job.thaw(edit self) {
   claim @is_thawed()
 
-  for id in reverse replace(edit @stopped_here, Set()).keys() {
+  for id in reverse replace(edit @to_continue, Set()).keys() {
     Kernel.signal(id, :cont) catch e { Log.line("lockpause: can't continue {e}") }
   }
 }

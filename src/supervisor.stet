@@ -1,4 +1,5 @@
 // Decides when the job is checked, kept frozen and let go.
+import unix { SignalKind }
 import ./job { Job }
 import ./kernel { Kernel }
 import ./requests { Answer, Book, Id, Request }
@@ -30,6 +31,19 @@ pub fn Supervisor.ask(edit self, id: Id, request: Request) {
 pub fn Supervisor.withdraw(edit self, id: Id) { @book.withdraw(id, Clock.monotonic()) }
 
 pub fn Supervisor.release(edit self, id: Id) -> Bool { @book.release(id, Clock.monotonic()) }
+
+// A signal doesn't cut a pause short. The job gets it when `step` next lets it run.
+pub fn Supervisor.forward(edit self, kind: SignalKind) {
+  claim Kernel.signal(kind: :cont) never called or kind is :cont
+
+  @job.deliver(kind, min_patience) catch e {
+    return Log.line("lockpause: can't signal the job: {e}")
+  }
+
+  if @book.is_paused() {
+    Log.line("lockpause: the job will get the signal when its pauses end")
+  }
+}
 
 pub fn Supervisor.close(edit self) -> List<Answer> { @book.close(Clock.monotonic()) }
 

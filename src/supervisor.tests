@@ -104,6 +104,20 @@ test "a check that fails doesn't end a pause, and grants no more" {
   expect supervisor.release(1)
 }
 
+test "a forwarded signal reaches every process, and doesn't end a pause" {
+  child = World.fork(leader_pid)
+  World.set_state(child, :stopped)
+  var supervisor = new_supervisor()
+  supervisor.ask(1, request(1, hold: 1s))
+  _ = supervisor.run_for(10ms)
+
+  supervisor.forward(:term)
+  _ = supervisor.run_for(500ms)
+  expect World.signals() == [(leader_pid, :stop), (leader_pid, :term), (child, :term)]
+  _ = supervisor.run_for(500ms)
+  expect is_running()
+}
+
 type File = Int where 1 <= it <= 3
 
 type Event =

@@ -1,6 +1,7 @@
 // The wrapper's event loop, which runs for as long as the job does.
 import exec
 import io
+import sockets { SignalQueue }
 import tasks
 import ./control { Control }
 import ./launch
@@ -13,18 +14,36 @@ pub fn run(socket: Path, slice: Duration, program: Setting, arguments: [Text]) -
   var control = Control.listen(socket)
   (child, job) = launch.start(program, arguments)
   var supervisor = Supervisor.new(job, slice)
+  exit_code = sockets.receive_signals([:term, :int, :hup, :quit, :tstp], signals => {
+    serve(edit control, edit supervisor, child, signals)
+  })
+
+  control.send_answers(supervisor.close())
+  control.close()
+  summary = report.total_lines(supervisor.book.totals.longest_first())
+  if not summary.is_empty() { io.print_error("lockpause: {summary.trim_end()}") }
+  exit_code
+}
+
+fn serve(
+  edit control: Control,
+  edit supervisor: Supervisor,
+  child: exec.Child,
+  signals: SignalQueue,
+) -> u8 {
   loop {
     idle_time = supervisor.idle_time()
-    (_, end, _) =
-      tasks.race(() => control.wait(), () => exec.wait_for_end(child), () => tasks.sleep(idle_time))
+    (_, end, signal, _) = tasks.race(
+      () => control.wait(),
+      () => exec.wait_for_end(child),
+      () => signals.next(),
+      () => tasks.sleep(idle_time),
+    )
 
-    if exit_code_of(end) is some(exit_code) {
-      control.send_answers(supervisor.close())
-      control.close()
-      summary = report.total_lines(supervisor.book.totals.longest_first())
-      if not summary.is_empty() { io.print_error("lockpause: {summary.trim_end()}") }
-      return exit_code
-    }
+    if exit_code_of(end) is some(exit_code) { return exit_code }
+
+    // Ctrl-Z is ignored, since a suspended wrapper couldn't end a pause.
+    if signal is some(kind) and kind is not :tstp { supervisor.forward(kind) }
 
     control.serve(edit supervisor)
     control.send_answers(supervisor.step())
