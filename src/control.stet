@@ -10,6 +10,10 @@ import ./supervisor { Supervisor }
 // This is several times what a command line can hold.
 const max_call_bytes = 16 << 20
 
+// Calls are gathered until there's a gap this long, or for at most `max_gathering`.
+const burst_gap = 200us
+const max_gathering = 50ms
+
 pub type Control {
   listener: net.Conn,
 
@@ -41,8 +45,20 @@ pub fn Control.listen(socket: Path) -> Control {
 // Sends replies, and returns once `serve` has something to do. Canceling it loses nothing.
 pub fn Control.wait(edit self) { @connections.wait_and_accept([@listener.id()]) }
 
+// A wait accepts only one connection. So this takes in the rest of a burst too, which can then
+// share one check of the job.
 pub fn Control.serve(edit self, edit supervisor: Supervisor) {
+  deadline = Clock.monotonic() + max_gathering
+  while @handle_events(edit supervisor) and Clock.monotonic() < deadline {
+    tasks.limit_waits(burst_gap, () => @wait())
+  }
+}
+
+// Returns whether there were any.
+fn Control.handle_events(edit self, edit supervisor: Supervisor) -> Bool {
+  var were_any = false
   while @connections.next() is some(event) {
+    were_any = true
     match take event {
       :accepted(connection, _) => {
         if @connections.add(@next_id, take connection) { @partial_calls[@next_id] = [] }
@@ -56,6 +72,8 @@ pub fn Control.serve(edit self, edit supervisor: Supervisor) {
       :writable(_) => {}
     }
   }
+
+  were_any
 }
 
 fn Control.receive(edit self, id: Id, bytes: [u8], edit supervisor: Supervisor) {
