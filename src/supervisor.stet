@@ -45,7 +45,11 @@ pub fn Supervisor.forward(edit self, kind: SignalKind) {
   }
 }
 
-pub fn Supervisor.close(edit self) -> List<Answer> { @book.close(Clock.monotonic()) }
+// Call this once the job has ended. It returns the last answers to send.
+pub fn Supervisor.close(edit self) -> List<Answer> {
+  @job.thaw()  // If the keeper was killed, some processes may have outlived it.
+  @book.close(Clock.monotonic())
+}
 
 // How long `step` has nothing to do, unless a request comes or goes.
 pub fn Supervisor.idle_time(self) -> Duration {

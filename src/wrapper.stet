@@ -1,6 +1,7 @@
 // The wrapper's event loop, which runs for as long as the job does.
 import exec
 import io
+import serving
 import sockets { SignalQueue }
 import tasks
 import ./control { Control }
@@ -13,6 +14,10 @@ pub fn run(socket: Path, slice: Duration, program: Setting, arguments: [Text]) -
   // The socket comes first, so that a second wrapper fails before it starts a second job.
   var control = Control.listen(socket)
   (child, job) = launch.start(program, arguments)
+
+  // With this, a log that nobody reads can't block the loop while the job is frozen. It has to come
+  // after the launch, or the job would lose most of its environment.
+  _serving = serving.begin()
   var supervisor = Supervisor.new(job, slice)
   exit_code = sockets.receive_signals([:term, :int, :hup, :quit, :tstp], signals => {
     serve(edit control, edit supervisor, child, signals)

@@ -79,11 +79,11 @@ def status():
 class Wrapper:
     """A wrapper around a job, which creates the file `ready` once the test may begin."""
 
-    def __init__(self, job):
+    def __init__(self, job, stderr=None):
         self.mark = f"JOB_FOLDER={os.getcwd()}"
         with open("log", "w") as log:
             command = [PROGRAM, "run", "--socket", "job.sock", "env", self.mark, *job]
-            self.process = subprocess.Popen(command, stdin=subprocess.DEVNULL, stderr=log)
+            self.process = subprocess.Popen(command, stdin=subprocess.DEVNULL, stderr=stderr or log)
 
     def __enter__(self):
         try:

@@ -1,5 +1,5 @@
 #!/usr/bin/env python3
-"""What becomes of the job when the wrapper is signaled."""
+"""What becomes of the job when the wrapper is signaled, killed or held up."""
 from harness import *
 
 JOB_WITH_DAEMON = shell("(setsid sleep 99 &); trap 'exit 5' TERM; sleep 99 & touch ready; wait")
@@ -39,3 +39,20 @@ def a_killed_wrapper_leaves_nothing_frozen():
         assert pause("routes")["type"] == "granted"
         wrapper.process.kill()
         eventually(lambda: not wrapper.threads() and can_flock("map"))
+
+
+@case
+def a_killed_keeper_leaves_nothing_frozen():
+    with Wrapper(shell("setsid sh -c 'touch ready; exec sleep 2'; true")) as wrapper:
+        assert pause("map")["type"] == "granted"
+        pid = wrapper.process.pid
+        os.kill(int(open(f"/proc/{pid}/task/{pid}/children").read()), signal.SIGKILL)
+        eventually(lambda: not wrapper.threads())
+
+
+@case
+def a_full_log_does_not_keep_a_pause_from_expiring():
+    job = "os.write(2, b'x' * fcntl.fcntl(2, fcntl.F_GETPIPE_SZ)); ready(); time.sleep(99)"
+    with Wrapper(python(job), stderr=subprocess.PIPE) as wrapper:
+        assert pause("map", hold_ms=50)["type"] == "granted"
+        eventually(wrapper.is_running)
