@@ -7,9 +7,9 @@ import ./requests { Answer, Book, Id, Request }
 // How often a paused job is looked at again.
 const watch_interval = 100ms
 
-// The bounds on how long a check waits for a process to stop. No request is handled meanwhile.
-const min_patience = 100ms
-const max_patience = 1s
+// How long a check waits for a process to stop. No request is handled meanwhile. A process needs
+// the CPU to stop, which on a busy machine can take some hundreds of milliseconds.
+const patience = 1s
 
 // `slice` is about how long the job runs between checks while requests wait.
 pub type Supervisor {
@@ -36,9 +36,7 @@ pub fn Supervisor.release(edit self, id: Id) -> Bool { @book.release(id, Clock.m
 pub fn Supervisor.forward(edit self, kind: SignalKind) {
   claim Kernel.signal(kind: :cont) never called or kind is :cont
 
-  @job.deliver(kind, min_patience) catch e {
-    return Log.line("lockpause: can't signal the job: {e}")
-  }
+  @job.deliver(kind, patience) catch e { return Log.line("lockpause: can't signal the job: {e}") }
 
   if @book.is_paused() {
     Log.line("lockpause: the job will get the signal when its pauses end")
@@ -66,7 +64,7 @@ pub fn Supervisor.step(edit self) -> List<Answer> {
   for id in @book.expire(started) { Log.line("lockpause: pause {id} expired") }
 
   is_check_due = started >= @next_check
-  var answers: List<Answer> = if is_check_due { @check(started) } else { [] }
+  var answers: List<Answer> = if is_check_due { @check() } else { [] }
   now = Clock.monotonic()
   answers.append(@book.refuse_overdue(now))
 
@@ -82,18 +80,17 @@ pub fn Supervisor.step(edit self) -> List<Answer> {
   answers
 }
 
-fn Supervisor.check(edit self, now: MonotonicTime) -> List<Answer> {
+fn Supervisor.check(edit self) -> List<Answer> {
   // A grant never rests on an earlier check.
   claim before Book.grant_safe(_, used, _) {
     last Job.inspect returned found and identical(found, used)
   }
 
-  deadline = @book.next_deadline() else return []
-  if @book.waiters.is_empty() and @job.is_undisturbed() { return [] }
+  if @book.waiters.is_empty() and (not @book.is_paused() or @job.is_undisturbed()) { return [] }
 
   wanted =
     @book.waiters.map(waiter => waiter.request.needs) + @book.grants.map(grant => grant.needs)
-  inspection = @job.inspect(wanted, (deadline - now).clamp(min_patience, max_patience))
+  inspection = @job.inspect(wanted, patience)
   for id in @book.revoke_blocked(inspection) {
     Log.line("lockpause: pause {id} is revoked, since the job now locks a file that it needs")
   }

@@ -74,7 +74,7 @@ test "a job that won't stop gets the request refused, and runs on" {
   World.set_flaw(World.fork(leader_pid), :stuck_on_disk)
   var supervisor = new_supervisor()
   supervisor.ask(1, request(1, wait: 300ms))
-  [answer] = supervisor.run_for(310ms) else panic("expected one answer")
+  [answer] = supervisor.run_for(patience + 10ms) else panic("expected one answer")
   expect answer.refusal == :timed_out and is_running()
   expect answer.waits.map(wait => wait.detail) == ["job (pid 4) hasn't stopped"]
 }
