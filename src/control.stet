@@ -23,6 +23,9 @@ pub type Control {
 
   // What has arrived on each connection whose line isn't complete yet.
   partial_calls: Map<Id, List<u8>>,
+
+  // Replies wait here for the supervisor's next step, so that "released" comes after the thaw.
+  replies: List<(Id, Reply)> = [],
 }
 
 pub fn Control.listen(socket: Path) -> Control {
@@ -67,7 +70,7 @@ fn Control.handle_events(edit self, edit supervisor: Supervisor) -> Bool {
       :data(id, bytes) => @receive(id, bytes, edit supervisor)
       :read_closed(id) | :closed(id, _) => {
         supervisor.withdraw(id)
-        @hang_up(id)
+        if not @replies.any(pending => pending.0 == id) { @hang_up(id) }
       }
       :writable(_) => {}
     }
@@ -98,14 +101,17 @@ fn Control.dispatch(edit self, id: Id, line: [u8], edit supervisor: Supervisor) 
   }
 }
 
+fn Control.reply(edit self, id: Id, take reply: Reply) { @replies.push((id, reply)) }
+
+// Sends these answers, and the replies to the calls that have been served.
 pub fn Control.send_answers(edit self, answers: [Answer]) {
   for answer in answers { @reply(answer.id, protocol.reply_for(answer)) }
-}
 
-fn Control.reply(edit self, id: Id, reply: Reply) {
-  // A connection's first send is never refused as full, so this only fails if the caller has gone.
-  _ = @connections.send(id, "{json.encode(reply)}\n")
-  @hang_up(id)
+  for (id, reply) in replace(edit @replies, []) {
+    // A first send is never refused as full, so this only fails if the caller has gone.
+    _ = @connections.send(id, "{json.encode(reply)}\n")
+    @hang_up(id)
+  }
 }
 
 fn Control.hang_up(edit self, id: Id) {

@@ -69,6 +69,7 @@ def careless_callers_hold_nobody_up():
         endless.sendall(b" " * ((16 << 20) + 1))
         assert receive(endless) == {"type": "invalid", "message": "the call is too long"}
         slow.sendall(b'"status"}\n')
+        slow.shutdown(socket.SHUT_WR)
         assert receive(slow)["type"] == "status"
 
 
