@@ -4,8 +4,10 @@ import io
 import system
 import unix { SignalKind }
 import ./kernel { Kernel, Process, ProcessId, State, Thread }
-import ./lock_lines
+import ./lock_lines { LockLine }
 import ./locks { FileId, Lock, Lookup }
+
+const max_table_reads = 8
 
 pub data Procfs {}
 
@@ -86,11 +88,24 @@ fn read_open_locks(process: Process) -> List<Lock> {
 
 fn read_listed_locks(processes: [Process]) -> List<Lock> {
   holders = Map.of(processes, process => (process.id.pid, process.label()))
-  path: Path = "/proc/locks"
-  lines = lock_lines.in_table(io.read_text(path)) else fail io.error(path, :invalid)
-  lines.filter_map(line => {
+  read_lock_table().filter_map(line => {
     Lock { file: line.file, kind: line.kind, mode: line.mode, holder: try holders.get(line.pid) }
   })
+}
+
+// The table comes a page at a time, and a line is skipped if another program unlocks an earlier one
+// between pages. So read it until it repeats, and keep all that any reading had.
+fn read_lock_table() -> Set<LockLine> {
+  path: Path = "/proc/locks"
+  var lines = Set<LockLine>(), previous = ""
+  for _ in 0..max_table_reads {
+    listing = io.read_text(path)
+    if listing == previous { break }
+    lines.extend(lock_lines.in_table(listing) else fail io.error(path, :invalid))
+    previous = listing
+  }
+
+  lines
 }
 
 // This never opens the file, which could block or break a lease.
