@@ -18,3 +18,24 @@
 5. Every request is answered: granted at the first check that finds nothing in its way, or else
    refused when its wait is over.
 6. I'm told which locks kept me waiting, and for how long.
+
+## Other rules
+- Locks conflict whatever their kinds and byte ranges, unless both sides only read. A lease always
+  counts as exclusive. Locks held outside the job are ignored.
+- Every request gets at least one check, even with `--wait 0s`. A check that's under way is finished
+  first, so an answer can come after the wait is over. A check gives each generation of processes
+  up to a second to stop.
+- Between checks the job runs for half to one and a half times `--slice`, or times the length of the
+  last check if that's longer. A new request is checked at once.
+- A hold counts from the grant, and outlives the caller's connection. To extend it, ask again before
+  releasing. A caller that hangs up while waiting withdraws its request.
+- A paused job is looked at every 100 ms, so one that something else continues may run for that
+  long. A revoked grant is logged, and its release answers `not_held`.
+- Locks that are held together are each charged all of that time, so waits can add up to more than
+  the whole. The totals count a request once it's answered or withdrawn.
+- A process that was already stopped stays stopped after a pause.
+- The wrapper runs until the job's last process exits, and leaves its socket file for the next run
+  to replace. The job's input is /dev/null in place of a terminal.
+- SIGTERM, SIGINT, SIGHUP and SIGQUIT go to every process of the job, and take effect once no pause
+  is held. SIGTSTP is ignored. If the wrapper is killed, so is the job.
+- A call on the socket may be up to 16 MiB, and callers beyond 10,000 at once wait to be accepted.
