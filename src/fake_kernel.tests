@@ -2,7 +2,7 @@
 import io
 import unix { SignalKind }
 import ./kernel { Kernel, Process, ProcessId, State, Thread }
-import ./locks { Lock, Lookup }
+import ./locks { Lock, Lookup, Mode }
 import ./samples
 
 pub const keeper_pid = 2
@@ -20,8 +20,9 @@ pub type Table {
   next_pid: Int,
   steps: List<Step> = [],
   locks: List<(Int, Lock)> = [],
-  hides_descriptors: Bool = false,
+  without_descriptors: Set<Int> = Set(),
   sent: List<(Int, SignalKind)> = [],
+  listings: Int = 0,
 }
 
 pub fn Table.new() -> Table {
@@ -36,10 +37,12 @@ pub shared port World = Table {
   plan,
   pids,
   signals,
+  listing_count,
   look,
   list,
   send,
   lock,
+  lock_as,
   unlock,
   hide_descriptors,
   locks_of,
@@ -55,13 +58,19 @@ pub fn Table.set_state(edit self, pid: Int, state: State) { @entries[pid].state 
 pub fn Table.set_flaw(edit self, pid: Int, flaw: Flaw?) { @entries[pid].flaw = flaw }
 pub fn Table.plan(edit self, steps: [Step]) { @steps = steps.reversed() }
 pub fn Table.signals(self) -> List<(Int, SignalKind)> { @sent }
+pub fn Table.listing_count(self) -> Int { @listings }
 
-pub fn Table.lock(edit self, pid: Int, file: Int) { @locks.push((pid, samples.lock(file))) }
+pub fn Table.lock(edit self, pid: Int, file: Int) { @lock_as(pid, file, :exclusive) }
+
+pub fn Table.lock_as(edit self, pid: Int, file: Int, mode: Mode) {
+  @locks.push((pid, samples.lock(file, mode)))
+}
+
 pub fn Table.unlock(edit self, pid: Int) { @locks.retain(held => held.0 != pid) }
-pub fn Table.hide_descriptors(edit self) { @hides_descriptors = true }
+pub fn Table.hide_descriptors(edit self, pid: Int) { @without_descriptors.add(pid) }
 
 pub fn Table.locks_of(self, pid: Int, by_descriptor: Bool) -> List<Lock> {
-  if by_descriptor and @hides_descriptors { return [] }
+  if by_descriptor and @without_descriptors.has(pid) { return [] }
   @locks.filter(held => held.0 == pid).map(held => held.1)
 }
 
@@ -115,6 +124,7 @@ pub fn Table.look(edit self, pid: Int) -> Process? {
 
 pub fn Table.list(edit self, parent: Int) -> List<Int> {
   @advance()
+  @listings += 1
   @entries.keys().filter(pid => @entries[pid].parent == parent)
 }
 

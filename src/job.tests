@@ -67,8 +67,9 @@ test "no process escapes, however the job forks and exits" (steps: List<Step>) {
 }
 
 test "a grandchild's lock is found, even if no descriptor shows it" {
-  World.lock(World.fork(World.fork(leader_pid)), 1)
-  if each(false, true) { World.hide_descriptors() }
+  grandchild = World.fork(World.fork(leader_pid))
+  World.lock(grandchild, 1)
+  if each(false, true) { World.hide_descriptors(grandchild) }
   var job = new_job()
   inspection = job.inspect([[need(1)]], 1s)
   expect inspection.obstacles([need(1)]).map(obstacle => obstacle.cause) == [lock_on(1)]

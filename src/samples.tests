@@ -11,8 +11,8 @@ pub fn lock(number: Int, mode: Mode = :exclusive) -> Lock {
   Lock { file: file(number), kind: :flock, mode, holder: "indexer" }
 }
 
-pub fn lock_on(number: Int) -> Cause {
-  :lock(NamedLock { path: "/{number}", kind: :flock, mode: :exclusive })
+pub fn lock_on(number: Int, mode: Mode = :exclusive) -> Cause {
+  :lock(NamedLock { path: "/{number}", kind: :flock, mode })
 }
 
 // A frozen job with these locks, on a machine that has the files 1 to 3.

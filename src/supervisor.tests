@@ -117,54 +117,3 @@ test "a forwarded signal reaches every process, and doesn't end a pause" {
   _ = supervisor.run_for(500ms)
   expect is_running()
 }
-
-type File = Int where 1 <= it <= 3
-
-type Event =
-  | ask(file: File, wait_ms: u8, hold_ms: u8)
-  | release_oldest
-  | job_locks(File)
-  | job_unlocks
-  | pass(ms: u8)
-
-// A grant as its caller knows it.
-data Promise { id: Id, file: File, until: MonotonicTime }
-
-test "every promise is kept, whatever the callers and the job do" (events: List<Event>) {
-  worker = World.fork(leader_pid)
-  var supervisor = new_supervisor(), locked = Set<Int>()
-  var unanswered = Map<Id, Promise>(), promises = List<Promise>()
-  for id, event in events + [:pass(255), :pass(255), :pass(255)] {
-    var elapsed = 0s
-    match event {
-      :ask(file, wait_ms, hold_ms) => {
-        hold = 1ms * (Int(hold_ms) + 1)
-        unanswered[id] = Promise { id, file, until: Clock.monotonic() + hold }
-        supervisor.ask(id, request(file, 1ms * Int(wait_ms), hold))
-      }
-      :release_oldest => if not promises.is_empty() {
-        expect supervisor.release(promises.remove(0).id)
-      }
-      :job_locks(file) => if is_running() and locked.add(file) { World.lock(worker, file) }
-      :job_unlocks => if is_running() {
-        locked.clear()
-        World.unlock(worker)
-      }
-      :pass(ms) => elapsed = 1ms * Int(ms)
-    }
-
-    for answer in supervisor.run_for(elapsed) {
-      asked = unanswered.swap_remove(answer.id) else panic("answered twice")
-      if answer.refusal is none {
-        promises.push(Promise { ..asked, until: asked.until + answer.waited })
-      }
-    }
-
-    now = Clock.monotonic()
-    promises.retain(promise => now < promise.until)
-    expect if promises.is_empty() { is_running() } else { is_frozen() }
-    expect not promises.any(promise => locked.has(promise.file))
-  }
-
-  expect unanswered.is_empty() and is_running()
-}

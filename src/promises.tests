@@ -1,0 +1,245 @@
+// Runs the supervisor beside a plain model of the rules in NOTES.md, on drawn events. The model
+// learns only when the job was checked, and works out every answer from that.
+import sim
+import tasks
+import ./fake_kernel { FakeKernel, Table, World, keeper_pid, leader_pid }
+import ./job { Job }
+import ./locks { Cause, Mode }
+import ./requests { Answer, Id, Refusal, Request }
+import ./samples { lock_on, need }
+import ./supervisor { Supervisor }
+import ./kernel { Kernel }
+
+with World = Table.new(), Kernel = FakeKernel {}
+
+const slice = 10ms
+const watch_interval = 100ms
+
+// A simulated sleep takes at least 1ms, and each of the job's three generations needs one to stop.
+const check_time = 3ms
+
+type File = Int where 1 <= it <= 3
+data Use { file: File, mode: Mode }
+type Uses = List<Use> where 1 <= it.size <= 3
+
+type Event =
+  | ask(uses: Uses, wait_ms: u8, hold_ms: u8)
+  | hang_up(choice: u8)
+  | release(choice: u8)
+  | job_locks(Use)
+  | job_unlocks(File)
+  | continue_from_outside
+  | pass(ms: u8)
+
+data Caller { id: Id, uses: Uses, asked: MonotonicTime, deadline: MonotonicTime, hold: Duration }
+
+data Promise { id: Id, uses: Uses, until: MonotonicTime }
+
+data Outcome { refusal: Refusal?, waited: Duration }
+
+fn outcome_of(answer: Answer) -> Outcome {
+  Outcome { refusal: answer.refusal, waited: answer.waited }
+}
+
+type Model {
+  callers: List<Caller> = [],
+  promises: List<Promise> = [],
+  held: Map<Int, Mode> = Map(),
+  ids: List<Id> = [],
+
+  // When the next check has to start by, if anyone is waiting for it.
+  check_by: MonotonicTime = MonotonicTime.distant_future(),
+
+  // When something else continued the paused job, if it hasn't been checked since.
+  continued: MonotonicTime? = none,
+}
+
+fn Model.blockers(self, uses: [Use]) -> Set<Cause> {
+  var found = Set<Cause>()
+  for use in uses {
+    mode = @held.get(use.file) else continue
+    if (mode, use.mode) != (:shared, :shared) { found.add(lock_on(use.file, mode)) }
+  }
+
+  found
+}
+
+// The latest time for the next step.
+fn Model.due(self) -> MonotonicTime {
+  var times = @promises.map(promise => promise.until) + @callers.map(caller => caller.deadline)
+  if not @callers.is_empty() { times.push(@check_by) }
+  if @continued is some(since) { times.push(since + watch_interval) }
+  times.min() else MonotonicTime.distant_future()
+}
+
+// Returns the answers that a step from `started` to `now` has to give.
+fn Model.step(
+  edit self,
+  started: MonotonicTime,
+  now: MonotonicTime,
+  has_checked: Bool,
+) -> Map<Id, Outcome> {
+  var outcomes = Map<Id, Outcome>()
+  @promises.retain(promise => started < promise.until)
+  if has_checked {
+    @continued = none
+    @promises = @promises.filter(promise => @blockers(promise.uses).is_empty())
+    for caller in copy @callers {
+      if not @blockers(caller.uses).is_empty() { continue }
+      @promises.push(Promise { id: caller.id, uses: caller.uses, until: now + caller.hold })
+      outcomes[caller.id] = @finish(caller.id, none, now)
+    }
+  }
+
+  refusal: Refusal = if @promises.is_empty() { :timed_out } else { :paused_for_others }
+  for caller in copy @callers {
+    if now >= caller.deadline { outcomes[caller.id] = @finish(caller.id, refusal, now) }
+  }
+
+  outcomes
+}
+
+fn Model.finish(edit self, id: Id, refusal: Refusal?, now: MonotonicTime) -> Outcome {
+  caller = @callers.remove(@callers.find_where(each => each.id == id) else panic("it's waiting"))
+  Outcome { refusal, waited: now - caller.asked }
+}
+
+// Any id that has been asked for, newest first, whatever has become of it.
+fn Model.pick(self, choice: u8) -> Id? {
+  if @ids.is_empty() { none } else { @ids.reversed()[Int(choice) % @ids.size] }
+}
+
+type Run {
+  supervisor: Supervisor,
+  model: Model = Model {},
+
+  // File n is locked by workers[n - 1].
+  workers: List<Int>,
+
+  // The wrapper's loop steps after each burst of calls, and otherwise only when it's asked to.
+  has_calls: Bool = false,
+  was_paused: Bool = false,
+}
+
+// No descriptor shows the job's locks on the `mapped` files.
+fn Run.new(mapped: [File]) -> Run {
+  sim.set_max_delay(0ms)  // The model expects each deadline to be met.
+  child = World.fork(leader_pid)
+  workers: List<Int> = [leader_pid, child, World.fork(child)]
+  for file in mapped { World.hide_descriptors(workers[file - 1]) }
+  Run { supervisor: Supervisor.new(Job.new(keeper_pid), slice), workers }
+}
+
+fn Run.can_run(self, file: File) -> Bool { World.pids(:active).has(@workers[file - 1]) }
+
+fn Run.apply(edit self, event: Event) {
+  now = Clock.monotonic()
+  if event is :ask(_, _, _) | :hang_up(_) | :release(_) { @has_calls = true }
+  match event {
+    :ask(uses, wait_ms, hold_ms) => {
+      (id, wait, hold) = (@model.ids.size, 1ms * Int(wait_ms), 1ms * (Int(hold_ms) + 1))
+      @supervisor.ask(id, Request { needs: uses.map(use => need(use.file, use.mode)), wait, hold })
+      @model.ids.push(id)
+      @model.callers.push(Caller { id, uses, asked: now, deadline: now + wait, hold })
+      @model.check_by = now
+    }
+    :hang_up(choice) => {
+      id = @model.pick(choice) else return
+      @supervisor.withdraw(id)
+      if @model.callers.any(caller => caller.id == id) { _ = @model.finish(id, none, now) }
+    }
+    :release(choice) => {
+      id = @model.pick(choice) else return
+      is_held = @model.promises.any(promise => promise.id == id and now < promise.until)
+      expect @supervisor.release(id) == is_held
+      @model.promises.retain(promise => promise.id != id)
+    }
+    :job_locks(use) => if @can_run(use.file) {
+      World.unlock(@workers[use.file - 1])
+      World.lock_as(@workers[use.file - 1], use.file, use.mode)
+      @model.held[use.file] = use.mode
+    }
+    :job_unlocks(file) => if @can_run(file) {
+      World.unlock(@workers[file - 1])
+      @model.held.swap_remove(file)
+    }
+    :continue_from_outside => if @was_paused {
+      for pid in @workers[1..] { World.set_state(pid, :active) }
+      @model.continued = @model.continued else now
+    }
+    :pass(ms) => @pass(1ms * Int(ms))
+  }
+}
+
+fn Run.pass(edit self, duration: Duration) {
+  end = Clock.monotonic() + duration
+  if replace(edit @has_calls, false) { @step() }
+  loop {
+    (now, idle_time) = (Clock.monotonic(), @supervisor.idle_time())
+    expect now + idle_time <= max(@model.due(), now)
+    if now + idle_time > end { break }
+    _ = tasks.sleep(idle_time)
+    @step()
+  }
+
+  _ = tasks.sleep(end - Clock.monotonic())
+}
+
+fn Run.step(edit self) {
+  (started, listings, sent) = (Clock.monotonic(), World.listing_count(), World.signals().size)
+  answers = @supervisor.step()
+  (now, has_checked) = (Clock.monotonic(), World.listing_count() > listings)
+  expect now - started <= check_time
+  expect has_checked or @model.callers.is_empty() or started < @model.check_by
+
+  expected = @model.step(started, now, has_checked)
+  expect answers.size == expected.size
+  expect Map.of(answers, answer => (answer.id, outcome_of(answer))) == expected
+
+  is_paused = not @model.promises.is_empty()
+  if is_paused {
+    expect World.signals()[sent..].all(signal => signal.1 is :stop)
+    if @model.continued is none {
+      expect World.pids(:active).is_empty()
+      expect @model.promises.all(promise => @model.blockers(promise.uses).is_empty())
+    }
+  } else {
+    expect World.pids(:stopped).is_empty()
+    @model.continued = none
+  }
+
+  if has_checked or is_paused != @was_paused {
+    @model.check_by = now + if is_paused { watch_interval } else { slice * 3 / 2 }
+  }
+
+  @was_paused = is_paused
+}
+
+// Returns once every wait and hold is over.
+fn play(events: [Event], mapped: [File]) {
+  var run = Run.new(mapped)
+  for event in events { run.apply(event) }
+  run.pass(600ms)
+  expect run.model.callers.is_empty() and run.model.promises.is_empty()
+  expect World.pids(:stopped).is_empty() and run.supervisor.idle_time() == forever
+}
+
+// Each round changes the job's locks, makes a request, and then lets anything happen. A plain list
+// of events seldom has a request that waits.
+data Round { lock: Use, uses: Uses, wait_ms: u8, hold_ms: u8, pause_ms: u8, then: List<Event> }
+
+fn events_of(round: Round) -> List<Event> {
+  start: List<Event> = [
+    :job_locks(round.lock),
+    :ask(round.uses, round.wait_ms, round.hold_ms),
+    :pass(round.pause_ms),
+  ]
+  start + round.then
+}
+
+test "every promise is kept, whatever the callers and the job do" (
+  rounds: List<Round>,
+  mapped: List<File>,
+) {
+  play(rounds.flat_map(events_of), mapped)
+}
