@@ -32,7 +32,9 @@
 - A paused job is looked at every 100 ms, so one that something else continues may run for that
   long. A revoked grant is logged, and its release answers `not_held`.
 - Locks that are held together are each charged all of that time, so waits can add up to more than
-  the whole. The totals count a request once it's answered or withdrawn.
+  the whole. The totals count a request once it's answered or withdrawn. The time up to the end of
+  a request's first check is charged to no lock. Nor is a lock that no descriptor shows charged
+  while other locks already block every request.
 - A process that was already stopped stays stopped after a pause.
 - The wrapper runs until the job's last process exits, and leaves its socket file for the next run
   to replace. The job's input is /dev/null in place of a terminal.

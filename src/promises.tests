@@ -8,6 +8,7 @@ import ./locks { Cause, Mode }
 import ./requests { Answer, Id, Refusal, Request }
 import ./samples { lock_on, need }
 import ./supervisor { Supervisor }
+import ./waits { Wait }
 import ./kernel { Kernel }
 
 with World = Table.new(), Kernel = FakeKernel {}
@@ -31,14 +32,43 @@ type Event =
   | continue_from_outside
   | pass(ms: u8)
 
-data Caller { id: Id, uses: Uses, asked: MonotonicTime, deadline: MonotonicTime, hold: Duration }
+data Caller {
+  id: Id,
+  uses: Uses,
+  asked: MonotonicTime,
+  deadline: MonotonicTime,
+  hold: Duration,
+
+  // What each check found in its way, and when.
+  checks: List<(MonotonicTime, Set<Cause>)> = [],
+}
+
+// What a check finds is charged until the next check, or until `end`.
+fn Caller.waits(self, end: MonotonicTime) -> Map<Cause, Duration> {
+  var charged = Map<Cause, Duration>()
+  for index, (from, causes) in @checks {
+    until = @checks.get(index + 1)?.0 else end
+    for cause in causes { charged.get_or_insert(cause, 0s) += until - from }
+  }
+
+  charged
+}
 
 data Promise { id: Id, uses: Uses, until: MonotonicTime }
 
-data Outcome { refusal: Refusal?, waited: Duration }
+data Outcome { refusal: Refusal?, waited: Duration, waits: Map<Cause, Duration> }
+
+fn by_cause(waits: [Wait]) -> Map<Cause, Duration> {
+  expect waits.map(wait => -wait.waited).is_sorted()
+  expect waits.all(wait => wait.detail == "indexer")
+  var charged = Map<Cause, Duration>()
+  for wait in waits { charged[wait.cause] = wait.waited }
+  expect charged.size == waits.size
+  charged
+}
 
 fn outcome_of(answer: Answer) -> Outcome {
-  Outcome { refusal: answer.refusal, waited: answer.waited }
+  Outcome { refusal: answer.refusal, waited: answer.waited, waits: by_cause(answer.waits) }
 }
 
 type Model {
@@ -46,6 +76,12 @@ type Model {
   promises: List<Promise> = [],
   held: Map<Int, Mode> = Map(),
   ids: List<Id> = [],
+
+  // No descriptor shows the job's locks on these files.
+  mapped: List<File>,
+
+  // The waits of each request that has been answered or withdrawn.
+  history: List<Map<Cause, Duration>> = [],
 
   // When the next check has to start by, if anyone is waiting for it.
   check_by: MonotonicTime = MonotonicTime.distant_future(),
@@ -62,6 +98,19 @@ fn Model.blockers(self, uses: [Use]) -> Set<Cause> {
   }
 
   found
+}
+
+fn Model.unmapped(self, uses: [Use]) -> List<Use> { uses.filter(use => not @mapped.has(use.file)) }
+
+// A check only looks for mapped locks if someone could otherwise have a pause.
+fn Model.note_check(edit self, now: MonotonicTime) {
+  wanted = @callers.map(caller => caller.uses) + @promises.map(promise => promise.uses)
+  finds_mapped = wanted.any(uses => @blockers(@unmapped(uses)).is_empty())
+  for index in 0..@callers.size {
+    uses = @callers[index].uses
+    found = if finds_mapped { @blockers(uses) } else { @blockers(@unmapped(uses)) }
+    @callers[index].checks.push((now, found))
+  }
 }
 
 // The latest time for the next step.
@@ -83,6 +132,7 @@ fn Model.step(
   @promises.retain(promise => started < promise.until)
   if has_checked {
     @continued = none
+    @note_check(now)
     @promises = @promises.filter(promise => @blockers(promise.uses).is_empty())
     for caller in copy @callers {
       if not @blockers(caller.uses).is_empty() { continue }
@@ -101,7 +151,8 @@ fn Model.step(
 
 fn Model.finish(edit self, id: Id, refusal: Refusal?, now: MonotonicTime) -> Outcome {
   caller = @callers.remove(@callers.find_where(each => each.id == id) else panic("it's waiting"))
-  Outcome { refusal, waited: now - caller.asked }
+  @history.push(caller.waits(now))
+  Outcome { refusal, waited: now - caller.asked, waits: caller.waits(now) }
 }
 
 // Any id that has been asked for, newest first, whatever has become of it.
@@ -111,7 +162,7 @@ fn Model.pick(self, choice: u8) -> Id? {
 
 type Run {
   supervisor: Supervisor,
-  model: Model = Model {},
+  model: Model,
 
   // File n is locked by workers[n - 1].
   workers: List<Int>,
@@ -121,13 +172,12 @@ type Run {
   was_paused: Bool = false,
 }
 
-// No descriptor shows the job's locks on the `mapped` files.
 fn Run.new(mapped: [File]) -> Run {
   sim.set_max_delay(0ms)  // The model expects each deadline to be met.
   child = World.fork(leader_pid)
   workers: List<Int> = [leader_pid, child, World.fork(child)]
   for file in mapped { World.hide_descriptors(workers[file - 1]) }
-  Run { supervisor: Supervisor.new(Job.new(keeper_pid), slice), workers }
+  Run { supervisor: Supervisor.new(Job.new(keeper_pid), slice), model: Model { mapped }, workers }
 }
 
 fn Run.can_run(self, file: File) -> Bool { World.pids(:active).has(@workers[file - 1]) }
@@ -195,6 +245,7 @@ fn Run.step(edit self) {
   expected = @model.step(started, now, has_checked)
   expect answers.size == expected.size
   expect Map.of(answers, answer => (answer.id, outcome_of(answer))) == expected
+  @expect_totals()
 
   is_paused = not @model.promises.is_empty()
   if is_paused {
@@ -213,6 +264,17 @@ fn Run.step(edit self) {
   }
 
   @was_paused = is_paused
+}
+
+fn Run.expect_totals(self) {
+  totals = @supervisor.book.totals.longest_first()
+  charged = by_cause(totals.map(total => total.wait))
+  expect charged.size == Set.of(@model.history.flat_map(waits => waits.keys())).size
+  for total in totals {
+    shares = @model.history.filter_map(waits => waits.get(total.wait.cause))
+    expect total.requests == shares.size
+    expect total.wait.waited.micros() == shares.sum(share => share.micros())
+  }
 }
 
 // Returns once every wait and hold is over.
