@@ -27,7 +27,8 @@ pub type Job {
   // Parents come first. A process that a freeze found already stopped is left out.
   to_continue: Set<ProcessId>,
 
-  // The processes as the last inspection found them, if it succeeded and no thaw has followed.
+  // The processes as the last inspection found them, if it succeeded and no other freeze has
+  // followed.
   inspected: List<Process>? = none,
 }
 
@@ -39,7 +40,6 @@ pub fn Job.inspect(edit self, wanted: [List<Need>], patience: Duration) -> Inspe
   claim if result is :frozen(_) { Job.freeze returned _ }
   claim before take_snapshot(_, _) { last Job.freeze returned _ }
 
-  @inspected = none
   processes = @freeze(patience) catch e { return :unconfirmed("{e}") }
   snapshot = take_snapshot(processes, wanted) catch e { return :unconfirmed("{e}") }
   @inspected = processes
@@ -84,6 +84,7 @@ pub fn Job.freeze(edit self, patience: Duration) -> List<Process> {
     }
   }
 
+  @inspected = none  // Stopping the job again would hide that it has run since.
   var previous = Pass { is_quiet: false }
   for _ in 0..max_passes {
     pass = @stop_tree(patience)

@@ -92,6 +92,18 @@ test "a job that someone else continues is frozen again, and only blocked grants
   expect supervisor.release(1)
 }
 
+test "forwarding a signal doesn't hide that the paused job was continued and took a lock" {
+  var supervisor = new_supervisor()
+  supervisor.ask(1, request(1))
+  _ = supervisor.run_for(10ms)
+
+  World.set_state(leader_pid, :active)
+  World.lock(leader_pid, 1)
+  supervisor.forward(:hup)
+  _ = supervisor.run_for(watch_interval)
+  expect not supervisor.release(1) and is_running()
+}
+
 test "a check that fails doesn't end a pause, and grants no more" {
   var supervisor = new_supervisor()
   supervisor.ask(1, request(1))
