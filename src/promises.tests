@@ -30,6 +30,7 @@ type Event =
   | job_locks(Use)
   | job_unlocks(File)
   | continue_from_outside
+  | forward_signal
   | pass(ms: u8)
 
 data Caller {
@@ -83,7 +84,8 @@ type Model {
   // The waits of each request that has been answered or withdrawn.
   history: List<Map<Cause, Duration>> = [],
 
-  // When the next check has to start by, if anyone is waiting for it.
+  // When the next check may start, and when it has to if anyone is waiting for it.
+  check_from: MonotonicTime = MonotonicTime.distant_past(),
   check_by: MonotonicTime = MonotonicTime.distant_future(),
 
   // When something else continued the paused job, if it hasn't been checked since.
@@ -184,13 +186,14 @@ fn Run.can_run(self, file: File) -> Bool { World.pids(:active).has(@workers[file
 
 fn Run.apply(edit self, event: Event) {
   now = Clock.monotonic()
-  if event is :ask(_, _, _) | :hang_up(_) | :release(_) { @has_calls = true }
+  if event is :ask(_, _, _) | :hang_up(_) | :release(_) | :forward_signal { @has_calls = true }
   match event {
     :ask(uses, wait_ms, hold_ms) => {
       (id, wait, hold) = (@model.ids.size, 1ms * Int(wait_ms), 1ms * (Int(hold_ms) + 1))
       @supervisor.ask(id, Request { needs: uses.map(use => need(use.file, use.mode)), wait, hold })
       @model.ids.push(id)
       @model.callers.push(Caller { id, uses, asked: now, deadline: now + wait, hold })
+      @model.check_from = now
       @model.check_by = now
     }
     :hang_up(choice) => {
@@ -217,6 +220,7 @@ fn Run.apply(edit self, event: Event) {
       for pid in @workers[1..] { World.set_state(pid, :active) }
       @model.continued = @model.continued else now
     }
+    :forward_signal => @supervisor.forward(:hup)
     :pass(ms) => @pass(1ms * Int(ms))
   }
 }
@@ -241,6 +245,7 @@ fn Run.step(edit self) {
   (now, has_checked) = (Clock.monotonic(), World.listing_count() > listings)
   expect now - started <= check_time
   expect has_checked or @model.callers.is_empty() or started < @model.check_by
+  expect not has_checked or started >= @model.check_from
 
   expected = @model.step(started, now, has_checked)
   expect answers.size == expected.size
@@ -260,6 +265,7 @@ fn Run.step(edit self) {
   }
 
   if has_checked or is_paused != @was_paused {
+    @model.check_from = if is_paused { now } else { now + slice / 2 }
     @model.check_by = now + if is_paused { watch_interval } else { slice * 3 / 2 }
   }
 

@@ -17,6 +17,9 @@ pub type Supervisor {
   job: Job,
   slice: Duration,
   next_check: MonotonicTime,
+
+  // Whether the last step ended with a grant in force.
+  was_paused: Bool = false,
 }
 
 pub fn Supervisor.new(take job: Job, slice: Duration) -> Supervisor {
@@ -70,13 +73,16 @@ pub fn Supervisor.step(edit self) -> List<Answer> {
 
   if @book.is_paused() {
     if is_check_due { @next_check = now + watch_interval }
-  } else if is_check_due or not @job.is_thawed() {
+  } else {
     @job.thaw()
 
     // A job that's slow to check still gets about half of the time, to reach its unlock.
-    @next_check = Clock.monotonic() + jittered(max(@slice, now - started))
+    if is_check_due or @was_paused {
+      @next_check = Clock.monotonic() + jittered(max(@slice, now - started))
+    }
   }
 
+  @was_paused = @book.is_paused()
   answers
 }
 

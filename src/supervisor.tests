@@ -129,3 +129,18 @@ test "a forwarded signal reaches every process, and doesn't end a pause" {
   _ = supervisor.run_for(500ms)
   expect is_running()
 }
+
+test "a stream of signals doesn't put off the next check" {
+  World.lock(leader_pid, 1)
+  var supervisor = new_supervisor(), answers = List<Answer>()
+  supervisor.ask(1, request(1))
+  expect supervisor.step().is_empty()
+
+  World.unlock(leader_pid)
+  for _ in 0..10 {
+    supervisor.forward(:hup)
+    answers.append(supervisor.run_for(1ms))
+  }
+
+  expect answers is [Answer { id: 1, refusal: none, .. }]
+}
