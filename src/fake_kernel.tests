@@ -11,7 +11,8 @@ pub const leader_pid = 3
 // Something that a running process does. The number picks the process.
 pub type Step = idle | fork(u8) | exit(u8) | exit_and_be_reaped(u8) | notice_signal(u8)
 
-pub type Flaw = stuck_on_disk | other_user
+// With :hides_thread, the process's thread is missing from each listing for as long as it runs.
+pub type Flaw = stuck_on_disk | other_user | hides_thread
 
 data Entry { parent: Int, state: State = :active, is_stopping: Bool = false, flaw: Flaw? = none }
 
@@ -84,7 +85,7 @@ fn Table.pick(self, choice: u8) -> Int? {
 }
 
 fn Entry.notice_signal(edit self) {
-  if @is_stopping and @state is :active and @flaw is none {
+  if @is_stopping and @state is :active and @flaw != :stuck_on_disk {
     @state = :stopped
     @is_stopping = false
   }
@@ -118,8 +119,13 @@ fn Table.advance(edit self) {
 pub fn Table.look(edit self, pid: Int) -> Process? {
   @advance()
   entry = try @entries.get(pid)
-  threads: List<Thread> = [Thread { id: pid, state: entry.state }]
-  Process { id: ProcessId { pid, start_time: 0 }, parent: entry.parent, name: "job", threads }
+  id = ProcessId { pid, start_time: 0 }
+  var threads = List<Thread>()
+  if entry.flaw != :hides_thread or entry.state is not :active {
+    threads.push(Thread { id: pid, state: entry.state })
+  }
+
+  Process { id, parent: entry.parent, name: "job", thread_count: 1, threads }
 }
 
 pub fn Table.list(edit self, parent: Int) -> List<Int> {

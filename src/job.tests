@@ -33,6 +33,13 @@ test "a process that doesn't stop is named, and the rest can be thawed" {
   expect World.pids(:stopped).is_empty()
 }
 
+test "a thread that a listing misses isn't taken for stopped" {
+  World.set_flaw(leader_pid, :hides_thread)
+  var job = new_job()
+  expect job.freeze(1s).size == 1
+  expect World.pids(:active).is_empty()
+}
+
 test "a process that can't be signaled fails the freeze" {
   World.set_flaw(World.fork(leader_pid), :other_user)
   var job = new_job()

@@ -9,10 +9,22 @@ pub data ProcessId { pid: Int, start_time: Int }
 // :active is any state that a thread may leave by itself, such as a sleep or a wait for the disk.
 pub type State = active | stopped | exited
 pub data Thread { id: Int, state: State }
-pub data Process { id: ProcessId, parent: Int, name: Text, threads: List<Thread> }
+
+pub data Process {
+  id: ProcessId,
+  parent: Int,
+  name: Text,
+
+  // Threads are read one by one, which can miss some that start or exit meanwhile. The count is
+  // taken at a single moment, before them.
+  thread_count: Int,
+  threads: List<Thread>,
+}
 
 // Whether none of its code can run.
-pub fn Process.is_still(self) -> Bool { @threads.all(thread => thread.state is not :active) }
+pub fn Process.is_still(self) -> Bool {
+  @threads.size == @thread_count and @threads.all(thread => thread.state is not :active)
+}
 
 // A process lives on while any thread does, even if its first thread has exited.
 pub fn Process.has_exited(self) -> Bool { @threads.all(thread => thread.state is :exited) }

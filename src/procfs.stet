@@ -49,7 +49,7 @@ fn read_process(pid: Int) -> Process? {
   }
 
   id = ProcessId { pid, start_time: main.start_time }
-  Process { id, parent: main.parent, name: main.name, threads }
+  Process { id, parent: main.parent, name: main.name, thread_count: main.thread_count, threads }
 }
 
 // A child is listed only under the thread that started it.
@@ -133,7 +133,7 @@ fn numbers_in(folder: Path) -> List<Int> {
   names.map(name => name.to_int() else fail io.error(folder, :invalid))
 }
 
-data Stat { name: Text, state: State, parent: Int, start_time: Int }
+data Stat { name: Text, state: State, parent: Int, thread_count: Int, start_time: Int }
 
 fn read_stat(pid: Int, thread: Int) -> Stat? {
   path: Path = "/proc/{pid}/task/{thread}/stat"
@@ -152,6 +152,7 @@ fn parse_stat(line: [u8]) -> Stat? {
     name: name.utf8_lossy(),
     state: state_of(try fields[0].first()),
     parent: try fields[1].to_int(),
+    thread_count: try fields[17].to_int(),
     start_time: try fields[19].to_int(),
   }
 }

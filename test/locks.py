@@ -104,6 +104,25 @@ def a_job_that_keeps_starting_threads_and_vforking():
 
 
 @case
+def a_process_whose_only_live_thread_keeps_being_replaced():
+    job = """
+        import _thread
+        beats = os.open('beats', os.O_CREAT | os.O_WRONLY)
+        def hand_over(): os.write(beats, b'.'); _thread.start_new_thread(hand_over, ())
+        hand_over(); ready()
+        ctypes.CDLL(None).pthread_exit(None)"""
+    with Wrapper(python(job)):
+        for _ in range(100):
+            beats = os.path.getsize("beats")
+            eventually(lambda: os.path.getsize("beats") > beats)
+            grant = pause("map")
+            beats = os.path.getsize("beats")
+            time.sleep(0.005)
+            assert os.path.getsize("beats") == beats, grant
+            release(grant)
+
+
+@case
 def a_job_that_someone_else_continues_is_frozen_again():
     with Wrapper(python("ready(); time.sleep(99)")) as wrapper:
         grant = pause("map")
