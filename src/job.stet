@@ -27,6 +27,9 @@ pub type Job {
   // Parents come first. A process that a freeze found already stopped is left out.
   to_continue: Set<ProcessId>,
 
+  // Whether the last thaw failed for some process, which has then been logged.
+  has_thaw_failed: Bool = false,
+
   // The processes as the last inspection found them, if it succeeded and no other freeze has
   // followed.
   inspected: List<Process>? = none,
@@ -187,11 +190,22 @@ fn Job.list_processes(self) -> List<Process> {
 
 pub fn Job.is_thawed(self) -> Bool { @to_continue.is_empty() }
 
-// Continues children before their parents, so that no parent finds its child stopped.
+// Continues children before their parents, so that no parent finds its child stopped. A process
+// that can't be signaled, as when descriptors have run out, is kept for the next thaw.
 pub fn Job.thaw(edit self) {
-  claim @is_thawed()
+  claim @is_thawed() or Kernel.signal(kind: :cont) failed _
 
-  for id in reverse replace(edit @to_continue, Set()).keys() {
-    Kernel.signal(id, :cont) catch e { Log.line("lockpause: can't continue {e}") }
+  var missed = List<ProcessId>()
+  for id in reverse @to_continue.keys() {
+    Kernel.signal(id, :cont) catch e {
+      if not @has_thaw_failed {
+        Log.line("lockpause: can't continue {e}, but will keep trying")
+      }
+
+      missed.push(id)
+    }
   }
+
+  @to_continue = Set.of(missed.reversed())
+  @has_thaw_failed = not missed.is_empty()
 }

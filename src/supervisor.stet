@@ -4,7 +4,7 @@ import ./job { Job }
 import ./kernel { Kernel }
 import ./requests { Answer, Book, Id, Request }
 
-// How often a paused job is looked at again.
+// How often a paused job is looked at again, and a thaw that failed is retried.
 const watch_interval = 100ms
 
 // How long a check waits for a process to stop. No request is handled meanwhile. A process needs
@@ -54,14 +54,15 @@ pub fn Supervisor.close(edit self) -> List<Answer> {
 
 // How long `step` has nothing to do, unless a request comes or goes.
 pub fn Supervisor.idle_time(self) -> Duration {
-  deadline = @book.next_deadline() else return forever
-  max(min(deadline, @next_check) - Clock.monotonic(), 0s)
+  longest: Duration = if @job.is_thawed() { forever } else { watch_interval }
+  deadline = @book.next_deadline() else return longest
+  min(max(min(deadline, @next_check) - Clock.monotonic(), 0s), longest)
 }
 
 // Does whatever is due, and returns the answers to send.
 pub fn Supervisor.step(edit self) -> List<Answer> {
   claim if @book.is_paused() { Kernel.signal(kind: :cont) never called }
-  claim @book.is_paused() or @job.is_thawed()
+  claim @book.is_paused() or @job.is_thawed() or Kernel.signal(kind: :cont) failed _
 
   started = Clock.monotonic()
   for id in @book.expire(started) { Log.line("lockpause: pause {id} expired") }

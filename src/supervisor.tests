@@ -144,3 +144,21 @@ test "a stream of signals doesn't put off the next check" {
 
   expect answers is [Answer { id: 1, refusal: none, .. }]
 }
+
+test "a thaw that fails is tried again, and logged once" {
+  child = World.fork(leader_pid)
+  var supervisor = new_supervisor()
+  supervisor.ask(1, request(1, hold: 50ms))
+  _ = supervisor.run_for(10ms)
+
+  World.set_flaw(child, :other_user)
+  _ = supervisor.run_for(1s)
+  expect World.pids(:stopped) == [child]
+  expect Log.line.calls.size == 2  // The other line is for the expiry.
+
+  World.set_flaw(child, none)
+  expect supervisor.idle_time() <= watch_interval
+  _ = tasks.sleep(supervisor.idle_time())
+  _ = supervisor.step()
+  expect is_running() and supervisor.idle_time() == forever
+}

@@ -1,5 +1,7 @@
 #!/usr/bin/env python3
 """What becomes of the job when the wrapper is signaled, killed or held up."""
+import resource
+
 from harness import *
 
 JOB_WITH_DAEMON = shell("(setsid sleep 99 &); trap 'exit 5' TERM; sleep 99 & touch ready; wait")
@@ -55,4 +57,17 @@ def a_full_log_does_not_keep_a_pause_from_expiring():
     job = "os.write(2, b'x' * fcntl.fcntl(2, fcntl.F_GETPIPE_SZ)); ready(); time.sleep(99)"
     with Wrapper(python(job), stderr=subprocess.PIPE) as wrapper:
         assert pause("map", hold_ms=50)["type"] == "granted"
+        eventually(wrapper.is_running)
+
+
+@case
+def a_thaw_that_finds_no_free_descriptor_is_tried_again():
+    with Wrapper(JOB_WITH_DAEMON) as wrapper:
+        grant, caller = pause("map"), connect()
+        status()  # The wrapper has now accepted the caller too.
+        limits = resource.prlimit(wrapper.process.pid, resource.RLIMIT_NOFILE)
+        resource.prlimit(wrapper.process.pid, resource.RLIMIT_NOFILE, (3, limits[1]))
+        caller.sendall(json.dumps({"type": "release", "id": grant["id"]}).encode() + b"\n")
+        eventually(lambda: "can't continue" in open("log").read())
+        resource.prlimit(wrapper.process.pid, resource.RLIMIT_NOFILE, limits)
         eventually(wrapper.is_running)
