@@ -41,4 +41,5 @@
   to replace. The job's input is /dev/null in place of a terminal.
 - SIGTERM, SIGINT, SIGHUP and SIGQUIT go to every process of the job, and take effect once no pause
   is held. SIGTSTP is ignored. If the wrapper is killed, so is the job.
-- A call on the socket may be up to 16 MiB, and callers beyond 10,000 at once wait to be accepted.
+- A call on the socket may be up to 16 MiB, and callers beyond 10,000 at once, or half of the
+  wrapper's limit on open files, wait to be accepted.

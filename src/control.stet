@@ -3,12 +3,15 @@ import conns { Conns }
 import json
 import net
 import tasks
+import unix { Process }
 import ./protocol { Invalid, Reply }
 import ./requests { Answer, Id }
 import ./supervisor { Supervisor }
 
 // This is several times what a command line can hold.
 const max_call_bytes = 16 << 20
+
+const max_callers = 10_000
 
 // Calls are gathered until there's a gap this long, or for at most `max_gathering`.
 const burst_gap = 200us
@@ -31,7 +34,7 @@ pub type Control {
 pub fn Control.listen(socket: Path) -> Control {
   limits = conns.Limits {
     max_unsent_bytes: max_call_bytes,
-    max_connections: 10_000,
+    max_connections: caller_limit(),
     idle_timeout: forever,
     write_timeout: 30s,
   }
@@ -43,6 +46,12 @@ pub fn Control.listen(socket: Path) -> Control {
     next_id: 1 + Random.below(1_000_000_000),
     partial_calls: Map(),
   }
+}
+
+// Callers get only half of the descriptors, since checking and thawing the job need some too.
+fn caller_limit() -> Size {
+  :ok(descriptors, _) = Process.resource_limit(:files) else return max_callers
+  (descriptors / 2).clamp(1, max_callers)
 }
 
 // Sends replies, and returns once `serve` has something to do. Canceling it loses nothing.

@@ -47,9 +47,13 @@ def connect():
     return connection
 
 
+def write(connection, **call):
+    connection.sendall(json.dumps(call).encode() + b"\n")
+
+
 def send(**call):
     connection = connect()
-    connection.sendall(json.dumps(call).encode() + b"\n")
+    write(connection, **call)
     return connection
 
 
@@ -79,10 +83,12 @@ def status():
 class Wrapper:
     """A wrapper around a job, which creates the file `ready` once the test may begin."""
 
-    def __init__(self, job, stderr=None):
+    def __init__(self, job, stderr=None, max_descriptors=None):
         self.mark = f"JOB_FOLDER={os.getcwd()}"
         with open("log", "w") as log:
             command = [PROGRAM, "run", "--socket", "job.sock", "env", self.mark, *job]
+            if max_descriptors:
+                command = ["sh", "-c", f'ulimit -n {max_descriptors}; exec "$@"', "sh", *command]
             self.process = subprocess.Popen(command, stdin=subprocess.DEVNULL, stderr=stderr or log)
 
     def __enter__(self):

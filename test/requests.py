@@ -74,6 +74,23 @@ def careless_callers_hold_nobody_up():
 
 
 @case
+def a_crowd_of_callers_leaves_descriptors_for_checks_and_thaws():
+    with Wrapper(shell("touch ready; sleep 99"), max_descriptors=64) as wrapper:
+        caller, crowd = connect(), [connect() for _ in range(100)]
+        time.sleep(0.2)
+        files = [{"path": os.path.abspath("map")}]
+        write(caller, type="pause", files=files, wait_ms=5000, hold_ms=300)
+        with caller.makefile() as reader:
+            assert json.loads(reader.readline())["type"] == "granted"
+        eventually(wrapper.is_running)
+
+        for idler in crowd[:-1]:
+            idler.close()
+        write(crowd[-1], type="status")
+        assert receive(crowd[-1])["granted"] == []
+
+
+@case
 def the_end_of_the_job_answers_whoever_is_waiting():
     job = "exec 9>map; flock 9; touch ready; sleep 99"
     with Wrapper(shell(job)) as wrapper:

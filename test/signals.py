@@ -67,7 +67,7 @@ def a_thaw_that_finds_no_free_descriptor_is_tried_again():
         status()  # The wrapper has now accepted the caller too.
         limits = resource.prlimit(wrapper.process.pid, resource.RLIMIT_NOFILE)
         resource.prlimit(wrapper.process.pid, resource.RLIMIT_NOFILE, (3, limits[1]))
-        caller.sendall(json.dumps({"type": "release", "id": grant["id"]}).encode() + b"\n")
+        write(caller, type="release", id=grant["id"])
         eventually(lambda: "can't continue" in open("log").read())
         resource.prlimit(wrapper.process.pid, resource.RLIMIT_NOFILE, limits)
         eventually(wrapper.is_running)
