@@ -28,7 +28,7 @@
 - Between checks the job runs for half to one and a half times `--slice`, or times the length of the
   last check if that's longer. A new request is checked at once.
 - A hold counts from the grant, and outlives the caller's connection. To extend it, ask again before
-  releasing. A caller that hangs up while waiting withdraws its request.
+  releasing. A caller that hangs up before it's answered withdraws its request.
 - A paused job is looked at every 100 ms, so one that something else continues may run for that
   long. A revoked grant is logged, and its release answers `not_held`.
 - Locks that are held together are each charged all of that time, so waits can add up to more than

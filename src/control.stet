@@ -27,6 +27,9 @@ pub type Control {
   // What has arrived on each connection whose line isn't complete yet.
   partial_calls: Map<Id, List<u8>>,
 
+  // Events that were read early, to look for callers that have hung up.
+  backlog: Deque<conns.Event<Id>> = Deque(),
+
   // Replies wait here for the supervisor's next step, so that "released" comes after the thaw.
   replies: List<(Id, Reply)> = [],
 }
@@ -55,7 +58,9 @@ fn caller_limit() -> Size {
 }
 
 // Sends replies, and returns once `serve` has something to do. Canceling it loses nothing.
-pub fn Control.wait(edit self) { @connections.wait_and_accept([@listener.id()]) }
+pub fn Control.wait(edit self) {
+  if @backlog.is_empty() { @connections.wait_and_accept([@listener.id()]) }
+}
 
 // A wait accepts only one connection. So this takes in the rest of a burst too, which can then
 // share one check of the job.
@@ -69,7 +74,7 @@ pub fn Control.serve(edit self, edit supervisor: Supervisor) {
 // Returns whether there were any.
 fn Control.handle_events(edit self, edit supervisor: Supervisor) -> Bool {
   var were_any = false
-  while @connections.next() is some(event) {
+  while (@backlog.pop_front() else @connections.next()) is some(event) {
     were_any = true
     match take event {
       :accepted(connection, _) => {
@@ -111,6 +116,30 @@ fn Control.dispatch(edit self, id: Id, line: [u8], edit supervisor: Supervisor) 
 }
 
 fn Control.reply(edit self, id: Id, take reply: Reply) { @replies.push((id, reply)) }
+
+// A caller may hang up during the very check that grants its request. It would never learn of that
+// pause, so this releases it, and returns the other answers. The hang-up stays in the backlog, so
+// the next step comes at once.
+pub fn Control.release_unclaimed(
+  edit self,
+  take answers: List<Answer>,
+  edit supervisor: Supervisor,
+) -> List<Answer> {
+  if answers.all(answer => answer.refusal is not none) { return answers }
+
+  tasks.limit_waits(0s, () => @connections.wait())  // This looks once, without waiting.
+  var gone = Set<Id>()
+  while @connections.next() is some(event) {
+    if event is :read_closed(id) | :closed(id, _) { gone.add(id) }
+    @backlog.push_back(take event)
+  }
+
+  for answer in answers {
+    if gone.has(answer.id) { _ = supervisor.release(answer.id) }
+  }
+
+  answers.filter(answer => not gone.has(answer.id))
+}
 
 // Sends these answers, and the replies to the calls that have been served.
 pub fn Control.send_answers(edit self, answers: [Answer]) {

@@ -51,7 +51,8 @@ fn serve(
     if signal is some(kind) and kind is not :tstp { supervisor.forward(kind) }
 
     control.serve(edit supervisor)
-    control.send_answers(supervisor.step())
+    answers = control.release_unclaimed(supervisor.step(), edit supervisor)
+    control.send_answers(answers)
   }
 }
 

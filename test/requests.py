@@ -74,6 +74,29 @@ def careless_callers_hold_nobody_up():
 
 
 @case
+def a_caller_that_hangs_up_during_its_check_leaves_no_pause():
+    # A process in posix_spawn can't stop until its child has opened the pipe, so the check waits.
+    job = """
+        os.mkfifo('gate'); ready()
+        os.posix_spawnp('true', ['true'], os.environ,
+                        file_actions=[(os.POSIX_SPAWN_OPEN, 0, 'gate', os.O_RDONLY, 0)])
+        time.sleep(99)"""
+
+    def has_stop_pending(pid):
+        [mask] = [line.split()[1] for line in open(f"/proc/{pid}/status") if "ShdPnd" in line]
+        return int(mask, 16) >> (signal.SIGSTOP - 1) & 1
+
+    with Wrapper(python(job)) as wrapper:
+        eventually(lambda: len(wrapper.threads()) == 2)
+        pids, leaver = list(wrapper.threads()), ask("map")
+        eventually(lambda: any(has_stop_pending(pid) for pid in pids))
+        leaver.close()
+        open("gate", "w").close()
+        assert status()["granted"] == []
+        assert wrapper.is_running()
+
+
+@case
 def a_crowd_of_callers_leaves_descriptors_for_checks_and_thaws():
     with Wrapper(shell("touch ready; sleep 99"), max_descriptors=64) as wrapper:
         caller, crowd = connect(), [connect() for _ in range(100)]
