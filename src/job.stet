@@ -72,6 +72,28 @@ fn take_snapshot(processes: [Process], wanted: [List<Need>]) -> Snapshot {
   snapshot
 }
 
+// The kernel showed the process like this, with all of its threads, and none of them could run.
+pub spec fn was_seen_still(process: Process) -> Bool {
+  Kernel.process(process.id.pid) returned :ok(some(process))
+    and process.threads.size == process.thread_count
+    and every thread in process.threads { thread.state is :stopped | :exited }
+}
+
+// The kernel listed the children of the process with this pid, and they're all in `processes`.
+spec fn has_children_of(pid: Int, processes: [Process]) -> Bool {
+  any Kernel.children(parent) returned :ok(children) {
+    parent.id.pid == pid and every child in children {
+      any each in processes { each.id.pid == child }
+    }
+  }
+}
+
+// The list has the keeper's children, and their children, and so on down.
+pub spec fn is_whole_tree(processes: [Process], keeper: Int) -> Bool {
+  has_children_of(keeper, processes)
+    and every process in processes { has_children_of(process.id.pid, processes) }
+}
+
 // One pass down the tree. It's quiet if no process was running, and none went or moved.
 data Pass { processes: List<Process> = [], is_quiet: Bool = true }
 
@@ -81,11 +103,18 @@ data Pass { processes: List<Process> = [], is_quiet: Bool = true }
 // A process that exits during a pass can hand its children to a part of the tree that has already
 // been read. So the result only counts once two quiet passes in a row agree.
 pub fn Job.freeze(edit self, patience: Duration) -> List<Process> {
+  claim if succeeds { is_whole_tree(result, @keeper) }
   claim if succeeds {
-    every process in result {
-      every thread in process.threads { thread.state is :stopped | :exited }
-    }
+    every process in result { was_seen_still(process) }
   }
+
+  // All of that was seen in the last pass, which stopped nothing.
+  claim if succeeds {
+    last Job.stop_tree returned pass and pass.is_quiet and pass.processes == result
+  }
+
+  claim Kernel.signal(kind: :cont) never called
+  claim @keeper == old @keeper
 
   @inspected = none  // Stopping the job again would hide that it has run since.
   var previous = Pass { is_quiet: false }
@@ -101,10 +130,33 @@ pub fn Job.freeze(edit self, patience: Duration) -> List<Process> {
 // Parents stop before their children are signaled. Otherwise a shell would see its child stop and
 // carry on without it, and a parent in vfork could never stop at all.
 fn Job.stop_tree(edit self, patience: Duration) -> Pass {
-  claim if succeeds and result.is_quiet { result.processes.all(process => process.is_still()) }
+  claim if succeeds and result.is_quiet { is_whole_tree(result.processes, @keeper) }
+  claim if succeeds and result.is_quiet {
+    every process in result.processes { was_seen_still(process) }
+  }
+
+  claim if succeeds and result.is_quiet { Kernel.signal never called }
+  claim @keeper == old @keeper
 
   var pass = Pass {}, generation: List<Process> = [@find_keeper()]
   while not generation.is_empty() {
+    invariant @keeper == old @keeper
+    invariant if pass.is_quiet { Kernel.signal never called }
+    invariant if pass.is_quiet {
+      every process in pass.processes { was_seen_still(process) }
+    }
+
+    invariant if pass.is_quiet {
+      (any each in generation { each.id.pid == @keeper })
+        or has_children_of(@keeper, pass.processes)
+    }
+
+    invariant if pass.is_quiet {
+      every process in pass.processes {
+        generation.has(process) or has_children_of(process.id.pid, pass.processes)
+      }
+    }
+
     generation = children_of(generation, edit pass.is_quiet)
     if not generation.all(process => process.is_still()) {
       pass.is_quiet = false
@@ -124,9 +176,38 @@ fn Job.find_keeper(self) -> Process {
 }
 
 fn children_of(parents: [Process], edit is_quiet: Bool) -> List<Process> {
+  claim if is_quiet { old is_quiet }
+  claim if succeeds and is_quiet {
+    every parent in parents { has_children_of(parent.id.pid, result) }
+  }
+
+  claim if succeeds {
+    every child in result { Kernel.process(child.id.pid) returned :ok(some(child)) }
+  }
+
   var children = List<Process>()
-  for parent in parents {
-    for pid in kernel.children(parent) {
+  for done, parent in parents {
+    invariant if is_quiet { old is_quiet }
+    invariant if is_quiet {
+      every each in parents[..done] { has_children_of(each.id.pid, children) }
+    }
+
+    invariant every child in children { Kernel.process(child.id.pid) returned :ok(some(child)) }
+
+    pids = kernel.children(parent)
+    for at, pid in pids {
+      invariant if is_quiet { old is_quiet }
+      invariant if is_quiet {
+        every each in parents[..done] { has_children_of(each.id.pid, children) }
+      }
+
+      invariant every child in children { Kernel.process(child.id.pid) returned :ok(some(child)) }
+      invariant if is_quiet {
+        every listed in pids[..at] {
+          any each in children { each.id.pid == listed }
+        }
+      }
+
       if kernel.process(pid) is some(child) and child.parent == parent.id.pid {
         children.push(child)
       } else {

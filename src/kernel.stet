@@ -34,6 +34,8 @@ pub fn Process.label(self) -> Text { "{@name} (pid {@id.pid})" }
 // A process may go at any time, and then it has no children and no locks, and ignores signals.
 pub port Kernel {
   process(pid: Int) within forever -> ok(Process?) | failed(io.Error)
+    claim if result is :ok(some(found)) { found.id.pid == pid }
+
   children(process: Process) within forever -> ok(List<Int>) | failed(io.Error)
   signal(process: ProcessId, kind: SignalKind) fails io.Error
 
