@@ -2,7 +2,7 @@
 import tasks
 import unix { SignalKind }
 import ./kernel { Kernel, Process, ProcessId }
-import ./locks { Inspection, Need, Snapshot }
+import ./locks { Inspection, Lock, Lookup, Need, Snapshot }
 
 // A tree that's still changing after this many passes is left for the next check.
 const max_passes = 20
@@ -22,7 +22,7 @@ pub NotFrozen is Shown {
 
 pub type Job {
   // The job is every descendant of this process, which adopts its orphans and is never stopped.
-  keeper: Int,
+  pub readonly keeper: Int,
 
   // Parents come first. A process that a freeze found already stopped is left out.
   to_continue: Set<ProcessId>,
@@ -43,6 +43,16 @@ pub fn Job.inspect(edit self, wanted: [List<Need>], patience: Duration) -> Inspe
   claim if result is :frozen(_) { Job.freeze returned _ }
   claim before take_snapshot(_, _) { last Job.freeze returned _ }
 
+  // Whatever could lead to a grant took no shortcut.
+  claim if result is :frozen(snapshot) {
+    every needs in wanted {
+      if locks.is_safe(result, needs) { is_complete(snapshot, @keeper) }
+    }
+  }
+
+  claim Kernel.signal(kind: :cont) never called
+  claim @keeper == old @keeper
+
   processes = @freeze(patience) catch e { return :unconfirmed("{e}") }
   snapshot = take_snapshot(processes, wanted) catch e { return :unconfirmed("{e}") }
   @inspected = processes
@@ -55,11 +65,58 @@ pub fn Job.is_undisturbed(self) -> Bool {
   processes.all(process => kernel.process(process.id.pid) == process) catch _ { false }
 }
 
+// The latest freeze found the whole job still, and the snapshot has all that the kernel said of it.
+pub spec fn is_complete(snapshot: Snapshot, keeper: Int) -> Bool {
+  last Job.freeze returned processes
+    and is_whole_tree(processes, keeper)
+    and (every process in processes { was_seen_still(process) })
+    and (every process in processes { has_open_locks(snapshot.locks, process) })
+    and has_listed_locks(snapshot.locks, processes)
+    and were_looked_up(snapshot.files)
+}
+
+spec fn has_open_locks(known: [Lock], process: Process) -> Bool {
+  any Kernel.open_locks(asked) returned :ok(found) {
+    asked == process and every lock in found { known.has(lock) }
+  }
+}
+
+spec fn has_listed_locks(known: [Lock], processes: [Process]) -> Bool {
+  any Kernel.listed_locks(asked) returned :ok(found) {
+    asked == processes and every lock in found { known.has(lock) }
+  }
+}
+
+spec fn were_looked_up(files: Map<Text, Lookup>) -> Bool {
+  every path, lookup in files { Kernel.look_up(path) returned lookup }
+}
+
 fn take_snapshot(processes: [Process], wanted: [List<Need>]) -> Snapshot {
+  claim if succeeds {
+    every process in processes { has_open_locks(result.locks, process) }
+  }
+
+  claim if succeeds {
+    every needs in wanted {
+      if locks.is_safe(:frozen(result), needs) { has_listed_locks(result.locks, processes) }
+    }
+  }
+
+  claim if succeeds { were_looked_up(result.files) }
+
   var snapshot = Snapshot { locks: [], files: Map() }
-  for process in processes { snapshot.locks.append(kernel.open_locks(process)) }
+  for done, process in processes {
+    invariant every each in processes[..done] { has_open_locks(snapshot.locks, each) }
+
+    snapshot.locks.append(kernel.open_locks(process))
+  }
+
   for needs in wanted {
+    invariant were_looked_up(snapshot.files)
+
     for need in needs {
+      invariant were_looked_up(snapshot.files)
+
       if not snapshot.files.has(need.path) { snapshot.files[need.path] = Kernel.look_up(need.path) }
     }
   }

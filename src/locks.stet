@@ -57,6 +57,10 @@ pub spec fn is_safe(inspection: Inspection, needs: [Need]) -> Bool {
 
 // Whether the job is known to hold a lock that's in the way.
 pub fn Snapshot.has_conflict(self, needs: [Need]) -> Bool {
+  claim if result {
+    any need in needs { not is_free(self, need) }
+  }
+
   needs.any(need => {
     @files.get(need.path) is some(:found(file)) and @locks.any(lock => lock.blocks(file, need.mode))
   })
