@@ -50,6 +50,11 @@ pub fn Job.inspect(edit self, wanted: [List<Need>], patience: Duration) -> Inspe
     }
   }
 
+  // No request waits, and no grant is revoked, for a lock that was made up.
+  claim if result is :frozen(snapshot) {
+    every lock in snapshot.locks { was_reported(lock) }
+  }
+
   claim Kernel.signal(kind: :cont) never called
   claim @keeper == old @keeper
 
@@ -87,6 +92,11 @@ spec fn has_listed_locks(known: [Lock], processes: [Process]) -> Bool {
   }
 }
 
+spec fn was_reported(lock: Lock) -> Bool {
+  (any Kernel.open_locks returned :ok(found) { found.has(lock) })
+    or any Kernel.listed_locks returned :ok(found) { found.has(lock) }
+}
+
 spec fn were_looked_up(files: Map<Text, Lookup>) -> Bool {
   every path, lookup in files { Kernel.look_up(path) returned lookup }
 }
@@ -103,10 +113,15 @@ fn take_snapshot(processes: [Process], wanted: [List<Need>]) -> Snapshot {
   }
 
   claim if succeeds { were_looked_up(result.files) }
+  claim if succeeds {
+    every lock in result.locks { was_reported(lock) }
+  }
 
   var snapshot = Snapshot { locks: [], files: Map() }
   for done, process in processes {
     invariant every each in processes[..done] { has_open_locks(snapshot.locks, each) }
+
+    invariant every lock in snapshot.locks { was_reported(lock) }
 
     snapshot.locks.append(kernel.open_locks(process))
   }

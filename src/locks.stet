@@ -55,11 +55,20 @@ pub spec fn is_safe(inspection: Inspection, needs: [Need]) -> Bool {
   inspection is :frozen(snapshot) and every need in needs { is_free(snapshot, need) }
 }
 
+// The job has a lock on the need's file that the two can't share.
+spec fn is_locked(snapshot: Snapshot, need: Need) -> Bool {
+  snapshot.files.get(need.path) is some(:found(file)) and any lock in snapshot.locks {
+    lock.file == file and not (lock.mode is :shared and need.mode is :shared)
+  }
+}
+
+pub spec fn is_blocked(inspection: Inspection, needs: [Need]) -> Bool {
+  inspection is :frozen(snapshot) and any need in needs { is_locked(snapshot, need) }
+}
+
 // Whether the job is known to hold a lock that's in the way.
 pub fn Snapshot.has_conflict(self, needs: [Need]) -> Bool {
-  claim if result {
-    any need in needs { not is_free(self, need) }
-  }
+  claim result == any need in needs { is_locked(self, need) }
 
   needs.any(need => {
     @files.get(need.path) is some(:found(file)) and @locks.any(lock => lock.blocks(file, need.mode))

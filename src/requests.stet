@@ -193,6 +193,8 @@ fn is_blocked(grant: Grant, inspection: Inspection) -> Bool {
     inspection is :frozen(_) and not locks.is_safe(inspection, grant.needs)
   }
 
+  claim result == locks.is_blocked(inspection, grant.needs)
+
   inspection is :frozen(snapshot) and snapshot.has_conflict(grant.needs)
 }
 

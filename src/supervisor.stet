@@ -2,7 +2,8 @@
 import unix { SignalKind }
 import ./job { Job }
 import ./kernel { Kernel }
-import ./requests { Answer, Book, Id, Request }
+import ./locks { Need }
+import ./requests { Answer, Book, Grant, Id, Request }
 
 // How often a paused job is looked at again, and a thaw that failed is retried.
 const watch_interval = 100ms
@@ -27,17 +28,28 @@ pub fn Supervisor.new(take job: Job, slice: Duration) -> Supervisor {
 }
 
 pub fn Supervisor.ask(edit self, id: Id, request: Request) {
+  claim @book.grants == old @book.grants
+
   @next_check = Clock.monotonic()
   @book.add(id, request, @next_check)
 }
 
-pub fn Supervisor.withdraw(edit self, id: Id) { @book.withdraw(id, Clock.monotonic()) }
+pub fn Supervisor.withdraw(edit self, id: Id) {
+  claim @book.grants == old @book.grants
 
-pub fn Supervisor.release(edit self, id: Id) -> Bool { @book.release(id, Clock.monotonic()) }
+  @book.withdraw(id, Clock.monotonic())
+}
+
+pub fn Supervisor.release(edit self, id: Id) -> Bool {
+  claim every grant in old @book.grants { grant.id == id or @book.grants.has(grant) }
+
+  @book.release(id, Clock.monotonic())
+}
 
 // A signal doesn't cut a pause short. The job gets it when `step` next lets it run.
 pub fn Supervisor.forward(edit self, kind: SignalKind) {
   claim Kernel.signal(kind: :cont) never called or kind is :cont
+  claim @book.grants == old @book.grants
 
   @job.deliver(kind, patience) catch e { return Log.line("lockpause: can't signal the job: {e}") }
 
@@ -59,8 +71,48 @@ pub fn Supervisor.idle_time(self) -> Duration {
   min(max(min(deadline, @next_check) - Clock.monotonic(), 0s), longest)
 }
 
+// The latest check found the whole job still, read all its locks, and none of them is in the way.
+spec fn is_confirmed_safe(needs: [Need], keeper: Int) -> Bool {
+  last Job.inspect returned found
+    and locks.is_safe(found, needs)
+    and found is :frozen(snapshot)
+    and job.is_complete(snapshot, keeper)
+}
+
+// The latest check found the job frozen with a lock that blocks one of these needs.
+spec fn is_found_blocked(needs: [Need]) -> Bool {
+  last Job.inspect returned found and locks.is_blocked(found, needs)
+}
+
+// There's a grant for the files that were asked for, and its hold counts from a time just read.
+spec fn is_granted(id: Id, request: Request, grants: [Grant]) -> Bool {
+  any Clock.monotonic returned now {
+    any grant in grants {
+      grant.id == id and grant.needs == request.needs and grant.expires == now + request.hold
+    }
+  }
+}
+
+spec fn has_passed(time: MonotonicTime) -> Bool {
+  any Clock.monotonic returned now { now >= time }
+}
+
 // Does whatever is due, and returns the answers to send.
 pub fn Supervisor.step(edit self) -> List<Answer> {
+  // Rules 1 and 2: whoever is told of a grant has one, and it's safe.
+  claim every answer in result {
+    answer.refusal is not none or any waiter in old @book.waiters {
+      waiter.id == answer.id
+        and is_confirmed_safe(waiter.request.needs, @job.keeper)
+        and is_granted(waiter.id, waiter.request, @book.grants)
+    }
+  }
+
+  // Rule 3: a grant ends only if its time is up or the job blocks it, and till then nothing runs.
+  claim every grant in old @book.grants {
+    @book.grants.has(grant) or has_passed(grant.expires) or is_found_blocked(grant.needs)
+  }
+
   claim if @book.is_paused() { Kernel.signal(kind: :cont) never called }
   claim @book.is_paused() or @job.is_thawed() or Kernel.signal(kind: :cont) failed _
 
@@ -88,10 +140,26 @@ pub fn Supervisor.step(edit self) -> List<Answer> {
 }
 
 fn Supervisor.check(edit self) -> List<Answer> {
-  // A grant never rests on an earlier check.
+  // A grant never rests on an earlier check, and the time that the check took isn't part of its
+  // hold.
   claim before Book.grant_safe(_, used, _) {
     last Job.inspect returned found and identical(found, used)
   }
+
+  claim before Book.grant_safe(_, _, now) {
+    after Job.inspect returned _ { Clock.monotonic returned now }
+  }
+
+  claim every answer in result {
+    any waiter in old @book.waiters {
+      waiter.id == answer.id
+        and is_confirmed_safe(waiter.request.needs, @job.keeper)
+        and is_granted(waiter.id, waiter.request, @book.grants)
+    }
+  }
+
+  claim every grant in old @book.grants { @book.grants.has(grant) or is_found_blocked(grant.needs) }
+  claim Kernel.signal(kind: :cont) never called
 
   if @book.waiters.is_empty() and (not @book.is_paused() or @job.is_undisturbed()) { return [] }
 
