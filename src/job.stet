@@ -25,7 +25,7 @@ pub type Job {
   pub readonly keeper: Int,
 
   // Parents come first. A process that a freeze found already stopped is left out.
-  to_continue: Set<ProcessId>,
+  pub readonly to_continue: Set<ProcessId>,
 
   // Whether the last thaw failed for some process, which has then been logged.
   has_thaw_failed: Bool = false,
@@ -33,6 +33,19 @@ pub type Job {
   // The processes as the last inspection found them, if it succeeded and no other freeze has
   // followed.
   inspected: List<Process>? = none,
+}
+  claim every method { @keeper == old @keeper }
+  claim every method { has_listed_stops(@to_continue) }
+  claim every method { has_forgotten_none(old @to_continue, @to_continue) }
+
+// Each process that was sent a stop is on the list.
+pub spec fn has_listed_stops(list: Set<ProcessId>) -> Bool {
+  every Kernel.signal(id, kind) returned _ { kind is not :stop or list.has(id) }
+}
+
+// A process has only left the list if it was continued.
+pub spec fn has_forgotten_none(earlier: Set<ProcessId>, list: Set<ProcessId>) -> Bool {
+  every id in earlier { list.has(id) or Kernel.signal(id, :cont) returned _ }
 }
 
 pub fn Job.new(keeper: Int) -> Job { Job { keeper, to_continue: Set() } }
@@ -56,7 +69,6 @@ pub fn Job.inspect(edit self, wanted: [List<Need>], patience: Duration) -> Inspe
   }
 
   claim Kernel.signal(kind: :cont) never called
-  claim @keeper == old @keeper
 
   processes = @freeze(patience) catch e { return :unconfirmed("{e}") }
   snapshot = take_snapshot(processes, wanted) catch e { return :unconfirmed("{e}") }
@@ -186,11 +198,12 @@ pub fn Job.freeze(edit self, patience: Duration) -> List<Process> {
   }
 
   claim Kernel.signal(kind: :cont) never called
-  claim @keeper == old @keeper
 
   @inspected = none  // Stopping the job again would hide that it has run since.
   var previous = Pass { is_quiet: false }
   for _ in 0..max_passes {
+    invariant has_listed_stops(@to_continue)  // The proof is slow without this.
+
     pass = @stop_tree(patience)
     if pass.is_quiet and pass == previous { return pass.processes }
     previous = pass
@@ -208,11 +221,11 @@ fn Job.stop_tree(edit self, patience: Duration) -> Pass {
   }
 
   claim if succeeds and result.is_quiet { Kernel.signal never called }
-  claim @keeper == old @keeper
 
   var pass = Pass {}, generation: List<Process> = [@find_keeper()]
   while not generation.is_empty() {
     invariant @keeper == old @keeper
+    invariant has_listed_stops(@to_continue)  // The proof is slow without this.
     invariant if pass.is_quiet { Kernel.signal never called }
     invariant if pass.is_quiet {
       every process in pass.processes { was_seen_still(process) }
@@ -346,10 +359,17 @@ pub fn Job.is_thawed(self) -> Bool { @to_continue.is_empty() }
 // Continues children before their parents, so that no parent finds its child stopped. A process
 // that can't be signaled, as when descriptors have run out, is kept for the next thaw.
 pub fn Job.thaw(edit self) {
-  claim @is_thawed() or Kernel.signal(kind: :cont) failed _
+  claim every id in old @to_continue { Kernel.signal(id, :cont) called }
+  claim every id in @to_continue { Kernel.signal(id, :cont) failed _ }
+  claim before Kernel.signal(id, kind) { kind is :cont and (old @to_continue).has(id) }
 
   var missed = List<ProcessId>()
-  for id in reverse @to_continue.keys() {
+  ids = @to_continue.keys()
+  for at, id in reverse ids {
+    invariant every each in ids[at..] { missed.has(each) or Kernel.signal(each, :cont) returned _ }
+    invariant every each in missed { Kernel.signal(each, :cont) failed _ }
+    invariant Kernel.signal(kind: :stop) never called
+
     Kernel.signal(id, :cont) catch e {
       if not @has_thaw_failed {
         Log.line("lockpause: can't continue {e}, but will keep trying")

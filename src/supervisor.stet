@@ -49,6 +49,8 @@ pub fn Supervisor.release(edit self, id: Id) -> Bool {
 // A signal doesn't cut a pause short. The job gets it when `step` next lets it run.
 pub fn Supervisor.forward(edit self, kind: SignalKind) {
   claim Kernel.signal(kind: :cont) never called or kind is :cont
+  claim job.has_listed_stops(@job.to_continue)
+  claim job.has_forgotten_none(old @job.to_continue, @job.to_continue)
   claim @book.grants == old @book.grants
 
   @job.deliver(kind, patience) catch e { return Log.line("lockpause: can't signal the job: {e}") }
@@ -114,7 +116,14 @@ pub fn Supervisor.step(edit self) -> List<Answer> {
   }
 
   claim if @book.is_paused() { Kernel.signal(kind: :cont) never called }
-  claim @book.is_paused() or @job.is_thawed() or Kernel.signal(kind: :cont) failed _
+
+  // Rule 4: no stopped process is forgotten, and if no grant is left, each is sent a continue.
+  claim after Kernel.signal(id, kind) returned _ {
+    kind is not :stop or @job.to_continue.has(id) or Kernel.signal(id, :cont) returned _
+  }
+
+  claim job.has_forgotten_none(old @job.to_continue, @job.to_continue)
+  claim @book.is_paused() or every id in @job.to_continue { Kernel.signal(id, :cont) failed _ }
 
   started = Clock.monotonic()
   for id in @book.expire(started) { Log.line("lockpause: pause {id} expired") }
@@ -160,6 +169,8 @@ fn Supervisor.check(edit self) -> List<Answer> {
 
   claim every grant in old @book.grants { @book.grants.has(grant) or is_found_blocked(grant.needs) }
   claim Kernel.signal(kind: :cont) never called
+  claim job.has_listed_stops(@job.to_continue)
+  claim job.has_forgotten_none(old @job.to_continue, @job.to_continue)
 
   if @book.waiters.is_empty() and (not @book.is_paused() or @job.is_undisturbed()) { return [] }
 
