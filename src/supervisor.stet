@@ -66,8 +66,21 @@ pub fn Supervisor.close(edit self) -> List<Answer> {
   @book.close(Clock.monotonic())
 }
 
+// A sleep that starts at the time just read is over by the deadline, or at once if that has passed.
+spec fn ends_by(sleep: Duration, deadline: MonotonicTime) -> Bool {
+  last Clock.monotonic returned now and sleep <= max(deadline - now, 0s)
+}
+
 // How long `step` has nothing to do, unless a request comes or goes.
 pub fn Supervisor.idle_time(self) -> Duration {
+  claim every grant in @book.grants { ends_by(result, grant.expires) }
+  claim every waiter in @book.waiters { ends_by(result, waiter.arrived + waiter.request.wait) }
+  claim if not @book.waiters.is_empty() or not @book.grants.is_empty() {
+    ends_by(result, @next_check)
+  }
+
+  claim @job.to_continue.is_empty() or result <= 100ms
+
   longest: Duration = if @job.is_thawed() { forever } else { watch_interval }
   deadline = @book.next_deadline() else return longest
   min(max(min(deadline, @next_check) - Clock.monotonic(), 0s), longest)

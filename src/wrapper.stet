@@ -4,6 +4,7 @@ import io
 import serving
 import sockets { SignalQueue }
 import tasks
+import unix { SignalKind }
 import ./control { Control }
 import ./launch
 import ./report
@@ -36,15 +37,30 @@ fn serve(
   child: exec.Child,
   signals: SignalQueue,
 ) -> u8 {
-  loop {
-    idle_time = supervisor.idle_time()
-    (_, end, signal, _) = tasks.race(
-      () => control.wait(),
-      () => exec.wait_for_end(child),
-      () => signals.next(),
-      () => tasks.sleep(idle_time),
-    )
+  // The loop only waits for as long as the supervisor has just said it may.
+  claim before wait_for_event(limit: limit) {
+    last Supervisor.idle_time returned idle_time and limit == idle_time
+  }
 
+  // Before it waits again, it has acted on whatever woke it, and passed the answers on.
+  claim before Supervisor.idle_time {
+    after wait_for_event returned _ { Supervisor.step called }
+  }
+
+  claim before Supervisor.idle_time {
+    after Control.serve returned _ { Supervisor.step called }
+  }
+
+  claim before Supervisor.idle_time {
+    after Supervisor.forward returned _ { Supervisor.step called }
+  }
+
+  claim before Supervisor.idle_time {
+    after Supervisor.step returned _ { Control.send_answers called }
+  }
+
+  loop {
+    (end, signal) = wait_for_event(edit control, child, signals, supervisor.idle_time())
     if exit_code_of(end) is some(exit_code) { return exit_code }
 
     // Ctrl-Z is ignored, since a suspended wrapper couldn't end a pause.
@@ -54,6 +70,25 @@ fn serve(
     answers = control.release_unclaimed(supervisor.step(), edit supervisor)
     control.send_answers(answers)
   }
+}
+
+fn wait_for_event(
+  edit control: Control,
+  child: exec.Child,
+  signals: SignalQueue,
+  limit: Duration,
+) -> (exec.StopResult, SignalKind?) {
+  claim tasks.Tasks.sleep called
+  claim before tasks.Tasks.sleep(_, amount) { amount <= max(limit.micros(), 0) }
+
+  (_, end, signal, _) = tasks.race(
+    () => control.wait(),
+    () => exec.wait_for_end(child),
+    () => signals.next(),
+    () => tasks.sleep(limit),
+  )
+
+  (end, signal)
 }
 
 // Returns none if the job is still there.
