@@ -45,6 +45,13 @@ fn Waiter.answer(self, refusal: Refusal?, now: MonotonicTime) -> Answer {
   Answer { id: @id, refusal, waited: now - @arrived, waits: (copy @meter).finish(now) }
 }
 
+// The request is among these, with its files and its deadline unchanged.
+pub spec fn is_waiting(waiter: Waiter, waiters: [Waiter]) -> Bool {
+  any each in waiters {
+    each.id == waiter.id and each.request == waiter.request and each.arrived == waiter.arrived
+  }
+}
+
 pub data Grant { id: Id, needs: List<Need>, expires: MonotonicTime }
 
 pub type Book {
@@ -59,6 +66,11 @@ pub fn Book.is_paused(self) -> Bool { not @grants.is_empty() }
 
 pub fn Book.add(edit self, id: Id, request: Request, now: MonotonicTime) {
   claim @grants == old @grants
+  claim @waiters.size == (old @waiters).size + 1 and (old @waiters).is_prefix_of(@waiters)
+  claim @waiters.last() is some(added)
+    and added.id == id
+    and added.request == request
+    and added.arrived == now
 
   @waiters.push(Waiter { id, request, arrived: now, meter: Meter.new(now) })
 }
@@ -81,7 +93,17 @@ pub fn Book.grant_safe(edit self, inspection: Inspection, now: MonotonicTime) ->
     }
   }
 
-  // Nobody waits without a reason.
+  // Nobody is dropped, and nobody waits without a reason.
+  claim every answer in result { answer.refusal is none }
+  claim every waiter in old @waiters {
+    if locks.is_safe(inspection, waiter.request.needs) {
+      any answer in result { answer.id == waiter.id }
+    } else {
+      is_waiting(waiter, @waiters)
+    }
+  }
+
+  claim every waiter in @waiters { waiter.is_checked and is_waiting(waiter, old @waiters) }
   claim every waiter in @waiters { not locks.is_safe(inspection, waiter.request.needs) }
   claim result.size + @waiters.size == (old @waiters).size
 
@@ -118,6 +140,10 @@ pub fn Book.refuse_overdue(edit self, now: MonotonicTime) -> List<Answer> {
     }
   }
 
+  claim every waiter in old @waiters {
+    is_waiting(waiter, @waiters) or any answer in result { answer.id == waiter.id }
+  }
+
   claim every waiter in @waiters {
     not waiter.is_checked or now < waiter.arrived + waiter.request.wait
   }
@@ -141,6 +167,9 @@ pub fn Book.refuse_overdue(edit self, now: MonotonicTime) -> List<Answer> {
 
 // Refuses everyone who is still waiting when the job ends.
 pub fn Book.close(edit self, now: MonotonicTime) -> List<Answer> {
+  claim result.map(answer => answer.id) == (old @waiters).map(waiter => waiter.id)
+  claim every answer in result { answer.refusal == :job_ended }
+
   answers = replace(edit @waiters, []).map(waiter => waiter.answer(:job_ended, now))
   for answer in answers { @totals.add(answer.waits) }
 
@@ -150,6 +179,7 @@ pub fn Book.close(edit self, now: MonotonicTime) -> List<Answer> {
 // Drops a waiting request whose caller has gone. A grant outlives its caller.
 pub fn Book.withdraw(edit self, id: Id, now: MonotonicTime) {
   claim @grants == old @grants
+  claim every waiter in old @waiters { waiter.id == id or is_waiting(waiter, @waiters) }
 
   position = @waiters.find_where(waiter => waiter.id == id) else return
   waiter = @waiters.remove(position)

@@ -29,6 +29,7 @@ pub fn Supervisor.new(take job: Job, slice: Duration) -> Supervisor {
 
 pub fn Supervisor.ask(edit self, id: Id, request: Request) {
   claim @book.grants == old @book.grants
+  claim has_passed(@next_check)
 
   @next_check = Clock.monotonic()
   @book.add(id, request, @next_check)
@@ -112,6 +113,18 @@ spec fn has_passed(time: MonotonicTime) -> Bool {
   any Clock.monotonic returned now { now >= time }
 }
 
+spec fn is_still_before(time: MonotonicTime) -> Bool {
+  any Clock.monotonic returned now { now < time }
+}
+
+spec fn is_found_safe(needs: [Need]) -> Bool {
+  last Job.inspect returned found and locks.is_safe(found, needs)
+}
+
+spec fn has_grant(answers: [Answer], id: Id) -> Bool {
+  any answer in answers { answer.id == id and answer.refusal is none }
+}
+
 // Does whatever is due, and returns the answers to send.
 pub fn Supervisor.step(edit self) -> List<Answer> {
   // Rules 1 and 2: whoever is told of a grant has one, and it's safe.
@@ -137,6 +150,27 @@ pub fn Supervisor.step(edit self) -> List<Answer> {
 
   claim job.has_forgotten_none(old @job.to_continue, @job.to_continue)
   claim @book.is_paused() or every id in @job.to_continue { Kernel.signal(id, :cont) failed _ }
+
+  // Rule 5: a request is granted by the first check that it passes, and is otherwise refused when
+  // its wait is over, and not before. None is dropped.
+  claim (old @book.waiters).is_empty() or Job.inspect called or is_still_before(old @next_check)
+  claim every waiter in old @book.waiters {
+    if is_found_safe(waiter.request.needs) { has_grant(result, waiter.id) }
+  }
+
+  claim every waiter in old @book.waiters {
+    requests.is_waiting(waiter, @book.waiters) or any answer in result { answer.id == waiter.id }
+  }
+
+  claim every waiter in @book.waiters {
+    not waiter.is_checked or is_still_before(waiter.arrived + waiter.request.wait)
+  }
+
+  claim every answer in result {
+    answer.refusal is none or any waiter in old @book.waiters {
+      waiter.id == answer.id and has_passed(waiter.arrived + waiter.request.wait)
+    }
+  }
 
   started = Clock.monotonic()
   for id in @book.expire(started) { Log.line("lockpause: pause {id} expired") }
