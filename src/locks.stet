@@ -55,11 +55,14 @@ pub spec fn is_safe(inspection: Inspection, needs: [Need]) -> Bool {
   inspection is :frozen(snapshot) and every need in needs { is_free(snapshot, need) }
 }
 
-// The job has a lock on the need's file that the two can't share.
+// The lock is on the need's file, and the two can't share it.
+spec fn is_in_the_way(snapshot: Snapshot, lock: Lock, need: Need) -> Bool {
+  snapshot.files.get(need.path) == :found(lock.file)
+    and not (lock.mode is :shared and need.mode is :shared)
+}
+
 spec fn is_locked(snapshot: Snapshot, need: Need) -> Bool {
-  snapshot.files.get(need.path) is some(:found(file)) and any lock in snapshot.locks {
-    lock.file == file and not (lock.mode is :shared and need.mode is :shared)
-  }
+  any lock in snapshot.locks { is_in_the_way(snapshot, lock, need) }
 }
 
 pub spec fn is_blocked(inspection: Inspection, needs: [Need]) -> Bool {
@@ -75,8 +78,25 @@ pub fn Snapshot.has_conflict(self, needs: [Need]) -> Bool {
   })
 }
 
+// The obstacle names this lock, under the path that was asked for, and says who holds it.
+spec fn names(obstacle: Obstacle, lock: Lock, need: Need) -> Bool {
+  obstacle.cause == :lock(NamedLock { path: need.path, kind: lock.kind, mode: lock.mode })
+    and obstacle.detail == lock.holder
+}
+
 fn Snapshot.obstacles(self, need: Need) -> List<Obstacle> {
   claim result.is_empty() == is_free(self, need)
+  claim every lock in @locks {
+    if is_in_the_way(self, lock, need) {
+      any obstacle in result { names(obstacle, lock, need) }
+    }
+  }
+
+  claim every obstacle in result {
+    obstacle.cause is not :lock(_) or any lock in @locks {
+      is_in_the_way(self, lock, need) and names(obstacle, lock, need)
+    }
+  }
 
   unknown = Cause.unknown_file(UnknownFile { path: need.path })
   match @files.get(need.path) else panic("every needed path is looked up") {
@@ -91,6 +111,26 @@ fn Snapshot.obstacles(self, need: Need) -> List<Obstacle> {
 
 pub fn Inspection.obstacles(self, needs: [Need]) -> List<Obstacle> {
   claim result.is_empty() == is_safe(self, needs)
+
+  // Each lock that's in the way is named, and no other is.
+  claim if self is :frozen(snapshot) {
+    every need in needs {
+      every lock in snapshot.locks {
+        if is_in_the_way(snapshot, lock, need) {
+          any obstacle in result { names(obstacle, lock, need) }
+        }
+      }
+    }
+  }
+
+  claim every obstacle in result {
+    obstacle.cause is not :lock(_)
+      or (self is :frozen(snapshot) and any need in needs {
+        any lock in snapshot.locks {
+          is_in_the_way(snapshot, lock, need) and names(obstacle, lock, need)
+        }
+      })
+  }
 
   match self {
     :unconfirmed(detail) => [Obstacle { cause: :unconfirmed, detail }]

@@ -69,6 +69,7 @@ fn by_cause(waits: [Wait]) -> Map<Cause, Duration> {
 }
 
 fn outcome_of(answer: Answer) -> Outcome {
+  expect answer.waits.all(wait => 0s <= wait.waited <= answer.waited)
   Outcome { refusal: answer.refusal, waited: answer.waited, waits: by_cause(answer.waits) }
 }
 

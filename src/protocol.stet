@@ -34,6 +34,18 @@ pub fn read_call(line: [u8]) -> Call {
 }
 
 pub fn reply_for(answer: Answer) -> Reply {
+  claim match result {
+    :granted(reply) => answer
+      == Answer { id: reply.id, refusal: none, waited: reply.waited_ms, waits: reply.waits }
+    :refused(reply) => answer == Answer {
+      id: answer.id,
+      refusal: reply.reason,
+      waited: reply.waited_ms,
+      waits: reply.waits,
+    }
+    else => false
+  }
+
   match answer.refusal {
     none => :granted(Granted { id: answer.id, waited_ms: answer.waited, waits: answer.waits })
     some(reason) => :refused(Refused { reason, waited_ms: answer.waited, waits: answer.waits })

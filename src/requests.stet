@@ -41,7 +41,20 @@ fn Waiter.is_overdue(self, now: MonotonicTime) -> Bool { @is_checked and now >= 
 
 pub fn Waiter.deadline(self) -> MonotonicTime { @arrived + @request.wait }
 
+// The answer is for this request, and tells it all of its waiting up to `now`.
+spec fn Waiter.is_told(self, answer: Answer, now: MonotonicTime) -> Bool {
+  answer.id == @id and answer.waited == now - @arrived and @meter.is_reported_by(answer.waits, now)
+}
+
+// These answers have been added to the totals, and no more than that.
+spec fn are_counted(answers: [Answer]) -> Bool {
+  Totals.add.calls.size == answers.size
+    and every answer in answers { Totals.add(waits: answer.waits) called }
+}
+
 fn Waiter.answer(self, refusal: Refusal?, now: MonotonicTime) -> Answer {
+  claim @is_told(result, now) and result.refusal == refusal
+
   Answer { id: @id, refusal, waited: now - @arrived, waits: (copy @meter).finish(now) }
 }
 
@@ -107,6 +120,24 @@ pub fn Book.grant_safe(edit self, inspection: Inspection, now: MonotonicTime) ->
   claim every waiter in @waiters { not locks.is_safe(inspection, waiter.request.needs) }
   claim result.size + @waiters.size == (old @waiters).size
 
+  // Whoever still waits is now charged for what's in their way, and the others are told their
+  // waits.
+  claim every waiter in @waiters {
+    waiter.meter.is_charging(inspection.obstacles(waiter.request.needs), now)
+  }
+
+  claim every waiter in @waiters {
+    any earlier in old @waiters {
+      earlier.id == waiter.id and waiter.meter.carries_on(earlier.meter, now)
+    }
+  }
+
+  claim every answer in result {
+    any waiter in old @waiters { waiter.is_told(answer, now) }
+  }
+
+  claim are_counted(result)
+
   var answers = List<Answer>()
   for waiter in replace(edit @waiters, []) {
     obstacles = inspection.obstacles(waiter.request.needs)
@@ -145,10 +176,19 @@ pub fn Book.refuse_overdue(edit self, now: MonotonicTime) -> List<Answer> {
   }
 
   claim every waiter in @waiters {
+    any earlier in old @waiters { identical(earlier, waiter) }
+  }
+
+  claim every waiter in @waiters {
     not waiter.is_checked or now < waiter.arrived + waiter.request.wait
   }
 
   claim result.size + @waiters.size == (old @waiters).size
+  claim every answer in result {
+    any waiter in old @waiters { waiter.is_told(answer, now) }
+  }
+
+  claim are_counted(result)
 
   refusal: Refusal = if @is_paused() { :paused_for_others } else { :timed_out }
   var answers = List<Answer>()
@@ -169,6 +209,11 @@ pub fn Book.refuse_overdue(edit self, now: MonotonicTime) -> List<Answer> {
 pub fn Book.close(edit self, now: MonotonicTime) -> List<Answer> {
   claim result.map(answer => answer.id) == (old @waiters).map(waiter => waiter.id)
   claim every answer in result { answer.refusal == :job_ended }
+  claim every answer in result {
+    any waiter in old @waiters { waiter.is_told(answer, now) }
+  }
+
+  claim are_counted(result)
 
   answers = replace(edit @waiters, []).map(waiter => waiter.answer(:job_ended, now))
   for answer in answers { @totals.add(answer.waits) }
@@ -180,6 +225,10 @@ pub fn Book.close(edit self, now: MonotonicTime) -> List<Answer> {
 pub fn Book.withdraw(edit self, id: Id, now: MonotonicTime) {
   claim @grants == old @grants
   claim every waiter in old @waiters { waiter.id == id or is_waiting(waiter, @waiters) }
+  claim if (old @waiters).first_where(each => each.id == id) is some(leaver) {
+    @waiters.size == (old @waiters).size - 1
+      and any Totals.add(_, counted) returned _ { leaver.meter.is_reported_by(counted, now) }
+  }
 
   position = @waiters.find_where(waiter => waiter.id == id) else return
   waiter = @waiters.remove(position)

@@ -27,6 +27,11 @@ pub spec fn Meter.is_charging(self, obstacles: [Obstacle], now: MonotonicTime) -
   }
 }
 
+// All that the earlier meter had charged by `now` is still charged.
+pub spec fn Meter.carries_on(self, earlier: Meter, now: MonotonicTime) -> Bool {
+  every cause, _ in earlier.waits { @charge(cause, now) == earlier.charge(cause, now) }
+}
+
 // The list has each cause that was found, once, with its charge, and nothing else.
 pub spec fn Meter.is_reported_by(self, report: [Wait], now: MonotonicTime) -> Bool {
   report.size == @waits.size
