@@ -25,10 +25,17 @@ pub Procfs is Kernel {
   }
 
   fn listed_locks(self, processes: [Process]) -> Kernel.listed_locks {
+    claim if result is :ok(_) { io.read_text returned _ and io.read_text never failed }
+
     :ok(read_listed_locks(processes) catch e { return :failed(e) })
   }
 
   fn signal(self, process: ProcessId, kind: SignalKind) {
+    claim if succeeds {
+      ProcessControl.signal_exact(process.pid, process.start_time, kind) returned :done
+        | :failed(:missing)
+    }
+
     match ProcessControl.signal_exact(process.pid, process.start_time, kind) {
       :done | :failed(:missing) => {}
       :failed(reason) => fail io.Error { path: "pid {process.pid}", reason }

@@ -63,6 +63,9 @@ pub fn Supervisor.forward(edit self, kind: SignalKind) {
 
 // Call this once the job has ended. It returns the last answers to send.
 pub fn Supervisor.close(edit self) -> List<Answer> {
+  claim every id in old @job.to_continue { Kernel.signal(id, :cont) called }
+  claim result.map(answer => answer.id) == (old @book.waiters).map(waiter => waiter.id)
+
   @job.thaw()  // If the keeper was killed, some processes may have outlived it.
   @book.close(Clock.monotonic())
 }

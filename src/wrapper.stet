@@ -6,12 +6,17 @@ import sockets { SignalQueue }
 import tasks
 import unix { SignalKind }
 import ./control { Control }
+import ./kernel { Kernel }
 import ./launch
 import ./report
 import ./supervisor { Supervisor }
 
 // Returns the job's exit code.
 pub fn run(socket: Path, slice: Duration, program: Setting, arguments: [Text]) -> u8 {
+  // Only these signal the job, and `close`, which ignores grants, waits until it has ended.
+  claim never uses Kernel.signal except [Supervisor.step, Supervisor.forward, Supervisor.close]
+  claim before Supervisor.close { serve returned _ }
+
   // The socket comes first, so that a second wrapper fails before it starts a second job.
   var control = Control.listen(socket)
   (child, job) = launch.start(program, arguments)
