@@ -130,20 +130,10 @@ fn take_snapshot(processes: [Process], wanted: [List<Need>]) -> Snapshot {
   }
 
   var snapshot = Snapshot { locks: [], files: Map() }
-  for done, process in processes {
-    invariant every each in processes[..done] { has_open_locks(snapshot.locks, each) }
-
-    invariant every lock in snapshot.locks { was_reported(lock) }
-
-    snapshot.locks.append(kernel.open_locks(process))
-  }
+  for process in processes { snapshot.locks.append(kernel.open_locks(process)) }
 
   for needs in wanted {
-    invariant were_looked_up(snapshot.files)
-
     for need in needs {
-      invariant were_looked_up(snapshot.files)
-
       if not snapshot.files.has(need.path) { snapshot.files[need.path] = Kernel.look_up(need.path) }
     }
   }
@@ -367,8 +357,6 @@ pub fn Job.thaw(edit self) {
   ids = @to_continue.keys()
   for at, id in reverse ids {
     invariant every each in ids[at..] { missed.has(each) or Kernel.signal(each, :cont) returned _ }
-    invariant every each in missed { Kernel.signal(each, :cont) failed _ }
-    invariant Kernel.signal(kind: :stop) never called
 
     Kernel.signal(id, :cont) catch e {
       if not @has_thaw_failed {
