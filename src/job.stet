@@ -192,8 +192,6 @@ pub fn Job.freeze(edit self, patience: Duration) -> List<Process> {
   @inspected = none  // Stopping the job again would hide that it has run since.
   var previous = Pass { is_quiet: false }
   for _ in 0..max_passes {
-    invariant has_listed_stops(@to_continue)  // The proof is slow without this.
-
     pass = @stop_tree(patience)
     if pass.is_quiet and pass == previous { return pass.processes }
     previous = pass
@@ -211,11 +209,11 @@ fn Job.stop_tree(edit self, patience: Duration) -> Pass {
   }
 
   claim if succeeds and result.is_quiet { Kernel.signal never called }
+  claim every id in old @to_continue { @to_continue.has(id) }
 
   var pass = Pass {}, generation: List<Process> = [@find_keeper()]
   while not generation.is_empty() {
     invariant @keeper == old @keeper
-    invariant has_listed_stops(@to_continue)  // The proof is slow without this.
     invariant if pass.is_quiet { Kernel.signal never called }
     invariant if pass.is_quiet {
       every process in pass.processes { was_seen_still(process) }
@@ -296,6 +294,8 @@ fn children_of(parents: [Process], edit is_quiet: Bool) -> List<Process> {
 
 // Returns the processes as they are once they've stopped, without any that have gone.
 fn Job.stop_all(edit self, take processes: List<Process>, patience: Duration) -> List<Process> {
+  claim every id in old @to_continue { @to_continue.has(id) }
+
   for process in processes {
     if process.is_still() { continue }
     Kernel.signal(process.id, :stop)

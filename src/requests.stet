@@ -96,6 +96,9 @@ pub fn Book.grant_safe(edit self, inspection: Inspection, now: MonotonicTime) ->
   }
 
   claim every grant in old @grants { @grants.has(grant) }
+  claim every grant in @grants {
+    (old @grants).has(grant) or any answer in result { answer.id == grant.id }
+  }
 
   // Whoever is answered has a grant for the files and the time that they asked for.
   claim every answer in result {

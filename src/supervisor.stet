@@ -29,6 +29,10 @@ pub fn Supervisor.new(take job: Job, slice: Duration) -> Supervisor {
 
 pub fn Supervisor.ask(edit self, id: Id, request: Request) {
   claim @book.grants == old @book.grants
+  claim @book.waiters.last() is some(added)
+    and added.id == id
+    and added.request == request
+    and Clock.monotonic returned added.arrived
   claim has_passed(@next_check)
 
   @next_check = Clock.monotonic()
@@ -43,6 +47,7 @@ pub fn Supervisor.withdraw(edit self, id: Id) {
 
 pub fn Supervisor.release(edit self, id: Id) -> Bool {
   claim every grant in old @book.grants { grant.id == id or @book.grants.has(grant) }
+  claim every grant in @book.grants { grant.id != id or has_passed(grant.expires) }
 
   @book.release(id, Clock.monotonic())
 }
@@ -146,7 +151,12 @@ pub fn Supervisor.step(edit self) -> List<Answer> {
 
   claim if @book.is_paused() { Kernel.signal(kind: :cont) never called }
 
-  // Rule 4: no stopped process is forgotten, and if no grant is left, each is sent a continue.
+  // Rule 4: each grant that's left has time to run, or is being announced. No stopped process is
+  // forgotten, and if no grant is left, each is sent a continue.
+  claim every grant in @book.grants {
+    is_still_before(grant.expires) or has_grant(result, grant.id)
+  }
+
   claim after Kernel.signal(id, kind) returned _ {
     kind is not :stop or @job.to_continue.has(id) or Kernel.signal(id, :cont) returned _
   }
