@@ -228,6 +228,7 @@ pub fn Book.close(edit self, now: MonotonicTime) -> List<Answer> {
 pub fn Book.withdraw(edit self, id: Id, now: MonotonicTime) {
   claim @grants == old @grants
   claim every waiter in old @waiters { waiter.id == id or is_waiting(waiter, @waiters) }
+  claim Totals.add.calls.size == (old @waiters).size - @waiters.size
   claim if (old @waiters).first_where(each => each.id == id) is some(leaver) {
     @waiters.size == (old @waiters).size - 1
       and any Totals.add(_, counted) returned _ { leaver.meter.is_reported_by(counted, now) }
