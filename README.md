@@ -59,24 +59,33 @@ OFD locks, and leases. The kernel needs `CONFIG_PROC_CHILDREN`, as the usual dis
 - A lock that has outlived all of the job's descriptors, as in a memory mapping, can be missed. Only
   /proc/locks ties it to the job, and only if it's an flock whose taker is still alive. That table
   can skip a line while it's changing, and may give another device on btrfs or overlayfs.
+- The same goes for a lock in a thread that has unshared its descriptors from its process's.
+- If something else continues a paused job and stops it again between two looks, which are 100 ms
+  apart, a lock that it took meanwhile goes unseen until the next check.
 
 ## What's proved, and what's tested
 
-NOTES.md lists the rules. These parts of them are proved:
+The numbers are those of the rules in NOTES.md. The proofs are about what the wrapper does with the
+kernel's answers and the clock's, in one step of its loop. They stop at /proc and at the socket.
 
-- A freeze succeeds only if each thread of each process that it returns was seen stopped or exited.
-  Locks are read only after such a freeze, and each grant rests on the check just made.
-- A check grants a request only if the job was frozen, its files could be looked up, and none of the
-  locks that were found conflicts with them. It leaves no such request waiting.
-- A request isn't refused as overdue before its wait is over.
-- Adding, granting or withdrawing a request, or refusing an overdue one, ends no grant. A release
-  ends only the grant with that id, and expiry only those whose time is up. A grant is revoked only
-  if the job was found frozen and unsafe for it.
-- A step of the supervisor that ends with a grant in force has sent no SIGCONT. One that ends with
-  none leaves no process on its list of those to continue.
+| Rule | Proved | Only tested |
+|-|-|-|
+| 1 | Before a grant, one pass listed the children of the job's keeper, of each of those and so on down. It saw every thread of each one stopped or exited, and as many threads as the kernel counted. | That a freeze ever succeeds. That two such passes miss nothing while the job forks and exits. Parsing /proc. |
+| 2 | After that freeze, the same check read the locks of each of those processes and /proc/locks, and looked up each named file. None of those locks is in the request's way. | That the right files in /proc are read, that they show each kind of lock, and parsing them. |
+| 3 | A grant runs for its hold from the end of its check. It ends only when its id is released, its time is up, or the frozen job is found with a lock that blocks it. A step that leaves a grant in force sends no SIGCONT, and forwarding another signal sends none. | That the socket releases only the id that it should. Noticing a continue from outside. |
+| 4 | A step drops each grant whose time was up when it began. Each process that's sent a stop is remembered until it's continued. A step that leaves no grant sends each a SIGCONT, and if one fails, the loop sleeps for at most 100 ms. It never asks to sleep past an expiry, and steps before it sleeps again. | That a step ends, and how soon. Releasing a pause whose caller hung up before the answer. What happens if the wrapper is killed. |
+| 5 | A check grants every waiting request that it finds safe. No step drops a request unanswered, refuses one before its wait is over, or leaves one waiting that has been checked and was overdue when the step began. The loop never asks to sleep past the end of a wait. | How often checks come, the reason for a refusal, that nobody is answered twice, and that replies reach their callers. |
+| 6 | A check charges a request for just those of the locks it read that are in its way, until the next check. An answer has each of those once, with all of its time. Each answered or withdrawn request is added to the totals once. | The times that the supervisor measures by, that it passes the waits on unchanged, the order of the lists, the holder that a wait names, the JSON and the text. |
 
-The rest is only tested: finding every process and lock, parsing /proc, that a thaw reaches every
-process, that deadlines are met on time, the reported waits, signals, the socket and the commands.
-Tests in src/ use a fake kernel whose job forks and exits between any two calls. The scripts in
-test/ need Python 3. They run real jobs with each kind of lock, callers that act at once, and a job
-of 1,000 processes, for which a check takes about 0.2 s. A small job is paused in about 10 ms.
+Two things are checked at run time: a request's form, as it's read, and that a check has looked up
+every file that it's asked about. A failure of the second would end the wrapper, and so the job.
+
+Tests in src/ use a fake kernel whose job forks and exits between any two calls. One of them,
+src/promises.tests, draws requests for several files, shared locks, locks with no descriptor,
+releases, hang-ups, signals and continues from outside. A model has to predict every answer, wait
+and total, and when the job is frozen.
+
+The scripts in test/ need Python 3. They run real jobs with each kind of lock, threads that keep
+being replaced, callers that act at once or hang up, a wrapper that's short of descriptors, and a
+job of 1,000 processes, for which a check takes about 0.2 s. A small job is paused in about 10 ms.
+Only these scripts cover the socket, the commands and the start of the job.
