@@ -145,6 +145,25 @@ test "a stream of signals doesn't put off the next check" {
   expect answers is [Answer { id: 1, refusal: none, .. }]
 }
 
+test "a stream of requests doesn't keep the job from reaching its unlock" {
+  World.lock(leader_pid, 1)
+  var supervisor = new_supervisor(), answers = List<Answer>(), work_left = 5ms
+  supervisor.ask(0, request(1))
+
+  // Each step finds that another request came during the one before.
+  for id in 1..=100 {
+    supervisor.ask(id, request(1, wait: 0s))
+    gap = supervisor.idle_time()
+    _ = tasks.sleep(gap)
+    if is_running() { work_left -= gap }
+    if work_left <= 0s { World.unlock(leader_pid) }
+    answers.append(supervisor.step())
+  }
+
+  expect answers.any(answer => answer is Answer { id: 0, refusal: none, .. })
+  expect answers.size == 101
+}
+
 test "a thaw that fails is tried again, and logged once" {
   child = World.fork(leader_pid)
   var supervisor = new_supervisor()
