@@ -89,6 +89,9 @@ type Model {
   check_from: MonotonicTime = MonotonicTime.distant_past(),
   check_by: MonotonicTime = MonotonicTime.distant_future(),
 
+  // A check that lets the job go owes it half of its own length to run in, whoever asks meanwhile.
+  owed_until: MonotonicTime = MonotonicTime.distant_past(),
+
   // When something else continued the paused job, if it hasn't been checked since.
   continued: MonotonicTime? = none,
 }
@@ -247,6 +250,7 @@ fn Run.step(edit self) {
   expect now - started <= check_time
   expect has_checked or @model.callers.is_empty() or started < @model.check_by
   expect not has_checked or started >= @model.check_from
+  expect not has_checked or started >= @model.owed_until
 
   expected = @model.step(started, now, has_checked)
   expect answers.size == expected.size
@@ -263,6 +267,7 @@ fn Run.step(edit self) {
   } else {
     expect World.pids(:stopped).is_empty()
     @model.continued = none
+    if has_checked { @model.owed_until = now + (now - started) / 2 }
   }
 
   if has_checked or is_paused != @was_paused {
