@@ -26,7 +26,8 @@
   first, so an answer can come after the wait is over. A check gives each generation of processes
   up to a second to stop.
 - Between checks the job runs for half to one and a half times `--slice`, or times the length of the
-  last check if that's longer. A new request is checked at once.
+  last check if that's longer. A new request is checked at once, except that a check that lets the
+  job go is followed by at least half of its own length with no other.
 - A hold counts from the grant, and outlives the caller's connection. To extend it, ask again before
   releasing. A caller that hangs up before it's answered withdraws its request.
 - A paused job is looked at every 100 ms, so one that something else continues may run for that

@@ -74,7 +74,7 @@ kernel's answers and the clock's, in one step of its loop. They stop at /proc an
 | 2 | After that freeze, the same check read the locks of each of those processes and /proc/locks, and looked up each named file. None of those locks is in the request's way. | That the right files in /proc are read, that they show each kind of lock, and parsing them. |
 | 3 | A grant runs for its hold from the end of its check. It ends only when its id is released, its time is up, or the frozen job is found with a lock that blocks it. A step that leaves a grant in force sends no SIGCONT, and forwarding another signal sends none. | That the socket releases only the id that it should. Noticing a continue from outside. |
 | 4 | A step drops each grant whose time was up when it began. Each process that's sent a stop is remembered until it's continued. A step that leaves no grant sends each a SIGCONT, and if one fails, the loop sleeps for at most 100 ms. It never asks to sleep past an expiry, and steps before it sleeps again. | That a step ends, and how soon. Releasing a pause whose caller hung up before the answer. What happens if the wrapper is killed. |
-| 5 | A check grants every waiting request that it finds safe. No step drops a request unanswered, refuses one before its wait is over, or leaves one waiting that has been checked and was overdue when the step began. The loop never asks to sleep past the end of a wait. | How often checks come, the reason for a refusal, that nobody is answered twice, and that replies reach their callers. |
+| 5 | A check grants every waiting request that it finds safe. No step drops a request unanswered, refuses one before its wait is over, or leaves one waiting that has been checked and was overdue when the step began. The loop never asks to sleep past the next check, or past the end of a checked request's wait. | How often checks come, the reason for a refusal, that nobody is answered twice, and that replies reach their callers. |
 | 6 | A check charges a request for just those of the locks it read that are in its way, until the next check. An answer has each of those once, with all of its time. Each answered or withdrawn request is added to the totals once. | The times that the supervisor measures by, that it passes the waits on unchanged, the order of the lists, the holder that a wait names, the JSON and the text. |
 
 Two things are checked at run time: a request's form, as it's read, and that a check has looked up

@@ -121,7 +121,8 @@ fn Model.note_check(edit self, now: MonotonicTime) {
 
 // The latest time for the next step.
 fn Model.due(self) -> MonotonicTime {
-  var times = @promises.map(promise => promise.until) + @callers.map(caller => caller.deadline)
+  checked = @callers.filter(caller => not caller.checks.is_empty())
+  var times = @promises.map(promise => promise.until) + checked.map(caller => caller.deadline)
   if not @callers.is_empty() { times.push(@check_by) }
   if @continued is some(since) { times.push(since + watch_interval) }
   times.min() else MonotonicTime.distant_future()
@@ -149,7 +150,8 @@ fn Model.step(
 
   refusal: Refusal = if @promises.is_empty() { :timed_out } else { :paused_for_others }
   for caller in copy @callers {
-    if now >= caller.deadline { outcomes[caller.id] = @finish(caller.id, refusal, now) }
+    if now < caller.deadline or caller.checks.is_empty() { continue }
+    outcomes[caller.id] = @finish(caller.id, refusal, now)
   }
 
   outcomes
@@ -197,8 +199,8 @@ fn Run.apply(edit self, event: Event) {
       @supervisor.ask(id, Request { needs: uses.map(use => need(use.file, use.mode)), wait, hold })
       @model.ids.push(id)
       @model.callers.push(Caller { id, uses, asked: now, deadline: now + wait, hold })
-      @model.check_from = now
-      @model.check_by = now
+      @model.check_from = max(now, @model.owed_until)
+      @model.check_by = @model.check_from
     }
     :hang_up(choice) => {
       id = @model.pick(choice) else return

@@ -281,7 +281,8 @@ fn is_blocked(grant: Grant, inspection: Inspection) -> Bool {
   inspection is :frozen(snapshot) and snapshot.has_conflict(grant.needs)
 }
 
-// The next time that a grant expires or a wait runs out.
+// The next time that a grant expires or a request is overdue.
 pub fn Book.next_deadline(self) -> MonotonicTime? {
-  (@grants.map(grant => grant.expires) + @waiters.map(waiter => waiter.deadline())).min()
+  refusals = @waiters.filter_map(waiter => if waiter.is_checked { waiter.deadline() } else { none })
+  (@grants.map(grant => grant.expires) + refusals).min()
 }

@@ -19,6 +19,9 @@ pub type Supervisor {
   slice: Duration,
   next_check: MonotonicTime,
 
+  // After a check that lets the job go, not even a new request brings another before this.
+  earliest_check: MonotonicTime = MonotonicTime.distant_past(),
+
   // Whether the last step ended with a grant in force.
   was_paused: Bool = false,
 }
@@ -33,10 +36,11 @@ pub fn Supervisor.ask(edit self, id: Id, request: Request) {
     and added.id == id
     and added.request == request
     and Clock.monotonic returned added.arrived
-  claim has_passed(@next_check)
+  claim has_passed(@next_check) or @next_check == @earliest_check
 
-  @next_check = Clock.monotonic()
-  @book.add(id, request, @next_check)
+  now = Clock.monotonic()
+  @next_check = max(now, @earliest_check)
+  @book.add(id, request, now)
 }
 
 pub fn Supervisor.withdraw(edit self, id: Id) {
@@ -83,7 +87,10 @@ spec fn ends_by(sleep: Duration, deadline: MonotonicTime) -> Bool {
 // How long `step` has nothing to do, unless a request comes or goes.
 pub fn Supervisor.idle_time(self) -> Duration {
   claim every grant in @book.grants { ends_by(result, grant.expires) }
-  claim every waiter in @book.waiters { ends_by(result, waiter.arrived + waiter.request.wait) }
+  claim every waiter in @book.waiters {
+    not waiter.is_checked or ends_by(result, waiter.arrived + waiter.request.wait)
+  }
+
   claim if not @book.waiters.is_empty() or not @book.grants.is_empty() {
     ends_by(result, @next_check)
   }
@@ -91,7 +98,8 @@ pub fn Supervisor.idle_time(self) -> Duration {
   claim @job.to_continue.is_empty() or result <= 100ms
 
   longest: Duration = if @job.is_thawed() { forever } else { watch_interval }
-  deadline = @book.next_deadline() else return longest
+  if @book.waiters.is_empty() and not @book.is_paused() { return longest }
+  deadline = @book.next_deadline() else @next_check
   min(max(min(deadline, @next_check) - Clock.monotonic(), 0s), longest)
 }
 
@@ -200,7 +208,9 @@ pub fn Supervisor.step(edit self) -> List<Answer> {
 
     // A job that's slow to check still gets about half of the time, to reach its unlock.
     if is_check_due or @was_paused {
-      @next_check = Clock.monotonic() + jittered(max(@slice, now - started))
+      (thawed, check_time) = (Clock.monotonic(), now - started)
+      @earliest_check = thawed + check_time / 2
+      @next_check = thawed + jittered(max(@slice, check_time))
     }
   }
 
