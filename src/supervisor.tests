@@ -104,6 +104,18 @@ test "forwarding a signal doesn't hide that the paused job was continued and too
   expect not supervisor.release(1) and is_running()
 }
 
+test "a lock that's taken between a continue and a stop from outside is noticed" {
+  var supervisor = new_supervisor()
+  supervisor.ask(1, request(1))
+  _ = supervisor.run_for(10ms)
+
+  World.set_state(leader_pid, :active)
+  World.lock(leader_pid, 1)
+  World.set_state(leader_pid, :stopped)
+  _ = supervisor.run_for(watch_interval)
+  expect not supervisor.release(1) and is_running()
+}
+
 test "a check that fails doesn't end a pause, and grants no more" {
   var supervisor = new_supervisor()
   supervisor.ask(1, request(1))

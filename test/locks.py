@@ -129,3 +129,19 @@ def a_job_that_someone_else_continues_is_frozen_again():
         os.kill(min(wrapper.threads()), signal.SIGCONT)
         eventually(wrapper.is_frozen)
         assert release(grant) == "released" and wrapper.is_running()
+
+
+@case
+def a_lock_taken_in_a_moment_between_two_stops_revokes_the_pause():
+    job = """
+        def lock_and_stop(*_):
+            signal.signal(signal.SIGCONT, signal.SIG_DFL)
+            fcntl.flock(os.open('map', os.O_CREAT), fcntl.LOCK_EX)
+            os.kill(os.getpid(), signal.SIGSTOP)
+        signal.signal(signal.SIGCONT, lock_and_stop); ready()
+        while True: time.sleep(0.01)"""
+    with Wrapper(python(job)) as wrapper:
+        grant = pause("map")
+        os.kill(min(wrapper.threads()), signal.SIGCONT)
+        eventually(lambda: "revoked" in open("log").read())
+        assert release(grant) == "not_held"
