@@ -30,6 +30,7 @@ type Event =
   | job_locks(Use)
   | job_unlocks(File)
   | continue_from_outside
+  | lock_between_stops(Use)
   | forward_signal
   | pass(ms: u8)
 
@@ -226,6 +227,11 @@ fn Run.apply(edit self, event: Event) {
       for pid in @workers[1..] { World.set_state(pid, :active) }
       @model.continued = @model.continued else now
     }
+    :lock_between_stops(use) => if @was_paused {
+      @apply(:continue_from_outside)
+      @apply(:job_locks(use))
+      for pid in @workers[1..] { World.set_state(pid, :stopped) }
+    }
     :forward_signal => @supervisor.forward(:hup)
     :pass(ms) => @pass(1ms * Int(ms))
   }
@@ -318,4 +324,16 @@ test "every promise is kept, whatever the callers and the job do" (
   mapped: List<File>,
 ) {
   play(rounds.flat_map(events_of), mapped)
+}
+
+// The rounds above seldom disturb a pause that then lasts until the job is next looked at.
+test "a paused job that has run is checked again, whatever state it's left in" (
+  uses: Uses,
+  lock: Use,
+  then: List<Event>,
+  mapped: List<File>,
+) {
+  disturbance = each(Event.continue_from_outside, Event.lock_between_stops(lock))
+  start: List<Event> = [:ask(uses, 0, 255), :pass(10), disturbance, :job_locks(lock)]
+  play(start + then, mapped)
 }
