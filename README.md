@@ -60,8 +60,6 @@ OFD locks, and leases. The kernel needs `CONFIG_PROC_CHILDREN`, as the usual dis
   /proc/locks ties it to the job, and only if it's an flock whose taker is still alive. That table
   can skip a line while it's changing, and may give another device on btrfs or overlayfs.
 - The same goes for a lock in a thread that has unshared its descriptors from its process's.
-- If something else continues a paused job and stops it again between two looks, which are 100 ms
-  apart, a lock that it took meanwhile goes unseen until the next check.
 
 ## What's proved, and what's tested
 

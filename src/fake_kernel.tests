@@ -14,7 +14,18 @@ pub type Step = idle | fork(u8) | exit(u8) | exit_and_be_reaped(u8) | notice_sig
 // With :hides_thread, the process's thread is missing from each listing for as long as it runs.
 pub type Flaw = stuck_on_disk | other_user | hides_thread
 
-data Entry { parent: Int, state: State = :active, is_stopping: Bool = false, flaw: Flaw? = none }
+data Entry {
+  parent: Int,
+  state: State = :active,
+  switches: Int = 0,
+  is_stopping: Bool = false,
+  flaw: Flaw? = none,
+}
+
+fn Entry.enter(edit self, state: State) {
+  if @state is :active and state is :stopped { @switches += 1 }
+  @state = state
+}
 
 pub type Table {
   entries: Map<Int, Entry>,
@@ -55,7 +66,7 @@ pub fn Table.fork(edit self, parent: Int) -> Int {
   @next_pid - 1
 }
 
-pub fn Table.set_state(edit self, pid: Int, state: State) { @entries[pid].state = state }
+pub fn Table.set_state(edit self, pid: Int, state: State) { @entries[pid].enter(state) }
 pub fn Table.set_flaw(edit self, pid: Int, flaw: Flaw?) { @entries[pid].flaw = flaw }
 pub fn Table.plan(edit self, steps: [Step]) { @steps = steps.reversed() }
 pub fn Table.signals(self) -> List<(Int, SignalKind)> { @sent }
@@ -86,7 +97,7 @@ fn Table.pick(self, choice: u8) -> Int? {
 
 fn Entry.notice_signal(edit self) {
   if @is_stopping and @state is :active and @flaw != :stuck_on_disk {
-    @state = :stopped
+    @enter(:stopped)
     @is_stopping = false
   }
 }
@@ -122,7 +133,7 @@ pub fn Table.look(edit self, pid: Int) -> Process? {
   id = ProcessId { pid, start_time: 0 }
   var threads = List<Thread>()
   if entry.flaw != :hides_thread or entry.state is not :active {
-    threads.push(Thread { id: pid, state: entry.state })
+    threads.push(Thread { id: pid, state: entry.state, switches: entry.switches })
   }
 
   Process { id, parent: entry.parent, name: "job", thread_count: 1, threads }

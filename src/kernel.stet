@@ -8,7 +8,9 @@ pub data ProcessId { pid: Int, start_time: Int }
 
 // :active is any state that a thread may leave by itself, such as a sleep or a wait for the disk.
 pub type State = active | stopped | exited
-pub data Thread { id: Int, state: State }
+
+// `switches` counts the times that it has slept or stopped, which tells one stop from the next.
+pub data Thread { id: Int, state: State, switches: Int }
 
 pub data Process {
   id: ProcessId,

@@ -49,14 +49,10 @@ pub Procfs is Kernel {
 }
 
 fn read_process(pid: Int) -> Process? {
-  main = try read_stat(pid, pid)
-  var threads = List<Thread>()
-  for id in numbers_in("/proc/{pid}/task") {
-    if read_stat(pid, id) is some(stat) { threads.push(Thread { id, state: stat.state }) }
-  }
-
-  id = ProcessId { pid, start_time: main.start_time }
-  Process { id, parent: main.parent, name: main.name, thread_count: main.thread_count, threads }
+  stat = try read_stat(pid)
+  threads = numbers_in("/proc/{pid}/task").filter_map(thread => read_thread(pid, thread))
+  id = ProcessId { pid, start_time: stat.start_time }
+  Process { id, parent: stat.parent, name: stat.name, thread_count: stat.thread_count, threads }
 }
 
 // A child is listed only under the thread that started it.
@@ -140,10 +136,10 @@ fn numbers_in(folder: Path) -> List<Int> {
   names.map(name => name.to_int() else fail io.error(folder, :invalid))
 }
 
-data Stat { name: Text, state: State, parent: Int, thread_count: Int, start_time: Int }
+data Stat { name: Text, parent: Int, thread_count: Int, start_time: Int }
 
-fn read_stat(pid: Int, thread: Int) -> Stat? {
-  path: Path = "/proc/{pid}/task/{thread}/stat"
+fn read_stat(pid: Int) -> Stat? {
+  path: Path = "/proc/{pid}/task/{pid}/stat"
   line = try read_if_present(path)
   parse_stat(line) else fail io.error(path, :invalid)
 }
@@ -157,11 +153,31 @@ fn parse_stat(line: [u8]) -> Stat? {
 
   Stat {
     name: name.utf8_lossy(),
-    state: state_of(try fields[0].first()),
     parent: try fields[1].to_int(),
     thread_count: try fields[17].to_int(),
     start_time: try fields[19].to_int(),
   }
+}
+
+fn read_thread(pid: Int, id: Int) -> Thread? {
+  path: Path = "/proc/{pid}/task/{id}/status"
+  status = try read_if_present(path)
+  parse_thread(id, status) else fail io.error(path, :invalid)
+}
+
+fn parse_thread(id: Int, status: [u8]) -> Thread? {
+  letter = try status_field(status, "State:")?.first()
+  switches = try status_field(status, "voluntary_ctxt_switches:")?.to_int()
+  Thread { id, state: state_of(letter), switches }
+}
+
+// A thread's name can't start a line, since the kernel escapes its line feeds here.
+fn status_field(status: [u8], label: Str) -> [u8]? {
+  for line in status.split('\n') {
+    if line.strip_prefix(label) is some(value) { return value.trim() }
+  }
+
+  none
 }
 
 // A tracer's stop, 't', counts as active, since the tracer may end it at any time.

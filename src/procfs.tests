@@ -1,21 +1,33 @@
-fn stat_line(name: [u8], state: Str) -> List<u8> {
-  concat(["42 (", name, ") {state} 7 42 42 0 -1 4194304 90 0 0 0 1 2 0 0 20 0 3 0 5150 56 23\n"])
+fn stat_line(name: [u8]) -> List<u8> {
+  concat(["42 (", name, ") T 7 42 42 0 -1 4194304 90 0 0 0 1 2 0 0 20 0 3 0 5150 56 23\n"])
 }
 
-test "a stat line gives the state, the parent, the number of threads and the start time" {
-  expect parse_stat(stat_line("indexer", "T"))
-    == Stat { name: "indexer", state: :stopped, parent: 7, thread_count: 3, start_time: 5150 }
-  expect parse_stat(stat_line("indexer", "Z"))?.state == :exited
+fn status(name: [u8], state: Str) -> List<u8> {
+  counts = "voluntary_ctxt_switches:\t12\nnonvoluntary_ctxt_switches:\t5\n"
+  concat(["Name:\t", name, "\nUmask:\t0022\nState:\t{state} (a word)\nTgid:\t42\n", counts])
+}
+
+test "a stat line gives the parent, the number of threads and the start time, whatever the name" {
+  name = each("indexer", "a) T 1 (\n")
+  expect parse_stat(stat_line(name)) == Stat { name, parent: 7, thread_count: 3, start_time: 5150 }
+}
+
+expect parse_stat(stat_line([0xff]))?.parent == 7
+expect parse_stat("42 (indexer) T 7") is none
+
+test "a thread's status gives its state and its switches" {
+  expect parse_thread(43, status("indexer", "T"))
+    == Thread { id: 43, state: :stopped, switches: 12 }
+  expect parse_thread(43, status("indexer", "Z"))?.state == :exited
 }
 
 test "sleeping, waiting for the disk and being traced aren't stops" {
-  expect parse_stat(stat_line("indexer", each("R", "S", "D", "t")))?.state == :active
+  expect parse_thread(43, status("indexer", each("R", "S", "D", "t")))?.state == :active
 }
 
-test "a process can't pass for stopped by its name" {
-  expect parse_stat(stat_line("a) T 1 (\n", "R"))
-    == Stat { name: "a) T 1 (\n", state: :active, parent: 7, thread_count: 3, start_time: 5150 }
+test "a thread can't pass for stopped by its name" {
+  expect parse_thread(43, status(each("State:\tT", "\rState:\tT"), "R"))?.state == :active
 }
 
-expect parse_stat(stat_line([0xff], "T"))?.state == :stopped
-expect parse_stat("42 (indexer) T 7") is none
+expect parse_thread(43, status([0xff], "T"))?.state == :stopped
+expect parse_thread(43, "Name:\tindexer\nState:\tT (stopped)\n") is none
