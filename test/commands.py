@@ -41,6 +41,14 @@ def a_name_need_not_be_utf8():
 
 
 @case
+def a_locked_file_that_is_named_by_its_descriptor_is_not_granted():
+    with Wrapper(shell("flock map sh -c 'touch ready; sleep 99'")):
+        line = '"$PROGRAM" pause -s job.sock --wait 0s /dev/fd/99 99<map'
+        done = subprocess.run(shell(line), capture_output=True, text=True, timeout=60)
+        assert done.returncode == 1 and "leads through /proc/self" in done.stderr, done
+
+
+@case
 def mistakes_have_their_own_exit_codes():
     assert command("pause")[0] == 2
     assert command("pause", "--hold", "0s", "map")[0] == 2
