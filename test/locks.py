@@ -58,6 +58,38 @@ def a_lock_under_another_name():
 
 
 @case
+def no_name_that_leads_the_caller_to_a_locked_file_is_granted():
+    os.makedirs("planner/below")
+    with Wrapper(shell("flock planner/map sh -c 'touch ready; sleep 99'")):
+        os.chdir("planner")  # The wrapper's working folder is now another.
+        os.symlink("../job.sock", "job.sock")
+        here, folder = os.getcwd(), os.dup2(os.open(".", os.O_RDONLY), 99)
+
+        def names(start):
+            """Ways to the map that begin at `start`, which is this folder."""
+            link = f"link{len(os.listdir())}"
+            os.symlink(start, link + "\udcff")
+            os.symlink(f"../{link}\udcff", f"below/{link}")
+            starts = [start, f"/{start}", f"/dev/..{start}", f"{here}/below/{link}"]
+            return [start + rest for start in starts for rest in ["/map", "/./below/..//map"]]
+
+        def causes(name):
+            reply = receive(send(type="pause", files=[{"path": name}], wait_ms=0, hold_ms=1))
+            return [wait["cause"]["type"] for wait in reply["waits"]]
+
+        os.symlink(".", "self")
+        for start in [here, f"{here}/self", f"/proc/{os.getpid()}/fd/{folder}"]:
+            for name in names(start):
+                assert causes(name) == ["lock"], name
+        for start in [f"/dev/fd/{folder}", "/proc/self/cwd", "/proc/thread-self/cwd"]:
+            for name in names(start):
+                assert os.path.samefile(name, "map") and causes(name) == ["unknown_file"], name
+
+        os.symlink("loop/loop", "loop")
+        assert causes(f"{here}/loop") == ["unknown_file"]
+
+
+@case
 def a_lock_in_the_child_of_a_second_thread():
     start = """os.system("flock map sh -c 'touch ready; sleep 99'")"""
     expect_conflict(python(f"threading.Thread(target=lambda: {start}).start()"), "flock")
