@@ -22,6 +22,8 @@
 ## Other rules
 - Locks conflict whatever their kinds and byte ranges, unless both sides only read. A lease always
   counts as exclusive. Locks held outside the job are ignored.
+- A file's name is looked up by the wrapper, with its own rights and mounts. One that it can't look
+  up is in the request's way, and so is one that leads through /proc/self, such as /dev/fd/9.
 - Every request gets at least one check, even with `--wait 0s`. A check that's under way is finished
   first, so an answer can come after the wait is over. A check gives each generation of processes
   up to a second to stop.

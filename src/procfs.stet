@@ -9,6 +9,9 @@ import ./locks { FileId, Lock, Lookup }
 
 const max_table_reads = 8
 
+// Linux follows no more links than this in one path.
+const max_links = 40
+
 pub data Procfs {}
 
 pub Procfs is Kernel {
@@ -43,8 +46,7 @@ pub Procfs is Kernel {
   }
 
   fn look_up(self, path: Str) -> Lookup {
-    file = identify(system.any_path(path)) catch e { return :failed("{e.reason}") }
-    :found(file else return :missing)
+    find_file(path) catch e { :failed("{e.reason}") }
   }
 }
 
@@ -109,6 +111,42 @@ fn read_lock_table() -> Set<LockLine> {
   }
 
   lines
+}
+
+fn find_file(path: Str) -> Lookup {
+  file = identify(system.any_path(path))
+  if leads_through_proc_self(path) {
+    return :failed("it leads through /proc/self, which differs for each process")
+  }
+
+  :found(file else return :missing)
+}
+
+// Such a path, as /dev/fd/9 is, doesn't lead the wrapper to the file that its caller means.
+fn leads_through_proc_self(path: Str) -> Bool {
+  var folder = "/", rest: Text? = path, links = 0
+  while rest.take() is some(names) {
+    (name, below) = names.cut('/')
+    place = system.any_path("{folder}{name}")
+    metadata = file_details.metadata(place, false) else break
+    is_proc_link = metadata.kind is :link and identify("/proc")?.device == metadata.device
+    if is_proc_link and name is "self" | "thread-self" { return true }
+
+    // A link such as /proc/42/cwd goes straight to its file, whatever its text says.
+    if is_proc_link or metadata.kind is not :link {
+      folder = "{folder}{name}/"
+      rest = below
+      continue
+    }
+
+    if links == max_links { fail io.error(place, :link) }
+    links += 1
+    target = system.decode_file_name(file_details.link_target(place))
+    if target.starts_with("/") { folder = "/" }
+    rest = "{target}/{below else ""}"
+  }
+
+  false
 }
 
 // This never opens the file, which could block or break a lease.
