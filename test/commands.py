@@ -49,6 +49,15 @@ def a_locked_file_that_is_named_by_its_descriptor_is_not_granted():
 
 
 @case
+def every_name_that_counts_as_missing_gets_a_warning():
+    os.symlink("typo", "link")
+    with Wrapper(shell("flock map sh -c 'touch ready; sleep 99'")):
+        for name in ["typo", "link", "link/map", "map/", "map/below"]:
+            code, _, errors = command("pause", name)
+            assert code == 0 and "doesn't exist" in errors, (name, errors)
+
+
+@case
 def mistakes_have_their_own_exit_codes():
     assert command("pause")[0] == 2
     assert command("pause", "--hold", "0s", "map")[0] == 2
