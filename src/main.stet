@@ -1,5 +1,6 @@
 // The command line.
 import cli
+import file_details
 import io
 import ./client
 import ./kernel { Kernel }
@@ -68,7 +69,7 @@ fn need_of(file: cli.File, mode: Mode) -> Need {
 fn pause(options: Pause) -> u8 {
   for file in options.files + options.shared {
     // Any other trouble with a file is for the wrapper to judge, since its rights may differ.
-    is_missing = (not io.exists(file.path())) catch _ { false }
+    is_missing = (file_details.metadata(file.path(), true) is none) catch _ { false }
     if is_missing {
       Log.line("lockpause: {file} doesn't exist, so for now it counts as unlocked")
     }
