@@ -58,6 +58,19 @@ def every_name_that_counts_as_missing_gets_a_warning():
 
 
 @case
+def a_pause_whose_id_cannot_be_printed_is_released():
+    reader, closed_pipe = os.pipe()
+    os.close(reader)
+    with Wrapper(shell("touch map ready; sleep 99")) as wrapper, open("/dev/full", "w") as full:
+        for output in [full, closed_pipe]:
+            for options in [[], ["--json"]]:
+                words = [PROGRAM, "pause", "-s", "job.sock", *options, "map"]
+                done = subprocess.run(words, stdout=output, stderr=subprocess.PIPE, timeout=60)
+                assert wrapper.is_running(), done
+                assert done.returncode == 3 and b"granted" not in done.stderr, done
+
+
+@case
 def mistakes_have_their_own_exit_codes():
     assert command("pause")[0] == 2
     assert command("pause", "--hold", "0s", "map")[0] == 2
