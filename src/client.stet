@@ -6,7 +6,7 @@ import net
 import streams
 import system
 import tasks
-import ./protocol { Call, Reply }
+import ./protocol { Call, Release, Reply }
 import ./report
 
 // How long the wrapper may take to reply, on top of a request's own wait.
@@ -14,6 +14,11 @@ const reply_allowance = 30s
 
 // Makes the call, prints its reply and returns the exit code.
 pub fn run(socket: Path, call: Call, as_json: Bool) -> u8 {
+  // Whatever goes wrong, a pause is either handed to the user or given back.
+  claim after exchange returned :granted(grant) {
+    io.write_stdout returned _ or exchange(socket, :release(Release { id: grant.id })) called
+  }
+
   reply = exchange(socket, call)
   if as_json {
     Console.print(json.encode(reply))
