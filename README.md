@@ -30,8 +30,9 @@ job stays paused until every granted one is released or expires.
 `--shared` if you'll only lock it for reading. `--help` has the other options.
 
 `pause`, `release` and `status` exit with 0 on success, 1 if the pause was refused or is no longer
-held, 2 for a mistake in the request, and 3 if the wrapper can't be reached. `run` exits as the job
-does, or with 126 or 127 if it can't be started, or 125 if the wrapper itself fails.
+held, 2 for a mistake in the request, and 3 if the wrapper can't be reached or the output can't be
+written. A pause whose id can't be written is released. `run` exits as the job does, or with 126 or
+127 if it can't be started, or 125 if the wrapper itself fails.
 
 ## From a program
 

@@ -15,25 +15,34 @@ const reply_allowance = 30s
 // Makes the call, prints its reply and returns the exit code.
 pub fn run(socket: Path, call: Call, as_json: Bool) -> u8 {
   // Whatever goes wrong, a pause is either handed to the user or given back.
-  claim after exchange returned :granted(grant) {
-    io.write_stdout returned _ or exchange(socket, :release(Release { id: grant.id })) called
+  claim after exchange(_, sent) returned :granted(grant) {
+    if sent is :pause(_) {
+      io.write_stdout returned _ or exchange(socket, :release(Release { id: grant.id })) called
+    }
   }
 
   reply = exchange(socket, call)
-  if as_json {
-    Console.print(json.encode(reply))
-  } else if reply is :status(_) {
-    io.write_stdout(report.describe(reply))
-  } else {
-    // Only the id goes to standard output, for a script to keep.
-    if reply is :granted(grant) { Console.print("{grant.id}") }
-    if reply is not :released { io.print_error(report.describe(reply).trim_end()) }
+  print_reply(reply, as_json) catch e {
+    if reply is :granted(grant) { _ = exchange(socket, :release(Release { id: grant.id })) }
+    fail e
   }
 
   match reply {
     :granted(_) | :released | :status(_) => 0
     :refused(_) | :not_held => 1
     :invalid(_) => 2
+  }
+}
+
+fn print_reply(reply: Reply, as_json: Bool) {
+  if as_json {
+    io.write_stdout("{json.encode(reply)}\n")
+  } else if reply is :status(_) {
+    io.write_stdout(report.describe(reply))
+  } else {
+    // Only the id goes to standard output, for a script to keep.
+    if reply is :granted(grant) { io.write_stdout("{grant.id}\n") }
+    if reply is not :released { io.print_error(report.describe(reply).trim_end()) }
   }
 }
 
