@@ -106,6 +106,18 @@ def a_lock_in_a_process_whose_first_thread_has_exited():
 
 
 @case
+def an_ofd_lock_in_a_thread_with_descriptors_of_its_own():
+    job = """
+        def work():
+            assert ctypes.CDLL(None).unshare(0x400) == 0  # CLONE_FILES
+            fd = os.open('map', os.O_RDWR)
+            fcntl.fcntl(fd, fcntl.F_OFD_SETLK, struct.pack('hhqqq', fcntl.F_WRLCK, 0, 0, 0, 0))
+            ready(); time.sleep(99)
+        threading.Thread(target=work).start()"""
+    expect_conflict(python(job), "ofd")
+
+
+@case
 def a_job_that_is_only_waiting_for_the_lock_does_not_get_it_while_paused():
     with open("map", "w") as ours:
         fcntl.flock(ours, fcntl.LOCK_EX)
