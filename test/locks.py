@@ -1,5 +1,7 @@
 #!/usr/bin/env python3
 """Each way that a real job can hold a lock, or be hard to stop."""
+import itertools
+
 from harness import *
 
 
@@ -115,6 +117,29 @@ def an_ofd_lock_in_a_thread_with_descriptors_of_its_own():
             ready(); time.sleep(99)
         threading.Thread(target=work).start()"""
     expect_conflict(python(job), "ofd")
+
+
+@case
+def each_kind_of_lock_in_each_kind_of_thread():
+    ways_to_lock = {
+        "flock": "fcntl.flock(fd, fcntl.LOCK_EX)",
+        "posix": "fcntl.lockf(fd, fcntl.LOCK_EX)",
+        "lease": "fcntl.fcntl(fd, fcntl.F_SETLEASE, fcntl.F_WRLCK)",
+        "ofd": "fcntl.fcntl(fd, fcntl.F_OFD_SETLK, struct.pack('h30x', fcntl.F_WRLCK))",
+    }
+    for kind, unshares, first_exits in itertools.product(ways_to_lock, *[[False, True]] * 2):
+        job = f"""
+            def work():
+                if {unshares}: assert ctypes.CDLL(None).unshare(0x400) == 0
+                fd = os.open('map', os.O_RDWR)
+                {ways_to_lock[kind]}
+                ready(); time.sleep(99)
+            threading.Thread(target=time.sleep, args=[99]).start()
+            threading.Thread(target=work).start()
+            if {first_exits}: ctypes.CDLL(None).pthread_exit(None)"""
+        os.chdir(tempfile.mkdtemp(dir="."))
+        expect_conflict(python(job), kind)
+        os.chdir("..")
 
 
 @case
