@@ -60,7 +60,9 @@ OFD locks, and leases. The kernel needs `CONFIG_PROC_CHILDREN`, as the usual dis
 - A lock that has outlived all of the job's descriptors, as in a memory mapping, can be missed. Only
   /proc/locks ties it to the job, and only if it's an flock whose taker is still alive. That table
   can skip a line while it's changing, and may give another device on btrfs or overlayfs.
-- The same goes for a lock in a thread that has unshared its descriptors from its process's.
+- A lock in a thread that has unshared its descriptors is also found by way of that table. If it has
+  a lock on a needed file, and names no live process for it, as with any OFD lock, every thread's
+  descriptors are read. For 200 threads that share 500 descriptors, that takes about 0.8 s.
 
 ## What's proved, and what's tested
 

@@ -166,7 +166,7 @@ pub FakeKernel is Kernel {
     :ok(World.locks_of(process.id.pid, true))
   }
 
-  fn listed_locks(self, processes: [Process]) -> Kernel.listed_locks {
+  fn listed_locks(self, processes: [Process], _needed: [Lookup]) -> Kernel.listed_locks {
     :ok(processes.flat_map(process => World.locks_of(process.id.pid, false)))
   }
 

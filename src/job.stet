@@ -88,7 +88,7 @@ pub spec fn is_complete(snapshot: Snapshot, keeper: Int) -> Bool {
     and is_whole_tree(processes, keeper)
     and (every process in processes { was_seen_still(process) })
     and (every process in processes { has_open_locks(snapshot.locks, process) })
-    and has_listed_locks(snapshot.locks, processes)
+    and has_listed_locks(snapshot, processes)
     and were_looked_up(snapshot.files)
 }
 
@@ -98,9 +98,11 @@ spec fn has_open_locks(known: [Lock], process: Process) -> Bool {
   }
 }
 
-spec fn has_listed_locks(known: [Lock], processes: [Process]) -> Bool {
-  any Kernel.listed_locks(asked) returned :ok(found) {
-    asked == processes and every lock in found { known.has(lock) }
+spec fn has_listed_locks(snapshot: Snapshot, processes: [Process]) -> Bool {
+  any Kernel.listed_locks(asked, needed) returned :ok(found) {
+    asked == processes
+      and needed == snapshot.files.values()
+      and every lock in found { snapshot.locks.has(lock) }
   }
 }
 
@@ -120,7 +122,7 @@ fn take_snapshot(processes: [Process], wanted: [List<Need>]) -> Snapshot {
 
   claim if succeeds {
     every needs in wanted {
-      if locks.is_safe(:frozen(result), needs) { has_listed_locks(result.locks, processes) }
+      if locks.is_safe(:frozen(result), needs) { has_listed_locks(result, processes) }
     }
   }
 
@@ -140,7 +142,7 @@ fn take_snapshot(processes: [Process], wanted: [List<Need>]) -> Snapshot {
 
   // If every request is blocked already, the slow table would only keep the job from unlocking.
   if wanted.any(needs => not snapshot.has_conflict(needs)) {
-    snapshot.locks.append(kernel.listed_locks(processes))
+    snapshot.locks.append(kernel.listed_locks(processes, snapshot.files.values()))
   }
 
   snapshot

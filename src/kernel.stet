@@ -41,12 +41,15 @@ pub port Kernel {
   children(process: Process) within forever -> ok(List<Int>) | failed(io.Error)
   signal(process: ProcessId, kind: SignalKind) fails io.Error
 
-  // The locks on a process's open descriptors, including those that another process took for it.
+  // The locks on the descriptors of a process's first live thread, which the others nearly always
+  // share. That includes those that another process took for it.
   open_locks(process: Process) within forever -> ok(List<Lock>) | failed(io.Error)
 
-  // The locks that the machine's table lists under these processes. It has some that no descriptor
-  // shows, such as one that a memory mapping keeps, but reading it takes about 10 ms.
-  listed_locks(processes: [Process]) within forever -> ok(List<Lock>) | failed(io.Error)
+  // The locks of these processes that the machine's table leads to, at least on the needed files.
+  // It finds some that `open_locks` can't, such as one that a memory mapping keeps, or a thread
+  // with descriptors of its own. But reading it takes about 10 ms.
+  listed_locks(processes: [Process], needed: [Lookup]) within forever
+    -> ok(List<Lock>) | failed(io.Error)
 
   look_up(path: Str) -> Lookup
 }
@@ -75,8 +78,8 @@ pub fn open_locks(holder: Process) -> List<Lock> {
   }
 }
 
-pub fn listed_locks(holders: [Process]) -> List<Lock> {
-  match Kernel.listed_locks(holders) {
+pub fn listed_locks(holders: [Process], needed: [Lookup]) -> List<Lock> {
+  match Kernel.listed_locks(holders, needed) {
     :ok(found) => found
     :failed(e) => fail e
     :timed_out | :canceled | :malformed => fail NoAnswer {}

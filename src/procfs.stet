@@ -27,10 +27,10 @@ pub Procfs is Kernel {
     :ok(read_open_locks(process) catch e { return :failed(e) })
   }
 
-  fn listed_locks(self, processes: [Process]) -> Kernel.listed_locks {
+  fn listed_locks(self, processes: [Process], needed: [Lookup]) -> Kernel.listed_locks {
     claim if result is :ok(_) { io.read_text returned _ and io.read_text never failed }
 
-    :ok(read_listed_locks(processes) catch e { return :failed(e) })
+    :ok(read_listed_locks(processes, needed) catch e { return :failed(e) })
   }
 
   fn signal(self, process: ProcessId, kind: SignalKind) {
@@ -72,6 +72,10 @@ fn read_children(process: Process) -> List<Int> {
 fn read_open_locks(process: Process) -> List<Lock> {
   // The process's own folder shows no descriptors once its first thread has exited.
   thread = process.threads.first_where(each => each.state is not :exited) else return []
+  read_thread_locks(process, thread)
+}
+
+fn read_thread_locks(process: Process, thread: Thread) -> List<Lock> {
   folder: Path = "/proc/{process.id.pid}/task/{thread.id}"
   var found = List<Lock>()
   for descriptor in numbers_in("{folder}/fdinfo") {
@@ -91,11 +95,26 @@ fn read_open_locks(process: Process) -> List<Lock> {
   found
 }
 
-fn read_listed_locks(processes: [Process]) -> List<Lock> {
+fn read_listed_locks(processes: [Process], needed: [Lookup]) -> List<Lock> {
+  lines = read_lock_table()
   holders = Map.of(processes, process => (process.id.pid, process.label()))
-  read_lock_table().filter_map(line => {
+  var found = lines.filter_map(line => {
     Lock { file: line.file, kind: line.kind, mode: line.mode, holder: try holders.get(line.pid) }
   })
+
+  // A thread may have descriptors of its own. Reading every thread's is slow, so it's only done for
+  // a lock that could be in the way, and whose holder the table doesn't give. The table's devices
+  // may differ from stat's.
+  inodes = Set.of(needed.filter_map(each => if each is :found(file) { file.inode } else { none }))
+  if lines.any(line => inodes.has(line.file.inode) and not io.exists("/proc/{line.pid}")) {
+    for process in processes {
+      for thread in process.threads {
+        if thread.state is not :exited { found.append(read_thread_locks(process, thread)) }
+      }
+    }
+  }
+
+  found
 }
 
 // The table comes a page at a time, and a line is skipped if another program unlocks an earlier one

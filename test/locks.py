@@ -1,6 +1,7 @@
 #!/usr/bin/env python3
 """Each way that a real job can hold a lock, or be hard to stop."""
 import itertools
+import struct
 
 from harness import *
 
@@ -140,6 +141,13 @@ def each_kind_of_lock_in_each_kind_of_thread():
         os.chdir(tempfile.mkdtemp(dir="."))
         expect_conflict(python(job), kind)
         os.chdir("..")
+
+
+@case
+def a_lock_outside_the_job_is_ignored_even_if_it_has_no_pid():
+    with open("map", "w") as ours, Wrapper(holding("")):
+        fcntl.fcntl(ours, fcntl.F_OFD_SETLK, struct.pack("h30x", fcntl.F_WRLCK))
+        assert pause("map", wait_ms=5000)["type"] == "granted"
 
 
 @case
