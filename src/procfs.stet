@@ -2,6 +2,7 @@
 import file_details
 import io
 import system
+import tasks
 import unix { SignalKind }
 import ./kernel { Kernel, Process, ProcessId, State, Thread }
 import ./lock_lines { LockLine }
@@ -28,7 +29,11 @@ pub Procfs is Kernel {
   }
 
   fn listed_locks(self, processes: [Process], needed: [Lookup]) -> Kernel.listed_locks {
-    claim if result is :ok(_) { io.read_text returned _ and io.read_text never failed }
+    claim if result is :ok(_) {
+      io.File.read_with returned _
+        and read_slow_file never failed
+        and io.File.read_with never failed
+    }
 
     :ok(read_listed_locks(processes, needed) catch e { return :failed(e) })
   }
@@ -123,13 +128,24 @@ fn read_lock_table() -> Set<LockLine> {
   path: Path = "/proc/locks"
   var lines = Set<LockLine>(), previous = ""
   for _ in 0..max_table_reads {
-    listing = io.read_text(path)
+    listing = read_slow_file(path)
     if listing == previous { break }
     lines.extend(lock_lines.in_table(listing) else fail io.error(path, :invalid))
     previous = listing
   }
 
   lines
+}
+
+// The runtime logs a stack trace if a task goes for long without yielding.
+fn read_slow_file(path: Path) -> Text {
+  var contents = List<u8>()
+  io.open(path).read_with(chunk => {
+    contents.extend(chunk)
+    _ = tasks.yield_now()
+  })
+
+  contents.into_text() else fail io.error(path, :not_utf8)
 }
 
 fn find_file(path: Str) -> Lookup {
