@@ -32,6 +32,7 @@ pub fn Supervisor.new(take job: Job, slice: Duration) -> Supervisor {
 
 pub fn Supervisor.ask(edit self, id: Id, request: Request) {
   claim @book.grants == old @book.grants
+  claim (old @book.waiters).is_prefix_of(@book.waiters)
   claim @book.waiters.last() is some(added)
     and added.id == id
     and added.request == request
@@ -45,6 +46,13 @@ pub fn Supervisor.ask(edit self, id: Id, request: Request) {
 
 pub fn Supervisor.withdraw(edit self, id: Id) {
   claim @book.grants == old @book.grants
+  claim every waiter in old @book.waiters {
+    waiter.id == id or requests.is_waiting(waiter, @book.waiters)
+  }
+
+  claim if (old @book.waiters).any(waiter => waiter.id == id) {
+    @book.waiters.size == (old @book.waiters).size - 1
+  }
 
   @book.withdraw(id, Clock.monotonic())
 }
@@ -52,6 +60,7 @@ pub fn Supervisor.withdraw(edit self, id: Id) {
 pub fn Supervisor.release(edit self, id: Id) -> Bool {
   claim every grant in old @book.grants { grant.id == id or @book.grants.has(grant) }
   claim every grant in @book.grants { grant.id != id or has_passed(grant.expires) }
+  claim identical(@book.waiters, old @book.waiters)
 
   @book.release(id, Clock.monotonic())
 }
@@ -61,7 +70,7 @@ pub fn Supervisor.forward(edit self, kind: SignalKind) {
   claim Kernel.signal(kind: :cont) never called or kind is :cont
   claim job.has_listed_stops(@job.to_continue)
   claim job.has_forgotten_none(old @job.to_continue, @job.to_continue)
-  claim @book.grants == old @book.grants
+  claim identical(@book, old @book)
 
   @job.deliver(kind, patience) catch e { return Log.line("lockpause: can't signal the job: {e}") }
 
@@ -157,7 +166,7 @@ pub fn Supervisor.step(edit self) -> List<Answer> {
     @book.grants.has(grant) or has_passed(grant.expires) or is_found_blocked(grant.needs)
   }
 
-  claim if @book.is_paused() { Kernel.signal(kind: :cont) never called }
+  claim @book.grants.is_empty() or Kernel.signal(kind: :cont) never called
 
   // Rule 4: each grant that's left has time to run, or is being announced. No stopped process is
   // forgotten, and if no grant is left, each is sent a continue.
@@ -170,7 +179,9 @@ pub fn Supervisor.step(edit self) -> List<Answer> {
   }
 
   claim job.has_forgotten_none(old @job.to_continue, @job.to_continue)
-  claim @book.is_paused() or every id in @job.to_continue { Kernel.signal(id, :cont) failed _ }
+  claim if @book.grants.is_empty() {
+    every id in @job.to_continue { Kernel.signal(id, :cont) failed _ }
+  }
 
   // Rule 5: a request is granted by the first check that it passes, and is otherwise refused when
   // its wait is over, and not before. None is dropped.
