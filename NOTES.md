@@ -1,6 +1,10 @@
 # Notes
 
 ## Open questions
+- **Should a lock with no known holder keep a request waiting?** The kernel doesn't say who holds an
+  OFD lock, or an flock whose taker has exited, once no descriptor shows it, as when only a memory
+  mapping keeps it. It counts as outside the job, so if it's the job's, rule 2 is broken. To count it
+  as the job's would refuse a planner that holds such a lock itself, and asks to extend its pause.
 - **What if something else continues a paused job, and it takes a lock that a granted request
   needs?** Keeping it frozen would block the planner, so rules 2 and 3 pull against each other. The
   wrapper freezes the job again and revokes just the grants that now conflict.
@@ -31,7 +35,8 @@
   last check if that's longer. A new request is checked at once, except that a check that lets the
   job go is followed by at least half of its own length with no other.
 - A hold counts from the grant, and outlives the caller's connection. To extend it, ask again before
-  releasing. A caller that hangs up before it's answered withdraws its request.
+  releasing. A caller that hangs up before it's answered withdraws its request, unless its grant is
+  already on its way, which then lasts until it expires.
 - A paused job is looked at every 100 ms, so one that something else continues may run for that
   long. A revoked grant is logged, and its release answers `not_held`.
 - Locks that are held together are each charged all of that time, so waits can add up to more than
@@ -45,4 +50,4 @@
 - SIGTERM, SIGINT, SIGHUP and SIGQUIT go to every process of the job, and take effect once no pause
   is held. SIGTSTP is ignored. If the wrapper is killed, so is the job.
 - A call on the socket may be up to 16 MiB, and callers beyond 10,000 at once, or half of the
-  wrapper's limit on open files, wait to be accepted.
+  wrapper's limit on open files, wait to be accepted. That includes a release.
