@@ -300,7 +300,13 @@ fn Run.expect_totals(self) {
 // Returns once every wait and hold is over.
 fn play(events: [Event], mapped: [File]) {
   var run = Run.new(mapped)
-  for event in events { run.apply(event) }
+  for index, event in events {
+    run.apply(event)
+
+    // After thousands of calls with no sleep, the simulator would move the clock in mid-step.
+    if index % 32 == 31 { _ = tasks.sleep(1ms) }
+  }
+
   run.pass(600ms)
   expect run.model.callers.is_empty() and run.model.promises.is_empty()
   expect World.pids(:stopped).is_empty() and run.supervisor.idle_time() == forever
@@ -336,4 +342,10 @@ test "a paused job that has run is checked again, whatever state it's left in" (
   disturbance = each(Event.continue_from_outside, Event.lock_between_stops(lock))
   start: List<Event> = [:ask(uses, 0, 255), :pass(10), disturbance, :job_locks(lock)]
   play(start + then, mapped)
+}
+
+test "a request is answered exactly after a long burst of signals" {
+  use = Use { file: 1, mode: :exclusive }
+  start: List<Event> = [:job_locks(use), :ask([use], 0, 0), :pass(0)]
+  play(start + List.filled(each(145..155), Event.forward_signal) + [:ask([use], 0, 0)], [])
 }
