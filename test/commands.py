@@ -5,12 +5,6 @@ import re
 from harness import *
 
 
-def command(action, *arguments, input=""):
-    words = [PROGRAM, action, "-s", "job.sock", *arguments]
-    done = subprocess.run(words, input=input, capture_output=True, text=True, timeout=60)
-    return done.returncode, done.stdout, done.stderr
-
-
 @case
 def pause_status_and_release():
     job = "flock -s map sh -c 'touch ready; until [ -e go ]; do sleep 0.01; done'"

@@ -80,6 +80,12 @@ def status():
     return receive(send(type="status"))
 
 
+def command(action, *arguments, input=""):
+    words = [PROGRAM, action, "-s", "job.sock", *arguments]
+    done = subprocess.run(words, input=input, capture_output=True, text=True, timeout=60)
+    return done.returncode, done.stdout, done.stderr
+
+
 class Wrapper:
     """A wrapper around a job, which creates the file `ready` once the test may begin."""
 
