@@ -2,7 +2,8 @@
 import io
 import unix { SignalKind }
 import ./kernel { Kernel, Process, ProcessId, State, Thread }
-import ./locks { Lock, Lookup, Mode }
+import ./lock_lines { LockLine }
+import ./locks { FileId, Lock, Lookup, Mode }
 import ./samples
 
 pub const keeper_pid = 2
@@ -33,6 +34,12 @@ pub type Table {
   steps: List<Step> = [],
   locks: List<(Int, Lock)> = [],
   without_descriptors: Set<Int> = Set(),
+  mappings: List<(Int, FileId)> = [],
+
+  // The machine's table names no holder for the locks of these processes, or for those outside.
+  unnamed: Set<Int> = Set(),
+  outside_locks: List<LockLine> = [],
+
   sent: List<(Int, SignalKind)> = [],
   listings: Int = 0,
 }
@@ -57,6 +64,10 @@ pub shared port World = Table {
   lock_as,
   unlock,
   hide_descriptors,
+  hide_name,
+  map_file,
+  lock_outside,
+  unlock_outside,
   locks_of,
 }
 
@@ -75,14 +86,26 @@ pub fn Table.listing_count(self) -> Int { @listings }
 pub fn Table.lock(edit self, pid: Int, file: Int) { @lock_as(pid, file, :exclusive) }
 
 pub fn Table.lock_as(edit self, pid: Int, file: Int, mode: Mode) {
-  @locks.push((pid, samples.lock(file, mode)))
+  @locks.push((pid, Lock { ..samples.lock(file, mode), holder: "job (pid {pid})" }))
 }
 
 pub fn Table.unlock(edit self, pid: Int) { @locks.retain(held => held.0 != pid) }
 pub fn Table.hide_descriptors(edit self, pid: Int) { @without_descriptors.add(pid) }
+pub fn Table.hide_name(edit self, pid: Int) { @unnamed.add(pid) }
+pub fn Table.map_file(edit self, pid: Int, file: Int) { @mappings.push((pid, samples.file(file))) }
+
+// `taker` is a process that has since exited.
+pub fn Table.lock_outside(edit self, taker: Int, file: Int, mode: Mode) {
+  @outside_locks.push(LockLine { kind: :flock, mode, pid: taker, file: samples.file(file) })
+}
+
+pub fn Table.unlock_outside(edit self, file: Int) {
+  @outside_locks.retain(line => line.file != samples.file(file))
+}
 
 pub fn Table.locks_of(self, pid: Int, by_descriptor: Bool) -> List<Lock> {
   if by_descriptor and @without_descriptors.has(pid) { return [] }
+  if not by_descriptor and @unnamed.has(pid) { return [] }
   @locks.filter(held => held.0 == pid).map(held => held.1)
 }
 

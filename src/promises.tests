@@ -29,6 +29,8 @@ type Event =
   | release(choice: u8)
   | job_locks(Use)
   | job_unlocks(File)
+  | planner_locks(Use)
+  | planner_unlocks(File)
   | continue_from_outside
   | lock_between_stops(Use)
   | forward_signal
@@ -58,11 +60,20 @@ fn Caller.waits(self, end: MonotonicTime) -> Map<Cause, Duration> {
 
 data Promise { id: Id, uses: Uses, until: MonotonicTime }
 
+// A planner's lock, which has no known holder.
+data OutsideLock { use: Use, is_job_frozen_since: Bool }
+
 data Outcome { refusal: Refusal?, waited: Duration, waits: Map<Cause, Duration> }
+
+table holder_of(path: Str) -> Str {
+  "/1" => "job (pid 3)"
+  "/2" => "job (pid 4)"
+  else => "job (pid 5)"
+}
 
 fn by_cause(waits: [Wait]) -> Map<Cause, Duration> {
   expect waits.map(wait => -wait.waited).is_sorted()
-  expect waits.all(wait => wait.detail == "indexer")
+  expect waits.all(wait => wait.cause is :lock(lock) and wait.detail == holder_of(lock.path))
   var charged = Map<Cause, Duration>()
   for wait in waits { charged[wait.cause] = wait.waited }
   expect charged.size == waits.size
@@ -80,8 +91,9 @@ type Model {
   held: Map<Int, Mode> = Map(),
   ids: List<Id> = [],
 
-  // No descriptor shows the job's locks on these files.
+  // The job has mapped these files, and no descriptor shows its locks on them.
   mapped: List<File>,
+  outside_locks: List<OutsideLock> = [],
 
   // The waits of each request that has been answered or withdrawn.
   history: List<Map<Cause, Duration>> = [],
@@ -98,13 +110,21 @@ type Model {
 }
 
 fn Model.blockers(self, uses: [Use]) -> Set<Cause> {
+  blamed =
+    @outside_locks.filter(lock => @mapped.has(lock.use.file) and not lock.is_job_frozen_since)
+  counted = @held.map((file, mode) => Use { file, mode }) + blamed.map(lock => lock.use)
   var found = Set<Cause>()
-  for use in uses {
-    mode = @held.get(use.file) else continue
-    if (mode, use.mode) != (:shared, :shared) { found.add(lock_on(use.file, mode)) }
+  for Use { file, mode } in counted {
+    if uses.any(use => use.file == file and (mode, use.mode) != (:shared, :shared)) {
+      found.add(lock_on(file, mode))
+    }
   }
 
   found
+}
+
+fn Model.note_run(edit self) {
+  for edit lock in @outside_locks { lock.is_job_frozen_since = false }
 }
 
 fn Model.unmapped(self, uses: [Use]) -> List<Use> { uses.filter(use => not @mapped.has(use.file)) }
@@ -176,16 +196,25 @@ type Run {
   // File n is locked by workers[n - 1].
   workers: List<Int>,
 
+  // Each of the planners' locks is taken by a new process, as by `flock 9`.
+  next_taker: Int = 100,
+
   // The wrapper's loop steps after each burst of calls, and otherwise only when it's asked to.
   has_calls: Bool = false,
   was_paused: Bool = false,
 }
 
-fn Run.new(mapped: [File]) -> Run {
+// The kernel's table names no holder for the job's locks on the files in `unnamed`.
+fn Run.new(mapped: [File], unnamed: [File]) -> Run {
   sim.set_max_delay(0ms)  // The model expects each deadline to be met.
   child = World.fork(leader_pid)
   workers: List<Int> = [leader_pid, child, World.fork(child)]
-  for file in mapped { World.hide_descriptors(workers[file - 1]) }
+  for file in unnamed { World.hide_name(workers[file - 1]) }
+  for file in mapped {
+    World.map_file(workers[file - 1], file)
+    World.hide_descriptors(workers[file - 1])
+  }
+
   Run { supervisor: Supervisor.new(Job.new(keeper_pid), slice), model: Model { mapped }, workers }
 }
 
@@ -223,7 +252,18 @@ fn Run.apply(edit self, event: Event) {
       World.unlock(@workers[file - 1])
       @model.held.swap_remove(file)
     }
+    :planner_locks(use) => {
+      World.lock_outside(@next_taker, use.file, use.mode)
+      @next_taker += 1
+      is_job_frozen_since = @was_paused and @model.continued is none
+      @model.outside_locks.push(OutsideLock { use, is_job_frozen_since })
+    }
+    :planner_unlocks(file) => {
+      World.unlock_outside(file)
+      @model.outside_locks.retain(lock => lock.use.file != file)
+    }
     :continue_from_outside => if @was_paused {
+      @model.note_run()
       for pid in @workers[1..] { World.set_state(pid, :active) }
       @model.continued = @model.continued else now
     }
@@ -274,6 +314,7 @@ fn Run.step(edit self) {
     }
   } else {
     expect World.pids(:stopped).is_empty()
+    @model.note_run()
     @model.continued = none
     if has_checked { @model.owed_until = now + (now - started) / 2 }
   }
@@ -298,8 +339,8 @@ fn Run.expect_totals(self) {
 }
 
 // Returns once every wait and hold is over.
-fn play(events: [Event], mapped: [File]) {
-  var run = Run.new(mapped)
+fn play(events: [Event], mapped: [File], unnamed: [File]) {
+  var run = Run.new(mapped, unnamed)
   for index, event in events {
     run.apply(event)
 
@@ -328,8 +369,9 @@ fn events_of(round: Round) -> List<Event> {
 test "every promise is kept, whatever the callers and the job do" (
   rounds: List<Round>,
   mapped: List<File>,
+  unnamed: List<File>,
 ) {
-  play(rounds.flat_map(events_of), mapped)
+  play(rounds.flat_map(events_of), mapped, unnamed)
 }
 
 // The rounds above seldom disturb a pause that then lasts until the job is next looked at.
@@ -338,14 +380,26 @@ test "a paused job that has run is checked again, whatever state it's left in" (
   lock: Use,
   then: List<Event>,
   mapped: List<File>,
+  unnamed: List<File>,
 ) {
   disturbance = each(Event.continue_from_outside, Event.lock_between_stops(lock))
   start: List<Event> = [:ask(uses, 0, 255), :pass(10), disturbance, :job_locks(lock)]
-  play(start + then, mapped)
+  play(start + then, mapped, unnamed)
+}
+
+test "a planner's lock on a mapped file is blamed on the job only once the job has run" (
+  lock: Use,
+  use: Use,
+  between: Event,
+  then: List<Event>,
+) {
+  start: List<Event> = [:job_locks(lock), :ask([use], 0, 255), :pass(10), :planner_locks(use)]
+  extension: List<Event> = [between, :ask([use], 0, 255), :pass(10)]
+  play(start + extension + then, [1, 2, 3], [1, 2, 3])
 }
 
 test "a request is answered exactly after a long burst of signals" {
   use = Use { file: 1, mode: :exclusive }
   start: List<Event> = [:job_locks(use), :ask([use], 0, 0), :pass(0)]
-  play(start + List.filled(each(145..155), Event.forward_signal) + [:ask([use], 0, 0)], [])
+  play(start + List.filled(each(145..155), Event.forward_signal) + [:ask([use], 0, 0)], [], [])
 }
