@@ -1,10 +1,6 @@
 # Notes
 
 ## Open questions
-- **Should a lock with no known holder keep a request waiting?** The kernel doesn't say who holds an
-  OFD lock, or an flock whose taker has exited, once no descriptor shows it, as when only a memory
-  mapping keeps it. It counts as outside the job, so if it's the job's, rule 2 is broken. To count it
-  as the job's would refuse a planner that holds such a lock itself, and asks to extend its pause.
 - **What if something else continues a paused job, and it takes a lock that a granted request
   needs?** Keeping it frozen would block the planner, so rules 2 and 3 pull against each other. The
   wrapper freezes the job again and revokes just the grants that now conflict.
@@ -17,15 +13,25 @@
 ## Rules that must always hold
 1. When I'm granted a pause, every process of the job has stopped.
 2. When I'm granted a pause, the job holds no lock that would block me on a file that I named.
+   That includes one that it keeps through a mapping.
 3. The job stays paused until every granted request has ended or expired, whatever is asked later.
 4. The job is never left frozen once nobody holds a pause.
 5. Every request is answered: granted at the first check that finds nothing in its way, or else
    refused when its wait is over.
 6. I'm told which locks kept me waiting, and for how long.
+7. A lock that I take while the job stays frozen never costs me my pause or its extension.
 
 ## Other rules
 - Locks conflict whatever their kinds and byte ranges, unless both sides only read. A lease always
-  counts as exclusive. Locks held outside the job are ignored.
+  counts as exclusive. Locks with a known holder outside the job are ignored.
+- A lock with no known holder counts as the job's when a process of the job has that file mapped,
+  and is reported as held by the first such process. Otherwise it's ignored. One that appeared during
+  a pause, with the job frozen ever since, is never the job's.
+- Once any process of the job has run, every such lock counts again, even a planner's own, and so
+  does one that appeared before the next check. A lock that replaces another of the same kind and
+  mode on the same file between two checks is taken for the old one, unless its taker differs.
+- A lock that a descriptor of the job shows is the job's, even if a planner took it during a pause,
+  through a descriptor that the job inherited. It can outlive that planner, so rule 2 outranks 7.
 - A file's name is looked up by the wrapper, with its own rights and mounts. One that it can't look
   up is in the request's way, and so is one that leads through /proc/self, such as /dev/fd/9.
 - Every request gets at least one check, even with `--wait 0s`. A check that's under way is finished

@@ -57,9 +57,15 @@ OFD locks, and leases. The kernel needs `CONFIG_PROC_CHILDREN`, as the usual dis
 - A job with a process that can't be stopped or read, as under sudo or a debugger, isn't paused.
   Requests are refused, and say why.
 - A file whose mere existence is the lock, such as git's index.lock, isn't a lock to the kernel.
-- A lock that has outlived all of the job's descriptors, as in a memory mapping, is missed if it's an
-  OFD lock or its taker has gone. Otherwise /proc/locks ties it to the job, though that table can
-  skip a line while it's changing, and may give another device on btrfs or overlayfs.
+- A lock that has outlived all of the job's descriptors, as in a memory mapping, is found in
+  /proc/locks. That names no holder for an OFD lock, or an flock whose taker has exited, so such a
+  lock counts as the job's if the job has the file mapped. One that appeared during a pause doesn't,
+  for as long as the job stays frozen, so lock your files after your grant.
+  - An outsider's lock on a mapped file may be blamed on the job.
+  - Such a lock is still missed if only a descriptor in flight keeps it, as in a socket's queue.
+- That table can skip a line while it's changing, and may give another device on btrfs or overlayfs.
+  It names a lock's taker, so a mapped flock passes for an outsider's while that pid belongs to a
+  process outside the job. In a container's pid namespace, it leaves out one whose taker has gone.
 - A lock in a thread that has unshared its descriptors is also found by way of that table. If it has
   a lock on a needed file, and names no live process for it, as with any OFD lock, every thread's
   descriptors are read. For 200 threads that share 500 descriptors, that takes about 0.8 s.
@@ -76,19 +82,20 @@ kernel's answers and the clock's, in one step of its loop. They stop at /proc an
 | Rule | Proved | Only tested |
 |-|-|-|
 | 1 | Before a grant, one pass listed the children of the job's keeper, of each of those and so on down. It saw every thread of each one stopped or exited, and as many threads as the kernel counted. | That a freeze ever succeeds. That two such passes miss nothing while the job forks and exits. Parsing /proc. |
-| 2 | After that freeze, the same check read the locks of each of those processes and /proc/locks, and looked up each named file. None of those locks is in the request's way. | That the right files in /proc are read, that they show each kind of lock, and parsing them. That a name leads to the caller's file. |
+| 2 | After that freeze, the same check read the locks of each of those processes and /proc/locks, and looked up each named file. None of those locks is in the request's way. Nor is one with no known holder, unless no process had its file mapped or it's excused by rule 7. | That the right files in /proc are read, that they show each kind of lock and mapping, and parsing them. Which locks have no known holder. That a name leads to the caller's file. |
 | 3 | A grant runs for its hold from the end of its check. It ends only when its id is released, its time is up, or the frozen job is found with a lock that blocks it. A step that leaves a grant in force sends no SIGCONT, and forwarding another signal sends none. | That the socket releases only the id that it should. Noticing a continue from outside. |
 | 4 | A step drops each grant whose time was up when it began. Each process that's sent a stop is remembered until it's continued. A step that leaves no grant sends each a SIGCONT, and if one fails, the loop sleeps for at most 100 ms. It never asks to sleep past an expiry, and steps before it sleeps again. A `pause` command that's granted either writes its output or asks for a release. | That a step ends, and how soon. Releasing a pause whose caller hung up before the answer. What happens if the wrapper is killed. |
 | 5 | A check grants every waiting request that it finds safe. Another caller's request, hang-up or release drops none. No step drops a request unanswered, refuses one before its wait is over, or leaves one waiting that has been checked and was overdue when the step began. The loop never asks to sleep past the next check, or past the end of a checked request's wait. | How often checks come, that the job gets to run between them, the reason for a refusal, that nobody is answered twice, and that replies reach their callers. |
 | 6 | A check charges a request for just those of the locks it read that are in its way, until the next check. An answer has each of those once, with all of its time. Each answered or withdrawn request is added to the totals once. | The times that the supervisor measures by, that it passes the waits on unchanged, the order of the lists, the holder that a wait names, the JSON and the text. |
+| 7 | A check blames no lock on a mapping if an earlier check didn't see that lock, and the job is judged not to have run since. | That judgment. That each check is compared with the right earlier one. |
 
 Two things are checked at run time: a request's form, as it's read, and that a check has looked up
 every file that it's asked about. A failure of the second would end the wrapper, and so the job.
 
 Tests in src/ use a fake kernel whose job forks and exits between any two calls. One of them,
-src/promises.tests, draws requests for several files, shared locks, locks with no descriptor,
-releases, hang-ups, signals, and continues and stops from outside. A model has to predict every
-answer, wait and total, and when the job is frozen.
+src/promises.tests, draws requests for several files, shared locks, locks with no descriptor or no
+known holder, planners' locks, releases, hang-ups, signals, and continues and stops from outside. A
+model has to predict every answer, wait and total, and when the job is frozen.
 
 The scripts in test/ need Python 3. They run real jobs with each kind of lock, threads that keep
 being replaced, callers that act at once or hang up, a wrapper that's short of descriptors, and a

@@ -1,7 +1,7 @@
 // A kernel whose job can fork and exit between any two calls, and takes its time to stop.
 import io
 import unix { SignalKind }
-import ./kernel { Kernel, Process, ProcessId, State, Thread }
+import ./kernel { Kernel, Listing, Process, ProcessId, State, Thread }
 import ./lock_lines { LockLine }
 import ./locks { FileId, Lock, Lookup, Mode }
 import ./samples
@@ -68,7 +68,9 @@ pub shared port World = Table {
   map_file,
   lock_outside,
   unlock_outside,
-  locks_of,
+  open_locks,
+  read_table,
+  mapped_files,
 }
 
 pub fn Table.fork(edit self, parent: Int) -> Int {
@@ -103,10 +105,26 @@ pub fn Table.unlock_outside(edit self, file: Int) {
   @outside_locks.retain(line => line.file != samples.file(file))
 }
 
-pub fn Table.locks_of(self, pid: Int, by_descriptor: Bool) -> List<Lock> {
-  if by_descriptor and @without_descriptors.has(pid) { return [] }
-  if not by_descriptor and @unnamed.has(pid) { return [] }
+pub fn Table.open_locks(self, pid: Int) -> List<Lock> {
+  if @without_descriptors.has(pid) { return [] }
   @locks.filter(held => held.0 == pid).map(held => held.1)
+}
+
+pub fn Table.read_table(self, job: [Int]) -> Listing {
+  lines = @outside_locks + @locks.map(((holder, lock)) => {
+    pid = if @unnamed.has(holder) { -1 } else { holder }
+    LockLine { kind: lock.kind, mode: lock.mode, pid, file: lock.file }
+  })
+
+  Listing {
+    all: Set.of(lines),
+    held: @locks.filter(held => job.has(held.0) and not @unnamed.has(held.0)).map(held => held.1),
+    unnamed: lines.filter(line => not @entries.has(line.pid)),
+  }
+}
+
+pub fn Table.mapped_files(self, pid: Int) -> Set<FileId> {
+  Set.of(@mappings.filter(mapping => mapping.0 == pid).map(mapping => mapping.1))
 }
 
 pub fn Table.pids(self, state: State) -> List<Int> {
@@ -186,11 +204,15 @@ pub FakeKernel is Kernel {
   fn children(self, process: Process) -> Kernel.children { :ok(World.list(process.id.pid)) }
 
   fn open_locks(self, process: Process) -> Kernel.open_locks {
-    :ok(World.locks_of(process.id.pid, true))
+    :ok(World.open_locks(process.id.pid))
   }
 
   fn listed_locks(self, processes: [Process], _needed: [Lookup]) -> Kernel.listed_locks {
-    :ok(processes.flat_map(process => World.locks_of(process.id.pid, false)))
+    :ok(World.read_table(processes.map(process => process.id.pid)))
+  }
+
+  fn mapped_files(self, process: Process) -> Kernel.mapped_files {
+    :ok(World.mapped_files(process.id.pid))
   }
 
   fn look_up(self, path: Str) -> Lookup {

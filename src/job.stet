@@ -2,7 +2,9 @@
 import tasks
 import unix { SignalKind }
 import ./kernel { Kernel, Process, ProcessId }
-import ./locks { Inspection, Lock, Lookup, Need, Snapshot }
+import ./lock_lines { LockLine }
+import ./locks { FileId, Inspection, Lock, Lookup, Need, Snapshot }
+import ./suspects { Suspects }
 
 // A tree that's still changing after this many passes is left for the next check.
 const max_passes = 20
@@ -33,6 +35,9 @@ pub type Job {
   // The processes as the last inspection found them, if it succeeded and no other freeze has
   // followed.
   inspected: List<Process>? = none,
+
+  // Unlike `inspected`, this has to outlast a forwarded signal and a check that fails.
+  pub readonly suspects: Suspects,
 }
   claim every method { @keeper == old @keeper }
   claim every method { has_listed_stops(@to_continue) }
@@ -48,30 +53,33 @@ pub spec fn has_forgotten_none(earlier: Set<ProcessId>, list: Set<ProcessId>) ->
   every id in earlier { list.has(id) or Kernel.signal(id, :cont) returned _ }
 }
 
-pub fn Job.new(keeper: Int) -> Job { Job { keeper, to_continue: Set() } }
+pub fn Job.new(keeper: Int) -> Job { Job { keeper, to_continue: Set(), suspects: Suspects.new() } }
 
 // Freezes the job and finds what it has locked. `wanted` has the needs of each request. Whatever
 // the result, the job has to be thawed afterward.
 pub fn Job.inspect(edit self, wanted: [List<Need>], patience: Duration) -> Inspection {
   claim if result is :frozen(_) { Job.freeze returned _ }
-  claim before take_snapshot(_, _) { last Job.freeze returned _ }
+  claim before take_snapshot(_, _, _) { last Job.freeze returned _ }
 
   // Whatever could lead to a grant took no shortcut.
   claim if result is :frozen(snapshot) {
     every needs in wanted {
-      if locks.is_safe(result, needs) { is_complete(snapshot, @keeper) }
+      if locks.is_safe(result, needs) { is_complete(snapshot, @keeper, old @suspects) }
     }
   }
 
-  // No request waits, and no grant is revoked, for a lock that was made up.
+  // No request waits, and no grant is revoked, for a lock that was made up, or for one with no
+  // known holder that appeared while the job stayed frozen.
   claim if result is :frozen(snapshot) {
-    every lock in snapshot.locks { was_reported(lock) }
+    last Job.freeze returned processes and every lock in snapshot.locks {
+      was_reported(lock) or may_be_blamed(lock, processes, old @suspects)
+    }
   }
 
   claim Kernel.signal(kind: :cont) never called
 
   processes = @freeze(patience) catch e { return :unconfirmed("{e}") }
-  snapshot = take_snapshot(processes, wanted) catch e { return :unconfirmed("{e}") }
+  snapshot = take_snapshot(processes, wanted, edit @suspects) catch e { return :unconfirmed("{e}") }
   @inspected = processes
   :frozen(snapshot)
 }
@@ -83,12 +91,12 @@ pub fn Job.is_undisturbed(self) -> Bool {
 }
 
 // The latest freeze found the whole job still, and the snapshot has all that the kernel said of it.
-pub spec fn is_complete(snapshot: Snapshot, keeper: Int) -> Bool {
+pub spec fn is_complete(snapshot: Snapshot, keeper: Int, earlier: Suspects) -> Bool {
   last Job.freeze returned processes
     and is_whole_tree(processes, keeper)
     and (every process in processes { was_seen_still(process) })
     and (every process in processes { has_open_locks(snapshot.locks, process) })
-    and has_listed_locks(snapshot, processes)
+    and has_listed_locks(snapshot, processes, earlier)
     and were_looked_up(snapshot.files)
 }
 
@@ -98,37 +106,71 @@ spec fn has_open_locks(known: [Lock], process: Process) -> Bool {
   }
 }
 
-spec fn has_listed_locks(snapshot: Snapshot, processes: [Process]) -> Bool {
+spec fn has_listed_locks(snapshot: Snapshot, processes: [Process], earlier: Suspects) -> Bool {
   any Kernel.listed_locks(asked, needed) returned :ok(found) {
     asked == processes
       and needed == snapshot.files.values()
-      and every lock in found { snapshot.locks.has(lock) }
+      and (every lock in found.held { snapshot.locks.has(lock) })
+      and every line in found.unnamed {
+        if found.all.has(line) and needed.has(:found(line.file)) {
+          earlier.rules_out(line, processes)
+            or is_counted_if_mapped(line, snapshot.locks, processes)
+        }
+      }
   }
+}
+
+spec fn is_counted_if_mapped(line: LockLine, known: [Lock], processes: [Process]) -> Bool {
+  (any lock in known { is_like(lock, line) })
+    or every process in processes { was_seen_without(process, line.file) }
+}
+
+spec fn was_seen_without(process: Process, file: FileId) -> Bool {
+  any Kernel.mapped_files(asked) returned :ok(files) { asked == process and not files.has(file) }
+}
+
+spec fn is_like(lock: Lock, line: LockLine) -> Bool {
+  lock.file == line.file and lock.kind == line.kind and lock.mode == line.mode
+}
+
+spec fn may_be_blamed(lock: Lock, processes: [Process], earlier: Suspects) -> Bool {
+  was_seen_mapped(lock.file, processes)
+    and any Kernel.listed_locks returned :ok(found) {
+      any line in found.unnamed {
+        is_like(lock, line) and not earlier.rules_out(line, processes)
+      }
+    }
+}
+
+spec fn was_seen_mapped(file: FileId, processes: [Process]) -> Bool {
+  any Kernel.mapped_files(asked) returned :ok(files) { processes.has(asked) and files.has(file) }
 }
 
 spec fn was_reported(lock: Lock) -> Bool {
   (any Kernel.open_locks returned :ok(found) { found.has(lock) })
-    or any Kernel.listed_locks returned :ok(found) { found.has(lock) }
+    or any Kernel.listed_locks returned :ok(found) { found.held.has(lock) }
 }
 
 spec fn were_looked_up(files: Map<Text, Lookup>) -> Bool {
   every path, lookup in files { Kernel.look_up(path) returned lookup }
 }
 
-fn take_snapshot(processes: [Process], wanted: [List<Need>]) -> Snapshot {
+fn take_snapshot(processes: [Process], wanted: [List<Need>], edit suspects: Suspects) -> Snapshot {
   claim if succeeds {
     every process in processes { has_open_locks(result.locks, process) }
   }
 
   claim if succeeds {
     every needs in wanted {
-      if locks.is_safe(:frozen(result), needs) { has_listed_locks(result, processes) }
+      if locks.is_safe(:frozen(result), needs) { has_listed_locks(result, processes, old suspects) }
     }
   }
 
   claim if succeeds { were_looked_up(result.files) }
   claim if succeeds {
-    every lock in result.locks { was_reported(lock) }
+    every lock in result.locks {
+      was_reported(lock) or may_be_blamed(lock, processes, old suspects)
+    }
   }
 
   var snapshot = Snapshot { locks: [], files: Map() }
@@ -142,10 +184,59 @@ fn take_snapshot(processes: [Process], wanted: [List<Need>]) -> Snapshot {
 
   // If every request is blocked already, the slow table would only keep the job from unlocking.
   if wanted.any(needs => not snapshot.has_conflict(needs)) {
-    snapshot.locks.append(kernel.listed_locks(processes, snapshot.files.values()))
+    listing = kernel.listed_locks(processes, snapshot.files.values())
+    snapshot.locks.extend(listing.held)
+    suspects.update(processes, listing.all)
+    suspected = listing.unnamed.filter(line => suspects.lines.has(line))
+    snapshot.locks.append(find_mapped_locks(processes, unexplained(suspected, snapshot)))
   }
 
   snapshot
+}
+
+// Keeps the locks that are on needed files, unless the job is already known to hold one like them.
+fn unexplained(lines: [LockLine], snapshot: Snapshot) -> List<LockLine> {
+  needed = Set.of(snapshot.files.values())
+  known = Set.of(snapshot.locks.map(lock => (lock.file, lock.kind, lock.mode)))
+  lines.filter(line => {
+    needed.has(:found(line.file)) and not known.has((line.file, line.kind, line.mode))
+  })
+}
+
+// A lock with no known holder counts as the job's if one of its processes has the file mapped.
+fn find_mapped_locks(processes: [Process], lines: [LockLine]) -> List<Lock> {
+  claim if succeeds {
+    every line in lines { is_counted_if_mapped(line, result, processes) }
+  }
+
+  claim if succeeds {
+    every lock in result {
+      was_seen_mapped(lock.file, processes) and any line in lines { is_like(lock, line) }
+    }
+  }
+
+  var found = List<Lock>(), left = copy lines
+  for done, process in processes {
+    invariant every line in lines {
+      left.has(line) or any lock in found { is_like(lock, line) }
+    }
+
+    invariant every line in left {
+      lines.has(line) and every each in processes[..done] { was_seen_without(each, line.file) }
+    }
+
+    invariant every lock in found {
+      was_seen_mapped(lock.file, processes) and any line in lines { is_like(lock, line) }
+    }
+
+    if left.is_empty() { break }
+    files = kernel.mapped_files(process)
+    mapped = left.filter(line => files.has(line.file))
+    found.append(mapped.map(line => line.held_by(process.label())))
+    left.retain(line => not files.has(line.file))
+  }
+
+  found
 }
 
 // The kernel showed the process like this, with all of its threads, and none of them could run.

@@ -1,7 +1,8 @@
 // All that the wrapper asks of the operating system about the job. src/procfs provides it.
 import io
 import unix { SignalKind }
-import ./locks { Lock, Lookup }
+import ./lock_lines { LockLine }
+import ./locks { FileId, Lock, Lookup }
 
 // A pid may be reused, but not along with its start time.
 pub data ProcessId { pid: Int, start_time: Int }
@@ -33,7 +34,19 @@ pub fn Process.has_exited(self) -> Bool { @threads.all(thread => thread.state is
 
 pub fn Process.label(self) -> Text { "{@name} (pid {@id.pid})" }
 
-// A process may go at any time, and then it has no children and no locks, and ignores signals.
+// One reading of the machine's table of locks.
+pub data Listing {
+  all: Set<LockLine>,
+
+  // The job's locks that it leads to, at least on the needed files. `open_locks` misses some of
+  // them, such as one that a memory mapping keeps, or a thread with descriptors of its own.
+  held: List<Lock>,
+
+  // The locks for which it names no live process, at least on the needed files.
+  unnamed: List<LockLine>,
+}
+
+// A process may go at any time. Then it has no children, locks or mappings, and ignores signals.
 pub port Kernel {
   process(pid: Int) within forever -> ok(Process?) | failed(io.Error)
     claim if result is :ok(some(found)) { found.id.pid == pid }
@@ -45,12 +58,11 @@ pub port Kernel {
   // share. That includes those that another process took for it.
   open_locks(process: Process) within forever -> ok(List<Lock>) | failed(io.Error)
 
-  // The locks of these processes that the machine's table leads to, at least on the needed files.
-  // It finds some that `open_locks` can't, such as one that a memory mapping keeps, or a thread
-  // with descriptors of its own. But reading it takes about 10 ms.
+  // Reading the machine's table takes about 10 ms.
   listed_locks(processes: [Process], needed: [Lookup]) within forever
-    -> ok(List<Lock>) | failed(io.Error)
+    -> ok(Listing) | failed(io.Error)
 
+  mapped_files(process: Process) within forever -> ok(Set<FileId>) | failed(io.Error)
   look_up(path: Str) -> Lookup
 }
 
@@ -78,8 +90,16 @@ pub fn open_locks(holder: Process) -> List<Lock> {
   }
 }
 
-pub fn listed_locks(holders: [Process], needed: [Lookup]) -> List<Lock> {
+pub fn listed_locks(holders: [Process], needed: [Lookup]) -> Listing {
   match Kernel.listed_locks(holders, needed) {
+    :ok(found) => found
+    :failed(e) => fail e
+    :timed_out | :canceled | :malformed => fail NoAnswer {}
+  }
+}
+
+pub fn mapped_files(mapper: Process) -> Set<FileId> {
+  match Kernel.mapped_files(mapper) {
     :ok(found) => found
     :failed(e) => fail e
     :timed_out | :canceled | :malformed => fail NoAnswer {}

@@ -1,14 +1,32 @@
-// Parses the lines that describe locks, in /proc/locks and /proc/PID/fdinfo. A line that isn't
-// understood spoils the whole listing, since skipping it could hide a lock.
-import ./locks { FileId, Kind, Mode }
+// Parses the lines that describe locks, in /proc/locks and /proc/PID/fdinfo, and the mappings that
+// can keep them, in /proc/PID/maps. A line that isn't understood spoils the whole listing, since
+// skipping it could hide a lock.
+import ./locks { FileId, Kind, Lock, Mode }
 
 // `pid` took the lock, and may have exited since. It's -1 for an OFD lock.
 pub data LockLine { kind: Kind, mode: Mode, pid: Int, file: FileId }
+
+pub fn LockLine.held_by(self, holder: Str) -> Lock {
+  claim result.file == @file and result.kind == @kind and result.mode == @mode
+
+  Lock { file: @file, kind: @kind, mode: @mode, holder }
+}
 
 pub fn in_table(text: Str) -> List<LockLine>? { parse_all(text.lines()) }
 
 pub fn in_fdinfo(text: Str) -> List<LockLine>? {
   parse_all(text.lines().filter_map(line => line.strip_prefix("lock:")))
+}
+
+// Reads lines such as "7f3a5000-7f3a6000 r--s 00000000 fe:00 9977917 /srv/map".
+pub fn files_in_maps(text: Str) -> Set<FileId>? {
+  var files = Set<FileId>()
+  for line in text.lines() {
+    [_, _, _, device, inode, ..] = line.words().list() else return none
+    files.add(try parse_file("{device}:{inode}"))
+  }
+
+  files
 }
 
 fn parse_all(lines: [Str]) -> List<LockLine>? {

@@ -30,3 +30,15 @@ expect in_table("1: NOVEL  ADVISORY  WRITE 20 fe:00:77 0 EOF") is none
 expect in_table("1: FLOCK  ADVISORY  WRITE 20") is none
 expect parse_file("103:1a5:9") == FileId { device: 0x1103a5, inode: 9 }
 expect parse_file("00:2c:18446744073709551615") == FileId { device: 0x2c, inode: -1 }
+
+test "the maps give each file by its device and inode, whatever its name" {
+  maps = """
+    7f3a5000-7f3a6000 r--s 00000000 fe:00 77          /srv/old map -> new (deleted)
+    7f3a6000-7f3a7000 ---p 00001000 fe:00 78          /srv/routes
+    7f3a7000-7f3a8000 rw-p 00000000 00:00 0
+    """
+  expect files_in_maps(maps)?.keys()
+    == [file, FileId { ..file, inode: 78 }, FileId { device: 0, inode: 0 }]
+}
+
+expect files_in_maps("7f3a5000-7f3a6000 r--s 00000000 fe:00") is none

@@ -4,7 +4,7 @@ import io
 import system
 import tasks
 import unix { SignalKind }
-import ./kernel { Kernel, Process, ProcessId, State, Thread }
+import ./kernel { Kernel, Listing, Process, ProcessId, State, Thread }
 import ./lock_lines { LockLine }
 import ./locks { FileId, Lock, Lookup }
 
@@ -36,6 +36,10 @@ pub Procfs is Kernel {
     }
 
     :ok(read_listed_locks(processes, needed) catch e { return :failed(e) })
+  }
+
+  fn mapped_files(self, process: Process) -> Kernel.mapped_files {
+    :ok(read_mapped_files(process) catch e { return :failed(e) })
   }
 
   fn signal(self, process: ProcessId, kind: SignalKind) {
@@ -74,9 +78,13 @@ fn read_children(process: Process) -> List<Int> {
   pids
 }
 
+// The process's own folder shows no descriptors or mappings once its first thread has exited.
+fn first_live_thread(process: Process) -> Thread? {
+  process.threads.first_where(thread => thread.state is not :exited)
+}
+
 fn read_open_locks(process: Process) -> List<Lock> {
-  // The process's own folder shows no descriptors once its first thread has exited.
-  thread = process.threads.first_where(each => each.state is not :exited) else return []
+  thread = first_live_thread(process) else return []
   read_thread_locks(process, thread)
 }
 
@@ -100,26 +108,51 @@ fn read_thread_locks(process: Process, thread: Thread) -> List<Lock> {
   found
 }
 
-fn read_listed_locks(processes: [Process], needed: [Lookup]) -> List<Lock> {
-  lines = read_lock_table()
+fn read_listed_locks(processes: [Process], needed: [Lookup]) -> Listing {
+  all = read_lock_table()
   holders = Map.of(processes, process => (process.id.pid, process.label()))
-  var found = lines.filter_map(line => {
-    Lock { file: line.file, kind: line.kind, mode: line.mode, holder: try holders.get(line.pid) }
-  })
+  var held = all.filter_map(line => line.held_by(try holders.get(line.pid)))
+
+  // The table's devices may differ from stat's.
+  inodes = Set.of(needed.filter_map(each => if each is :found(file) { file.inode } else { none }))
+  others = all.filter(line => inodes.has(line.file.inode) and not holders.has(line.pid))
+  unnamed = find_unnamed(others.keys())
 
   // A thread may have descriptors of its own. Reading every thread's is slow, so it's only done for
-  // a lock that could be in the way, and whose holder the table doesn't give. The table's devices
-  // may differ from stat's.
-  inodes = Set.of(needed.filter_map(each => if each is :found(file) { file.inode } else { none }))
-  if lines.any(line => inodes.has(line.file.inode) and not io.exists("/proc/{line.pid}")) {
+  // a lock that could be in the way, and whose holder the table doesn't give.
+  if not unnamed.is_empty() {
     for process in processes {
       for thread in process.threads {
-        if thread.state is not :exited { found.append(read_thread_locks(process, thread)) }
+        if thread.state is not :exited { held.append(read_thread_locks(process, thread)) }
       }
     }
   }
 
-  found
+  Listing { all, held, unnamed }
+}
+
+fn find_unnamed(lines: [LockLine]) -> List<LockLine> {
+  gone = Set.of(lines.map(line => line.pid)).filter(pid => not is_alive(pid))
+  unnamed = lines.filter(line => gone.has(line.pid))
+  if unnamed.all(line => line.kind is :ofd) { return unnamed }
+
+  // A taker that has exited since the table was read has usually taken its lock with it.
+  remaining = read_lock_table()
+  unnamed.filter(line => remaining.has(line))
+}
+
+// A process that has exited stays in /proc until its parent waits for it.
+fn is_alive(pid: Int) -> Bool {
+  first = read_thread(pid, pid) catch io.Error { reason: :denied, .. } { return true }
+  if first is some(thread) and thread.state is not :exited { return true }
+  read_stat(pid) is some(stat) and stat.thread_count > 1
+}
+
+fn read_mapped_files(process: Process) -> Set<FileId> {
+  thread = first_live_thread(process) else return Set()
+  path: Path = "/proc/{process.id.pid}/task/{thread.id}/maps"
+  maps = read_if_present(path) else return Set()
+  lock_lines.files_in_maps(maps.utf8_lossy()) else fail io.error(path, :invalid)
 }
 
 // The table comes a page at a time, and a line is skipped if another program unlocks an earlier one

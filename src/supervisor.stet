@@ -4,6 +4,7 @@ import ./job { Job }
 import ./kernel { Kernel }
 import ./locks { Need }
 import ./requests { Answer, Book, Grant, Id, Request }
+import ./suspects { Suspects }
 
 // How often a paused job is looked at again, and a thaw that failed is retried.
 const watch_interval = 100ms
@@ -70,7 +71,7 @@ pub fn Supervisor.forward(edit self, kind: SignalKind) {
   claim Kernel.signal(kind: :cont) never called or kind is :cont
   claim job.has_listed_stops(@job.to_continue)
   claim job.has_forgotten_none(old @job.to_continue, @job.to_continue)
-  claim identical(@book, old @book)
+  claim identical(@book, old @book) and identical(@job.suspects, old @job.suspects)
 
   @job.deliver(kind, patience) catch e { return Log.line("lockpause: can't signal the job: {e}") }
 
@@ -113,11 +114,11 @@ pub fn Supervisor.idle_time(self) -> Duration {
 }
 
 // The latest check found the whole job still, read all its locks, and none of them is in the way.
-spec fn is_confirmed_safe(needs: [Need], keeper: Int) -> Bool {
+spec fn is_confirmed_safe(needs: [Need], keeper: Int, earlier: Suspects) -> Bool {
   last Job.inspect returned found
     and locks.is_safe(found, needs)
     and found is :frozen(snapshot)
-    and job.is_complete(snapshot, keeper)
+    and job.is_complete(snapshot, keeper, earlier)
 }
 
 // The latest check found the job frozen with a lock that blocks one of these needs.
@@ -156,7 +157,7 @@ pub fn Supervisor.step(edit self) -> List<Answer> {
   claim every answer in result {
     answer.refusal is not none or any waiter in old @book.waiters {
       waiter.id == answer.id
-        and is_confirmed_safe(waiter.request.needs, @job.keeper)
+        and is_confirmed_safe(waiter.request.needs, @job.keeper, old @job.suspects)
         and is_granted(waiter.id, waiter.request, @book.grants)
     }
   }
@@ -243,7 +244,7 @@ fn Supervisor.check(edit self) -> List<Answer> {
   claim every answer in result {
     any waiter in old @book.waiters {
       waiter.id == answer.id
-        and is_confirmed_safe(waiter.request.needs, @job.keeper)
+        and is_confirmed_safe(waiter.request.needs, @job.keeper, old @job.suspects)
         and is_granted(waiter.id, waiter.request, @book.grants)
     }
   }

@@ -116,6 +116,36 @@ test "a lock that's taken between a continue and a stop from outside is noticed"
   expect not supervisor.release(1) and is_running()
 }
 
+test "a planner's lock on a mapped file is still its own after a signal or a check that fails" {
+  World.map_file(leader_pid, 1)
+  var supervisor = new_supervisor()
+  supervisor.ask(1, request(1))
+  _ = supervisor.run_for(10ms)
+
+  World.lock_outside(100, 1, :exclusive)
+  supervisor.forward(:hup)
+  if each(false, true) { Kernel.listed_locks.answer_next(:malformed) }
+  _ = supervisor.run_for(watch_interval * 3)
+  supervisor.ask(2, request(1))
+  expect supervisor.run_for(10ms) is [Answer { id: 2, refusal: none, waits: [], .. }]
+  expect supervisor.release(1)
+}
+
+test "a planner's lock isn't taken for one just like it that has gone since the pause began" {
+  World.map_file(leader_pid, 1)
+  World.lock_outside(100, 1, :exclusive)
+  var supervisor = new_supervisor()
+  for number in 1..=2 { supervisor.ask(number, request(number)) }
+  expect supervisor.run_for(10ms) is [Answer { id: 2, refusal: none, .. }]
+
+  World.unlock_outside(1)
+  expect supervisor.run_for(watch_interval) is [Answer { id: 1, refusal: none, .. }]
+  World.lock_outside(100, 1, :exclusive)
+  supervisor.ask(3, request(1))
+  expect supervisor.run_for(10ms) is [Answer { id: 3, refusal: none, waits: [], .. }]
+  expect supervisor.release(1)
+}
+
 test "a check that fails doesn't end a pause, and grants no more" {
   var supervisor = new_supervisor()
   supervisor.ask(1, request(1))

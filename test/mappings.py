@@ -92,3 +92,56 @@ def a_lock_on_a_file_that_the_job_has_not_mapped_is_ignored():
     with Wrapper(indexer()), open("routes", "w") as ours:
         take_ofd_lock(ours)
         expect_grant("routes")
+
+
+@case
+def the_mapping_may_be_in_a_child_or_outlive_the_first_thread():
+    in_a_child = "os.fork() and libc.munmap(address, size) == 0 and ready(); time.sleep(99)"
+    start_thread = "threading.Timer(0.1, lambda: (ready(), time.sleep(99))).start()"
+    for then in [in_a_child, f"{start_thread}; libc.pthread_exit(None)"]:
+        with Wrapper(indexer(OFD_LOCK, then)):
+            reply = pause("map", wait_ms=200)
+            assert [wait["cause"].get("kind") for wait in reply["waits"]] == ["ofd"], reply
+        os.remove("ready")
+        os.remove("map")
+
+
+@case
+def an_outsiders_flock_is_ignored_until_its_taker_exits():
+    with Wrapper(indexer()) as wrapper, open("map") as ours:
+        source = f"fcntl.flock({ours.fileno()}, fcntl.LOCK_EX); os.read(0, 1)"
+        options = dict(stdin=subprocess.PIPE, pass_fds=[ours.fileno()])
+        with subprocess.Popen(python(source), **options) as taker:
+            eventually(lambda: "FLOCK" in open(f"/proc/self/fdinfo/{ours.fileno()}").read())
+            assert release(expect_grant("map")) == "released"
+
+            expect_grant("routes")
+            taker.stdin.close()
+            os.waitid(os.P_PID, taker.pid, os.WEXITED | os.WNOWAIT)  # It stays in /proc.
+            expect_refusal("paused_for_others", "flock", "exclusive", *wrapper.threads())
+
+
+@case
+def an_outsiders_flock_that_ends_with_its_taker_is_never_blamed():
+    with Wrapper(indexer()):
+        loop = "for _ in {1..300}; do flock --no-fork map sleep 0.002; done"
+        with subprocess.Popen(shell(loop)) as outsider:
+            while outsider.poll() is None:
+                release(expect_grant("map"))
+
+
+@case
+def a_planners_lock_outlasts_a_forwarded_signal_but_not_a_continue_from_outside():
+    then = "signal.signal(signal.SIGHUP, lambda *_: None); ready(); time.sleep(99)"
+    with Wrapper(indexer(then=then)) as wrapper:
+        first = expect_grant("map")
+        with open("map", "r+") as ours:
+            take_ofd_lock(ours)
+            wrapper.process.send_signal(signal.SIGHUP)
+            eventually(lambda: "when its pauses end" in open("log").read())
+            second = expect_grant("map")
+            assert release(first) == "released"
+
+            os.kill(*wrapper.threads(), signal.SIGCONT)
+            eventually(lambda: "revoked" in open("log").read())
+            assert release(second) == "not_held"

@@ -1,0 +1,34 @@
+// Tells the locks that the job may have taken from those that appeared while it was frozen.
+import ./kernel { Process }
+import ./lock_lines { LockLine }
+
+pub type Suspects {
+  // The job as it was at the last reading of the machine's table.
+  processes: List<Process>,
+
+  // The locks that every reading has had since the job last ran. That's on any file and with any
+  // holder, since a later request may name the file, and the holder may exit.
+  pub readonly lines: Set<LockLine>,
+}
+
+pub fn Suspects.new() -> Suspects { Suspects { processes: [], lines: Set() } }
+
+// `lines` is the machine's table, as it was read after a freeze had returned `processes`.
+pub fn Suspects.update(edit self, processes: [Process], lines: Set<LockLine>) {
+  claim every line: LockLine {
+    @lines.has(line) == (lines.has(line) and not (old self).rules_out(line, processes))
+  }
+
+  claim @processes == processes
+
+  @lines = if @has_stayed_frozen(processes) { lines.intersection(@lines) } else { lines }
+  @processes = processes
+}
+
+// The lock was missing from a reading, and the job hasn't run since.
+pub spec fn Suspects.rules_out(self, line: LockLine, processes: [Process]) -> Bool {
+  @has_stayed_frozen(processes) and not @lines.has(line)
+}
+
+// A thread that has run and stopped again has more switches.
+fn Suspects.has_stayed_frozen(self, processes: [Process]) -> Bool { processes == @processes }
