@@ -28,8 +28,10 @@
   and is reported as held by the first such process. Otherwise it's ignored. One that appeared during
   a pause, with the job frozen ever since, is never the job's.
 - Once any process of the job has run, every such lock counts again, even a planner's own, and so
-  does one that appeared before the next check. A lock that replaces another of the same kind and
-  mode on the same file between two checks is taken for the old one, unless its taker differs.
+  does one that appeared before the next check. A process that SIGKILL ends hasn't run, but one
+  that has left /proc, as a dead daemon does at once, is taken to have.
+- A lock that replaces another of the same kind and mode on the same file between two checks is
+  taken for the old one, unless its taker differs.
 - A lock that a descriptor of the job shows is the job's, even if a planner took it during a pause,
   through a descriptor that the job inherited. It can outlive that planner, so rule 2 outranks 7.
 - A file's name is looked up by the wrapper, with its own rights and mounts. One that it can't look

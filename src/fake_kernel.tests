@@ -177,7 +177,7 @@ pub fn Table.look(edit self, pid: Int) -> Process? {
     threads.push(Thread { id: pid, state: entry.state, switches: entry.switches })
   }
 
-  Process { id, parent: entry.parent, name: "job", thread_count: 1, threads }
+  Process { id, parent: entry.parent, name: "job", was_killed: false, thread_count: 1, threads }
 }
 
 pub fn Table.list(edit self, parent: Int) -> List<Int> {

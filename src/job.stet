@@ -196,6 +196,13 @@ fn take_snapshot(processes: [Process], wanted: [List<Need>], edit suspects: Susp
 
 // Keeps the locks that are on needed files, unless the job is already known to hold one like them.
 fn unexplained(lines: [LockLine], snapshot: Snapshot) -> List<LockLine> {
+  claim every line in result { lines.has(line) }
+  claim every line in lines {
+    if snapshot.files.values().has(:found(line.file)) {
+      result.has(line) or any lock in snapshot.locks { is_like(lock, line) }
+    }
+  }
+
   needed = Set.of(snapshot.files.values())
   known = Set.of(snapshot.locks.map(lock => (lock.file, lock.kind, lock.mode)))
   lines.filter(line => {

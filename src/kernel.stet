@@ -18,6 +18,9 @@ pub data Process {
   parent: Int,
   name: Text,
 
+  // By SIGKILL, which is the only way for a stopped process to end without running.
+  was_killed: Bool,
+
   // Threads are read one by one, which can miss some that start or exit meanwhile. The count is
   // taken at a single moment, before them.
   thread_count: Int,

@@ -13,6 +13,9 @@ const max_table_reads = 8
 // Linux follows no more links than this in one path.
 const max_links = 40
 
+// What `wait` gives for a process that SIGKILL ended.
+const killed_status = 9
+
 pub data Procfs {}
 
 pub Procfs is Kernel {
@@ -60,10 +63,9 @@ pub Procfs is Kernel {
 }
 
 fn read_process(pid: Int) -> Process? {
-  stat = try read_stat(pid)
+  Stat { name, parent, thread_count, start_time, was_killed } = try read_stat(pid)
   threads = numbers_in("/proc/{pid}/task").filter_map(thread => read_thread(pid, thread))
-  id = ProcessId { pid, start_time: stat.start_time }
-  Process { id, parent: stat.parent, name: stat.name, thread_count: stat.thread_count, threads }
+  Process { id: ProcessId { pid, start_time }, parent, name, was_killed, thread_count, threads }
 }
 
 // A child is listed only under the thread that started it.
@@ -242,7 +244,7 @@ fn numbers_in(folder: Path) -> List<Int> {
   names.map(name => name.to_int() else fail io.error(folder, :invalid))
 }
 
-data Stat { name: Text, parent: Int, thread_count: Int, start_time: Int }
+data Stat { name: Text, parent: Int, thread_count: Int, start_time: Int, was_killed: Bool }
 
 fn read_stat(pid: Int) -> Stat? {
   path: Path = "/proc/{pid}/task/{pid}/stat"
@@ -255,13 +257,14 @@ fn parse_stat(line: [u8]) -> Stat? {
   (head, some(tail)) = line.cut_last(')') else return none
   (_, some(name)) = head.cut('(') else return none
   fields = tail.words().list()
-  if fields.size < 20 { return none }
+  if fields.size < 50 { return none }
 
   Stat {
     name: name.utf8_lossy(),
     parent: try fields[1].to_int(),
     thread_count: try fields[17].to_int(),
     start_time: try fields[19].to_int(),
+    was_killed: (try fields[49].to_int()) == killed_status,
   }
 }
 

@@ -1,5 +1,6 @@
-fn stat_line(name: [u8]) -> List<u8> {
-  concat(["42 (", name, ") T 7 42 42 0 -1 4194304 90 0 0 0 1 2 0 0 20 0 3 0 5150 56 23\n"])
+fn stat_line(name: [u8], exit_status: Int = 0) -> List<u8> {
+  rest = "{"0 ".repeat(27)}{exit_status}\n"
+  concat(["42 (", name, ") T 7 42 42 0 -1 4194304 90 0 0 0 1 2 0 0 20 0 3 0 5150 56 23 ", rest])
 }
 
 fn status(name: [u8], state: Str) -> List<u8> {
@@ -9,9 +10,12 @@ fn status(name: [u8], state: Str) -> List<u8> {
 
 test "a stat line gives the parent, the number of threads and the start time, whatever the name" {
   name = each("indexer", "a) T 1 (\n")
-  expect parse_stat(stat_line(name)) == Stat { name, parent: 7, thread_count: 3, start_time: 5150 }
+  expect parse_stat(stat_line(name))
+    == Stat { name, parent: 7, thread_count: 3, start_time: 5150, was_killed: false }
 }
 
+expect parse_stat(stat_line("indexer", 9))?.was_killed == true
+expect parse_stat(stat_line("indexer", 9 << 8))?.was_killed == false
 expect parse_stat(stat_line([0xff]))?.parent == 7
 expect parse_stat("42 (indexer) T 7") is none
 

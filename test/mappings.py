@@ -23,6 +23,10 @@ def indexer(lock="", then="ready(); time.sleep(99)"):
         {then}""")
 
 
+def child_of(wrapper):
+    return int("".join(open(f"/proc/{pid}/task/{pid}/children").read() for pid in wrapper.threads()))
+
+
 def take_ofd_lock(file):
     fcntl.fcntl(file, fcntl.F_OFD_SETLK, struct.pack("h30x", fcntl.F_WRLCK))
 
@@ -145,3 +149,31 @@ def a_planners_lock_outlasts_a_forwarded_signal_but_not_a_continue_from_outside(
             os.kill(*wrapper.threads(), signal.SIGCONT)
             eventually(lambda: "revoked" in open("log").read())
             assert release(second) == "not_held"
+
+
+@case
+def a_planners_lock_is_still_its_own_when_a_frozen_process_is_killed():
+    with Wrapper(indexer(then="os.fork() or ready(); time.sleep(99)")) as wrapper:
+        first = expect_grant("map")
+        with open("map", "r+") as ours:
+            take_ofd_lock(ours)
+            os.kill(child_of(wrapper), signal.SIGKILL)
+            eventually(lambda: len(wrapper.threads()) == 1)
+            expect_grant("map")
+            assert release(first) == "released"
+
+
+@case
+def a_child_that_is_continued_and_locks_its_parents_mapping_as_it_exits_revokes_the_pause():
+    child = """if os.fork() == 0:
+            signal.signal(signal.SIGCONT, lambda *_: (fcntl.flock(fd, fcntl.LOCK_EX), os._exit(0)))
+            ready()
+            while True: time.sleep(0.01)"""
+    with Wrapper(indexer(child, then="open('mapped', 'w'); time.sleep(99)")) as wrapper:
+        eventually(lambda: os.path.exists("mapped"))
+        grant = expect_grant("map")
+        pid = child_of(wrapper)
+
+        # The wrapper may freeze the child again before it has locked.
+        eventually(lambda: os.kill(pid, signal.SIGCONT) or "revoked" in open("log").read())
+        assert release(grant) == "not_held"
