@@ -1,6 +1,7 @@
 #!/usr/bin/env python3
 """More callers than the wrapper has connections for."""
 import contextlib
+import random
 
 from harness import *
 
@@ -40,7 +41,8 @@ def a_larger_crowd_holds_up_neither_a_status_call_nor_a_release():
         assert len(promptly(status)["granted"]) == 1
         assert promptly(release, grant) == "released"
         replies = [receive(caller) for caller in callers]
-        assert [reply.get("reason") for reply in replies] == [None] * 461 + ["too_many_waiting"] * 139
+        reasons = [reply.get("reason") for reply in replies]
+        assert reasons == [None] * 461 + ["too_many_waiting"] * 139
         for reply in replies:
             assert [wait["cause"]["kind"] for wait in reply["waits"]] == ["flock"], reply
 
@@ -51,3 +53,31 @@ def a_crowd_with_nothing_in_its_way_is_all_granted():
         callers = [ask("routes", wait_ms=5000) for _ in range(600)]
         assert promptly(release, grant) == "released"
         assert all(receive(caller)["type"] == "granted" for caller in callers)
+
+
+@case
+def no_crowd_holds_up_a_call_or_costs_a_waiting_request_its_place():
+    for max_descriptors, room in [(64, 29), (101, 45), (256, 116)]:
+        os.chdir(tempfile.mkdtemp(dir="."))
+        draw, waiting, answered = random.Random(room), [], []
+        actions = draw.choices(["map", "routes", "leave", "status"], [40, 8, 1, 1], k=room * 4)
+        with paused_with_map_locked(max_descriptors) as grant:
+            # Nobody reads a reply until the end, or closes the connection that it came on.
+            for action in actions:
+                if action == "map" and len(waiting) < room:
+                    waiting.append(ask("map"))
+                elif action == "map":
+                    answered.append((ask("map"), "too_many_waiting"))
+                elif action == "routes":
+                    answered.append((ask("routes", hold_ms=1), None))
+                else:
+                    eventually(lambda: len(promptly(status)["waiting"]) == len(waiting))
+                    if action == "leave" and waiting:
+                        waiting.pop(draw.randrange(len(waiting))).close()
+                        eventually(lambda: len(promptly(status)["waiting"]) == len(waiting))
+
+            eventually(lambda: len(promptly(status)["waiting"]) == room)
+            assert promptly(release, grant) == "released"
+            for caller, reason in answered + [(caller, None) for caller in waiting]:
+                assert receive(caller).get("reason") == reason
+        os.chdir("..")
