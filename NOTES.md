@@ -17,9 +17,10 @@
 3. The job stays paused until every granted request has ended or expired, whatever is asked later.
 4. The job is never left frozen once nobody holds a pause.
 5. Every request is answered: granted at the first check that finds nothing in its way, or else
-   refused when its wait is over.
+   refused when its wait is over, or after its first check if the room is full.
 6. I'm told which locks kept me waiting, and for how long.
 7. A lock that I take while the job stays frozen never costs me my pause or its extension.
+8. Waiting requests never keep my release or my status call from being answered.
 
 ## Other rules
 - Locks conflict whatever their kinds and byte ranges, unless both sides only read. A lease always
@@ -58,4 +59,7 @@
 - SIGTERM, SIGINT, SIGHUP and SIGQUIT go to every process of the job, and take effect once no pause
   is held. SIGTSTP is ignored. If the wrapper is killed, so is the job.
 - A call on the socket may be up to 16 MiB, and callers beyond 10,000 at once, or half of the
-  wrapper's limit on open files, wait to be accepted. That includes a release.
+  wrapper's limit on open files, wait to be accepted. Connections that send nothing may hold others
+  up, and so may those that leave unread a reply that's too long for the socket's buffer.
+- Places in the room go by order of arrival, and are counted after a check's grants and timeouts. A
+  request with no place whose wait is over anyway gets the usual reason, not `too_many_waiting`.

@@ -34,6 +34,11 @@ held, 2 for a mistake in the request, and 3 if the wrapper can't be reached or t
 written. A pause whose id can't be written is released. `run` exits as the job does, or with 126 or
 127 if it can't be started, or 125 if the wrapper itself fails.
 
+There's room for 9,000 waiting requests, or fewer if the wrapper's hard limit on open files is below
+20,000: nine tenths of half of that limit, which is 461 for 1,024. The limit has to be at least 32.
+A request that finds the room full gets one check, and is then granted, or refused as
+`too_many_waiting`. So a release or a status call only waits for earlier callers' first checks.
+
 ## From a program
 
 Connect to the socket, send one line of JSON, and keep the connection open in both directions until
@@ -46,8 +51,9 @@ the reply's line arrives. The commands print the same replies with `--json`.
 | `{"type":"status"}` | `status`, with `granted`, `waiting` and `totals` |
 | anything else | `invalid`, with `message` |
 
-A `reason` is `timed_out`, `paused_for_others` or `job_ended`. Whoever may write to the socket can
-pause the job and release any pause, so set its folder's permissions and the umask to suit.
+A `reason` is `timed_out`, `paused_for_others`, `too_many_waiting` or `job_ended`. Whoever may write
+to the socket can pause the job and release any pause, so set its folder's permissions and the umask
+to suit.
 
 ## What it sees
 
@@ -85,9 +91,10 @@ kernel's answers and the clock's, in one step of its loop. They stop at /proc an
 | 2 | After that freeze, the same check read the locks of each of those processes and /proc/locks, and looked up each named file. None of those locks is in the request's way. Nor is one with no known holder, unless no process had its file mapped or it's excused by rule 7. | That the right files in /proc are read, that they show each kind of lock and mapping, and parsing them. Which locks have no known holder. That a name leads to the caller's file. |
 | 3 | A grant runs for its hold from the end of its check. It ends only when its id is released, its time is up, or the frozen job is found with a lock that blocks it. A step that leaves a grant in force sends no SIGCONT, and forwarding another signal sends none. | That the socket releases only the id that it should. Noticing a continue from outside. |
 | 4 | A step drops each grant whose time was up when it began. Each process that's sent a stop is remembered until it's continued. A step that leaves no grant sends each a SIGCONT, and if one fails, the loop sleeps for at most 100 ms. It never asks to sleep past an expiry, and steps before it sleeps again. A `pause` command that's granted either writes its output or asks for a release. | That a step ends, and how soon. Releasing a pause whose caller hung up before the answer. What happens if the wrapper is killed. |
-| 5 | A check grants every waiting request that it finds safe. Another caller's request, hang-up or release drops none. No step drops a request unanswered, refuses one before its wait is over, or leaves one waiting that has been checked and was overdue when the step began. The loop never asks to sleep past the next check, or past the end of a checked request's wait. | How often checks come, that the job gets to run between them, the reason for a refusal, that nobody is answered twice, and that replies reach their callers. |
+| 5 | A check grants every waiting request that it finds safe. Another caller's request, hang-up or release drops none. No step drops a request unanswered, refuses one before its wait is over unless the room is full, or leaves one waiting that has been checked and was overdue when the step began. The loop never asks to sleep past the next check, or past the end of a checked request's wait. | How often checks come, that the job gets to run between them, the reason for a refusal, that nobody is answered twice, and that replies reach their callers. |
 | 6 | A check charges a request for just those of the locks it read that are in its way, until the next check. An answer has each of those once, with all of its time. Each answered or withdrawn request is added to the totals once. | The times that the supervisor measures by, that it passes the waits on unchanged, the order of the lists, the holder that a wait names, the JSON and the text. |
 | 7 | A check blames no lock on a mapping if an earlier check didn't see that lock, and the job is judged not to have run since. | That judgment. That each check is compared with the right earlier one. |
+| 8 | A step that checks the job leaves no more requests waiting than the room holds. No step refuses one early that was within the room. The size that's worked out for the room is less than the limit on connections. | That the wrapper uses those two numbers, that an answered caller's connection is freed, and how soon a call is answered. |
 
 Two things are checked at run time: a request's form, as it's read, and that a check has looked up
 every file that it's asked about. A failure of the second would end the wrapper, and so the job.
@@ -98,7 +105,7 @@ known holder, planners' locks, releases, hang-ups, signals, and continues and st
 model has to predict every answer, wait and total, and when the job is frozen.
 
 The scripts in test/ need Python 3. They run real jobs with each kind of lock, threads that keep
-being replaced, callers that act at once or hang up, a wrapper that's short of descriptors, and a
-job of 1,000 processes, for which a check takes about 0.4 s. A small job is paused in about 10 ms.
-Only these scripts cover the socket, the commands and the start of the job. The one in slow/ fills
-the machine's table of locks, so it's run by hand.
+being replaced, callers that act at once, hang up or overfill the room, a wrapper that's short of
+descriptors, and a job of 1,000 processes, for which a check takes about 0.4 s. A small job is paused
+in about 10 ms. Only these scripts cover the socket, the commands and the start of the job. The one
+in slow/ fills the machine's table of locks, so it's run by hand.

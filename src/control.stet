@@ -20,6 +20,9 @@ const max_gathering = 50ms
 pub type Control {
   listener: net.Conn,
 
+  // How many of the connections may be kept by waiting requests. The rest let a release in.
+  pub readonly room: Size,
+
   // A connection's key is also the id of the request that it makes.
   connections: Conns<Id>,
   next_id: Id,
@@ -35,15 +38,17 @@ pub type Control {
 }
 
 pub fn Control.listen(socket: Path) -> Control {
+  Capacity { callers, room } = capacity(caller_limit())
   limits = conns.Limits {
     max_unsent_bytes: max_call_bytes,
-    max_connections: caller_limit(),
+    max_connections: callers,
     idle_timeout: forever,
     write_timeout: 30s,
   }
 
   Control {
     listener: net.listen_at(socket),
+    room,
     connections: Conns<Id>.new(limits),
     // Ids start anywhere, so that one from before a restart doesn't release someone else's pause.
     next_id: 1 + Random.below(1_000_000_000),
@@ -51,8 +56,18 @@ pub fn Control.listen(socket: Path) -> Control {
   }
 }
 
+type CallerLimit = Int where 1 <= it <= max_callers
+data Capacity { callers: Size, room: Size }
+
+fn capacity(limit: CallerLimit) -> Capacity {
+  claim result.room * 10 >= limit * 9 and result.room < result.callers
+
+  room = (limit * 9).ceil_div(10)
+  Capacity { callers: max(limit, room + 1), room }
+}
+
 // Callers get only half of the descriptors, since checking and thawing the job need some too.
-fn caller_limit() -> Size {
+fn caller_limit() -> CallerLimit {
   :ok(descriptors, _) = Process.resource_limit(:files) else return max_callers
   (descriptors / 2).clamp(1, max_callers)
 }
@@ -145,10 +160,28 @@ pub fn Control.release_unclaimed(
 pub fn Control.send_answers(edit self, answers: [Answer]) {
   for answer in answers { @reply(answer.id, protocol.reply_for(answer)) }
 
-  for (id, reply) in replace(edit @replies, []) {
+  replies = replace(edit @replies, [])
+  for (id, reply) in replies {
     // A first send is never refused as full, so this only fails if the caller has gone.
     _ = @connections.send(id, "{json.encode(reply)}\n")
     @hang_up(id)
+  }
+
+  // A caller whose call was too long may still be writing it, which would fail if it were cut off.
+  @free_connections(replies.filter_map(((id, reply)) => if reply is :invalid(_) {
+    none
+  } else {
+    id
+  }))
+}
+
+// A hang-up waits 2 s for the caller's own, so a crowd that's slow to read would keep others out.
+// On a Unix socket, what has been written can still be read after an abort.
+fn Control.free_connections(edit self, answered: [Id]) {
+  if answered.is_empty() { return }
+  tasks.limit_waits(0s, () => @connections.wait())  // This writes once, without waiting.
+  for id in answered {
+    if @connections.unsent_bytes(id) == 0 { @connections.abort(id) }
   }
 }
 

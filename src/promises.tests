@@ -20,6 +20,7 @@ const watch_interval = 100ms
 const check_time = 3ms
 
 type File = Int where 1 <= it <= 3
+type Room = Int where 1 <= it <= 9000
 data Use { file: File, mode: Mode }
 type Uses = List<Use> where 1 <= it.size <= 3
 
@@ -86,6 +87,7 @@ fn outcome_of(answer: Answer) -> Outcome {
 }
 
 type Model {
+  room: Room,
   callers: List<Caller> = [],
   promises: List<Promise> = [],
   held: Map<Int, Mode> = Map(),
@@ -175,6 +177,13 @@ fn Model.step(
     outcomes[caller.id] = @finish(caller.id, refusal, now)
   }
 
+  // Only a caller who has just had their first check can be turned away, the latest first.
+  for caller in @callers.reversed() {
+    if has_checked and caller.checks.size == 1 and @callers.size > @room {
+      outcomes[caller.id] = @finish(caller.id, :too_many_waiting, now)
+    }
+  }
+
   outcomes
 }
 
@@ -205,7 +214,7 @@ type Run {
 }
 
 // The kernel's table names no holder for the job's locks on the files in `unnamed`.
-fn Run.new(mapped: [File], unnamed: [File]) -> Run {
+fn Run.new(mapped: [File], unnamed: [File], room: Room) -> Run {
   sim.set_max_delay(0ms)  // The model expects each deadline to be met.
   child = World.fork(leader_pid)
   workers: List<Int> = [leader_pid, child, World.fork(child)]
@@ -215,7 +224,8 @@ fn Run.new(mapped: [File], unnamed: [File]) -> Run {
     World.hide_descriptors(workers[file - 1])
   }
 
-  Run { supervisor: Supervisor.new(Job.new(keeper_pid), slice), model: Model { mapped }, workers }
+  supervisor = Supervisor.new(Job.new(keeper_pid), slice, room)
+  Run { supervisor, model: Model { room, mapped }, workers }
 }
 
 fn Run.can_run(self, file: File) -> Bool { World.pids(:active).has(@workers[file - 1]) }
@@ -339,8 +349,8 @@ fn Run.expect_totals(self) {
 }
 
 // Returns once every wait and hold is over.
-fn play(events: [Event], mapped: [File], unnamed: [File]) {
-  var run = Run.new(mapped, unnamed)
+fn play(events: [Event], mapped: [File], unnamed: [File], room: Room = 9000) {
+  var run = Run.new(mapped, unnamed, room)
   for index, event in events {
     run.apply(event)
 
@@ -372,6 +382,14 @@ test "every promise is kept, whatever the callers and the job do" (
   unnamed: List<File>,
 ) {
   play(rounds.flat_map(events_of), mapped, unnamed)
+}
+
+test "every promise is kept when the room is small" (
+  rounds: List<Round>,
+  mapped: List<File>,
+  unnamed: List<File>,
+) {
+  play(rounds.flat_map(events_of), mapped, unnamed, room: each(1, 2))
 }
 
 // The rounds above seldom disturb a pause that then lasts until the job is next looked at.

@@ -31,7 +31,7 @@ test "a refusal names each lock and its wait" {
 }
 
 test "the status lists who is granted and who is waiting" {
-  var book = Book.new()
+  var book = Book.new(room: 2)
   for number in 1..=2 { book.add(number, request(number), at(0s)) }
   _ = book.grant_safe(frozen([lock(2)]), at(0s))
   expect status_of(book, at(1s)) == Status {

@@ -22,6 +22,7 @@ pub Request is Json {
 pub table Refusal   | message: Str {
   timed_out         | "no safe moment was found in time"
   paused_for_others | "the job has to stay paused for other requests"
+  too_many_waiting  | "too many requests are already waiting"
   job_ended         | "the job has ended"
 }
 
@@ -65,15 +66,30 @@ pub spec fn is_waiting(waiter: Waiter, waiters: [Waiter]) -> Bool {
   }
 }
 
+// The same, among the first `room` of them.
+pub spec fn has_place(waiter: Waiter, waiters: [Waiter], room: Int) -> Bool {
+  any place, each in waiters {
+    place < room
+      and each.id == waiter.id
+      and each.request == waiter.request
+      and each.arrived == waiter.arrived
+  }
+}
+
 pub data Grant { id: Id, needs: List<Need>, expires: MonotonicTime }
 
 pub type Book {
+  // How many requests may go on waiting after their first check.
+  pub readonly room: Size,
+
+  // In order of arrival, which is the order in which they get places in the room.
   pub readonly waiters: List<Waiter> = [],
   pub readonly grants: List<Grant> = [],
   pub readonly totals: Totals,
 }
+  claim every method { @room == old @room }
 
-pub fn Book.new() -> Book { Book { totals: Totals.new() } }
+pub fn Book.new(room: Size) -> Book { Book { room, totals: Totals.new() } }
 
 pub fn Book.is_paused(self) -> Bool { not @grants.is_empty() }
 
@@ -123,6 +139,13 @@ pub fn Book.grant_safe(edit self, inspection: Inspection, now: MonotonicTime) ->
   claim every waiter in @waiters { not locks.is_safe(inspection, waiter.request.needs) }
   claim result.size + @waiters.size == (old @waiters).size
 
+  // Whoever had a place in the room and still waits has kept it.
+  claim every place, waiter in old @waiters {
+    if place < @room and not locks.is_safe(inspection, waiter.request.needs) {
+      has_place(waiter, @waiters, @room)
+    }
+  }
+
   // Whoever still waits is now charged for what's in their way, and the others are told their
   // waits.
   claim every waiter in @waiters {
@@ -166,13 +189,27 @@ fn Waiter.grant(self, now: MonotonicTime) -> Grant {
   Grant { id: @id, needs: @request.needs, expires: now + @request.hold }
 }
 
-pub fn Book.refuse_overdue(edit self, now: MonotonicTime) -> List<Answer> {
+// Refuses each request that has been checked, and is out of time or has no place in the room.
+pub fn Book.refuse(edit self, now: MonotonicTime) -> List<Answer> {
   claim @grants == old @grants
   claim every answer in result {
     answer.refusal is not none and any waiter in old @waiters {
-      waiter.id == answer.id and now >= waiter.arrived + waiter.request.wait
+      waiter.id == answer.id
+        and waiter.is_checked
+        and (answer.refusal == :too_many_waiting) == (now < waiter.arrived + waiter.request.wait)
     }
   }
+
+  // Nobody is turned away from a room that has a place, or loses one to a later request.
+  claim every answer in result {
+    answer.refusal != :too_many_waiting or @waiters.size >= @room
+  }
+
+  claim every place, waiter in old @waiters {
+    if place < @room and now < waiter.arrived + waiter.request.wait { is_waiting(waiter, @waiters) }
+  }
+
+  claim every place, waiter in @waiters { place < @room or not waiter.is_checked }
 
   claim every waiter in old @waiters {
     is_waiting(waiter, @waiters) or any answer in result { answer.id == waiter.id }
@@ -198,6 +235,8 @@ pub fn Book.refuse_overdue(edit self, now: MonotonicTime) -> List<Answer> {
   for waiter in replace(edit @waiters, []) {
     if waiter.is_overdue(now) {
       answers.push(waiter.answer(refusal, now))
+    } else if waiter.is_checked and @waiters.size >= @room {
+      answers.push(waiter.answer(:too_many_waiting, now))
     } else {
       @waiters.push(waiter)
     }

@@ -2,7 +2,7 @@ import ./samples { at, frozen, lock, request, wait_on }
 
 // Requests 1 and 2 arrive at the start, each for the file with its number.
 fn two_waiters() -> Book {
-  var book = Book.new()
+  var book = Book.new(room: 2)
   for number in 1..=2 { book.add(number, request(number), at(0s)) }
   book
 }
@@ -33,18 +33,33 @@ test "a request is refused when its wait is over, and not before" {
   var book = two_waiters()
   _ = book.grant_safe(frozen([lock(1)]), at(0s))
   expect book.next_deadline() == at(5s)
-  expect book.refuse_overdue(at(5s - 1us)).is_empty()
-  expect book.refuse_overdue(at(5s))
+  expect book.refuse(at(5s - 1us)).is_empty()
+  expect book.refuse(at(5s))
     == [Answer { id: 1, refusal: :paused_for_others, waited: 5s, waits: [wait_on(1, 5s)] }]
 }
 
 test "a request that won't wait still gets one check" {
-  var book = Book.new()
+  var book = Book.new(room: 2)
   book.add(1, request(1, wait: 0s), at(0s))
-  expect book.refuse_overdue(at(1s)).is_empty()
+  expect book.refuse(at(1s)).is_empty()
   _ = book.grant_safe(frozen([lock(1)]), at(1s))
-  expect book.refuse_overdue(at(1s))
+  expect book.refuse(at(1s))
     == [Answer { id: 1, refusal: :timed_out, waited: 1s, waits: [wait_on(1, 0s)] }]
+}
+
+test "a request that finds the room full gets one check, and pushes nobody out" {
+  var book = two_waiters()
+  book.add(3, request(1), at(0s))
+  book.add(4, request(1, wait: 1s), at(0s))
+  book.add(5, request(3), at(0s))
+  expect book.refuse(at(0s)).is_empty()
+  expect book.grant_safe(frozen([lock(1), lock(2)]), at(1s)) is [Answer { id: 5, .. }]
+  expect book.refuse(at(1s)) == [
+    Answer { id: 3, refusal: :too_many_waiting, waited: 1s, waits: [wait_on(1, 0s)] },
+    Answer { id: 4, refusal: :paused_for_others, waited: 1s, waits: [wait_on(1, 0s)] },
+  ]
+  expect book.waiters.map(waiter => waiter.id) == [1, 2]
+  expect book.totals.longest_first().map(total => total.requests) == [2]
 }
 
 test "the pause lasts until the last grant is released" {
@@ -67,10 +82,10 @@ test "a grant's time counts from when it was granted" {
 }
 
 test "the longest wait and hold don't wrap around" {
-  var book = Book.new()
+  var book = Book.new(room: 2)
   book.add(1, request(1, wait: forever, hold: forever), at(1h))
   _ = book.grant_safe(frozen([lock(1)]), at(1h))
-  expect book.refuse_overdue(at(2h)).is_empty()
+  expect book.refuse(at(2h)).is_empty()
   expect book.grant_safe(frozen([]), at(2h)).size == 1
   expect book.expire(at(3h)).is_empty()
 }

@@ -27,8 +27,8 @@ pub type Supervisor {
   was_paused: Bool = false,
 }
 
-pub fn Supervisor.new(take job: Job, slice: Duration) -> Supervisor {
-  Supervisor { book: Book.new(), job, slice, next_check: Clock.monotonic() }
+pub fn Supervisor.new(take job: Job, slice: Duration, room: Size) -> Supervisor {
+  Supervisor { book: Book.new(room), job, slice, next_check: Clock.monotonic() }
 }
 
 pub fn Supervisor.ask(edit self, id: Id, request: Request) {
@@ -185,7 +185,7 @@ pub fn Supervisor.step(edit self) -> List<Answer> {
   }
 
   // Rule 5: a request is granted by the first check that it passes, and is otherwise refused when
-  // its wait is over, and not before. None is dropped.
+  // its wait is over, or sooner only if the room is full. None is dropped.
   claim (old @book.waiters).is_empty() or Job.inspect called or is_still_before(old @next_check)
   claim every waiter in old @book.waiters {
     if is_found_safe(waiter.request.needs) { has_grant(result, waiter.id) }
@@ -201,7 +201,23 @@ pub fn Supervisor.step(edit self) -> List<Answer> {
 
   claim every answer in result {
     answer.refusal is none or any waiter in old @book.waiters {
-      waiter.id == answer.id and has_passed(waiter.arrived + waiter.request.wait)
+      waiter.id == answer.id
+        and if answer.refusal == :too_many_waiting {
+          @book.waiters.size >= @book.room and is_still_before(waiter.arrived + waiter.request.wait)
+        } else {
+          has_passed(waiter.arrived + waiter.request.wait)
+        }
+    }
+  }
+
+  // Rule 8: whoever waits after a check has a place in the room, and nobody is pushed out of it.
+  claim every place, waiter in @book.waiters { place < @book.room or not waiter.is_checked }
+  claim Job.inspect never called or @book.waiters.size <= @book.room
+  claim every place, waiter in old @book.waiters {
+    if place < @book.room {
+      requests.is_waiting(waiter, @book.waiters)
+        or has_grant(result, waiter.id)
+        or has_passed(waiter.arrived + waiter.request.wait)
     }
   }
 
@@ -211,7 +227,7 @@ pub fn Supervisor.step(edit self) -> List<Answer> {
   is_check_due = started >= @next_check
   var answers: List<Answer> = if is_check_due { @check() } else { [] }
   now = Clock.monotonic()
-  answers.append(@book.refuse_overdue(now))
+  answers.append(@book.refuse(now))
 
   if @book.is_paused() {
     if is_check_due { @next_check = now + watch_interval }

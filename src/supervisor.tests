@@ -7,7 +7,7 @@ with World = Table.new(), Kernel = FakeKernel {}
 
 fn new_supervisor() -> Supervisor {
   sim.set_max_delay(0ms)  // These tests look at the job just before and after each deadline.
-  Supervisor.new(Job.new(keeper_pid), 5ms)
+  Supervisor.new(Job.new(keeper_pid), 5ms, room: 10)
 }
 
 fn is_running() -> Bool { World.pids(:stopped).is_empty() }

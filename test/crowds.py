@@ -81,3 +81,15 @@ def no_crowd_holds_up_a_call_or_costs_a_waiting_request_its_place():
             for caller, reason in answered + [(caller, None) for caller in waiting]:
                 assert receive(caller).get("reason") == reason
         os.chdir("..")
+
+
+@case
+def the_pause_command_says_that_the_room_is_full():
+    with paused_with_map_locked(64):
+        callers = [ask("map") for _ in range(29)]
+        code, output, errors = command("pause", "map")
+        assert (code, output) == (1, "")
+        assert "too many requests are already waiting" in errors and "exclusive flock" in errors
+        assert pause("map", wait_ms=0)["reason"] == "paused_for_others"
+        assert len(status()["waiting"]) == len(callers)
+        assert [total["requests"] for total in status()["totals"]] == [2]
