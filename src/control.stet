@@ -1,7 +1,7 @@
 // The control socket, which passes calls to the supervisor and sends back its answers.
 import conns { Conns }
 import json
-import net
+import net { Net }
 import tasks
 import unix { Process }
 import ./protocol { Invalid, Reply }
@@ -17,14 +17,16 @@ const max_callers = 10_000
 const burst_gap = 200us
 const max_gathering = 50ms
 
+// Each wait looks at every connection. With this many, it's too slow to accept callers one by one.
+const many_callers = 1000
+
 pub type Control {
   listener: net.Conn,
-
-  // How many of the connections may be kept by waiting requests. The rest let a release in.
-  pub readonly room: Size,
+  pub readonly capacity: Capacity,
 
   // A connection's key is also the id of the request that it makes.
   connections: Conns<Id>,
+  connection_count: Int = 0,
   next_id: Id,
 
   // What has arrived on each connection whose line isn't complete yet.
@@ -38,17 +40,17 @@ pub type Control {
 }
 
 pub fn Control.listen(socket: Path) -> Control {
-  Capacity { callers, room } = capacity(caller_limit())
+  capacity = capacity_for(caller_limit())
   limits = conns.Limits {
     max_unsent_bytes: max_call_bytes,
-    max_connections: callers,
+    max_connections: capacity.callers,
     idle_timeout: forever,
     write_timeout: 30s,
   }
 
   Control {
     listener: net.listen_at(socket),
-    room,
+    capacity,
     connections: Conns<Id>.new(limits),
     // Ids start anywhere, so that one from before a restart doesn't release someone else's pause.
     next_id: 1 + Random.below(1_000_000_000),
@@ -57,9 +59,11 @@ pub fn Control.listen(socket: Path) -> Control {
 }
 
 type CallerLimit = Int where 1 <= it <= max_callers
-data Capacity { callers: Size, room: Size }
 
-fn capacity(limit: CallerLimit) -> Capacity {
+// `room` is how many of the callers may be waiting for a pause. The rest let a release in.
+pub data Capacity { callers: Size, room: Size }
+
+fn capacity_for(limit: CallerLimit) -> Capacity {
   claim result.room * 10 >= limit * 9 and result.room < result.callers
 
   room = (limit * 9).ceil_div(10)
@@ -91,10 +95,11 @@ fn Control.handle_events(edit self, edit supervisor: Supervisor) -> Bool {
   var were_any = false
   while (@backlog.pop_front() else @connections.next()) is some(event) {
     were_any = true
+    if event is :closed(_, _) { @connection_count -= 1 }
     match take event {
       :accepted(connection, _) => {
-        if @connections.add(@next_id, take connection) { @partial_calls[@next_id] = [] }
-        @next_id += 1
+        @admit(take connection)
+        if @connection_count >= many_callers { @admit_queued() }
       }
       :data(id, bytes) => @receive(id, bytes, edit supervisor)
       :read_closed(id) | :closed(id, _) => {
@@ -106,6 +111,24 @@ fn Control.handle_events(edit self, edit supervisor: Supervisor) -> Bool {
   }
 
   were_any
+}
+
+fn Control.admit(edit self, take connection: net.Conn) {
+  if @connections.add(@next_id, take connection) {
+    @partial_calls[@next_id] = []
+    @connection_count += 1
+  }
+
+  @next_id += 1
+}
+
+fn Control.admit_queued(edit self) {
+  tasks.limit_waits(burst_gap, () => {
+    while @connection_count < @capacity.callers {
+      :ok(connection) = Net.accept(@listener) else break
+      @admit(take connection)
+    }
+  })
 }
 
 fn Control.receive(edit self, id: Id, bytes: [u8], edit supervisor: Supervisor) {

@@ -24,7 +24,7 @@ pub fn run(socket: Path, slice: Duration, program: Setting, arguments: [Text]) -
   // With this, a log that nobody reads can't block the loop while the job is frozen. It has to come
   // after the launch, or the job would lose most of its environment.
   _serving = serving.begin()
-  var supervisor = Supervisor.new(job, slice, control.room)
+  var supervisor = Supervisor.new(job, slice, control.capacity.room)
   exit_code = sockets.receive_signals([:term, :int, :hup, :quit, :tstp], signals => {
     serve(edit control, edit supervisor, child, signals)
   })

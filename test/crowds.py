@@ -1,7 +1,9 @@
 #!/usr/bin/env python3
 """More callers than the wrapper has connections for."""
 import contextlib
+import math
 import random
+import resource
 
 from harness import *
 
@@ -93,3 +95,19 @@ def the_pause_command_says_that_the_room_is_full():
         assert pause("map", wait_ms=0)["reason"] == "paused_for_others"
         assert len(status()["waiting"]) == len(callers)
         assert [total["requests"] for total in status()["totals"]] == [2]
+
+
+@case
+def the_largest_room_and_a_full_queue_behind_it_hold_up_no_call():
+    max_descriptors = min(resource.getrlimit(resource.RLIMIT_NOFILE)[1], 20_000)
+    resource.setrlimit(resource.RLIMIT_NOFILE, (max_descriptors, max_descriptors))
+    with paused_with_map_locked(max_descriptors) as grant:
+        for _ in range(100):
+            send(type="status").close()  # However a connection ends, it's counted just once.
+        callers = [ask("map") for _ in range(max_descriptors * 3 // 4)]
+        promptly(status)
+        assert promptly(release, grant) == "released"
+        reasons = [receive(caller).get("reason") for caller in callers]
+        room = math.ceil(max_descriptors // 2 * 9 / 10)
+        assert reasons.count(None) == room
+        assert reasons.count("too_many_waiting") == len(callers) - room
