@@ -1,15 +1,5 @@
 # Notes
 
-## Open questions
-- **What if something else continues a paused job, and it takes a lock that a granted request
-  needs?** Keeping it frozen would block the planner, so rules 2 and 3 pull against each other. The
-  wrapper freezes the job again and revokes just the grants that now conflict.
-- **Is a needed file that doesn't exist a mistake?** Lock files come and go, so it counts as
-  unlocked, and is looked up again at each check. A misspelled name is therefore granted, with a
-  warning from the `pause` command.
-- **May a later request overtake one that's waiting?** It may, since it's urgent too. Its pause can
-  then keep the earlier request waiting until that is refused.
-
 ## Rules that must always hold
 1. When I'm granted a pause, every process of the job has stopped.
 2. When I'm granted a pause, the job holds no lock that would block me on a file that I named.
@@ -37,6 +27,10 @@
   through a descriptor that the job inherited. It can outlive that planner, so rule 2 outranks 7.
 - A file's name is looked up by the wrapper, with its own rights and mounts. One that it can't look
   up is in the request's way, and so is one that leads through /proc/self, such as /dev/fd/9.
+- A needed file that doesn't exist counts as unlocked, with a warning from the `pause` command, and
+  is looked up again at each check.
+- A later request may overtake one that's waiting, and its pause may keep the earlier one waiting
+  until that's refused.
 - Every request gets at least one check, even with `--wait 0s`. A check that's under way is finished
   first, so an answer can come after the wait is over. A check gives each generation of processes
   up to a second to stop.
@@ -47,7 +41,8 @@
   releasing. A caller that hangs up before it's answered withdraws its request, unless its grant is
   already on its way, which then lasts until it expires.
 - A paused job is looked at every 100 ms, so one that something else continues may run for that
-  long. A revoked grant is logged, and its release answers `not_held`.
+  long. It's then frozen again, and just the grants that now conflict are revoked. A revoked grant
+  is logged, and its release answers `not_held`.
 - Locks that are held together are each charged all of that time, so waits can add up to more than
   the whole. The totals count a request once it's answered or withdrawn. The time up to the end of
   a request's first check is charged to no lock. Nor is a lock that no descriptor shows charged
@@ -58,6 +53,8 @@
   to replace. The job's input is /dev/null in place of a terminal.
 - SIGTERM, SIGINT, SIGHUP and SIGQUIT go to every process of the job, and take effect once no pause
   is held. SIGTSTP is ignored. If the wrapper is killed, so is the job.
+- Under `stty tostop`, a line of the log may stop a background wrapper with the job frozen. A long
+  table of locks, whoever holds them, may slow each grant. README.md gives both limits.
 - A call on the socket may be up to 16 MiB, and callers beyond 10,000 at once, or half of the
   wrapper's limit on open files, wait to be accepted. Connections that send nothing may hold others
   up, and so may those that leave unread a reply that's too long for the socket's buffer.
