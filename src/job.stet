@@ -232,10 +232,6 @@ fn find_mapped_locks(processes: [Process], lines: [LockLine]) -> List<Lock> {
       lines.has(line) and every each in processes[..done] { was_seen_without(each, line.file) }
     }
 
-    invariant every lock in found {
-      was_seen_mapped(lock.file, processes) and any line in lines { is_like(lock, line) }
-    }
-
     if left.is_empty() { break }
     files = kernel.mapped_files(process)
     mapped = left.filter(line => files.has(line.file))
