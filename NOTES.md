@@ -16,8 +16,8 @@
 - Locks conflict whatever their kinds and byte ranges, unless both sides only read. A lease always
   counts as exclusive. Locks with a known holder outside the job are ignored.
 - A lock with no known holder counts as the job's when a process of the job has that file mapped,
-  and is reported as held by the first such process. Otherwise it's ignored. One that appeared during
-  a pause, with the job frozen ever since, is never the job's.
+  and is reported as held by the first such process. Otherwise it's ignored. One that appeared
+  during a pause, with the job frozen ever since, is never the job's.
 - Once any process of the job has run, every such lock counts again, even a planner's own, and so
   does one that appeared before the next check. A process that SIGKILL ends hasn't run, but one
   that has left /proc, as a dead daemon does at once, is taken to have.

@@ -35,9 +35,11 @@ written. A pause whose id can't be written is released. `run` exits as the job d
 127 if it can't be started, or 125 if the wrapper itself fails.
 
 There's room for 9,000 waiting requests, or fewer if the wrapper's hard limit on open files is below
-20,000: nine tenths of half of that limit, which is 461 for 1,024. The limit has to be at least 32.
+20,000: nine tenths of half of that limit, which is 461 for 1,024. That limit has to be at least 32.
 A request that finds the room full gets one check, and is then granted, or refused as
 `too_many_waiting`. So a release or a status call only waits for earlier callers' first checks.
+Those beyond the room are checked in batches, of 51 for 1,024. Behind a burst of 600 callers a call
+takes 10 ms, but behind 3,000, with a job of 1,000 processes, it takes 5 s.
 
 ## From a program
 
@@ -106,6 +108,6 @@ model has to predict every answer, wait and total, and when the job is frozen.
 
 The scripts in test/ need Python 3. They run real jobs with each kind of lock, threads that keep
 being replaced, callers that act at once, hang up or overfill the room, a wrapper that's short of
-descriptors, and a job of 1,000 processes, for which a check takes about 0.4 s. A small job is paused
-in about 10 ms. Only these scripts cover the socket, the commands and the start of the job. The one
-in slow/ fills the machine's table of locks, so it's run by hand.
+descriptors, and a job of 1,000 processes, for which a check takes about 0.4 s. A small job is
+paused in about 10 ms. Only these scripts cover the socket, the commands and the start of the job.
+The one in slow/ fills the machine's table of locks, so it's run by hand.

@@ -24,7 +24,8 @@ def indexer(lock="", then="ready(); time.sleep(99)"):
 
 
 def child_of(wrapper):
-    return int("".join(open(f"/proc/{pid}/task/{pid}/children").read() for pid in wrapper.threads()))
+    lists = [open(f"/proc/{pid}/task/{pid}/children").read() for pid in wrapper.threads()]
+    return int("".join(lists))
 
 
 def take_ofd_lock(file):
