@@ -1,16 +1,27 @@
 # Notes
 
+## Open questions
+- Should a pause that's granted during a rest make the rest longer? For now it neither lengthens nor
+  ends it, so a long pause can use a rest up.
+- A round that ends in a grant earns no rest, however short the pause. So a stream of brief pauses
+  can keep part of the job idle nearly all the time while a gathering request waits. Is that meant?
+
 ## Rules that must always hold
 1. When I'm granted a pause, every process of the job has stopped.
 2. When I'm granted a pause, the job holds no lock that would block me on a file that I named.
    That includes one that it keeps through a mapping.
 3. The job stays paused until every granted request has ended or expired, whatever is asked later.
-4. The job is never left frozen once nobody holds a pause.
+4. Once nobody holds a pause, no process is left stopped, except by a round of gathering.
 5. Every request is answered: granted at the first check that finds nothing in its way, or else
    refused when its wait is over, or after its first check if the room is full.
 6. I'm told which locks kept me waiting, and for how long.
 7. A lock that I take while the job stays frozen never costs me my pause or its extension.
 8. Waiting requests never keep my release or my status call from being answered.
+9. With no pause held, gathering never keeps a process stopped past its round's limit, apart from
+   finishing a check. The job then gets its whole rest, however many requests come and go.
+10. Gathering never lets any process run while someone holds a pause.
+11. Gathering never keeps a process stopped that the last check found with a lock that I'm waiting
+    for.
 
 ## Other rules
 - Locks conflict whatever their kinds and byte ranges, unless both sides only read. A lease always
@@ -60,3 +71,14 @@
   up, and so may those that leave unread a reply that's too long for the socket's buffer.
 - Places in the room go by order of arrival, and are counted after a check's grants and timeouts. A
   request with no place whose wait is over anyway gets the usual reason, not `too_many_waiting`.
+- A round's limit counts from the end of the check that starts it. The limit and the holders go by
+  the requests that a check leaves waiting, so one that it refuses counts for neither.
+- A round lasts until the whole job has been let go, and its rest counts from then. A check that's
+  due when a round ends comes after that. One that began during a rest starts no round.
+- After a signal is forwarded, no round starts until the whole job has been let go.
+- A lock's taker isn't a holder if only other processes' descriptors show the lock. If no descriptor
+  does, a taker in the job is a holder, along with each process that maps the file.
+- A lock that only mappings keep makes no holders while a descriptor shows one just like it: of the
+  same kind, mode and taker, on the same file. OFD locks all count as having the same taker.
+- A process that something else stops while a round or a pause already has it stopped is continued
+  with the others.
