@@ -32,7 +32,7 @@ pub type Table {
   entries: Map<Int, Entry>,
   next_pid: Int,
   steps: List<Step> = [],
-  locks: List<(Int, Lock)> = [],
+  locks: List<(Int, LockLine)> = [],
   without_descriptors: Set<Int> = Set(),
   mappings: List<(Int, FileId)> = [],
 
@@ -62,6 +62,7 @@ pub shared port World = Table {
   send,
   lock,
   lock_as,
+  share_locks,
   unlock,
   hide_descriptors,
   hide_name,
@@ -88,7 +89,12 @@ pub fn Table.listing_count(self) -> Int { @listings }
 pub fn Table.lock(edit self, pid: Int, file: Int) { @lock_as(pid, file, :exclusive) }
 
 pub fn Table.lock_as(edit self, pid: Int, file: Int, mode: Mode) {
-  @locks.push((pid, Lock { ..samples.lock(file, mode), holder: "job (pid {pid})" }))
+  @locks.push((pid, LockLine { kind: :flock, mode, pid, file: samples.file(file) }))
+}
+
+// `heir` gets a share in each of the process's locks, as by inheriting its descriptors.
+pub fn Table.share_locks(edit self, pid: Int, heir: Int) {
+  @locks.append(@locks.filter(held => held.0 == pid).map(held => (heir, held.1)))
 }
 
 pub fn Table.unlock(edit self, pid: Int) { @locks.retain(held => held.0 != pid) }
@@ -105,20 +111,23 @@ pub fn Table.unlock_outside(edit self, file: Int) {
   @outside_locks.retain(line => line.file != samples.file(file))
 }
 
+fn Table.as_listed(self, line: LockLine) -> LockLine {
+  LockLine { ..line, pid: if @unnamed.has(line.pid) { -1 } else { line.pid } }
+}
+
+fn found_with(pid: Int, line: LockLine) -> Lock { line.held_by(pid, "job (pid {pid})") }
+
 pub fn Table.open_locks(self, pid: Int) -> List<Lock> {
   if @without_descriptors.has(pid) { return [] }
-  @locks.filter(held => held.0 == pid).map(held => held.1)
+  lines = @locks.filter(held => held.0 == pid).map(held => @as_listed(held.1))
+  lines.map(line => Lock { ..found_with(pid, line), is_open: true })
 }
 
 pub fn Table.read_table(self, job: [Int]) -> Listing {
-  lines = @outside_locks + @locks.map(((holder, lock)) => {
-    pid = if @unnamed.has(holder) { -1 } else { holder }
-    LockLine { kind: lock.kind, mode: lock.mode, pid, file: lock.file }
-  })
-
+  lines = @outside_locks + @locks.map(held => @as_listed(held.1))
   Listing {
     all: Set.of(lines),
-    held: @locks.filter(held => job.has(held.0) and not @unnamed.has(held.0)).map(held => held.1),
+    held: lines.filter(line => job.has(line.pid)).map(line => found_with(line.pid, line)),
     unnamed: lines.filter(line => not @entries.has(line.pid)),
   }
 }

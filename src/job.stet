@@ -235,7 +235,7 @@ fn find_mapped_locks(processes: [Process], lines: [LockLine]) -> List<Lock> {
     if left.is_empty() { break }
     files = kernel.mapped_files(process)
     mapped = left.filter(line => files.has(line.file))
-    found.append(mapped.map(line => line.held_by(process.label())))
+    found.append(mapped.map(line => line.held_by(process.id.pid, process.label())))
     left.retain(line => not files.has(line.file))
   }
 

@@ -6,10 +6,14 @@ import ./locks { FileId, Kind, Lock, Mode }
 // `pid` took the lock, and may have exited since. It's -1 for an OFD lock.
 pub data LockLine { kind: Kind, mode: Mode, pid: Int, file: FileId }
 
-pub fn LockLine.held_by(self, holder: Str) -> Lock {
+pub fn LockLine.held_by(self, pid: Int, holder: Str) -> Lock {
   claim result.file == @file and result.kind == @kind and result.mode == @mode
 
-  Lock { file: @file, kind: @kind, mode: @mode, holder }
+  Lock { file: @file, kind: @kind, mode: @mode, pid, holder, is_open: false, taker: @pid }
+}
+
+pub fn line_of(lock: Lock) -> LockLine {
+  LockLine { kind: lock.kind, mode: lock.mode, pid: lock.taker, file: lock.file }
 }
 
 pub fn in_table(text: Str) -> List<LockLine>? { parse_all(text.lines()) }

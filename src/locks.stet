@@ -7,8 +7,22 @@ pub type Kind = flock | posix | ofd | lease
 // Files are compared by this and never by name, since links give one file many names.
 pub data FileId { device: Int, inode: Int }
 
-// A lock that the job holds. `holder` describes the process, for reports.
-pub data Lock { file: FileId, kind: Kind, mode: Mode, holder: Text }
+// A lock that the job holds. One that several processes share is found once for each.
+pub data Lock {
+  file: FileId,
+  kind: Kind,
+  mode: Mode,
+
+  // The process that it was found with, and how reports describe that process.
+  pid: Int,
+  holder: Text,
+
+  // Whether a descriptor of that process shows it. If not, it's from the machine's table.
+  is_open: Bool,
+
+  // The pid that the kernel lists it under, as in a LockLine.
+  taker: Int,
+}
 
 // The wrapper's working folder isn't its callers'.
 pub type AbsolutePath = Text where it.starts_with("/"), "has to be an absolute path"
@@ -56,7 +70,7 @@ pub spec fn is_safe(inspection: Inspection, needs: [Need]) -> Bool {
 }
 
 // The lock is on the need's file, and the two can't share it.
-spec fn is_in_the_way(snapshot: Snapshot, lock: Lock, need: Need) -> Bool {
+pub spec fn is_in_the_way(snapshot: Snapshot, lock: Lock, need: Need) -> Bool {
   snapshot.files.get(need.path) == :found(lock.file)
     and not (lock.mode is :shared and need.mode is :shared)
 }
@@ -76,6 +90,18 @@ pub fn Snapshot.has_conflict(self, needs: [Need]) -> Bool {
   needs.any(need => {
     @files.get(need.path) is some(:found(file)) and @locks.any(lock => lock.blocks(file, need.mode))
   })
+}
+
+// The file and mode of each lock that would be in the way.
+pub fn Snapshot.conflicts(self, needs: [Need]) -> Set<(FileId, Mode)> {
+  var found = Set<(FileId, Mode)>()
+  for need in needs {
+    some(:found(file)) = @files.get(need.path) else continue
+    found.add((file, :exclusive))
+    if need.mode is :exclusive { found.add((file, :shared)) }
+  }
+
+  found
 }
 
 // The obstacle names this lock, under the path that was asked for, and says who holds it.

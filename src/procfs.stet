@@ -103,7 +103,7 @@ fn read_thread_locks(process: Process, thread: Thread) -> List<Lock> {
     link: Path = "{folder}/fd/{descriptor}"
     file = identify(link.any_links()) else continue
     for line in lines {
-      found.push(Lock { file, kind: line.kind, mode: line.mode, holder: process.label() })
+      found.push(Lock { ..line.held_by(process.id.pid, process.label()), file, is_open: true })
     }
   }
 
@@ -113,7 +113,7 @@ fn read_thread_locks(process: Process, thread: Thread) -> List<Lock> {
 fn read_listed_locks(processes: [Process], needed: [Lookup]) -> Listing {
   all = read_lock_table()
   holders = Map.of(processes, process => (process.id.pid, process.label()))
-  var held = all.filter_map(line => line.held_by(try holders.get(line.pid)))
+  var held = all.filter_map(line => line.held_by(line.pid, try holders.get(line.pid)))
 
   // The table's devices may differ from stat's.
   inodes = Set.of(needed.filter_map(each => if each is :found(file) { file.inode } else { none }))

@@ -8,7 +8,15 @@ pub fn file(number: Int) -> FileId { FileId { device: 1, inode: number } }
 pub fn need(number: Int, mode: Mode = :exclusive) -> Need { Need { path: "/{number}", mode } }
 
 pub fn lock(number: Int, mode: Mode = :exclusive) -> Lock {
-  Lock { file: file(number), kind: :flock, mode, holder: "indexer" }
+  Lock {
+    file: file(number),
+    kind: :flock,
+    mode,
+    pid: 3,
+    holder: "indexer",
+    is_open: true,
+    taker: 3,
+  }
 }
 
 pub fn lock_on(number: Int, mode: Mode = :exclusive) -> Cause {

@@ -1,0 +1,56 @@
+// Finds the processes that have to run before the waiting requests can be granted.
+import ./kernel { Process }
+import ./lock_lines { LockLine, line_of }
+import ./locks { FileId, Lock, Need, Snapshot }
+import ./suspects { Suspects }
+
+data Mapping { pid: Int, file: FileId }
+
+// Returns the pids of the processes with a lock in the way of these needs. The job has to be frozen
+// still, as it was for the snapshot.
+//
+// A snapshot has only enough to answer the requests. It may leave out the locks that no descriptor
+// shows, and names just one process for each of those. So this looks further.
+pub fn find(
+  processes: [Process],
+  snapshot: Snapshot,
+  needs: [Need],
+  take suspects: Suspects,
+) -> Set<Int> {
+  conflicts = snapshot.conflicts(needs)
+  mappings = find_mappings(processes, Set.of(conflicts.map(((file, _)) => file)))
+  var held = snapshot.locks, unnamed = List<LockLine>()
+
+  // The slow table would space the checks out, so it's skipped unless a lock could be hidden in a
+  // mapping or in a thread's own descriptors.
+  if not mappings.is_empty() or processes.any(process => process.thread_count > 1) {
+    listing = kernel.listed_locks(processes, snapshot.files.values())
+    held.extend(listing.held)
+    suspects.update(processes, listing.all)
+    unnamed = listing.unnamed.filter(line => suspects.lines.has(line))
+  }
+
+  holders_of(
+    held.filter(lock => conflicts.has((lock.file, lock.mode))),
+    unnamed.filter(line => conflicts.has((line.file, line.mode))),
+    mappings,
+  )
+}
+
+fn find_mappings(processes: [Process], files: Set<FileId>) -> List<Mapping> {
+  processes.flat_map(process => {
+    mapped = kernel.mapped_files(process).filter(file => files.has(file))
+    mapped.map(file => Mapping { pid: process.id.pid, file })
+  })
+}
+
+// The table goes on naming a lock's taker after it has handed its descriptor on. So a lock that any
+// descriptor shows is held by just the processes that have one.
+fn holders_of(held: [Lock], unnamed: [LockLine], mappings: [Mapping]) -> Set<Int> {
+  open = Set.of(held.filter(lock => lock.is_open).map(line_of))
+  hidden = (held.map(line_of) + unnamed).filter(line => not open.has(line))
+  hidden_files = Set.of(hidden.map(line => line.file))
+  named = held.filter(lock => lock.is_open or not open.has(line_of(lock)))
+  mappers = mappings.filter(mapping => hidden_files.has(mapping.file))
+  Set.of(named.map(lock => lock.pid) + mappers.map(mapping => mapping.pid))
+}
