@@ -1,6 +1,7 @@
 // Freezes and thaws a tree of processes that may be forking and exiting all the while.
 import tasks
 import unix { SignalKind }
+import ./holders
 import ./kernel { Kernel, Process, ProcessId }
 import ./lock_lines { LockLine }
 import ./locks { FileId, Inspection, Lock, Lookup, Need, Snapshot }
@@ -440,29 +441,65 @@ fn Job.list_processes(self) -> List<Process> {
   pass.processes
 }
 
+// How many live processes are left stopped, and how many are let run.
+pub data Census { stopped: Int, running: Int }
+
+// The part of a frozen job to keep stopped while the rest runs.
+pub data Split { kept: Set<ProcessId>, census: Census }
+
+// Keeps all but the holders and their descendants. Returns none if there's no holder. The snapshot
+// has to be from the last inspection, with no thaw since.
+pub fn Job.split(self, snapshot: Snapshot, needs: [Need]) -> Split? {
+  processes = @inspected else panic("the job has just been inspected")
+  found = holders.find(processes, snapshot, needs, @suspects)
+  if found.is_empty() { return none }
+
+  freed = with_descendants(found, processes)
+  kept = Set.of(processes.map(process => process.id).filter(id => not freed.has(id.pid)))
+  live = processes.filter(process => not process.has_exited())
+  running = live.count(process => @to_continue.has(process.id) and not kept.has(process.id))
+  Split { kept, census: Census { stopped: live.size - running, running } }
+}
+
+// `processes` has parents before their children.
+fn with_descendants(take pids: Set<Int>, processes: [Process]) -> Set<Int> {
+  for process in processes {
+    if pids.has(process.parent) { pids.add(process.id.pid) }
+  }
+
+  pids
+}
+
 pub fn Job.is_thawed(self) -> Bool { @to_continue.is_empty() }
 
-// Continues children before their parents, so that no parent finds its child stopped. A process
-// that can't be signaled, as when descriptors have run out, is kept for the next thaw.
-pub fn Job.thaw(edit self) {
-  claim every id in old @to_continue { Kernel.signal(id, :cont) called }
-  claim every id in @to_continue { Kernel.signal(id, :cont) failed _ }
-  claim before Kernel.signal(id, kind) { kind is :cont and (old @to_continue).has(id) }
+// Continues all but `kept`, children before their parents, so that no parent finds its child
+// stopped. One that can't be signaled, as when descriptors have run out, is left for the next thaw.
+pub fn Job.thaw(edit self, kept: Set<ProcessId> = Set()) {
+  claim every id in old @to_continue { kept.has(id) or Kernel.signal(id, :cont) called }
+  claim every id in @to_continue { kept.has(id) or Kernel.signal(id, :cont) failed _ }
+  claim before Kernel.signal(id, kind) {
+    kind is :cont and (old @to_continue).has(id) and not kept.has(id)
+  }
 
-  var missed = List<ProcessId>()
+  var left = List<ProcessId>()
   ids = @to_continue.keys()
   for at, id in reverse ids {
-    invariant every each in ids[at..] { missed.has(each) or Kernel.signal(each, :cont) returned _ }
+    invariant every each in ids[at..] { left.has(each) or Kernel.signal(each, :cont) returned _ }
+
+    if kept.has(id) {
+      left.push(id)
+      continue
+    }
 
     Kernel.signal(id, :cont) catch e {
       if not @has_thaw_failed {
         Log.line("lockpause: can't continue {e}, but will keep trying")
       }
 
-      missed.push(id)
+      left.push(id)
     }
   }
 
-  @to_continue = Set.of(missed.reversed())
-  @has_thaw_failed = not missed.is_empty()
+  @to_continue = Set.of(left.reversed())
+  @has_thaw_failed = left.any(id => not kept.has(id))
 }
