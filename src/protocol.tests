@@ -4,6 +4,8 @@ test "each call is read" {
   files = `[{"path":"/1"},{"path":"/2","mode":"shared"}]`
   expect read_call(`{"type":"pause","wait_ms":0,"hold_ms":1500,"files":` + files + "}")
     == :pause(Request { needs: [need(1), need(2, :shared)], wait: 0s, hold: 1.5s })
+  expect read_call(`{"type":"pause","files":[{"path":"/1"}],"wait_ms":0,"hold_ms":2,"gather_ms":1}`)
+    == :pause(Request { needs: [need(1)], wait: 0s, hold: 2ms, gather: 1ms })
   expect read_call(`{"type":"release","id":7}`) == :release(Release { id: 7 })
   expect read_call(`{"type":"status"}`) == :status
 }
@@ -18,6 +20,7 @@ test "a call that makes no sense is invalid" {
       `{"type":"pause","files":[{"path":"/1","mdoe":"shared"}],"wait_ms":1,"hold_ms":1}`,
       `{"type":"pause","files":[{"path":"/1"}],"wait_ms":-1,"hold_ms":1}`,
       `{"type":"pause","files":[{"path":"/1"}],"wait_ms":1,"hold_ms":0}`,
+      `{"type":"pause","files":[{"path":"/1"}],"wait_ms":1,"hold_ms":1,"gather_ms":0}`,
     )
   ) fails Invalid { .. }
 }

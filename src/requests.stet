@@ -8,15 +8,17 @@ pub type Id = Int
 
 pub type Needs = List<Need> where not it.is_empty(), "has to name a file"
 pub type MaxWait = time.Milliseconds where it >= 0s, "can't be negative"
-pub type Hold = time.Milliseconds where it >= 1ms, "has to be at least 1ms"
+pub type Period = time.Milliseconds where it >= 1ms, "has to be at least 1ms"
 
-// `wait` is how long it may wait for a grant, and `hold` is how long the grant lasts.
-pub data Request { needs: Needs, wait: MaxWait, hold: Hold }
+// `wait` is how long it may wait for a grant, and `hold` is how long the grant lasts. `gather` is
+// how long part of the job may stand idle at a stretch, while the rest lets go of its locks.
+pub data Request { needs: Needs, wait: MaxWait, hold: Period, gather: Period? = none }
 
 pub Request is Json {
   needs as "files"
   wait as "wait_ms"
   hold as "hold_ms"
+  gather as "gather_ms"
 }
 
 pub table Refusal   | message: Str {
@@ -92,6 +94,11 @@ pub type Book {
 pub fn Book.new(room: Size) -> Book { Book { room, totals: Totals.new() } }
 
 pub fn Book.is_paused(self) -> Bool { not @grants.is_empty() }
+
+// Returns none if no waiting request gathers.
+pub fn Book.gather_limit(self) -> Duration? {
+  @waiters.filter_map(waiter => waiter.request.gather).min()
+}
 
 pub fn Book.add(edit self, id: Id, request: Request, now: MonotonicTime) {
   claim @grants == old @grants

@@ -1,9 +1,10 @@
 // Decides when the job is checked, kept frozen and let go.
 import unix { SignalKind }
-import ./job { Job }
+import ./job { Job, Split }
 import ./kernel { Kernel }
-import ./locks { Need }
+import ./locks { Inspection, Need }
 import ./requests { Answer, Book, Grant, Id, Request }
+import ./rounds { Rounds }
 import ./suspects { Suspects }
 
 // How often a paused job is looked at again, and a thaw that failed is retried.
@@ -16,6 +17,7 @@ const patience = 1s
 // `slice` is about how long the job runs between checks while requests wait.
 pub type Supervisor {
   pub readonly book: Book,
+  pub readonly rounds: Rounds,
   job: Job,
   slice: Duration,
   next_check: MonotonicTime,
@@ -28,7 +30,13 @@ pub type Supervisor {
 }
 
 pub fn Supervisor.new(take job: Job, slice: Duration, room: Size) -> Supervisor {
-  Supervisor { book: Book.new(room), job, slice, next_check: Clock.monotonic() }
+  Supervisor {
+    book: Book.new(room),
+    rounds: Rounds.new(),
+    job,
+    slice,
+    next_check: Clock.monotonic(),
+  }
 }
 
 pub fn Supervisor.ask(edit self, id: Id, request: Request) {
@@ -56,6 +64,9 @@ pub fn Supervisor.withdraw(edit self, id: Id) {
   }
 
   @book.withdraw(id, Clock.monotonic())
+
+  // The round has ended, even if another gathering request comes before the next step.
+  if @rounds.current is not none and @book.gather_limit() is none { @rounds.interrupt() }
 }
 
 pub fn Supervisor.release(edit self, id: Id) -> Bool {
@@ -73,6 +84,7 @@ pub fn Supervisor.forward(edit self, kind: SignalKind) {
   claim job.has_forgotten_none(old @job.to_continue, @job.to_continue)
   claim identical(@book, old @book) and identical(@job.suspects, old @job.suspects)
 
+  @rounds.interrupt()
   @job.deliver(kind, patience) catch e { return Log.line("lockpause: can't signal the job: {e}") }
 
   if @book.is_paused() {
@@ -108,9 +120,14 @@ pub fn Supervisor.idle_time(self) -> Duration {
   claim @job.to_continue.is_empty() or result <= 100ms
 
   longest: Duration = if @job.is_thawed() { forever } else { watch_interval }
-  if @book.waiters.is_empty() and not @book.is_paused() { return longest }
-  deadline = @book.next_deadline() else @next_check
-  min(max(min(deadline, @next_check) - Clock.monotonic(), 0s), longest)
+  now = Clock.monotonic()
+  if @rounds.is_over(now) { return 0s }
+  if @book.waiters.is_empty() and not @book.is_paused() and @rounds.current is none {
+    return longest
+  }
+
+  deadline = min(@book.next_deadline() else @next_check, @rounds.current?.deadline else @next_check)
+  min(max(min(deadline, @next_check) - now, 0s), longest)
 }
 
 // The latest check found the whole job still, read all its locks, and none of them is in the way.
@@ -224,19 +241,23 @@ pub fn Supervisor.step(edit self) -> List<Answer> {
   started = Clock.monotonic()
   for id in @book.expire(started) { Log.line("lockpause: pause {id} expired") }
 
-  is_check_due = started >= @next_check
-  var answers: List<Answer> = if is_check_due { @check() } else { [] }
+  // A check would keep the job stopped for longer, so the end of a round comes first.
+  is_check_due = started >= @next_check and not @rounds.is_over(started)
+  check = if is_check_due { @check() } else { Check {} }
   now = Clock.monotonic()
-  answers.append(@book.refuse(now))
+  answers = check.answers + @book.refuse(now)
 
   if @book.is_paused() {
+    @rounds.note_pause()
     if is_check_due { @next_check = now + watch_interval }
   } else {
-    @job.thaw()
+    @gather(check.inspection, started)
+    check_time = Clock.monotonic() - started
+    @let_go()
 
     // A job that's slow to check still gets about half of the time, to reach its unlock.
     if is_check_due or @was_paused {
-      (thawed, check_time) = (Clock.monotonic(), now - started)
+      thawed = Clock.monotonic()
       @earliest_check = thawed + check_time / 2
       @next_check = thawed + jittered(max(@slice, check_time))
     }
@@ -246,7 +267,10 @@ pub fn Supervisor.step(edit self) -> List<Answer> {
   answers
 }
 
-fn Supervisor.check(edit self) -> List<Answer> {
+// There's no inspection if the job wasn't looked at.
+data Check { inspection: Inspection? = none, answers: List<Answer> = [] }
+
+fn Supervisor.check(edit self) -> Check {
   // A grant never rests on an earlier check, and the time that the check took isn't part of its
   // hold.
   claim before Book.grant_safe(_, used, _) {
@@ -257,7 +281,7 @@ fn Supervisor.check(edit self) -> List<Answer> {
     after Job.inspect returned _ { Clock.monotonic returned now }
   }
 
-  claim every answer in result {
+  claim every answer in result.answers {
     any waiter in old @book.waiters {
       waiter.id == answer.id
         and is_confirmed_safe(waiter.request.needs, @job.keeper, old @job.suspects)
@@ -270,7 +294,9 @@ fn Supervisor.check(edit self) -> List<Answer> {
   claim job.has_listed_stops(@job.to_continue)
   claim job.has_forgotten_none(old @job.to_continue, @job.to_continue)
 
-  if @book.waiters.is_empty() and (not @book.is_paused() or @job.is_undisturbed()) { return [] }
+  if @book.waiters.is_empty() and (not @book.is_paused() or @job.is_undisturbed()) {
+    return Check {}
+  }
 
   wanted =
     @book.waiters.map(waiter => waiter.request.needs) + @book.grants.map(grant => grant.needs)
@@ -279,7 +305,33 @@ fn Supervisor.check(edit self) -> List<Answer> {
     Log.line("lockpause: pause {id} is revoked, since the job now locks a file that it needs")
   }
 
-  @book.grant_safe(inspection, Clock.monotonic())
+  answers = @book.grant_safe(inspection, Clock.monotonic())
+  Check { inspection, answers }
+}
+
+// Starts a round, carries it on or ends it, for the requests that a step has left waiting.
+fn Supervisor.gather(edit self, inspection: Inspection?, started: MonotonicTime) {
+  limit = @book.gather_limit() else return @rounds.interrupt()
+  found = inspection else return
+  split = @split_job(found, started) else return @rounds.interrupt()
+  @rounds.gather(split, limit, Clock.monotonic())
+}
+
+// Returns none if the whole job has to be let go, as it does if its holders can't be confirmed.
+fn Supervisor.split_job(self, inspection: Inspection, started: MonotonicTime) -> Split? {
+  :frozen(snapshot) = inspection else return none
+  if not @rounds.may_gather(started, Clock.monotonic()) { return none }
+  @job.split(snapshot, @book.waiters.flat_map(waiter => waiter.request.needs)) catch _ { none }
+}
+
+// Continues each process that no round keeps stopped.
+fn Supervisor.let_go(edit self) {
+  if @rounds.under_way(Clock.monotonic()) is some(round) {
+    @job.thaw(round.split.kept)
+  } else {
+    @job.thaw()
+    @rounds.note_thaw(Clock.monotonic())
+  }
 }
 
 // A fixed slice could fall in step with the job's own rhythm, and always find the lock held.

@@ -1,7 +1,7 @@
 import sim
 import tasks
 import ./fake_kernel { FakeKernel, Table, World, keeper_pid, leader_pid }
-import ./samples { lock_on, request }
+import ./samples { lock_on, need, request }
 
 with World = Table.new(), Kernel = FakeKernel {}
 
@@ -222,4 +222,89 @@ test "a thaw that fails is tried again, and logged once" {
   _ = tasks.sleep(supervisor.idle_time())
   _ = supervisor.step()
   expect is_running() and supervisor.idle_time() == forever
+}
+
+fn gathering(number: Int, limit: Duration, wait: Duration = 5s) -> Request {
+  Request { ..request(number, wait), gather: limit }
+}
+
+// Starts a child of the leader that has this file locked.
+fn worker_on(number: Int) -> Int {
+  worker = World.fork(leader_pid)
+  World.lock(worker, number)
+  worker
+}
+
+test "workers that are never clear at once are gathered one by one" {
+  (first, second) = (worker_on(1), worker_on(2))
+  var supervisor = new_supervisor()
+  supervisor.ask(1, Request { ..gathering(1, each(1s, forever)), needs: [need(1), need(2)] })
+  expect supervisor.run_for(20ms).is_empty() and World.pids(:active) == [first, second]
+
+  World.unlock(first)
+  expect supervisor.run_for(20ms).is_empty() and World.pids(:active) == [second]
+
+  World.unlock(second)
+  expect supervisor.run_for(20ms) is [Answer { refusal: none, .. }] and is_frozen()
+  expect supervisor.release(1) and supervisor.step().is_empty() and is_running()
+}
+
+test "a round keeps the shortest limit that it began with, and its rest is as long" {
+  worker = worker_on(1)
+  var supervisor = new_supervisor()
+  supervisor.ask(1, gathering(1, 1s))
+  supervisor.ask(2, gathering(1, 100ms))
+  _ = supervisor.run_for(10ms)
+  supervisor.ask(3, gathering(1, 50ms))
+  _ = supervisor.run_for(85ms)
+  expect World.pids(:active) == [worker]
+  _ = supervisor.run_for(10ms)
+  expect is_running()
+
+  supervisor.ask(4, request(2, hold: 1ms))
+  expect supervisor.run_for(85ms) is [Answer { id: 4, refusal: none, .. }] and is_running()
+  _ = supervisor.run_for(30ms)
+  expect World.pids(:active) == [worker]
+}
+
+test "a caller that takes the place of the last one to gather doesn't carry its round on" {
+  _ = worker_on(1)
+  var supervisor = new_supervisor()
+  supervisor.ask(1, gathering(1, 1s))
+  _ = supervisor.run_for(100ms)
+  supervisor.withdraw(1)
+  supervisor.ask(2, gathering(1, 1s))
+  expect supervisor.step().is_empty() and is_running()
+  expect supervisor.run_for(90ms).is_empty() and is_running()
+}
+
+test "a round ends when a check fails, or finds no holder" {
+  worker = worker_on(1)
+  var supervisor = new_supervisor()
+  supervisor.ask(1, gathering(1, 1s))
+  _ = supervisor.run_for(100ms)
+  match each(0..3) {
+    0 => Kernel.open_locks.answer_next(:malformed)
+    1 => Kernel.mapped_files.answer_next(:malformed)
+    else => Kernel.look_up.answer_next(:failed("denied"))
+  }
+
+  expect supervisor.run_for(90ms).is_empty() and is_running()
+  expect supervisor.run_for(50ms).is_empty() and World.pids(:active) == [worker]
+}
+
+test "a round doesn't hold back a signal, even one that was forwarded before it could start" {
+  _ = worker_on(1)
+  var supervisor = new_supervisor()
+  supervisor.ask(1, each(request(1), request(2), gathering(1, 1s)))
+  _ = supervisor.run_for(20ms)
+
+  supervisor.forward(:term)
+  if supervisor.book.is_paused() {
+    _ = supervisor.run_for(20ms)
+    expect is_frozen() and supervisor.release(1)
+  }
+
+  supervisor.ask(2, gathering(1, 1s))
+  expect supervisor.step().is_empty() and is_running()
 }
