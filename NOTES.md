@@ -82,3 +82,4 @@
   same kind, mode and taker, on the same file. OFD locks all count as having the same taker.
 - A process that something else stops while a round or a pause already has it stopped is continued
   with the others.
+- A job with no live process has ended, so a check that finds it so grants nothing.

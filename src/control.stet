@@ -13,9 +13,9 @@ const max_call_bytes = 16 << 20
 
 const max_callers = 10_000
 
-// Calls are gathered until there's a gap this long, or for at most `max_gathering`.
+// Calls are taken in until there's a gap this long, or for at most `max_burst`.
 const burst_gap = 200us
-const max_gathering = 50ms
+const max_burst = 50ms
 
 // Each wait looks at every connection. With this many, it's too slow to accept callers one by one.
 const many_callers = 1000
@@ -82,10 +82,12 @@ pub fn Control.wait(edit self) {
 }
 
 // A wait accepts only one connection. So this takes in the rest of a burst too, which can then
-// share one check of the job.
+// share one check of the job. A burst isn't allowed to hold up the end of a round.
 pub fn Control.serve(edit self, edit supervisor: Supervisor) {
-  deadline = Clock.monotonic() + max_gathering
-  while @handle_events(edit supervisor) and Clock.monotonic() < deadline {
+  deadline = Clock.monotonic() + max_burst
+  while @handle_events(edit supervisor) {
+    now = Clock.monotonic()
+    if now >= deadline or supervisor.rounds.is_over(now) { break }
     tasks.limit_waits(burst_gap, () => @wait())
   }
 }
@@ -149,7 +151,10 @@ fn Control.dispatch(edit self, id: Id, line: [u8], edit supervisor: Supervisor) 
   match call {
     :pause(request) => supervisor.ask(id, request)
     :release(pause) => @reply(id, if supervisor.release(pause.id) { :released } else { :not_held })
-    :status => @reply(id, :status(protocol.status_of(supervisor.book, Clock.monotonic())))
+    :status => {
+      status = protocol.status_of(supervisor.book, supervisor.rounds, Clock.monotonic())
+      @reply(id, :status(status))
+    }
   }
 }
 

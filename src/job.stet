@@ -80,6 +80,10 @@ pub fn Job.inspect(edit self, wanted: [List<Need>], patience: Duration) -> Inspe
   claim Kernel.signal(kind: :cont) never called
 
   processes = @freeze(patience) catch e { return :unconfirmed("{e}") }
+
+  // The keeper outlives the job's last process by a moment.
+  if processes.all(process => process.has_exited()) { return :unconfirmed("{NotFrozen.ended}") }
+
   snapshot = take_snapshot(processes, wanted, edit @suspects) catch e { return :unconfirmed("{e}") }
   @inspected = processes
   :frozen(snapshot)

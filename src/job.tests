@@ -52,6 +52,12 @@ test "a job whose keeper has gone isn't taken for an empty one" {
   expect job.freeze(1s) fails NotFrozen.ended
 }
 
+test "a job with no live process has ended, though its keeper is still there" {
+  World.plan([each(Step.exit(0), Step.exit_and_be_reaped(0))])
+  var job = new_job()
+  expect job.inspect([[need(1)]], 1s) == :unconfirmed("it has ended")
+}
+
 fn expect_complete_freeze(steps: [Step]) {
   sim.set_max_delay(0ms)  // The steps delay the stops, and mustn't use up the freeze's patience.
   _ = World.fork(World.fork(leader_pid))

@@ -29,6 +29,7 @@ data Pause {
   shared: List<cli.File>,  // a file that will only be locked for reading
   wait: MaxWait = 5s,      // how long to wait for a safe moment
   hold: Period = 60s,      // when the pause expires, if it isn't released
+  gather: Period?,         // keep processes stopped as they come clear, for this long at a stretch
   json: Bool,              // print the reply as JSON
 } where not files.is_empty() or not shared.is_empty(), "name at least one file"
 
@@ -77,7 +78,7 @@ fn pause(options: Pause) -> u8 {
 
   needs = options.files.map(file => need_of(file, :exclusive))
     + options.shared.map(file => need_of(file, :shared))
-  request = Request { needs, wait: options.wait, hold: options.hold }
+  request = Request { needs, wait: options.wait, hold: options.hold, gather: options.gather }
   client.run(options.socket.path(), :pause(request), options.json)
 }
 

@@ -2,8 +2,10 @@
 // JSON.
 import json { Json }
 import time
+import ./job { Census }
 import ./locks { Need }
 import ./requests { Answer, Book, Id, Refusal, Request }
+import ./rounds { Rounds }
 import ./waits { Total, Wait }
 
 pub type Call = pause(Request) | release(Release) | status
@@ -19,7 +21,14 @@ pub type Reply =
 
 pub data Granted { id: Id, waited_ms: time.Milliseconds, waits: List<Wait> }
 pub data Refused { reason: Refusal, waited_ms: time.Milliseconds, waits: List<Wait> }
-pub data Status { granted: List<Entry>, waiting: List<Entry>, totals: List<Total> }
+
+pub data Status {
+  granted: List<Entry>,
+  waiting: List<Entry>,
+  totals: List<Total>,
+  gathering: Census? = none,
+}
+
 pub data Invalid { message: Text }
 
 // `remaining_ms` is what's left of a grant's hold, or of a waiting request's wait.
@@ -52,7 +61,7 @@ pub fn reply_for(answer: Answer) -> Reply {
   }
 }
 
-pub fn status_of(book: Book, now: MonotonicTime) -> Status {
+pub fn status_of(book: Book, rounds: Rounds, now: MonotonicTime) -> Status {
   granted = book.grants.map(grant => {
     Entry { id: grant.id, files: grant.needs, remaining_ms: max(grant.expires - now, 0s) }
   })
@@ -62,5 +71,6 @@ pub fn status_of(book: Book, now: MonotonicTime) -> Status {
     Entry { id: waiter.id, files: waiter.request.needs, remaining_ms }
   })
 
-  Status { granted, waiting, totals: book.totals.longest_first() }
+  gathering = rounds.under_way(now)?.split.census
+  Status { granted, waiting, totals: book.totals.longest_first(), gathering }
 }

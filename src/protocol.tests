@@ -1,3 +1,4 @@
+import ./job { Split }
 import ./samples { at, frozen, lock, need, request, wait_on }
 
 test "each call is read" {
@@ -37,9 +38,19 @@ test "the status lists who is granted and who is waiting" {
   var book = Book.new(room: 2)
   for number in 1..=2 { book.add(number, request(number), at(0s)) }
   _ = book.grant_safe(frozen([lock(2)]), at(0s))
-  expect status_of(book, at(1s)) == Status {
+  expect status_of(book, Rounds.new(), at(1s)) == Status {
     granted: [Entry { id: 1, files: [need(1)], remaining_ms: 59s }],
     waiting: [Entry { id: 2, files: [need(2)], remaining_ms: 4s }],
     totals: [],
   }
+}
+
+test "the status has a round's counts only until it ends" {
+  var rounds = Rounds.new()
+  rounds.gather(Split { kept: Set(), census: Census { stopped: 7, running: 2 } }, 1s, at(0s))
+  book = Book.new(room: 1)
+  start = `{"type":"status","granted":[],"waiting":[],"totals":[]`
+  expect json.encode(Reply.status(status_of(book, rounds, at(999ms))))
+    == start + `,"gathering":{"stopped":7,"running":2}}`
+  expect json.encode(Reply.status(status_of(book, rounds, at(1s)))) == start + "}"
 }

@@ -19,11 +19,18 @@ pub fn describe(reply: Reply) -> Text {
 }
 
 fn status_lines(status: Status) -> Text {
-  var text = line(if status.granted.is_empty() { "running" } else { "paused" })
+  var text = line(state_text(status))
   for entry in status.granted { text += entry_line("granted", entry) }
   for entry in status.waiting { text += entry_line("waiting", entry) }
 
   text + total_lines(status.totals)
+}
+
+fn state_text(status: Status) -> Text {
+  match status.gathering {
+    some(census) => "gathering: {census.stopped} stopped, {census.running} running"
+    none => if status.granted.is_empty() { "running" } else { "paused" }
+  }
 }
 
 fn entry_line(state: Str, entry: Entry) -> Text {

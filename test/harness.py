@@ -62,9 +62,9 @@ def receive(connection):
         return json.loads(reader.readline())
 
 
-def ask(*paths, mode="exclusive", wait_ms=30_000, hold_ms=60_000):
+def ask(*paths, mode="exclusive", wait_ms=30_000, hold_ms=60_000, **options):
     files = [{"path": os.path.abspath(path), "mode": mode} for path in paths]
-    return send(type="pause", files=files, wait_ms=wait_ms, hold_ms=hold_ms)
+    return send(type="pause", files=files, wait_ms=wait_ms, hold_ms=hold_ms, **options)
 
 
 def pause(*paths, **options):
