@@ -3,9 +3,9 @@
 import sim
 import tasks
 import ./fake_kernel { FakeKernel, Table, World, keeper_pid, leader_pid }
-import ./job { Job }
+import ./job { Census, Job }
 import ./locks { Cause, Mode }
-import ./requests { Answer, Id, Refusal, Request }
+import ./requests { Answer, Id, Period, Refusal, Request }
 import ./samples { lock_on, need }
 import ./supervisor { Supervisor }
 import ./waits { Wait }
@@ -26,6 +26,7 @@ type Uses = List<Use> where 1 <= it.size <= 3
 
 type Event =
   | ask(uses: Uses, wait_ms: u8, hold_ms: u8)
+  | gather(uses: Uses, wait_ms: u8, hold_ms: u8, gather_ms: u8)
   | hang_up(choice: u8)
   | release(choice: u8)
   | job_locks(Use)
@@ -43,6 +44,7 @@ data Caller {
   asked: MonotonicTime,
   deadline: MonotonicTime,
   hold: Duration,
+  gather: Duration?,
 
   // What each check found in its way, and when.
   checks: List<(MonotonicTime, Set<Cause>)> = [],
@@ -63,6 +65,9 @@ data Promise { id: Id, uses: Uses, until: MonotonicTime }
 
 // A planner's lock, which has no known holder.
 data OutsideLock { use: Use, is_job_frozen_since: Bool }
+
+// A round of gathering. Its last check found locks on these files in somebody's way.
+data Gathering { since: MonotonicTime, until: MonotonicTime, files: List<File> = [] }
 
 data Outcome { refusal: Refusal?, waited: Duration, waits: Map<Cause, Duration> }
 
@@ -109,6 +114,10 @@ type Model {
 
   // When something else continued the paused job, if it hasn't been checked since.
   continued: MonotonicTime? = none,
+
+  gathering: Gathering? = none,
+  rest_until: MonotonicTime = MonotonicTime.distant_past(),
+  has_pending_signal: Bool = false,
 }
 
 fn Model.blockers(self, uses: [Use]) -> Set<Cause> {
@@ -148,6 +157,7 @@ fn Model.due(self) -> MonotonicTime {
   var times = @promises.map(promise => promise.until) + checked.map(caller => caller.deadline)
   if not @callers.is_empty() { times.push(@check_by) }
   if @continued is some(since) { times.push(since + watch_interval) }
+  if @gathering is some(round) { times.push(round.until) }
   times.min() else MonotonicTime.distant_future()
 }
 
@@ -184,7 +194,37 @@ fn Model.step(
     }
   }
 
+  @update_round(started, now, has_checked)
   outcomes
+}
+
+fn Model.end_round(edit self, now: MonotonicTime) {
+  if edit @gathering is some(round) { round.until = min(round.until, now) }
+}
+
+fn Model.update_round(edit self, started: MonotonicTime, now: MonotonicTime, has_checked: Bool) {
+  if not @promises.is_empty() {
+    @gathering = none
+    return
+  }
+
+  limits = @callers.filter_map(caller => caller.gather).sorted()
+  if has_checked {
+    uses = @callers.flat_map(caller => caller.uses)
+    files = uses.filter(use => not @blockers([use]).is_empty()).map(use => use.file)
+    may_start = @gathering is none and started >= @rest_until and not @has_pending_signal
+    if may_start and not files.is_empty() and limits is [shortest, ..] {
+      @gathering = Gathering { since: now, until: now + shortest }
+    }
+
+    if edit @gathering is some(round) { round.files = files }
+  }
+
+  round = @gathering else return
+  if now >= round.until or limits.is_empty() or round.files.is_empty() {
+    @rest_until = now + (now - round.since)
+    @gathering = none
+  }
 }
 
 fn Model.finish(edit self, id: Id, refusal: Refusal?, now: MonotonicTime) -> Outcome {
@@ -205,6 +245,10 @@ type Run {
   // File n is locked by workers[n - 1].
   workers: List<Int>,
 
+  // The second worker is the first one's child. If this is set so is the third, and if not it's the
+  // second one's.
+  has_siblings: Bool,
+
   // Each of the planners' locks is taken by a new process, as by `flock 9`.
   next_taker: Int = 100,
 
@@ -214,10 +258,14 @@ type Run {
 }
 
 // The kernel's table names no holder for the job's locks on the files in `unnamed`.
-fn Run.new(mapped: [File], unnamed: [File], room: Room) -> Run {
+fn Run.new(mapped: [File], unnamed: [File], room: Room, has_siblings: Bool) -> Run {
   sim.set_max_delay(0ms)  // The model expects each deadline to be met.
   child = World.fork(leader_pid)
-  workers: List<Int> = [leader_pid, child, World.fork(child)]
+  workers: List<Int> = [
+    leader_pid,
+    child,
+    World.fork(if has_siblings { leader_pid } else { child }),
+  ]
   for file in unnamed { World.hide_name(workers[file - 1]) }
   for file in mapped {
     World.map_file(workers[file - 1], file)
@@ -225,27 +273,34 @@ fn Run.new(mapped: [File], unnamed: [File], room: Room) -> Run {
   }
 
   supervisor = Supervisor.new(Job.new(keeper_pid), slice, room)
-  Run { supervisor, model: Model { room, mapped }, workers }
+  Run { supervisor, model: Model { room, mapped }, workers, has_siblings }
 }
 
 fn Run.can_run(self, file: File) -> Bool { World.pids(:active).has(@workers[file - 1]) }
 
+fn Run.ask(edit self, uses: Uses, wait_ms: u8, hold_ms: u8, gather: Period?) {
+  now = Clock.monotonic()
+  (id, wait, hold) = (@model.ids.size, 1ms * Int(wait_ms), 1ms * (Int(hold_ms) + 1))
+  needs = uses.map(use => need(use.file, use.mode))
+  @supervisor.ask(id, Request { needs, wait, hold, gather })
+  @has_calls = true
+  @model.ids.push(id)
+  @model.callers.push(Caller { id, uses, asked: now, deadline: now + wait, hold, gather })
+  @model.check_from = max(now, @model.owed_until)
+  @model.check_by = @model.check_from
+}
+
 fn Run.apply(edit self, event: Event) {
   now = Clock.monotonic()
-  if event is :ask(_, _, _) | :hang_up(_) | :release(_) | :forward_signal { @has_calls = true }
+  if event is :hang_up(_) | :release(_) | :forward_signal { @has_calls = true }
   match event {
-    :ask(uses, wait_ms, hold_ms) => {
-      (id, wait, hold) = (@model.ids.size, 1ms * Int(wait_ms), 1ms * (Int(hold_ms) + 1))
-      @supervisor.ask(id, Request { needs: uses.map(use => need(use.file, use.mode)), wait, hold })
-      @model.ids.push(id)
-      @model.callers.push(Caller { id, uses, asked: now, deadline: now + wait, hold })
-      @model.check_from = max(now, @model.owed_until)
-      @model.check_by = @model.check_from
-    }
+    :ask(uses, wait_ms, hold_ms) => @ask(uses, wait_ms, hold_ms, none)
+    :gather(uses, wait_ms, hold_ms, ms) => @ask(uses, wait_ms, hold_ms, 1ms * (Int(ms) + 1))
     :hang_up(choice) => {
       id = @model.pick(choice) else return
       @supervisor.withdraw(id)
       if @model.callers.any(caller => caller.id == id) { _ = @model.finish(id, none, now) }
+      if @model.callers.all(caller => caller.gather is none) { @model.end_round(now) }
     }
     :release(choice) => {
       id = @model.pick(choice) else return
@@ -282,7 +337,11 @@ fn Run.apply(edit self, event: Event) {
       @apply(:job_locks(use))
       for pid in @workers[1..] { World.set_state(pid, :stopped) }
     }
-    :forward_signal => @supervisor.forward(:hup)
+    :forward_signal => {
+      @supervisor.forward(:hup)
+      @model.has_pending_signal = true
+      @model.end_round(now)
+    }
     :pass(ms) => @pass(1ms * Int(ms))
   }
 }
@@ -306,7 +365,12 @@ fn Run.step(edit self) {
   answers = @supervisor.step()
   (now, has_checked) = (Clock.monotonic(), World.listing_count() > listings)
   expect now - started <= check_time
-  expect has_checked or @model.callers.is_empty() or started < @model.check_by
+  if @model.gathering is some(round) and started >= round.until {
+    expect not has_checked
+  } else {
+    expect has_checked or @model.callers.is_empty() or started < @model.check_by
+  }
+
   expect not has_checked or started >= @model.check_from
   expect not has_checked or started >= @model.owed_until
 
@@ -314,6 +378,10 @@ fn Run.step(edit self) {
   expect answers.size == expected.size
   expect Map.of(answers, answer => (answer.id, outcome_of(answer))) == expected
   @expect_totals()
+
+  kept = @kept_workers()
+  census = @model.gathering.map(_ => Census { stopped: kept.size, running: 3 - kept.size })
+  expect @supervisor.rounds.under_way(now)?.split.census == census
 
   is_paused = not @model.promises.is_empty()
   if is_paused {
@@ -323,7 +391,9 @@ fn Run.step(edit self) {
       expect @model.promises.all(promise => @model.blockers(promise.uses).is_empty())
     }
   } else {
-    expect World.pids(:stopped).is_empty()
+    expect World.pids(:stopped) == kept
+    expect World.signals()[sent..].all(((pid, kind)) => kind is :stop or not kept.has(pid))
+    @model.has_pending_signal = false
     @model.note_run()
     @model.continued = none
     if has_checked { @model.owed_until = now + (now - started) / 2 }
@@ -335,6 +405,14 @@ fn Run.step(edit self) {
   }
 
   @was_paused = is_paused
+}
+
+// The workers that a round keeps stopped: neither they nor their ancestors are holders.
+fn Run.kept_workers(self) -> List<Int> {
+  round = @model.gathering else return []
+  lineages: List<List<File>> = [[1], [2, 1], if @has_siblings { [3, 1] } else { [3, 2, 1] }]
+  clear = lineages.filter(lineage => not lineage.any(file => round.files.has(file)))
+  clear.map(lineage => @workers[lineage[0] - 1])
 }
 
 fn Run.expect_totals(self) {
@@ -349,8 +427,14 @@ fn Run.expect_totals(self) {
 }
 
 // Returns once every wait and hold is over.
-fn play(events: [Event], mapped: [File], unnamed: [File], room: Room = 9000) {
-  var run = Run.new(mapped, unnamed, room)
+fn play(
+  events: [Event],
+  mapped: [File],
+  unnamed: [File],
+  room: Room = 9000,
+  has_siblings: Bool = false,
+) {
+  var run = Run.new(mapped, unnamed, room, has_siblings)
   for index, event in events {
     run.apply(event)
 
@@ -367,10 +451,13 @@ fn play(events: [Event], mapped: [File], unnamed: [File], room: Room = 9000) {
 // of events seldom has a request that waits.
 data Round { lock: Use, uses: Uses, wait_ms: u8, hold_ms: u8, pause_ms: u8, then: List<Event> }
 
-fn events_of(round: Round) -> List<Event> {
+fn events_of(round: Round, gather_ms: u8?) -> List<Event> {
   start: List<Event> = [
     :job_locks(round.lock),
-    :ask(round.uses, round.wait_ms, round.hold_ms),
+    match gather_ms {
+      none => :ask(round.uses, round.wait_ms, round.hold_ms)
+      some(ms) => :gather(round.uses, round.wait_ms, round.hold_ms, ms)
+    },
     :pass(round.pause_ms),
   ]
   start + round.then
@@ -381,7 +468,7 @@ test "every promise is kept, whatever the callers and the job do" (
   mapped: List<File>,
   unnamed: List<File>,
 ) {
-  play(rounds.flat_map(events_of), mapped, unnamed)
+  play(rounds.flat_map(round => events_of(round, none)), mapped, unnamed)
 }
 
 test "every promise is kept when the room is small" (
@@ -389,7 +476,17 @@ test "every promise is kept when the room is small" (
   mapped: List<File>,
   unnamed: List<File>,
 ) {
-  play(rounds.flat_map(events_of), mapped, unnamed, room: each(1, 2))
+  play(rounds.flat_map(round => events_of(round, none)), mapped, unnamed, room: each(1, 2))
+}
+
+test "every promise is kept when most requests gather" (
+  rounds: List<(Round, u8?)>,
+  mapped: List<File>,
+  unnamed: List<File>,
+  has_siblings: Bool,
+) {
+  events = rounds.flat_map(((round, gather_ms)) => events_of(round, gather_ms))
+  play(events, mapped, unnamed, each(1, 9000), has_siblings)
 }
 
 // The rounds above seldom disturb a pause that then lasts until the job is next looked at.
