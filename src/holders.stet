@@ -17,6 +17,14 @@ pub fn find(
   needs: [Need],
   take suspects: Suspects,
 ) -> Set<Int> {
+  claim if succeeds {
+    every need in needs {
+      every pid: Int {
+        result.has(pid) or not locks.has_open_conflict(snapshot, pid, need)
+      }
+    }
+  }
+
   conflicts = snapshot.conflicts(needs)
   mappings = find_mappings(processes, Set.of(conflicts.map(((file, _)) => file)))
   var held = snapshot.locks, unnamed = List<LockLine>()
@@ -47,6 +55,8 @@ fn find_mappings(processes: [Process], files: Set<FileId>) -> List<Mapping> {
 // The table goes on naming a lock's taker after it has handed its descriptor on. So a lock that any
 // descriptor shows is held by just the processes that have one.
 fn holders_of(held: [Lock], unnamed: [LockLine], mappings: [Mapping]) -> Set<Int> {
+  claim every lock in held { result.has(lock.pid) or not lock.is_open }
+
   open = Set.of(held.filter(lock => lock.is_open).map(line_of))
   hidden = (held.map(line_of) + unnamed).filter(line => not open.has(line))
   hidden_files = Set.of(hidden.map(line => line.file))

@@ -451,9 +451,18 @@ pub data Census { stopped: Int, running: Int }
 // The part of a frozen job to keep stopped while the rest runs.
 pub data Split { kept: Set<ProcessId>, census: Census }
 
+// No process is kept whose descriptors show a lock that's in the way.
+pub spec fn Split.frees_holders(self, snapshot: Snapshot, needs: [Need]) -> Bool {
+  every need in needs {
+    every id in @kept { not locks.has_open_conflict(snapshot, id.pid, need) }
+  }
+}
+
 // Keeps all but the holders and their descendants. Returns none if there's no holder. The snapshot
 // has to be from the last inspection, with no thaw since.
 pub fn Job.split(self, snapshot: Snapshot, needs: [Need]) -> Split? {
+  claim if succeeds and result is some(split) { split.frees_holders(snapshot, needs) }
+
   processes = @inspected else panic("the job has just been inspected")
   found = holders.find(processes, snapshot, needs, @suspects)
   if found.is_empty() { return none }
@@ -467,6 +476,8 @@ pub fn Job.split(self, snapshot: Snapshot, needs: [Need]) -> Split? {
 
 // `processes` has parents before their children.
 fn with_descendants(take pids: Set<Int>, processes: [Process]) -> Set<Int> {
+  claim every pid in old pids { result.has(pid) }
+
   for process in processes {
     if pids.has(process.parent) { pids.add(process.id.pid) }
   }

@@ -70,9 +70,16 @@ pub spec fn is_safe(inspection: Inspection, needs: [Need]) -> Bool {
 }
 
 // The lock is on the need's file, and the two can't share it.
-pub spec fn is_in_the_way(snapshot: Snapshot, lock: Lock, need: Need) -> Bool {
+spec fn is_in_the_way(snapshot: Snapshot, lock: Lock, need: Need) -> Bool {
   snapshot.files.get(need.path) == :found(lock.file)
     and not (lock.mode is :shared and need.mode is :shared)
+}
+
+// A descriptor of the process with this pid shows a lock that's in the need's way.
+pub spec fn has_open_conflict(snapshot: Snapshot, pid: Int, need: Need) -> Bool {
+  any lock in snapshot.locks {
+    lock.pid == pid and lock.is_open and is_in_the_way(snapshot, lock, need)
+  }
 }
 
 spec fn is_locked(snapshot: Snapshot, need: Need) -> Bool {
@@ -94,6 +101,10 @@ pub fn Snapshot.has_conflict(self, needs: [Need]) -> Bool {
 
 // The file and mode of each lock that would be in the way.
 pub fn Snapshot.conflicts(self, needs: [Need]) -> Set<(FileId, Mode)> {
+  claim every lock: Lock {
+    result.has((lock.file, lock.mode)) == any need in needs { is_in_the_way(self, lock, need) }
+  }
+
   var found = Set<(FileId, Mode)>()
   for need in needs {
     some(:found(file)) = @files.get(need.path) else continue

@@ -97,6 +97,11 @@ pub fn Book.is_paused(self) -> Bool { not @grants.is_empty() }
 
 // Returns none if no waiting request gathers.
 pub fn Book.gather_limit(self) -> Duration? {
+  claim result is none or any waiter in @waiters { waiter.request.gather == result }
+  claim every waiter in @waiters {
+    if waiter.request.gather is some(own) { result is some(limit) and limit <= own }
+  }
+
   @waiters.filter_map(waiter => waiter.request.gather).min()
 }
 

@@ -1,8 +1,13 @@
 // When part of the job may be kept stopped with no pause held, and when it's owed a rest. It uses
 // no ports.
 import ./job { Split }
+import ./kernel { ProcessId }
 
 pub data Round { started: MonotonicTime, deadline: MonotonicTime, split: Split }
+
+pub spec fn Round.carries_on(self, earlier: Round) -> Bool {
+  @started == earlier.started and @deadline == earlier.deadline
+}
 
 pub type Rounds {
   // A round that's over stays here until the job has been let go.
@@ -15,6 +20,15 @@ pub type Rounds {
 
 pub fn Rounds.new() -> Rounds { Rounds {} }
 
+pub spec fn Rounds.keeps(self, id: ProcessId) -> Bool {
+  @current is some(round) and round.split.kept.has(id)
+}
+
+// Nothing has changed, but for an interruption.
+pub spec fn Rounds.is_at_most_interrupted(self, earlier: Rounds) -> Bool {
+  identical(self, earlier) or identical(self, Rounds { ..earlier, is_interrupted: true })
+}
+
 // Whether a round has ended, and the job has yet to be let go.
 pub fn Rounds.is_over(self, now: MonotonicTime) -> Bool {
   @current is some(round) and (@is_interrupted or now >= round.deadline)
@@ -25,8 +39,8 @@ pub fn Rounds.under_way(self, now: MonotonicTime) -> Round? {
 }
 
 // Whether a check that began at `checked` may start a round, or carry one on.
-pub fn Rounds.may_gather(self, checked: MonotonicTime, now: MonotonicTime) -> Bool {
-  not @is_interrupted and checked >= @rest_ends and not @is_over(now)
+pub fn Rounds.may_gather(self, checked: MonotonicTime) -> Bool {
+  not @is_interrupted and checked >= @rest_ends
 }
 
 // Starts a round with this limit, or carries one on with the limit that it has.
@@ -39,6 +53,11 @@ pub fn Rounds.gather(edit self, take split: Split, limit: Duration, now: Monoton
 }
 
 pub fn Rounds.interrupt(edit self) { @is_interrupted = true }
+
+// Interrupts a round whose limit is up.
+pub fn Rounds.expire(edit self, now: MonotonicTime) {
+  if @is_over(now) { @interrupt() }
+}
 
 // A pause ends a round with no rest, but leaves a rest that's under way as it is.
 pub fn Rounds.note_pause(edit self) { @current = none }

@@ -3,8 +3,8 @@ import unix { SignalKind }
 import ./job { Job, Split }
 import ./kernel { Kernel }
 import ./locks { Inspection, Need }
-import ./requests { Answer, Book, Grant, Id, Request }
-import ./rounds { Rounds }
+import ./requests { Answer, Book, Grant, Id, Request, Waiter }
+import ./rounds { Round, Rounds }
 import ./suspects { Suspects }
 
 // How often a paused job is looked at again, and a thaw that failed is retried.
@@ -47,6 +47,7 @@ pub fn Supervisor.ask(edit self, id: Id, request: Request) {
     and added.request == request
     and Clock.monotonic returned added.arrived
   claim has_passed(@next_check) or @next_check == @earliest_check
+  claim identical(@rounds, old @rounds)
 
   now = Clock.monotonic()
   @next_check = max(now, @earliest_check)
@@ -63,6 +64,8 @@ pub fn Supervisor.withdraw(edit self, id: Id) {
     @book.waiters.size == (old @book.waiters).size - 1
   }
 
+  claim @rounds.is_at_most_interrupted(old @rounds)
+
   @book.withdraw(id, Clock.monotonic())
 
   // The round has ended, even if another gathering request comes before the next step.
@@ -73,6 +76,7 @@ pub fn Supervisor.release(edit self, id: Id) -> Bool {
   claim every grant in old @book.grants { grant.id == id or @book.grants.has(grant) }
   claim every grant in @book.grants { grant.id != id or has_passed(grant.expires) }
   claim identical(@book.waiters, old @book.waiters)
+  claim identical(@rounds, old @rounds)
 
   @book.release(id, Clock.monotonic())
 }
@@ -83,6 +87,7 @@ pub fn Supervisor.forward(edit self, kind: SignalKind) {
   claim job.has_listed_stops(@job.to_continue)
   claim job.has_forgotten_none(old @job.to_continue, @job.to_continue)
   claim identical(@book, old @book) and identical(@job.suspects, old @job.suspects)
+  claim @rounds.is_interrupted and @rounds.is_at_most_interrupted(old @rounds)
 
   @rounds.interrupt()
   @job.deliver(kind, patience) catch e { return Log.line("lockpause: can't signal the job: {e}") }
@@ -118,6 +123,7 @@ pub fn Supervisor.idle_time(self) -> Duration {
   }
 
   claim @job.to_continue.is_empty() or result <= 100ms
+  claim if @rounds.current is some(round) { ends_by(result, round.deadline) }
 
   longest: Duration = if @job.is_thawed() { forever } else { watch_interval }
   now = Clock.monotonic()
@@ -160,6 +166,27 @@ spec fn is_still_before(time: MonotonicTime) -> Bool {
   any Clock.monotonic returned now { now < time }
 }
 
+spec fn was_over(earlier: Rounds) -> Bool {
+  earlier.current is some(round) and (earlier.is_interrupted or has_passed(round.deadline))
+}
+
+// The round has just started, and is within each waiting request's limit.
+spec fn is_fair_start(round: Round, waiters: [Waiter]) -> Bool {
+  Clock.monotonic returned round.started and every waiter in waiters {
+    if waiter.request.gather is some(limit) { round.deadline <= round.started + limit }
+  }
+}
+
+// The rest counts from a time just read, and is as long as the round had lasted by then.
+spec fn has_earned_rest(round: Round, rest_ends: MonotonicTime) -> Bool {
+  any Clock.monotonic returned now { rest_ends == now + (now - round.started) }
+}
+
+spec fn frees_holders(split: Split, found: Inspection, waiters: [Waiter]) -> Bool {
+  found is :frozen(snapshot)
+    and every waiter in waiters { split.frees_holders(snapshot, waiter.request.needs) }
+}
+
 spec fn is_found_safe(needs: [Need]) -> Bool {
   last Job.inspect returned found and locks.is_safe(found, needs)
 }
@@ -179,7 +206,8 @@ pub fn Supervisor.step(edit self) -> List<Answer> {
     }
   }
 
-  // Rule 3: a grant ends only if its time is up or the job blocks it, and till then nothing runs.
+  // Rules 3 and 10: a grant ends only if its time is up or the job blocks it, and till then nothing
+  // runs.
   claim every grant in old @book.grants {
     @book.grants.has(grant) or has_passed(grant.expires) or is_found_blocked(grant.needs)
   }
@@ -187,7 +215,7 @@ pub fn Supervisor.step(edit self) -> List<Answer> {
   claim @book.grants.is_empty() or Kernel.signal(kind: :cont) never called
 
   // Rule 4: each grant that's left has time to run, or is being announced. No stopped process is
-  // forgotten, and if no grant is left, each is sent a continue.
+  // forgotten, and if no grant is left, each is sent a continue unless a round keeps it.
   claim every grant in @book.grants {
     is_still_before(grant.expires) or has_grant(result, grant.id)
   }
@@ -198,12 +226,16 @@ pub fn Supervisor.step(edit self) -> List<Answer> {
 
   claim job.has_forgotten_none(old @job.to_continue, @job.to_continue)
   claim if @book.grants.is_empty() {
-    every id in @job.to_continue { Kernel.signal(id, :cont) failed _ }
+    every id in @job.to_continue { @rounds.keeps(id) or Kernel.signal(id, :cont) failed _ }
   }
 
   // Rule 5: a request is granted by the first check that it passes, and is otherwise refused when
-  // its wait is over, or sooner only if the room is full. None is dropped.
-  claim (old @book.waiters).is_empty() or Job.inspect called or is_still_before(old @next_check)
+  // its wait is over, or sooner only if the room is full. None is dropped. A check that's due is
+  // only put off to end a round.
+  claim (old @book.waiters).is_empty()
+    or Job.inspect called
+    or is_still_before(old @next_check)
+    or (was_over(old @rounds) and @rounds.current is none)
   claim every waiter in old @book.waiters {
     if is_found_safe(waiter.request.needs) { has_grant(result, waiter.id) }
   }
@@ -238,22 +270,64 @@ pub fn Supervisor.step(edit self) -> List<Answer> {
     }
   }
 
+  // Rule 9: a round only outlasts a step if no pause is held, and somebody still wants it.
+  claim if @rounds.current is not none {
+    @book.grants.is_empty() and any waiter in @book.waiters { waiter.request.gather is not none }
+  }
+
+  // Its limit is never moved or passed, and unless it ends in a grant, its rest is as long as it
+  // was.
+  claim if (old @rounds).current is some(earlier) {
+    match @rounds.current {
+      some(round) => round.carries_on(earlier)
+        and is_still_before(round.deadline)
+        and not (old @rounds).is_interrupted
+      none => not @book.grants.is_empty() or has_earned_rest(earlier, @rounds.rest_ends)
+    }
+  }
+
+  // Nothing shortens a rest. The next round starts after it, within each waiting request's limit.
+  claim (old @rounds).current is not none or @rounds.rest_ends == (old @rounds).rest_ends
+  claim if (old @rounds).current is none and @rounds.current is some(round) {
+    not (old @rounds).is_interrupted
+      and has_passed(@rounds.rest_ends)
+      and is_fair_start(round, @book.waiters)
+  }
+
+  // Rule 11, for the locks that descriptors show.
+  claim if @rounds.current is some(round) and last Job.inspect returned found {
+    frees_holders(round.split, found, @book.waiters)
+  }
+
   started = Clock.monotonic()
   for id in @book.expire(started) { Log.line("lockpause: pause {id} expired") }
 
   // A check would keep the job stopped for longer, so the end of a round comes first.
+  @rounds.expire(started)
   is_check_due = started >= @next_check and not @rounds.is_over(started)
   check = if is_check_due { @check() } else { Check {} }
+  var answers = take check.answers
   now = Clock.monotonic()
-  answers = check.answers + @book.refuse(now)
+  answers.append(@book.refuse(now))
+  prove @rounds.rest_ends == (old @rounds).rest_ends
+  prove identical(@rounds.current, (old @rounds).current)
 
   if @book.is_paused() {
     @rounds.note_pause()
     if is_check_due { @next_check = now + watch_interval }
   } else {
+    @rounds.expire(now)
     @gather(check.inspection, started)
+    prove @rounds.rest_ends == (old @rounds).rest_ends
+    prove (old @rounds).current is not none or @rounds.current is none or not @rounds.is_interrupted
+    prove if (old @rounds).current is some(earlier) {
+      @rounds.current is some(round)
+        and round.carries_on(earlier)
+        and (@rounds.is_interrupted or now < earlier.deadline)
+    }
+
     check_time = Clock.monotonic() - started
-    @let_go()
+    let_go(edit @job, edit @rounds)
 
     // A job that's slow to check still gets about half of the time, to reach its unlock.
     if is_check_due or @was_paused {
@@ -293,6 +367,32 @@ fn Supervisor.check(edit self) -> Check {
   claim Kernel.signal(kind: :cont) never called
   claim job.has_listed_stops(@job.to_continue)
   claim job.has_forgotten_none(old @job.to_continue, @job.to_continue)
+  claim every grant in @book.grants {
+    (old @book.grants).has(grant) or has_grant(result.answers, grant.id)
+  }
+
+  claim every answer in result.answers { answer.refusal is none }
+  claim every waiter in old @book.waiters {
+    if is_found_safe(waiter.request.needs) { has_grant(result.answers, waiter.id) }
+  }
+
+  claim every place, waiter in old @book.waiters {
+    has_grant(result.answers, waiter.id)
+      or (requests.is_waiting(waiter, @book.waiters)
+        and (place >= @book.room or requests.has_place(waiter, @book.waiters, @book.room)))
+  }
+
+  claim every waiter in @book.waiters {
+    waiter.is_checked and requests.is_waiting(waiter, old @book.waiters)
+  }
+
+  claim (old @book.waiters).is_empty() or Job.inspect called
+  claim @book.room == old @book.room
+  claim identical(@rounds, old @rounds)
+  claim match result.inspection {
+    some(given) => last Job.inspect returned found and identical(found, given)
+    none => Job.inspect never called
+  }
 
   if @book.waiters.is_empty() and (not @book.is_paused() or @job.is_undisturbed()) {
     return Check {}
@@ -311,6 +411,23 @@ fn Supervisor.check(edit self) -> Check {
 
 // Starts a round, carries it on or ends it, for the requests that a step has left waiting.
 fn Supervisor.gather(edit self, inspection: Inspection?, started: MonotonicTime) {
+  claim identical(self, Supervisor { ..old self, rounds: @rounds })
+  claim @rounds.rest_ends == (old @rounds).rest_ends
+  claim @rounds.is_interrupted or not (old @rounds).is_interrupted
+  claim @rounds.is_interrupted or any waiter in @book.waiters { waiter.request.gather is not none }
+  claim match (old @rounds).current {
+    some(earlier) => @rounds.current is some(round) and round.carries_on(earlier)
+    none => if @rounds.current is some(round) {
+      not @rounds.is_interrupted
+        and started >= @rounds.rest_ends
+        and is_fair_start(round, @book.waiters)
+    }
+  }
+
+  claim if inspection is some(found) and not @rounds.is_interrupted {
+    @rounds.current is some(round) and frees_holders(round.split, found, @book.waiters)
+  }
+
   limit = @book.gather_limit() else return @rounds.interrupt()
   found = inspection else return
   split = @split_job(found, started) else return @rounds.interrupt()
@@ -319,18 +436,31 @@ fn Supervisor.gather(edit self, inspection: Inspection?, started: MonotonicTime)
 
 // Returns none if the whole job has to be let go, as it does if its holders can't be confirmed.
 fn Supervisor.split_job(self, inspection: Inspection, started: MonotonicTime) -> Split? {
+  claim if result is some(split) { frees_holders(split, inspection, @book.waiters) }
+  claim result is none or started >= @rounds.rest_ends
+
   :frozen(snapshot) = inspection else return none
-  if not @rounds.may_gather(started, Clock.monotonic()) { return none }
+  if not @rounds.may_gather(started) { return none }
   @job.split(snapshot, @book.waiters.flat_map(waiter => waiter.request.needs)) catch _ { none }
 }
 
 // Continues each process that no round keeps stopped.
-fn Supervisor.let_go(edit self) {
-  if @rounds.under_way(Clock.monotonic()) is some(round) {
-    @job.thaw(round.split.kept)
+fn let_go(edit frozen: Job, edit rounds: Rounds) {
+  claim frozen.keeper == (old frozen).keeper
+  claim Kernel.signal(kind: :stop) never called
+  claim job.has_forgotten_none((old frozen).to_continue, frozen.to_continue)
+  claim every id in frozen.to_continue { rounds.keeps(id) or Kernel.signal(id, :cont) failed _ }
+  claim if (old rounds).current is some(earlier) and (old rounds).is_interrupted {
+    rounds.current is none and has_earned_rest(earlier, rounds.rest_ends)
   } else {
-    @job.thaw()
-    @rounds.note_thaw(Clock.monotonic())
+    identical(rounds.current, (old rounds).current) and rounds.rest_ends == (old rounds).rest_ends
+  }
+
+  if rounds.current is some(round) and not rounds.is_interrupted {
+    frozen.thaw(round.split.kept)
+  } else {
+    frozen.thaw()
+    rounds.note_thaw(Clock.monotonic())
   }
 }
 
