@@ -34,4 +34,11 @@ def a_large_job_and_many_requests():
         assert wrapper.is_frozen()
         release(first)
         assert wrapper.is_running()
+
+        half = every_file[:2500]
+        with ask(*half, gather_ms=60_000, wait_ms=60_000):
+            eventually(lambda: "gathering" in status())
+            assert status()["gathering"] == dict(stopped=501, running=500)
+        eventually(lambda: not status()["waiting"])
+        assert wrapper.is_running()
         print(f"all took {time.monotonic() - started:.1f} s")
