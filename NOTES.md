@@ -5,6 +5,9 @@
   ends it, so a long pause can use a rest up.
 - A round that ends in a grant earns no rest, however short the pause. So a stream of brief pauses
   can keep part of the job idle nearly all the time while a gathering request waits. Is that meant?
+- A holder's exit can orphan a process group in which a round keeps a process stopped, and Linux
+  then sends that group SIGHUP (see README.md). Should such a group run along with its holder? For
+  now only holders and their descendants run.
 
 ## Rules that must always hold
 1. When I'm granted a pause, every process of the job has stopped.
@@ -75,6 +78,8 @@
   the requests that a check leaves waiting, so one that it refuses counts for neither.
 - A round lasts until the whole job has been let go, and its rest counts from then. A check that's
   due when a round ends comes after that. One that began during a rest starts no round.
+- A check that can't read every process's mappings can't confirm the holders, so it ends a round and
+  starts none.
 - After a signal is forwarded, no round starts until the whole job has been let go.
 - A lock's taker isn't a holder if only other processes' descriptors show the lock. If no descriptor
   does, a taker in the job is a holder, along with each process that maps the file.

@@ -41,6 +41,40 @@ A request that finds the room full gets one check, and is then granted, or refus
 Those beyond the room are checked in batches, of 51 for 1,024. Behind a burst of 600 callers a call
 takes 10 ms, but behind 3,000, with a job of 1,000 processes, it takes 5 s.
 
+For SQLite in WAL mode, name both the database and its `-shm` file with `--shared`:
+
+    lockpause pause -s job.sock --shared map.db --shared map.db-shm
+
+Each open connection keeps a shared lock on the database, and a writer's lock is on the `-shm` file.
+So naming the database alone is never granted, or with `--shared` is granted while your writer is
+still blocked.
+
+## Gathering several workers
+
+Use `--gather` when the job has several worker processes that each lock briefly, but are hardly ever
+all clear at once. Each is then kept stopped as it comes clear, while the others finish. Eight
+workers that each hold a shard for 80 ms in every 100 are paused in about 0.1 s.
+
+    lockpause pause -s job.sock --gather 2s --wait 3s shard*
+
+This happens in rounds. Between a round's checks, only the holders and their descendants run. A
+holder is a process with a lock in the way of any waiting request. Meanwhile, `status` begins with a
+line such as `gathering: 7 stopped, 2 running`.
+
+The time after `--gather` is how long you'll let part of the job stand idle at a stretch. Make it
+longer than a lock lasts, and several times `--slice` or a check. A round's limit is the shortest
+such time among the requests that are waiting when it starts. It ends sooner if any request is
+granted, no gathering request is left, a check fails or finds no holder, or a signal is forwarded.
+
+A holder may be waiting for a process that's kept stopped. So after a round with no grant, the whole
+job runs for as long as the round lasted. Requests are checked as usual during that rest, and one
+that's still waiting then gets another round.
+
+The cost is that a process that's kept stopped does no work, and keeps its locks on files that
+nobody named. Whoever needs one of those has to wait too. Linux also sends SIGHUP to a process group
+that's orphaned while a member is stopped. A holder's exit can cause that, in a job that starts a
+session of its own with several groups in it.
+
 ## From a program
 
 Connect to the socket, send one line of JSON, and keep the connection open in both directions until
@@ -50,8 +84,10 @@ the reply's line arrives. The commands print the same replies with `--json`.
 |-|-|
 | `{"type":"pause","files":[{"path":"/srv/map.db","mode":"exclusive"}],"wait_ms":5000,"hold_ms":60000}` | `granted` with `id`, or `refused` with `reason`. Both have `waited_ms` and `waits` |
 | `{"type":"release","id":7}` | `released` or `not_held` |
-| `{"type":"status"}` | `status`, with `granted`, `waiting` and `totals` |
+| `{"type":"status"}` | `status`, with `granted`, `waiting` and `totals`. During a round it also has `"gathering":{"stopped":7,"running":2}` |
 | anything else | `invalid`, with `message` |
+
+To gather, add `gather_ms` to a `pause` call. It has to be at least 1.
 
 A `reason` is `timed_out`, `paused_for_others`, `too_many_waiting` or `job_ended`. Whoever may write
 to the socket can pause the job and release any pause, so set its folder's permissions and the umask
@@ -92,22 +128,27 @@ kernel's answers and the clock's, in one step of its loop. They stop at /proc an
 | 1 | Before a grant, one pass listed the children of the job's keeper, of each of those and so on down. It saw every thread of each one stopped or exited, and as many threads as the kernel counted. | That a freeze ever succeeds. That two such passes miss nothing while the job forks and exits. Parsing /proc. |
 | 2 | After that freeze, the same check read the locks of each of those processes and /proc/locks, and looked up each named file. None of those locks is in the request's way. Nor is one with no known holder, unless no process had its file mapped or it's excused by rule 7. | That the right files in /proc are read, that they show each kind of lock and mapping, and parsing them. Which locks have no known holder. That a name leads to the caller's file. |
 | 3 | A grant runs for its hold from the end of its check. It ends only when its id is released, its time is up, or the frozen job is found with a lock that blocks it. A step that leaves a grant in force sends no SIGCONT, and forwarding another signal sends none. | That the socket releases only the id that it should. Noticing a continue from outside. |
-| 4 | A step drops each grant whose time was up when it began. Each process that's sent a stop is remembered until it's continued. A step that leaves no grant sends each a SIGCONT, and if one fails, the loop sleeps for at most 100 ms. It never asks to sleep past an expiry, and steps before it sleeps again. A `pause` command that's granted either writes its output or asks for a release. | That a step ends, and how soon. Releasing a pause whose caller hung up before the answer. What happens if the wrapper is killed. |
+| 4 | A step drops each grant whose time was up when it began. Each process that's sent a stop is remembered until it's continued. A step that leaves no grant sends each a SIGCONT unless a round keeps it, and if one fails, the loop sleeps for at most 100 ms. It never asks to sleep past an expiry, and steps before it sleeps again. A `pause` command that's granted either writes its output or asks for a release. | That a step ends, and how soon. Releasing a pause whose caller hung up before the answer. What happens if the wrapper is killed. |
 | 5 | A check grants every waiting request that it finds safe. Another caller's request, hang-up or release drops none. No step drops a request unanswered, refuses one before its wait is over unless the room is full, or leaves one waiting that has been checked and was overdue when the step began. The loop never asks to sleep past the next check, or past the end of a checked request's wait. | How often checks come, that the job gets to run between them, the reason for a refusal, that nobody is answered twice, and that replies reach their callers. |
 | 6 | A check charges a request for just those of the locks it read that are in its way, until the next check. An answer has each of those once, with all of its time. Each answered or withdrawn request is added to the totals once. | The times that the supervisor measures by, that it passes the waits on unchanged, the order of the lists, the holder that a wait names, the JSON and the text. |
 | 7 | A check blames no lock on a mapping if an earlier check didn't see that lock, and the job is judged not to have run since. | That judgment. That each check is compared with the right earlier one. |
 | 8 | A step that checks the job leaves no more requests waiting than the room holds. No step refuses one early that was within the room. The size that's worked out for the room is less than the limit on connections. | That the wrapper uses those two numbers, that an answered caller's connection is freed, and how soon a call is answered. |
+| 9 | A new round's limit is no longer than any waiting request's, and is never moved. A step ends a round whose limit was up when it began, that a signal has interrupted, or that no gathering request waits for. The loop never asks to sleep past the limit. Unless there's a grant, a rest as long as the round is recorded. No call or signal shortens that, and no round starts before it's over. | That a round ever starts, and lasts for its whole limit. That a failed check or one with no holder ends it. That the rest counts from the thaw, and the job gets to run in it. The counts in `status`. |
+| 10 | As for rule 3: a step that leaves a grant in force sends no SIGCONT. It leaves no round either. | |
+| 11 | After a check, a round keeps no process whose descriptors that check found with a lock in a waiting request's way. A step sends a SIGCONT to each process that the wrapper stopped and the round doesn't keep. | That a lock is recorded with the right process. Holders by way of a mapping or a thread's own descriptors. That descendants run, and all others stay stopped. |
 
-Two things are checked at run time: a request's form, as it's read, and that a check has looked up
-every file that it's asked about. A failure of the second would end the wrapper, and so the job.
+Three things are checked at run time: a request's form, as it's read, that a check has looked up
+every file that it's asked about, and that holders are only looked for after a check has succeeded.
+A failure of either of the last two would end the wrapper, and so the job.
 
 Tests in src/ use a fake kernel whose job forks and exits between any two calls. One of them,
 src/promises.tests, draws requests for several files, shared locks, locks with no descriptor or no
-known holder, planners' locks, releases, hang-ups, signals, and continues and stops from outside. A
-model has to predict every answer, wait and total, and when the job is frozen.
+known holder, planners' locks, releases, hang-ups, signals, and continues and stops from outside.
+Some requests gather. A model has to predict every answer, wait and total, and which processes are
+stopped after each step.
 
 The scripts in test/ need Python 3. They run real jobs with each kind of lock, threads that keep
-being replaced, callers that act at once, hang up or overfill the room, a wrapper that's short of
-descriptors, and a job of 1,000 processes, for which a check takes about 0.4 s. A small job is
-paused in about 10 ms. Only these scripts cover the socket, the commands and the start of the job.
-The one in slow/ fills the machine's table of locks, so it's run by hand.
+being replaced, workers that are gathered, callers that act at once, hang up or overfill the room, a
+wrapper that's short of descriptors, and a job of 1,000 processes, for which a check takes about
+0.4 s. A small job is paused in about 10 ms. Only these scripts cover the socket, the commands and
+the start of the job. The one in slow/ fills the machine's table of locks, so it's run by hand.
