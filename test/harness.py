@@ -129,11 +129,17 @@ class Wrapper:
         return len(states) > 0 and "T" not in states
 
 
-def case(test):
+def case(test, turn=fcntl.LOCK_SH):
     """Runs a test at once, in a folder of its own."""
     top = os.getcwd()
-    with tempfile.TemporaryDirectory(dir=top) as folder:
+    with open(__file__) as turns, tempfile.TemporaryDirectory(dir=top) as folder:
+        fcntl.flock(turns, turn)
         os.chdir(folder)
         test()
         os.chdir(top)
     print("ok", test.__name__, flush=True)
+
+
+def lone_case(test):
+    """Runs a test while no other script is running one. They all read the same table of locks."""
+    case(test, fcntl.LOCK_EX)

@@ -15,7 +15,7 @@ JOB = """
     ready(); time.sleep(999)"""
 
 
-@case
+@lone_case
 def a_large_job_and_many_requests():
     with Wrapper(python(JOB)) as wrapper:
         started = time.monotonic()
