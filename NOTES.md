@@ -1,13 +1,9 @@
 # Notes
 
 ## Open questions
-- Should a pause that's granted during a rest make the rest longer? For now it neither lengthens nor
-  ends it, so a long pause can use a rest up.
-- A round that ends in a grant earns no rest, however short the pause. So a stream of brief pauses
-  can keep part of the job idle nearly all the time while a gathering request waits. Is that meant?
-- A holder's exit can orphan a process group in which a round keeps a process stopped, and Linux
-  then sends that group SIGHUP (see README.md). Should such a group run along with its holder? For
-  now only holders and their descendants run.
+- What should `extend` do about a file that the frozen job has locked? Rule 2 forbids adding it, so
+  for now the whole call is refused, its hold too. The reason is `paused_for_others`, as a second
+  pause would get, even if the only pause is mine.
 
 ## Rules that must always hold
 1. When I'm granted a pause, every process of the job has stopped.
@@ -25,6 +21,9 @@
 10. Gathering never lets any process run while someone holds a pause.
 11. Gathering never keeps a process stopped that the last check found with a lock that I'm waiting
     for.
+12. Extending never shortens my pause or takes a file from it.
+13. A pause that has ended never comes back.
+14. However often I extend a pause, one release ends it.
 
 ## Other rules
 - Locks conflict whatever their kinds and byte ranges, unless both sides only read. A lease always
@@ -41,7 +40,7 @@
   through a descriptor that the job inherited. It can outlive that planner, so rule 2 outranks 7.
 - A file's name is looked up by the wrapper, with its own rights and mounts. One that it can't look
   up is in the request's way, and so is one that leads through /proc/self, such as /dev/fd/9.
-- A needed file that doesn't exist counts as unlocked, with a warning from the `pause` command, and
+- A needed file that doesn't exist counts as unlocked, with a warning from `pause` or `extend`, and
   is looked up again at each check.
 - A later request may overtake one that's waiting, and its pause may keep the earlier one waiting
   until that's refused.
@@ -51,9 +50,18 @@
 - Between checks the job runs for half to one and a half times `--slice`, or times the length of the
   last check if that's longer. A new request is checked at once, except that a check that lets the
   job go is followed by at least half of its own length with no other.
-- A hold counts from the grant, and outlives the caller's connection. To extend it, ask again before
-  releasing. A caller that hangs up before it's answered withdraws its request, unless its grant is
-  already on its way, which then lasts until it expires.
+- A hold counts from the grant, and outlives the caller's connection. A caller that hangs up before
+  it's answered withdraws its request, unless its grant is already on its way, which then lasts
+  until it expires.
+- Rules 1 and 2 hold for an extension too, even of just the hold. It gets one check, of the pause's
+  files and its own, and changes nothing if it's refused. It takes no place in the room, and is
+  carried out even if its caller hangs up.
+- An extension is in time if its pause is held when its check begins, and its hold counts from the
+  end of that check. If the pause is over by then even so, the answer is `not_held`.
+- Extensions that arrive together share a check, which comes after any release that arrives with
+  them. It answers no waiting request, and revokes nothing if the job is as the last check left it.
+- An extension adds a path once, however often it names it. A path that `pause` listed twice stays
+  so, and becomes exclusive in both places.
 - A paused job is looked at every 100 ms, so one that something else continues may run for that
   long. It's then frozen again, and just the grants that now conflict are revoked. A revoked grant
   is logged, and its release answers `not_held`.
@@ -78,6 +86,7 @@
   the requests that a check leaves waiting, so one that it refuses counts for neither.
 - A round lasts until the whole job has been let go, and its rest counts from then. A check that's
   due when a round ends comes after that. One that began during a rest starts no round.
+- A pause neither lengthens a rest nor ends it.
 - A check that can't read every process's mappings can't confirm the holders, so it ends a round and
   starts none.
 - After a signal is forwarded, no round starts until the whole job has been let go.
