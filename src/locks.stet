@@ -30,6 +30,18 @@ pub type AbsolutePath = Text where it.starts_with("/"), "has to be an absolute p
 // A file that urgent work will lock, and how.
 pub data Need { path: AbsolutePath, mode: Mode = :exclusive }
 
+// Each new path goes at the end, once. A path that `added` names as exclusive becomes so.
+pub fn merge_needs(earlier: [Need], added: [Need]) -> List<Need> {
+  var needs = copy earlier, listed = Set.of(earlier.map(need => need.path))
+  for need in added {
+    if not listed.has(need.path) { needs.push(need) }
+    listed.add(need.path)
+  }
+
+  exclusive = Set.of(added.filter(need => need.mode is :exclusive).map(need => need.path))
+  needs.map(need => if exclusive.has(need.path) { Need { ..need, mode: :exclusive } } else { need })
+}
+
 pub type Lookup = found(FileId) | missing | failed(Text)
 
 // The locks of a frozen job, and where each needed path led while it was frozen.

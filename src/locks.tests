@@ -33,3 +33,16 @@ test "a job that isn't confirmed stopped is in everyone's way" {
   expect Inspection.unconfirmed("busy").obstacles([need(1)])
     == [Obstacle { cause: :unconfirmed, detail: "busy" }]
 }
+
+test "new paths are listed after the earlier ones, once each" {
+  expect merge_needs([need(2)], [need(3, :shared), need(2), need(1), need(3, :shared)])
+    == [need(2), need(3, :shared), need(1)]
+}
+
+test "a path keeps its place when it becomes exclusive, and never goes back to shared" {
+  (reader, writer, other) = (need(1, :shared), need(1), need(2, :shared))
+  expect merge_needs([reader, other], [writer]) == [writer, other]
+  expect merge_needs([writer, other], [reader]) == [writer, other]
+  expect merge_needs([need(3)], [reader, other, writer, reader]) == [need(3), writer, other]
+  expect merge_needs([reader, other, reader], [writer]) == [writer, other, writer]
+}

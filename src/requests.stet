@@ -21,6 +21,15 @@ pub Request is Json {
   gather as "gather_ms"
 }
 
+// More time or more files for the pause with this id.
+pub data Extension { id: Id, hold: Period? = none, needs: List<Need> = [] }
+  where hold is not none or not needs.is_empty(), "has to give a hold or name a file"
+
+pub Extension is Json {
+  hold as "hold_ms"
+  needs as "files"
+}
+
 pub table Refusal   | message: Str {
   timed_out         | "no safe moment was found in time"
   paused_for_others | "the job has to stay paused for other requests"
@@ -80,6 +89,11 @@ pub spec fn has_place(waiter: Waiter, waiters: [Waiter], room: Int) -> Bool {
 
 pub data Grant { id: Id, needs: List<Need>, expires: MonotonicTime }
 
+fn Grant.extend(edit self, extension: Extension, now: MonotonicTime) {
+  @needs = locks.merge_needs(@needs, extension.needs)
+  if extension.hold is some(hold) { @expires = max(@expires, now + hold) }
+}
+
 pub type Book {
   // How many requests may go on waiting after their first check.
   pub readonly room: Size,
@@ -94,6 +108,10 @@ pub type Book {
 pub fn Book.new(room: Size) -> Book { Book { room, totals: Totals.new() } }
 
 pub fn Book.is_paused(self) -> Bool { not @grants.is_empty() }
+
+pub fn Book.is_held(self, id: Id, now: MonotonicTime) -> Bool {
+  @grants.any(grant => grant.id == id and now < grant.expires)
+}
 
 // Returns none if no waiting request gathers.
 pub fn Book.gather_limit(self) -> Duration? {
@@ -290,6 +308,27 @@ pub fn Book.withdraw(edit self, id: Id, now: MonotonicTime) {
   @totals.add(waiter.meter.finish(now))
 }
 
+// Grants all of an extension or none of it, by a check that ran from `started` to `now`. The answer
+// has the pause's id. Returns none if the pause wasn't held when the check began.
+pub fn Book.extend(
+  edit self,
+  extension: Extension,
+  inspection: Inspection,
+  started: MonotonicTime,
+  now: MonotonicTime,
+) -> Answer? {
+  place = try @grants.find_where(grant => grant.id == extension.id and started < grant.expires)
+  obstacles = inspection.obstacles(@grants[place].needs + extension.needs)
+  refusal: Refusal? = if obstacles.is_empty() { none } else { :paused_for_others }
+  if refusal is none { @grants[place].extend(extension, now) }
+
+  var meter = Meter.new(now)
+  meter.record(obstacles, now)
+  answer = Answer { id: extension.id, refusal, waited: now - started, waits: meter.finish(now) }
+  @totals.add(answer.waits)
+  answer
+}
+
 // Ends a grant. Returns false if it had already ended or expired.
 pub fn Book.release(edit self, id: Id, now: MonotonicTime) -> Bool {
   claim every grant in old @grants { grant.id == id or @grants.has(grant) }
@@ -297,7 +336,7 @@ pub fn Book.release(edit self, id: Id, now: MonotonicTime) -> Bool {
     (old @grants).has(grant) and (grant.id != id or grant.expires <= now)
   }
 
-  if not @grants.any(grant => grant.id == id and now < grant.expires) { return false }
+  if not @is_held(id, now) { return false }
   @grants.retain(grant => grant.id != id)
   true
 }

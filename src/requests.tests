@@ -1,4 +1,4 @@
-import ./samples { at, frozen, lock, request, wait_on }
+import ./samples { at, frozen, lock, need, request, wait_on }
 
 // Requests 1 and 2 arrive at the start, each for the file with its number.
 fn two_waiters() -> Book {
@@ -97,4 +97,41 @@ test "a caller who leaves isn't granted, but its waiting is counted" {
   expect book.totals.longest_first().map(total => total.wait) == [wait_on(1, 2s)]
   expect book.close(at(3s))
     == [Answer { id: 2, refusal: :job_ended, waited: 3s, waits: [wait_on(2, 3s)] }]
+}
+
+test "an extension's hold counts from the end of its check, unless the pause would outlast it" {
+  var book = two_grants()
+  (hold, expires) = each((1s, 63s), (70s, 75s))
+  expect book.extend(Extension { id: 2, hold }, frozen([]), at(4s), at(5s))
+    == Answer { id: 2, refusal: none, waited: 1s, waits: [] }
+  expect book.grants.map(grant => (grant.id, grant.expires)) == [(1, at(60s)), (2, at(expires))]
+}
+
+test "files are added to the same grant, which keeps its expiry and takes one release" {
+  var book = two_grants()
+  for added in [need(3, :shared), need(1)] {
+    _ = book.extend(Extension { id: 2, needs: [added] }, frozen([lock(3, :shared)]), at(4s), at(4s))
+  }
+
+  expect book.grants[1..]
+    == [Grant { id: 2, needs: [need(2), need(3, :shared), need(1)], expires: at(63s) }]
+  expect book.release(2, at(5s)) and not book.release(2, at(5s))
+}
+
+test "an extension with a lock in its way is refused whole, and told which" {
+  var book = two_grants()
+  locked = each(2, 3)
+  extension = Extension { id: 2, hold: 1h, needs: [need(1), need(3)] }
+  expect book.extend(extension, frozen([lock(locked)]), at(4s), at(5s))
+    == Answer { id: 2, refusal: :paused_for_others, waited: 1s, waits: [wait_on(locked, 0s)] }
+  expect book.grants == two_grants().grants
+  expect book.totals.longest_first().sum(total => total.requests) == 2
+}
+
+test "a pause can be extended by a check that begins before it expires, and by no later one" {
+  var book = two_grants()
+  expect book.extend(Extension { id: each(1, 3), hold: 1h }, frozen([]), at(60s), at(61s)) is none
+  expect book.grants == two_grants().grants
+  _ = book.extend(Extension { id: 1, hold: forever }, frozen([]), at(60s - 1us), at(61s))
+  expect book.expire(at(2h)) == [2]
 }
