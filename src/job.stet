@@ -35,7 +35,7 @@ pub type Job {
 
   // The processes as the last inspection found them, if it succeeded and no other freeze has
   // followed.
-  inspected: List<Process>? = none,
+  pub readonly inspected: List<Process>? = none,
 
   // Unlike `inspected`, this has to outlast a forwarded signal and a check that fails.
   pub readonly suspects: Suspects,

@@ -4,8 +4,8 @@ import sim
 import tasks
 import ./fake_kernel { FakeKernel, Table, World, keeper_pid, leader_pid }
 import ./job { Census, Job }
-import ./locks { Cause, Mode }
-import ./requests { Answer, Id, Period, Refusal, Request }
+import ./locks { Cause, Mode, Need }
+import ./requests { Answer, Extension, Grant, Id, Period, Refusal, Request }
 import ./samples { lock_on, need }
 import ./supervisor { Supervisor }
 import ./waits { Wait }
@@ -24,11 +24,24 @@ type Room = Int where 1 <= it <= 9000
 data Use { file: File, mode: Mode }
 type Uses = List<Use> where 1 <= it.size <= 3
 
+fn needs_of(uses: [Use]) -> List<Need> { uses.map(use => need(use.file, use.mode)) }
+
+// An extension of the id that `choice` picks.
+data Addition { choice: u8, hold_ms: u8?, uses: Uses? }
+  where hold_ms is not none or uses is not none
+
+fn Addition.files(self) -> List<Use> {
+  if @uses is some(uses) { uses } else { [] }
+}
+
+fn Addition.hold(self) -> Period? { 1ms * (Int(try @hold_ms) + 1) }
+
 type Event =
   | ask(uses: Uses, wait_ms: u8, hold_ms: u8)
   | gather(uses: Uses, wait_ms: u8, hold_ms: u8, gather_ms: u8)
   | hang_up(choice: u8)
   | release(choice: u8)
+  | extend(List<Addition>)
   | job_locks(Use)
   | job_unlocks(File)
   | planner_locks(Use)
@@ -61,7 +74,14 @@ fn Caller.waits(self, end: MonotonicTime) -> Map<Cause, Duration> {
   charged
 }
 
-data Promise { id: Id, uses: Uses, until: MonotonicTime }
+data Promise { id: Id, uses: List<Use>, until: MonotonicTime }
+
+fn Promise.add(edit self, added: Use) {
+  if @uses.all(use => use.file != added.file) { @uses.push(added) }
+  for edit use in @uses {
+    if use.file == added.file and use.mode is :shared { use.mode = added.mode }
+  }
+}
 
 // A planner's lock, which has no known holder.
 data OutsideLock { use: Use, is_job_frozen_since: Bool }
@@ -141,9 +161,17 @@ fn Model.note_run(edit self) {
 fn Model.unmapped(self, uses: [Use]) -> List<Use> { uses.filter(use => not @mapped.has(use.file)) }
 
 // A check only looks for mapped locks if someone could otherwise have a pause.
+fn Model.finds_mapped(self, wanted: [List<Use>]) -> Bool {
+  wanted.any(uses => @blockers(@unmapped(uses)).is_empty())
+}
+
+fn Model.is_held(self, id: Id, now: MonotonicTime) -> Bool {
+  @promises.any(promise => promise.id == id and now < promise.until)
+}
+
 fn Model.note_check(edit self, now: MonotonicTime) {
-  wanted = @callers.map(caller => caller.uses) + @promises.map(promise => promise.uses)
-  finds_mapped = wanted.any(uses => @blockers(@unmapped(uses)).is_empty())
+  wanted = @promises.map(promise => promise.uses) + @callers.map(caller => caller.uses)
+  finds_mapped = @finds_mapped(wanted)
   for index in 0..@callers.size {
     uses = @callers[index].uses
     found = if finds_mapped { @blockers(uses) } else { @blockers(@unmapped(uses)) }
@@ -195,6 +223,44 @@ fn Model.step(
   }
 
   @update_round(started, now, has_checked)
+  outcomes
+}
+
+// Returns the answers to extensions that share a check from `started` to `now`.
+fn Model.extend(
+  edit self,
+  additions: [(Id, Addition)],
+  started: MonotonicTime,
+  now: MonotonicTime,
+) -> List<Outcome?> {
+  timely = additions.filter(((id, _)) => @is_held(id, started))
+  wanted = timely.map(each => each.1.files()) + @promises.map(promise => promise.uses)
+  finds_mapped = @finds_mapped(wanted)
+  if not timely.is_empty() and @continued.take() is not none {
+    @promises = @promises.filter(promise => @blockers(promise.uses).is_empty())
+  }
+
+  var outcomes = List<Outcome?>.filled(additions.size, none)
+  for index, (id, addition) in additions {
+    if not @is_held(id, started) { continue }
+    place = @promises.find_where(promise => promise.id == id) else panic("it's held")
+    uses = @promises[place].uses + addition.files()
+    found = @blockers(if finds_mapped { uses } else { @unmapped(uses) })
+    waits = Map.of(found.keys(), cause => (cause, 0s))
+    refusal: Refusal? = if @blockers(uses).is_empty() { none } else { :paused_for_others }
+    @history.push(waits)
+    outcomes[index] = Outcome { refusal, waited: now - started, waits }
+    if refusal is not none { continue }
+
+    edit promise = @promises[place]
+    for use in addition.files() { promise.add(use) }
+    if addition.hold() is some(hold) and now + hold > promise.until { promise.until = now + hold }
+  }
+
+  for index, (id, _) in additions {
+    if not @is_held(id, now) { outcomes[index] = none }
+  }
+
   outcomes
 }
 
@@ -281,8 +347,7 @@ fn Run.can_run(self, file: File) -> Bool { World.pids(:active).has(@workers[file
 fn Run.ask(edit self, uses: Uses, wait_ms: u8, hold_ms: u8, gather: Period?) {
   now = Clock.monotonic()
   (id, wait, hold) = (@model.ids.size, 1ms * Int(wait_ms), 1ms * (Int(hold_ms) + 1))
-  needs = uses.map(use => need(use.file, use.mode))
-  @supervisor.ask(id, Request { needs, wait, hold, gather })
+  @supervisor.ask(id, Request { needs: needs_of(uses), wait, hold, gather })
   @has_calls = true
   @model.ids.push(id)
   @model.callers.push(Caller { id, uses, asked: now, deadline: now + wait, hold, gather })
@@ -290,9 +355,24 @@ fn Run.ask(edit self, uses: Uses, wait_ms: u8, hold_ms: u8, gather: Period?) {
   @model.check_by = @model.check_from
 }
 
+fn Run.extend(edit self, additions: [(Id, Addition)]) {
+  (started, sent) = (Clock.monotonic(), World.signals().size)
+  answers = @supervisor.extend(additions.map(((id, addition)) => {
+    Extension { id, hold: addition.hold(), needs: needs_of(addition.files()) }
+  }))
+
+  expect answers.map(answer => answer.map(outcome_of))
+    == @model.extend(additions, started, Clock.monotonic())
+  expect World.signals()[sent..].all(signal => signal.1 is :stop)
+  for index, answer in answers {
+    given = answer else continue
+    expect given.id == additions[index].0 and World.pids(:active).is_empty()
+  }
+}
+
 fn Run.apply(edit self, event: Event) {
   now = Clock.monotonic()
-  if event is :hang_up(_) | :release(_) | :forward_signal { @has_calls = true }
+  if event is :hang_up(_) | :release(_) | :extend(_) | :forward_signal { @has_calls = true }
   match event {
     :ask(uses, wait_ms, hold_ms) => @ask(uses, wait_ms, hold_ms, none)
     :gather(uses, wait_ms, hold_ms, ms) => @ask(uses, wait_ms, hold_ms, 1ms * (Int(ms) + 1))
@@ -304,10 +384,10 @@ fn Run.apply(edit self, event: Event) {
     }
     :release(choice) => {
       id = @model.pick(choice) else return
-      is_held = @model.promises.any(promise => promise.id == id and now < promise.until)
-      expect @supervisor.release(id) == is_held
+      expect @supervisor.release(id) == @model.is_held(id, now)
       @model.promises.retain(promise => promise.id != id)
     }
+    :extend(additions) => @extend(additions.map(each => (@model.pick(each.choice) else -1, each)))
     :job_locks(use) => if @can_run(use.file) {
       World.unlock(@workers[use.file - 1])
       World.lock_as(@workers[use.file - 1], use.file, use.mode)
@@ -377,6 +457,10 @@ fn Run.step(edit self) {
   expected = @model.step(started, now, has_checked)
   expect answers.size == expected.size
   expect Map.of(answers, answer => (answer.id, outcome_of(answer))) == expected
+  expect @supervisor.book.grants == @model.promises.map(promise => {
+    Grant { id: promise.id, needs: needs_of(promise.uses), expires: promise.until }
+  })
+
   @expect_totals()
 
   kept = @kept_workers()
@@ -509,8 +593,24 @@ test "a planner's lock on a mapped file is blamed on the job only once the job h
   then: List<Event>,
 ) {
   start: List<Event> = [:job_locks(lock), :ask([use], 0, 255), :pass(10), :planner_locks(use)]
-  extension: List<Event> = [between, :ask([use], 0, 255), :pass(10)]
+  more = Addition { choice: 0, hold_ms: 255, uses: [use] }
+  extension: List<Event> = [between, each(Event.ask([use], 0, 255), :extend([more])), :pass(10)]
   play(start + extension + then, [1, 2, 3], [1, 2, 3])
+}
+
+// Drawn rounds seldom extend a pause that's still held.
+test "every promise is kept when two pauses are extended again and again" (
+  lock: Use,
+  first: Use,
+  second: Use,
+  turns: List<(Event, Addition, Addition)>,
+  mapped: List<File>,
+  unnamed: List<File>,
+) {
+  var events: List<Event> = [:job_locks(lock), :ask([first], 0, 99), :ask([second], 0, 255)]
+  for (between, one, other) in turns { events.append([:pass(10), between, :extend([one, other])]) }
+
+  play(events, mapped, unnamed)
 }
 
 test "a request is answered exactly after a long burst of signals" {

@@ -3,7 +3,7 @@ import unix { SignalKind }
 import ./job { Job, Split }
 import ./kernel { Kernel }
 import ./locks { Inspection, Need }
-import ./requests { Answer, Book, Grant, Id, Request, Waiter }
+import ./requests { Answer, Book, Extension, Grant, Id, Request, Waiter }
 import ./rounds { Round, Rounds }
 import ./suspects { Suspects }
 
@@ -79,6 +79,31 @@ pub fn Supervisor.release(edit self, id: Id) -> Bool {
   claim identical(@rounds, old @rounds)
 
   @book.release(id, Clock.monotonic())
+}
+
+// Answers each extension in turn, after one check of the paused job. An answer is none if that
+// pause isn't held.
+pub fn Supervisor.extend(edit self, extensions: [Extension]) -> List<Answer?> {
+  started = Clock.monotonic()
+  timely = extensions.filter(extension => @book.is_held(extension.id, started))
+  if timely.is_empty() { return List.filled(extensions.size, none) }
+
+  wanted = timely.map(extension => extension.needs) + @book.grants.map(grant => grant.needs)
+  earlier = @job.inspected
+  inspection = @job.inspect(wanted, patience)
+
+  // A job that hasn't run can seem to have gained a lock, as when a planner locks a descriptor that
+  // the job inherited. Asking for an extension mustn't cost that planner its pause.
+  if @job.inspected != earlier { revoke_blocked(edit @book, inspection) }
+
+  now = Clock.monotonic()
+  var answers = List<Answer?>()
+  for extension in extensions {
+    answers.push(@book.extend(extension, inspection, started, now))
+  }
+
+  // A pause that none of these gave more time may have run out during the check.
+  answers.map(answer => if @book.is_held(try answer?.id, now) { answer } else { none })
 }
 
 // A signal doesn't cut a pause short. The job gets it when `step` next lets it run.
@@ -401,12 +426,15 @@ fn Supervisor.check(edit self) -> Check {
   wanted =
     @book.waiters.map(waiter => waiter.request.needs) + @book.grants.map(grant => grant.needs)
   inspection = @job.inspect(wanted, patience)
-  for id in @book.revoke_blocked(inspection) {
-    Log.line("lockpause: pause {id} is revoked, since the job now locks a file that it needs")
-  }
-
+  revoke_blocked(edit @book, inspection)
   answers = @book.grant_safe(inspection, Clock.monotonic())
   Check { inspection, answers }
+}
+
+fn revoke_blocked(edit book: Book, inspection: Inspection) {
+  for id in book.revoke_blocked(inspection) {
+    Log.line("lockpause: pause {id} is revoked, since the job now locks a file that it needs")
+  }
 }
 
 // Starts a round, carries it on or ends it, for the requests that a step has left waiting.

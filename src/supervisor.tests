@@ -308,3 +308,65 @@ test "a round doesn't hold back a signal, even one that was forwarded before it 
   supervisor.ask(2, gathering(1, 1s))
   expect supervisor.step().is_empty() and is_running()
 }
+
+// Pause 1 is on file 1.
+fn paused_supervisor(hold: Duration) -> Supervisor {
+  var supervisor = new_supervisor()
+  supervisor.ask(1, request(1, hold: hold))
+  expect supervisor.step() is [Answer { refusal: none, .. }]
+  supervisor
+}
+
+test "extensions that share a check are each judged by their own files" {
+  World.lock(leader_pid, 2)
+  var supervisor = paused_supervisor(1s)
+  answers = supervisor.extend([
+    Extension { id: 1, hold: 1h, needs: [need(2)] },
+    Extension { id: 7, hold: 1h, needs: [need(4)] },
+    Extension { id: 1, hold: 2s, needs: [need(3)] },
+  ])
+
+  expect answers is [some(refused), none, some(granted)]
+    and refused.waits.map(wait => wait.cause) == [lock_on(2)]
+    and granted.refusal is none
+  _ = supervisor.run_for(1999ms)
+  expect World.signals() == [(leader_pid, :stop)]
+  _ = supervisor.run_for(2ms)
+  expect is_running()
+}
+
+test "extending a pause that has ended doesn't stop the job" {
+  var supervisor = paused_supervisor(1s)
+  _ = supervisor.run_for(2s)
+  expect supervisor.extend([Extension { id: 1, hold: 1h }]) == [none]
+  expect World.signals() == [(leader_pid, :stop), (leader_pid, :cont)]
+}
+
+test "an extension is refused if its check fails, and the pause stays as it was" {
+  var supervisor = paused_supervisor(1s)
+  grants = supervisor.book.grants
+  Kernel.listed_locks.answer_next(:malformed)
+  expect supervisor.extend([Extension { id: 1, hold: 1h }])
+      is [some(Answer { refusal: some(_), waits: [wait], .. })]
+    and wait.cause is :unconfirmed
+  expect supervisor.book.grants == grants
+}
+
+test "a lock that the job's descriptor gains while it's frozen costs an extension, not the pause" {
+  var supervisor = paused_supervisor(1s)
+  World.lock(leader_pid, 1)
+  expect supervisor.extend([Extension { id: 1, hold: 1h }])
+    is [some(Answer { refusal: some(_), .. })]
+  _ = supervisor.run_for(900ms)
+  expect is_frozen() and supervisor.release(1)
+}
+
+test "a pause that runs out during a check is only kept by a hold that was asked for in time" {
+  var supervisor = paused_supervisor(1ms)
+  World.set_state(leader_pid, :active)  // Stopping it again takes 1ms.
+  (files, time) = (Extension { id: 1, needs: [need(2)] }, Extension { id: 1, hold: 1s })
+  is_kept = each(false, true)
+  answers = supervisor.extend([files, if is_kept { time } else { files }])
+  expect answers.map(answer => answer is not none) == [is_kept, is_kept]
+  expect supervisor.step().is_empty() and is_frozen() == is_kept
+}
