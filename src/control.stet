@@ -5,7 +5,7 @@ import net { Net }
 import tasks
 import unix { Process }
 import ./protocol { Invalid, Reply }
-import ./requests { Answer, Id }
+import ./requests { Answer, Extension, Id }
 import ./supervisor { Supervisor }
 
 // This is several times what a command line can hold.
@@ -34,6 +34,9 @@ pub type Control {
 
   // Events that were read early, to look for callers that have hung up.
   backlog: Deque<conns.Event<Id>> = Deque(),
+
+  // Extensions wait here for the end of their burst, each with its connection's key.
+  extensions: Map<Id, Extension> = Map(),
 
   // Replies wait here for the supervisor's next step, so that "released" comes after the thaw.
   replies: List<(Id, Reply)> = [],
@@ -90,6 +93,16 @@ pub fn Control.serve(edit self, edit supervisor: Supervisor) {
     if now >= deadline or supervisor.rounds.is_over(now) { break }
     tasks.limit_waits(burst_gap, () => @wait())
   }
+
+  @answer_extensions(edit supervisor)
+}
+
+fn Control.answer_extensions(edit self, edit supervisor: Supervisor) {
+  extensions = replace(edit @extensions, Map())
+  answers = supervisor.extend(extensions.values())
+  for index, id in extensions.keys() {
+    @reply(id, answers[index].map(protocol.reply_for) else :not_held)
+  }
 }
 
 // Returns whether there were any.
@@ -106,7 +119,8 @@ fn Control.handle_events(edit self, edit supervisor: Supervisor) -> Bool {
       :data(id, bytes) => @receive(id, bytes, edit supervisor)
       :read_closed(id) | :closed(id, _) => {
         supervisor.withdraw(id)
-        if not @replies.any(pending => pending.0 == id) { @hang_up(id) }
+        is_owed_reply = @extensions.has(id) or @replies.any(pending => pending.0 == id)
+        if not is_owed_reply { @hang_up(id) }
       }
       :writable(_) => {}
     }
@@ -150,6 +164,7 @@ fn Control.dispatch(edit self, id: Id, line: [u8], edit supervisor: Supervisor) 
   call = protocol.read_call(line) catch e { return @reply(id, :invalid(e)) }
   match call {
     :pause(request) => supervisor.ask(id, request)
+    :extend(extension) => @extensions[id] = extension
     :release(pause) => @reply(id, if supervisor.release(pause.id) { :released } else { :not_held })
     :status => {
       status = protocol.status_of(supervisor.book, supervisor.rounds, Clock.monotonic())

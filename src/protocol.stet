@@ -4,11 +4,11 @@ import json { Json }
 import time
 import ./job { Census }
 import ./locks { Need }
-import ./requests { Answer, Book, Id, Refusal, Request }
+import ./requests { Answer, Book, Extension, Id, Refusal, Request }
 import ./rounds { Rounds }
 import ./waits { Total, Wait }
 
-pub type Call = pause(Request) | release(Release) | status
+pub type Call = pause(Request) | extend(Extension) | release(Release) | status
 pub data Release { id: Id }
 
 pub type Reply =

@@ -7,6 +7,10 @@ test "each call is read" {
     == :pause(Request { needs: [need(1), need(2, :shared)], wait: 0s, hold: 1.5s })
   expect read_call(`{"type":"pause","files":[{"path":"/1"}],"wait_ms":0,"hold_ms":2,"gather_ms":1}`)
     == :pause(Request { needs: [need(1)], wait: 0s, hold: 2ms, gather: 1ms })
+  expect read_call(`{"type":"extend","id":7,"files":` + files + "}")
+    == :extend(Extension { id: 7, needs: [need(1), need(2, :shared)] })
+  expect read_call(`{"type":"extend","id":7,"hold_ms":1` + each("}", `,"files":[]}`))
+    == :extend(Extension { id: 7, hold: 1ms })
   expect read_call(`{"type":"release","id":7}`) == :release(Release { id: 7 })
   expect read_call(`{"type":"status"}`) == :status
 }
@@ -22,6 +26,13 @@ test "a call that makes no sense is invalid" {
       `{"type":"pause","files":[{"path":"/1"}],"wait_ms":-1,"hold_ms":1}`,
       `{"type":"pause","files":[{"path":"/1"}],"wait_ms":1,"hold_ms":0}`,
       `{"type":"pause","files":[{"path":"/1"}],"wait_ms":1,"hold_ms":1,"gather_ms":0}`,
+      `{"type":"extend","id":7}`,
+      `{"type":"extend","id":7,"files":[]}`,
+      `{"type":"extend","id":7,"files":[{"path":"map.db"}]}`,
+      `{"type":"extend","id":7,"files":[{"path":"/1"}],"hold_ms":0}`,
+      `{"type":"extend","id":7,"hold_ms":1,"wait_ms":0}`,
+      `{"type":"extend","id":7,"hold_ms":1,"gather_ms":1}`,
+      `{"type":"extend","hold_ms":1}`,
     )
   ) fails Invalid { .. }
 }

@@ -84,6 +84,10 @@ pub fn Supervisor.release(edit self, id: Id) -> Bool {
 // Answers each extension in turn, after one check of the paused job. An answer is none if that
 // pause isn't held.
 pub fn Supervisor.extend(edit self, extensions: [Extension]) -> List<Answer?> {
+  claim Kernel.signal(kind: :cont) never called
+  claim job.has_listed_stops(@job.to_continue)
+  claim job.has_forgotten_none(old @job.to_continue, @job.to_continue)
+
   started = Clock.monotonic()
   timely = extensions.filter(extension => @book.is_held(extension.id, started))
   if timely.is_empty() { return List.filled(extensions.size, none) }

@@ -14,7 +14,12 @@ import ./supervisor { Supervisor }
 // Returns the job's exit code.
 pub fn run(socket: Path, slice: Duration, program: Setting, arguments: [Text]) -> u8 {
   // Only these signal the job, and `close`, which ignores grants, waits until it has ended.
-  claim never uses Kernel.signal except [Supervisor.step, Supervisor.forward, Supervisor.close]
+  claim never uses Kernel.signal except [
+    Supervisor.step,
+    Supervisor.extend,
+    Supervisor.forward,
+    Supervisor.close,
+  ]
   claim before Supervisor.close { serve returned _ }
 
   // The socket comes first, so that a second wrapper fails before it starts a second job.

@@ -62,13 +62,21 @@ def receive(connection):
         return json.loads(reader.readline())
 
 
+def needs(*paths, mode="exclusive"):
+    return [{"path": os.path.abspath(path), "mode": mode} for path in paths]
+
+
 def ask(*paths, mode="exclusive", wait_ms=30_000, hold_ms=60_000, **options):
-    files = [{"path": os.path.abspath(path), "mode": mode} for path in paths]
+    files = needs(*paths, mode=mode)
     return send(type="pause", files=files, wait_ms=wait_ms, hold_ms=hold_ms, **options)
 
 
 def pause(*paths, **options):
     return receive(ask(*paths, **options))
+
+
+def extend(grant, **options):
+    return receive(send(type="extend", id=grant["id"], **options))
 
 
 def release(grant):

@@ -85,6 +85,27 @@ def a_planner_can_lock_a_mapped_file_and_extend_its_pause():
 
 
 @case
+def a_planners_locks_on_mapped_files_do_not_cost_it_an_extension_under_the_same_id():
+    with Wrapper(indexer()):
+        for take_lock in [take_ofd_lock, take_flock_by_a_child]:
+            grant = expect_grant("routes")
+            with open("map", "r+") as ours:
+                take_lock(ours)
+                assert extend(grant, files=needs("map"))["type"] == "granted"
+                assert extend(grant, hold_ms=90_000)["type"] == "granted"
+                assert release(grant) == "released"
+
+
+@case
+def a_file_that_the_job_keeps_locked_by_a_mapping_is_not_added_to_a_pause():
+    with Wrapper(indexer(OFD_LOCK)):
+        grant = expect_grant("routes")
+        reply = extend(grant, files=needs("map"))
+        assert reply["type"] == "refused" and reply["waits"][0]["cause"]["kind"] == "ofd", reply
+        assert release(grant) == "released"
+
+
+@case
 def a_lock_from_before_the_pause_is_the_jobs_though_nobody_had_named_its_file():
     with Wrapper(indexer(OFD_LOCK)) as wrapper:
         first = expect_grant("routes")
