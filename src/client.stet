@@ -21,9 +21,15 @@ pub fn run(socket: Path, call: Call, as_json: Bool) -> u8 {
     }
   }
 
+  // The user already has the id of a pause that's extended, so that's never given back.
+  claim if call is :extend(_) { exchange.calls.size == 1 }
+
   reply = exchange(socket, call)
   print_reply(reply, as_json) catch e {
-    if reply is :granted(grant) { _ = exchange(socket, :release(Release { id: grant.id })) }
+    if call is :pause(_) and reply is :granted(grant) {
+      _ = exchange(socket, :release(Release { id: grant.id }))
+    }
+
     fail e
   }
 

@@ -8,13 +8,14 @@ import ./launch
 import ./locks { Mode, Need }
 import ./procfs { Procfs }
 import ./protocol { Release }
-import ./requests { Id, Request }
+import ./requests { Extension, Id, Request }
 import ./wrapper
 
 // Pauses a background job at a moment when it holds none of the locks that urgent work needs.
 type Action =
   | run(program: cli.Setting, arguments: cli.Rest, Run)  // run a job, and take requests to pause it
   | pause(Pause)  // ask for a pause, and print its id
+  | extend(id: Id, Extend)  // add time or files to a pause
   | release(id: Id, Target)  // end a pause
   | status(Target)  // show the requests, and the waiting so far
 
@@ -33,6 +34,14 @@ data Pause {
   json: Bool,              // print the reply as JSON
 } where not files.is_empty() or not shared.is_empty(), "name at least one file"
 
+data Extend {
+  socket: cli.File,        // the wrapper's socket
+  files: List<cli.File>,   // more files that will be locked for writing
+  shared: List<cli.File>,  // another file that will only be locked for reading
+  hold: Period?,           // keep the pause for at least this long from now
+  json: Bool,              // print the reply as JSON
+} where hold is not none or files.size + shared.size > 0, "give --hold or name a file"
+
 data Target {
   socket: cli.File,  // the wrapper's socket
   json: Bool,        // print the reply as JSON
@@ -44,6 +53,7 @@ type MaxWait = Duration where it >= 0s, "can't be negative"
 Action is cli.Cli
 Run is cli.Cli { socket as "-s --socket PATH" }
 Pause is cli.Cli { socket as "-s --socket PATH", files as "FILE" }
+Extend is cli.Cli { socket as "-s --socket PATH", files as "FILE" }
 Target is cli.Cli { socket as "-s --socket PATH" }
 
 // As in env and timeout, this keeps the wrapper's own failures apart from the job's.
@@ -67,8 +77,9 @@ fn need_of(file: cli.File, mode: Mode) -> Need {
   Need { path: if name.starts_with("/") { name } else { "{io.real_path(".")}/{name}" }, mode }
 }
 
-fn pause(options: Pause) -> u8 {
-  for file in options.files + options.shared {
+// Warns of each file that doesn't exist.
+fn needs_of(exclusive: [cli.File], shared: [cli.File]) -> List<Need> {
+  for file in exclusive + shared {
     // Any other trouble with a file is for the wrapper to judge, since its rights may differ.
     is_missing = (file_details.metadata(file.path(), true) is none) catch _ { false }
     if is_missing {
@@ -76,16 +87,25 @@ fn pause(options: Pause) -> u8 {
     }
   }
 
-  needs = options.files.map(file => need_of(file, :exclusive))
-    + options.shared.map(file => need_of(file, :shared))
+  exclusive.map(file => need_of(file, :exclusive)) + shared.map(file => need_of(file, :shared))
+}
+
+fn pause(options: Pause) -> u8 {
+  needs = needs_of(options.files, options.shared)
   request = Request { needs, wait: options.wait, hold: options.hold, gather: options.gather }
   client.run(options.socket.path(), :pause(request), options.json)
+}
+
+fn extend(id: Id, options: Extend) -> u8 {
+  extension = Extension { id, hold: options.hold, needs: needs_of(options.files, options.shared) }
+  client.run(options.socket.path(), :extend(extension), options.json)
 }
 
 fn perform(action: Action) -> u8 {
   match action {
     :run(program, arguments, options) => run(options, program, arguments.texts())
     :pause(options) => pause(options)
+    :extend(id, options) => extend(id, options)
     :release(id, target) => client.run(target.socket.path(), :release(Release { id }), target.json)
     :status(target) => client.run(target.socket.path(), :status, target.json)
   }

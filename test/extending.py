@@ -19,10 +19,120 @@ def expect_pause(grant, files, hold_ms):
     assert hold_ms - 10_000 < entry["remaining_ms"] <= hold_ms, entry
 
 
+def pause_id(*arguments):
+    code, output, errors = command("pause", *arguments)
+    assert code == 0, errors
+    return output.strip()
+
+
+def expect_extended(id, *arguments):
+    code, output, errors = command("extend", id, *arguments)
+    assert (code, output) == (0, f"{id}\n") and errors.startswith("granted after "), errors
+
+
+def listed_files():
+    [_, entry] = command("status")[1].splitlines()
+    return entry.split(" left: ")[1].replace(os.getcwd() + "/", "")
+
+
+@case
+def a_longer_hold_counts_from_now():
+    with Wrapper(IDLE) as wrapper:
+        id = pause_id("--hold", "1s", "map")
+        expect_extended(id, "--hold", "3s")
+        time.sleep(2)
+        assert wrapper.is_frozen()
+        time.sleep(2)
+        assert wrapper.is_running() and command("release", id)[0] == 1
+
+
+@case
+def a_shorter_hold_changes_nothing():
+    with Wrapper(IDLE) as wrapper:
+        expect_extended(pause_id("--hold", "60s", "map"), "--hold", "100ms")
+        time.sleep(0.5)
+        assert wrapper.is_frozen() and only_entry()["remaining_ms"] > 50_000
+
+
+@case
+def files_are_added_in_order_and_one_release_ends_the_pause():
+    with Wrapper(IDLE) as wrapper:
+        id = pause_id("--hold", "10s", "map")
+        expect_extended(id, "routes", "--shared", "zones")
+        assert only_entry()["id"] == int(id) and only_entry()["remaining_ms"] <= 10_000
+        assert listed_files() == "map, routes, zones (shared)"
+        assert command("release", id)[0] == 0 and wrapper.is_running()
+        assert command("release", id)[0] == 1
+
+
+@case
+def a_file_becomes_exclusive_in_its_place_and_stays_so():
+    with Wrapper(IDLE):
+        id = pause_id("--shared", "map", "--shared", "routes")
+        for arguments in [["map"], ["--shared", "map"]]:
+            expect_extended(id, *arguments)
+            assert listed_files() == "map, routes (shared)"
+
+
+@case
+def an_id_that_has_expired_been_released_or_never_been_given_is_not_held():
+    with Wrapper(IDLE) as wrapper:
+        expired, released = pause_id("--hold", "100ms", "map"), pause_id("map")
+        assert command("release", released)[0] == 0
+        time.sleep(0.5)
+        for id in [expired, released, "0"]:
+            assert command("extend", id, "--hold", "60s") == command("release", id)
+            code, output, _ = command("extend", id, "--hold", "60s", "--json")
+            assert (code, output) == (1, '{"type":"not_held"}\n') and wrapper.is_running()
+
+
+@case
+def a_waiting_request_is_not_held_and_goes_on_waiting():
+    with Wrapper(LOCKS_MAP):
+        caller = ask("map", wait_ms=2000)
+        [entry] = status()["waiting"]
+        code, output, _ = command("extend", str(entry["id"]), "--hold", "60s", "--json")
+        assert (code, output) == (1, '{"type":"not_held"}\n')
+        reply = receive(caller)
+        assert reply["reason"] == "timed_out" and reply["waited_ms"] >= 2000
+
+
+@case
+def another_callers_pause_is_not_extended():
+    with Wrapper(IDLE) as wrapper:
+        _, mine = [pause_id("--hold", "1s", "map") for _ in range(2)]
+        expect_extended(mine, "--hold", "60s")
+        time.sleep(2)
+        assert only_entry()["id"] == int(mine) and wrapper.is_frozen()
+
+
+@case
+def the_command_reports_a_lock_and_warns_of_a_missing_file():
+    with Wrapper(LOCKS_MAP):
+        id = pause_id("routes")
+        code, output, errors = command("extend", id, "map")
+        assert (code, output) == (1, "") and "/map: exclusive flock held by" in errors, errors
+        code, output, errors = command("extend", id, "--shared", "typo")
+        assert (code, output) == (0, f"{id}\n") and "doesn't exist" in errors, errors
+
+
+@case
+def an_extension_whose_id_cannot_be_printed_is_kept():
+    with Wrapper(IDLE), open("/dev/full", "w") as full:
+        grant = pause("map")
+        words = [PROGRAM, "extend", "-s", "job.sock", str(grant["id"]), "--hold", "90s"]
+        done = subprocess.run(words, stdout=full, stderr=subprocess.PIPE, timeout=60)
+        assert done.returncode == 3, done
+        expect_pause(grant, needs("map"), 90_000)
+
+
 @case
 def an_invalid_call_leaves_the_pause_as_it_was():
     with Wrapper(IDLE):
         grant = pause("map")
+        for mistake in ["", "--hold 0s", "--wait 1s routes", "--gather 1s routes"]:
+            assert command("extend", str(grant["id"]), *mistake.split())[0] == 2
+            expect_pause(grant, needs("map"), 60_000)
         for options in [{}, dict(files=[]), dict(hold_ms=90_000, wait_ms=0)]:
             assert extend(grant, **options)["type"] == "invalid"
             expect_pause(grant, needs("map"), 60_000)
