@@ -31,6 +31,12 @@ def a_large_job_and_many_requests():
             if reply["type"] == "granted":
                 release(reply)
 
+        assert len(extend(first, files=needs(*every_file))["waits"]) == 5000
+        additions = [needs(f"{number}.{number % 10}") for number in range(500)]
+        callers = [send(type="extend", id=first["id"], files=files) for files in additions]
+        for number, caller in enumerate(callers):
+            assert (receive(caller)["type"] == "granted") == (number % 10 >= 5)
+
         assert wrapper.is_frozen()
         release(first)
         assert wrapper.is_running()
