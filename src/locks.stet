@@ -30,10 +30,34 @@ pub type AbsolutePath = Text where it.starts_with("/"), "has to be an absolute p
 // A file that urgent work will lock, and how.
 pub data Need { path: AbsolutePath, mode: Mode = :exclusive }
 
+spec fn Need.covers(self, other: Need) -> Bool {
+  @path == other.path and (@mode is :exclusive or other.mode is :shared)
+}
+
+pub spec fn covers_all(needs: [Need], others: [Need]) -> Bool {
+  every other in others {
+    any need in needs { need.covers(other) }
+  }
+}
+
+// The same, with each one in the place that it had.
+pub spec fn covers_in_place(needs: [Need], earlier: [Need]) -> Bool {
+  needs.size >= earlier.size and every place, other in earlier { needs[place].covers(other) }
+}
+
 // Each new path goes at the end, once. A path that `added` names as exclusive becomes so.
 pub fn merge_needs(earlier: [Need], added: [Need]) -> List<Need> {
+  claim covers_in_place(result, earlier) and covers_all(result, added)
+  claim every need in result { earlier.has(need) or added.has(need) }
+
   var needs = copy earlier, listed = Set.of(earlier.map(need => need.path))
-  for need in added {
+  for done, need in added {
+    invariant earlier.is_prefix_of(needs)
+    invariant every each in added[..done] { listed.has(each.path) }
+    invariant every path in listed {
+      any each in needs { each.path == path }
+    }
+
     if not listed.has(need.path) { needs.push(need) }
     listed.add(need.path)
   }

@@ -89,6 +89,19 @@ pub spec fn has_place(waiter: Waiter, waiters: [Waiter], room: Int) -> Bool {
 
 pub data Grant { id: Id, needs: List<Need>, expires: MonotonicTime }
 
+// It's the same pause, with no less time and none of its files taken away.
+pub spec fn Grant.carries_on(self, earlier: Grant) -> Bool {
+  @id == earlier.id and @expires >= earlier.expires and locks.covers_in_place(@needs, earlier.needs)
+}
+
+// It has the extension's files, and the later of the two expiries.
+spec fn Grant.is_extended(self, earlier: Grant, extension: Extension, now: MonotonicTime) -> Bool {
+  locks.covers_all(@needs, extension.needs) and match extension.hold {
+    some(hold) => @expires == max(earlier.expires, now + hold)
+    none => @expires == earlier.expires
+  }
+}
+
 fn Grant.extend(edit self, extension: Extension, now: MonotonicTime) {
   @needs = locks.merge_needs(@needs, extension.needs)
   if extension.hold is some(hold) { @expires = max(@expires, now + hold) }
@@ -310,13 +323,40 @@ pub fn Book.withdraw(edit self, id: Id, now: MonotonicTime) {
 
 // Grants all of an extension or none of it, by a check that ran from `started` to `now`. The answer
 // has the pause's id. Returns none if the pause wasn't held when the check began.
-pub fn Book.extend(
+fn Book.extend(
   edit self,
   extension: Extension,
   inspection: Inspection,
   started: MonotonicTime,
   now: MonotonicTime,
 ) -> Answer? {
+  // No pause is added or loses anything, and only the one that's named and still held can change.
+  claim @grants.size == (old @grants).size
+  claim every place, earlier in old @grants {
+    @grants[place].carries_on(earlier)
+      and (@grants[place] == earlier or (earlier.id == extension.id and started < earlier.expires))
+  }
+
+  claim every place, grant in @grants {
+    grant == (old @grants)[place] or locks.is_safe(inspection, grant.needs)
+  }
+
+  claim (result is none)
+    == every grant in old @grants { grant.id != extension.id or grant.expires <= started }
+
+  claim if result is some(answer) {
+    answer.id == extension.id and are_counted([answer]) and any place, earlier in old @grants {
+      earlier.id == extension.id
+        and (answer.refusal is none)
+          == (locks.is_safe(inspection, earlier.needs)
+            and locks.is_safe(inspection, extension.needs))
+        and (answer.refusal is not none or @grants[place].is_extended(earlier, extension, now))
+    }
+  }
+
+  claim result is some(Answer { refusal: none, .. }) or @grants == old @grants
+  claim identical(@waiters, old @waiters)
+
   place = try @grants.find_where(grant => grant.id == extension.id and started < grant.expires)
   obstacles = inspection.obstacles(@grants[place].needs + extension.needs)
   refusal: Refusal? = if obstacles.is_empty() { none } else { :paused_for_others }
@@ -327,6 +367,58 @@ pub fn Book.extend(
   answer = Answer { id: extension.id, refusal, waited: now - started, waits: meter.finish(now) }
   @totals.add(answer.waits)
   answer
+}
+
+// Answers extensions that share a check, in order.
+pub fn Book.extend_all(
+  edit self,
+  extensions: [Extension],
+  inspection: Inspection,
+  started: MonotonicTime,
+  now: MonotonicTime,
+) -> List<Answer?> {
+  claim are_at_most_extended(@grants, old @grants, started)
+  claim result.size == extensions.size
+  claim are_safely_answered(extensions, result, inspection, old @grants, started)
+  claim identical(@waiters, old @waiters)
+
+  var answers = List<Answer?>()
+  for done, extension in extensions {
+    invariant are_at_most_extended(@grants, old @grants, started)
+    invariant answers.size == done
+    invariant are_safely_answered(extensions, answers, inspection, old @grants, started)
+
+    answers.push(@extend(extension, inspection, started, now))
+  }
+
+  // A pause that none of these gave more time may have run out during the check.
+  answers.map(answer => if @is_held(try answer?.id, now) { answer } else { none })
+}
+
+// They're the same pauses, and any whose time was up by `started` is just as it was.
+spec fn are_at_most_extended(grants: [Grant], earlier: [Grant], started: MonotonicTime) -> Bool {
+  grants.size == earlier.size and every place, grant in earlier {
+    grants[place].carries_on(grant) and (grants[place] == grant or started < grant.expires)
+  }
+}
+
+// A granted extension came in time, and nothing is in the way of its files or its pause's.
+spec fn are_safely_answered(
+  extensions: [Extension],
+  answers: [Answer?],
+  inspection: Inspection,
+  grants: [Grant],
+  started: MonotonicTime,
+) -> Bool {
+  every index, extension in extensions {
+    if index < answers.size and answers[index] is some(answer) and answer.refusal is none {
+      locks.is_safe(inspection, extension.needs) and any grant in grants {
+        grant.id == extension.id
+          and started < grant.expires
+          and locks.is_safe(inspection, grant.needs)
+      }
+    }
+  }
 }
 
 // Ends a grant. Returns false if it had already ended or expired.

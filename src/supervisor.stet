@@ -84,6 +84,31 @@ pub fn Supervisor.release(edit self, id: Id) -> Bool {
 // Answers each extension in turn, after one check of the paused job. An answer is none if that
 // pause isn't held.
 pub fn Supervisor.extend(edit self, extensions: [Extension]) -> List<Answer?> {
+  // Rules 1 and 2, for the files that are added and those that the pause had.
+  claim result.size == extensions.size
+  claim every index, extension in extensions {
+    if result[index] is some(answer) and answer.refusal is none {
+      is_confirmed_safe(extension.needs, @job.keeper, old @job.suspects)
+        and any grant in old @book.grants {
+          grant.id == extension.id and is_found_safe(grant.needs)
+        }
+    }
+  }
+
+  // Rule 12: a pause is only lost if the job has changed, and locks a file that it already had.
+  claim every earlier in old @book.grants {
+    (any grant in @book.grants { grant.carries_on(earlier) })
+      or (@job.inspected != old @job.inspected and is_found_blocked(earlier.needs))
+  }
+
+  // Rule 13: there's no new pause, and one whose time was up is left so.
+  claim every grant in @book.grants {
+    any earlier in old @book.grants {
+      grant == earlier or (grant.id == earlier.id and is_still_before(earlier.expires))
+    }
+  }
+
+  claim identical(@book.waiters, old @book.waiters) and identical(@rounds, old @rounds)
   claim Kernel.signal(kind: :cont) never called
   claim job.has_listed_stops(@job.to_continue)
   claim job.has_forgotten_none(old @job.to_continue, @job.to_continue)
@@ -93,21 +118,37 @@ pub fn Supervisor.extend(edit self, extensions: [Extension]) -> List<Answer?> {
   if timely.is_empty() { return List.filled(extensions.size, none) }
 
   wanted = timely.map(extension => extension.needs) + @book.grants.map(grant => grant.needs)
-  earlier = @job.inspected
+  last_seen = @job.inspected
   inspection = @job.inspect(wanted, patience)
+  prove every extension in timely { wanted.has(extension.needs) }
+  prove every extension in extensions {
+    if @book.is_held(extension.id, started) and locks.is_safe(inspection, extension.needs) {
+      is_confirmed_safe(extension.needs, @job.keeper, old @job.suspects)
+    }
+  }
 
   // A job that hasn't run can seem to have gained a lock, as when a planner locks a descriptor that
   // the job inherited. Asking for an extension mustn't cost that planner its pause.
-  if @job.inspected != earlier { revoke_blocked(edit @book, inspection) }
+  if @job.inspected != last_seen { revoke_blocked(edit @book, inspection) }
 
-  now = Clock.monotonic()
-  var answers = List<Answer?>()
-  for extension in extensions {
-    answers.push(@book.extend(extension, inspection, started, now))
+  spec kept = @book.grants
+  prove every grant in kept { (old @book.grants).has(grant) }
+  prove every grant in old @book.grants {
+    kept.has(grant) or (@job.inspected != last_seen and is_found_blocked(grant.needs))
   }
 
-  // A pause that none of these gave more time may have run out during the check.
-  answers.map(answer => if @book.is_held(try answer?.id, now) { answer } else { none })
+  answers = @book.extend_all(extensions, inspection, started, Clock.monotonic())
+  prove every earlier in kept {
+    any grant in @book.grants { grant.carries_on(earlier) }
+  }
+
+  prove every grant in @book.grants {
+    any earlier in kept {
+      grant == earlier or (grant.id == earlier.id and started < earlier.expires)
+    }
+  }
+
+  answers
 }
 
 // A signal doesn't cut a pause short. The job gets it when `step` next lets it run.
