@@ -145,26 +145,36 @@ OFD locks, and leases. The kernel needs `CONFIG_PROC_CHILDREN`, as the usual dis
 
 ## What's proved, and what's tested
 
-The numbers are those of the rules in NOTES.md. The proofs are about what the wrapper does with the
-kernel's answers and the clock's, in one step of its loop or one batch of extensions. They stop at
-/proc and at the socket.
+The rules are numbered as in NOTES.md, which gives them in full. A *check* freezes the job and reads
+its locks. A *step* is one turn of the wrapper's loop: it ends expired pauses, makes a check if one is
+due, and answers waiting requests.
+
+The proofs cover what the wrapper decides from the kernel's answers and the clock's, in one step or
+one batch of extensions. For every rule, these are only tested:
+- Reading and parsing /proc, and that it shows every process, lock and mapping.
+- That a command or a call reaches the proved code as you gave it, and that you get your own reply.
+- That a check ever succeeds, and how long it takes. During one, no call is answered and no pause is
+  ended.
+
+Nothing proves that stopping the job does it no harm. REVIEWS.md has a case where it does, and cases
+where rules 2 and 7 don't hold.
 
 | Rule | Proved | Only tested |
 |-|-|-|
-| 1 | Before a grant, one pass listed the children of the job's keeper, of each of those and so on down. It saw every thread of each one stopped or exited, and as many threads as the kernel counted. | That a freeze ever succeeds. That two such passes miss nothing while the job forks and exits. Parsing /proc. |
-| 2 | After that freeze, the same check read the locks of each of those processes and /proc/locks, and looked up each named file. None of those locks is in the request's way. Nor is one with no known holder, unless no process had its file mapped or it's excused by rule 7. | That the right files in /proc are read, that they show each kind of lock and mapping, and parsing them. Which locks have no known holder. That a name leads to the caller's file. |
-| 3 | A grant runs for its hold from the end of its check. It ends only when its id is released, its time is up, or the frozen job is found with a lock that blocks it. A step that leaves a grant in force sends no SIGCONT, and forwarding another signal sends none. | That the socket releases only the id that it should. Noticing a continue from outside. |
-| 4 | A step drops each grant whose time was up when it began. Each process that's sent a stop is remembered until it's continued. A step that leaves no grant sends each a SIGCONT unless a round keeps it, and if one fails, the loop sleeps for at most 100 ms. It never asks to sleep past an expiry, and steps before it sleeps again. A `pause` command that's granted either writes its output or asks for a release. | That a step ends, and how soon. Releasing a pause whose caller hung up before the answer. What happens if the wrapper is killed. |
-| 5 | A step's check grants every waiting request that it finds safe. Another caller's request, hang-up or release drops none. No step drops a request unanswered, refuses one before its wait is over unless the room is full, or leaves one waiting that has been checked and was overdue when the step began. The loop never asks to sleep past the next check, or past the end of a checked request's wait. | How often checks come, that the job gets to run between them, the reason for a refusal, that nobody is answered twice, and that replies reach their callers. |
-| 6 | A check charges a request for just those of the locks it read that are in its way, until the next check. An answer has each of those once, with all of its time. Each answered or withdrawn request is added to the totals once. | The locks that a refused extension names. The times that the supervisor measures by, that it passes the waits on unchanged, the order of the lists, the holder that a wait names, the JSON and the text. |
-| 7 | A check blames no lock on a mapping if an earlier check didn't see that lock, and the job is judged not to have run since. | That judgment. That each check is compared with the right earlier one. |
-| 8 | A step that checks the job leaves no more requests waiting than the room holds. No step refuses one early that was within the room. The size that's worked out for the room is less than the limit on connections. | That the wrapper uses those two numbers, that an answered caller's connection is freed, and how soon a call is answered. |
-| 9 | A new round's limit is no longer than any waiting request's, and is never moved. A step ends a round whose limit was up when it began, that a signal has interrupted, or that no gathering request waits for. The loop never asks to sleep past the limit. Unless there's a grant, a rest as long as the round is recorded. No call or signal shortens that, and no round starts before it's over. | That a round ever starts, and lasts for its whole limit. That a failed check or one with no holder ends it. That the rest counts from the thaw, and the job gets to run in it. The counts in `status`. |
-| 10 | As for rule 3: a step that leaves a grant in force sends no SIGCONT. It leaves no round either. | |
-| 11 | After a check, a round keeps no process whose descriptors that check found with a lock in a waiting request's way. A step sends a SIGCONT to each process that the wrapper stopped and the round doesn't keep. | That a lock is recorded with the right process. Holders by way of a mapping or a thread's own descriptors. That descendants run, and all others stay stopped. |
-| 12 | An extension is only granted after a check as for rules 1 and 2, of its own files and the pause's. It then adds its files and gives the later expiry, and otherwise changes no pause. Every pause keeps its time, and its files in their places and no less exclusive, unless the job's processes have changed since the last check and it locks one of those files. Extending sends no SIGCONT, and the command asks for no release. | That a path is added only once, and in order. That the hold counts from the end of the check. That a hang-up doesn't release the pause. |
-| 13 | Extending adds no pause, and gives nothing to one whose time was up when its check began. | That the answer is `not_held`, and the job isn't stopped for it. |
-| 14 | An extended pause keeps its id, and a release leaves nothing in force under that id. | |
+| 1. The whole job has stopped | Before a grant, the wrapper walked the job's tree of processes, and saw every thread stopped or exited. It saw as many threads as the kernel counted. | That the walk misses nothing while the job forks and exits. |
+| 2. It has no lock in my way | The same check then read each process's locks and /proc/locks, and looked up each of my files. No lock that it found to be the job's is in my way. A lock with no known holder counts if the job has its file mapped, unless rule 7 excuses it. | Which lines of /proc/locks are the job's, and which have no known holder. That a name leads to the file that I mean. |
+| 3. My pause lasts | Its hold counts from the end of its check. While the job lasts, it ends only when it's released, its time is up, or the frozen job is found with a lock that blocks it. No step continues a process while a pause is held, and nor does forwarding a signal. | Noticing that something else has continued the job. |
+| 4. The job runs again | A step ends each pause whose time was up when it began, and the wrapper never asks to sleep past an expiry. With no pause left, a step sends SIGCONT to each process that the wrapper stopped, unless a round keeps it. If that fails, it sleeps for at most 100 ms before the next step. A granted `pause` command either writes its output or asks for a release. | Releasing a pause whose caller hung up before the answer. What happens if the wrapper is killed. |
+| 5. I get an answer | A step's check grants every waiting request that has nothing in its way. No step, and no other caller, drops my request unanswered. It's refused early only if the room is full. Once it has been checked and its wait is over, the next step answers it. The wrapper never asks to sleep past that time, or past the next check. | How often checks come, that the job gets to run between them, the reason for a refusal, and that nobody is answered twice. |
+| 6. I'm told what I waited for | From one step's check to the next, my request is charged for just the locks that were found in its way. Its answer has each of those once, with all of its time. Each answered or withdrawn request is added to the totals once. | That the right times are measured, and reach the reply unchanged. The order of the lists, the holder that a wait names, and the locks that a refused extension names. |
+| 7. My own lock costs me nothing | A lock with no known holder isn't blamed on the job if an earlier check didn't see it, and the job is judged not to have run since. | That judgment, and that the right earlier check is used. |
+| 8. Waiting requests don't keep my release out | After a step's check, no more requests wait than the room holds, and none with a place is refused early. The size that's worked out for the room is less than the limit on connections. | That the wrapper uses those two numbers, frees an answered caller's connection, and answers soon. |
+| 9. A round has a limit, and then a rest | A round's limit is no longer than that of any request waiting when it starts, and never moves. A step ends a round whose limit is up, that a signal has interrupted, or that no gathering request waits for. The wrapper never asks to sleep past the limit. Unless there's a grant, a rest as long as the round is recorded. Nothing shortens that, and no round starts during it. | That a round ever starts, and lasts for its whole limit. That a failed check or one with no holder ends it. That the rest counts from when the job is let go, and the job gets to run in it. The counts in `status`. |
+| 10. Gathering runs nothing during a pause | A step that leaves a pause held continues no process, and leaves no round under way. | |
+| 11. Gathering lets holders run | A round keeps no process stopped whose descriptors showed the last check a lock in a waiting request's way. | That a lock is recorded with the right process. Holders by way of a mapping or a thread's own descriptors. That descendants run, and all others stay stopped. |
+| 12. Extending takes nothing away | An extension is only granted after a check as for rules 1 and 2, of its files and the pause's. No pause loses time or a file, and no file moves or goes back to shared. The exception is that a pause may be revoked, if that check finds the job with a lock on a file that it already had. Extending continues no process, and the command asks for no release. | That I'm granted an extension when nothing is in its way, and that my pause then has the time and files that I asked for. That a refused one changes nothing, and other pauses gain nothing. That nothing is revoked if the job hasn't changed. That a hang-up doesn't release the pause. |
+| 13. An ended pause never comes back | Extending adds no pause, and gives nothing to one whose time was up when the check began. One whose time runs out during the check can still be extended. | That the answer is `not_held`, and the job isn't stopped for it. |
+| 14. One release ends it | An extended pause keeps its id, and a release leaves nothing held under that id. | |
 
 Three things are checked at run time: a request's form, as it's read, that a check has looked up
 every file that it's asked about, and that holders are only looked for after a check has succeeded.
