@@ -79,3 +79,85 @@ README.md or NOTES.md allows each of these. I saw each one, and each could hurt 
   with the job still frozen.
 
 Neither file mentions one more: with 110,000 files in one pause, 500 extensions at once took 16 s.
+
+## 2027-01-08, of 113cd8d
+
+The code is as it was for the review above, so its two bugs stand. I looked at how real programs
+take being wrapped and stopped, and found two more. These gave the right answers:
+- make, Java, git and Python's process pool, paused over and over, with each grant checked by really
+  locking the file. All but git were gathered too. A few pauses each of Node, Perl and xargs.
+- The job's arguments, limits and signal mask, closed streams, a slow pipe, `kill 0`, Ctrl-C, and a
+  daemon that outlives the command by 150 s.
+- Odd names for the caller's folder, and names of threads and mapped files that look like /proc's text.
+- 1,000 forwarded signals among status calls, and four signals kept back for a minute by a pause.
+- Four wrappers racing for one stale socket, 300 times. A full queue of callers. 29,000 mixed calls,
+  with no stall, and no growth in memory or descriptors.
+
+I didn't try other users, pid namespaces, or file systems other than ext4.
+
+### Bug 1: one pause leaves a job under `script` stopped for good, and its lock held
+
+The job's output is recorded by util-linux's `script` (2.38.1).
+
+    touch map
+    lockpause run -s job.sock script -qec 'sleep 1; flock map seq 100000' job.log >/dev/null &
+    sleep 0.5
+    lockpause release -s job.sock $(lockpause pause -s job.sock map)
+    sleep 3
+    lockpause status -s job.sock; ps -C script -o stat,comm
+    lockpause pause -s job.sock --wait 1s map
+
+**Right:** the job carries on and finishes, as it does when nobody asks for a pause. By rule 4, once
+nobody holds a pause, no process is left stopped. Nothing outside the job signaled it.
+
+**Seen:** in five runs of five, `script` was stopped after the release, and in a sixth it still was a
+minute later. `status` said `running`, and the wrapper logged nothing. The job stalled on its output
+with `map` locked, so the planner was blocked, and the next pause was refused as `timed_out`. One
+refused request, with `--wait 0s`, also leaves `script` stopped, and then the wrapper doesn't exit.
+
+### Bug 2: my own lock revokes my pause, if the job has just ended a background process
+
+The job has `map` mapped and never locks it. It keeps starting brief processes that outlive their
+parents. The machine, of four cores, is busy.
+
+    echo x >map
+    lockpause run -s job.sock python3 -c 'import mmap, os
+    kept = mmap.mmap(os.open("map", os.O_RDWR), 0)
+    os.system("while :; do (true &); done")' &
+    sleep 2
+    for i in $(seq 8); do timeout 60 sh -c 'while :; do :; done' & done
+    for i in $(seq 200); do
+      id=$(lockpause pause -s job.sock map)
+      (flock 9; sleep 0.15; lockpause release -s job.sock $id) 9<map
+    done
+
+**Right:** all 200 pauses last until they're released, by rules 3 and 7. I lock after my grant, as
+README.md says to, and nothing continues or kills any process. NOTES.md takes a process that has left
+/proc to have run, which the review above met by killing a daemon mid-pause. Here nobody touches the
+job, so a planner can neither foresee it nor avoid it.
+
+**Seen:** in each of four runs, 3 to 6 pauses were revoked, "since the job now locks a file that it
+needs". The job then ran while I held my lock, and I only learned of it when `release` exited with 1.
+With an OFD lock and an `extend` at once, 69 of 2,310 extensions were `not_held`, and 8 of 1,910 on
+an idle machine. None was lost with `/bin/true` in place of `(true &)`. It's a narrow case: none was
+lost with `(sleep 0.01 &)` either, or by a planner that took over 0.1 s to lock.
+
+### For the owner to decide
+
+I saw each of these. Each could fairly be left, but could hurt a user, and README.md and NOTES.md
+don't warn of it.
+- **A pause can cost the job its output.** Pause and release
+  `lockpause run -s job.sock python3 -uc 'print("x" * 5000000)' | (sleep 2; wc -c)` in its first 2 s.
+  Only 65,537 of 5,000,001 bytes arrive, with no error. A plain SIGSTOP and SIGCONT do the same.
+- **Granted, and then blocked by the wrapper.** After
+  `lockpause run -s job.sock sh -c 'flock 9; exec 9>&-; sleep 9' 9>>map`, `pause map` is granted, but
+  `flock -n map true` fails. The job has closed the file, and the wrapper's copy keeps the lock.
+  `timeout` keeps it too.
+- **A job that uses the terminal stops for good, with no message,** even if `run` is in the
+  foreground. A password prompt does it, and so does any output under `stty tostop`.
+- **The job loses variables that begin with `STET_`,** such as `STET_ROOT`, with no warning.
+- **A killed wrapper can leave the job frozen.** `pidof /path/to/lockpause` lists the wrapper and its
+  helper. If both get SIGKILL during a pause, a daemon of the job stays stopped, with its locks.
+  NOTES.md says that if the wrapper is killed, so is the job.
+- **Another missed lock.** `pause map` is granted while the job keeps an OFD lock on it as a file
+  registered with io_uring. README.md names only a descriptor in flight.
