@@ -17,6 +17,7 @@ def tick():
     ticks = os.open('ticks', os.O_CREAT | os.O_WRONLY); sign('ticker')
     while True: os.write(ticks, b'%f ' % time.monotonic()); time.sleep(0.01)
 """
+SHARDS = [f"shard{number}" for number in range(8)]
 
 
 def job(source, *names):
@@ -48,7 +49,7 @@ def expect_round(stopped, running):
     assert command("status")[1].startswith(f"gathering: {stopped} stopped, {running} running\n")
 
 
-def expect_ten_grants(paths, locked_time, free_time):
+def workers(paths, locked_time, free_time):
     source = f"""
         def work(name, path):
             sign(name)
@@ -56,7 +57,11 @@ def expect_ten_grants(paths, locked_time, free_time):
                 fd = lock(path); time.sleep({locked_time})
                 os.close(fd); time.sleep({free_time})
         for worker in enumerate({paths}): spawn(work, *worker)"""
-    with job(source, *range(len(paths))) as wrapper:
+    return job(source, *range(len(paths)))
+
+
+def expect_ten_grants(paths, wrapper):
+    with wrapper:
         for _ in range(10):
             time.sleep(0.15)  # A pause leaves the workers in step.
             _, output, _ = command("pause", "--json", "--gather", "2s", "--wait", "3s", *paths)
@@ -68,13 +73,21 @@ def expect_ten_grants(paths, locked_time, free_time):
 
 @case
 def eight_workers_with_a_shard_each():
-    shards = [f"shard{number}" for number in range(8)]
-    expect_ten_grants(shards, "random.uniform(0.05, 0.11)", "random.uniform(0.01, 0.03)")
+    locked_time, free_time = "random.uniform(0.05, 0.11)", "random.uniform(0.01, 0.03)"
+    expect_ten_grants(SHARDS, workers(SHARDS, locked_time, free_time))
+
+
+@case
+def eight_workers_that_are_each_under_timeout_in_a_session_of_their_own():
+    with open("worker", "w") as worker:
+        worker.write("while :; do flock $1 sleep 0.0$((70 + RANDOM % 21)); sleep 0.02; done")
+    start = "for n in {0..7}; do timeout 60 bash worker shard$n & done; touch ready; wait"
+    expect_ten_grants(SHARDS, Wrapper(["setsid", *shell(start)]))
 
 
 @case
 def three_workers_that_contend_for_one_file():
-    expect_ten_grants(["map"] * 3, 0.02, 0.02)
+    expect_ten_grants(["map"] * 3, workers(["map"] * 3, 0.02, 0.02))
 
 
 @case
