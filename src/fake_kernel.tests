@@ -9,14 +9,25 @@ import ./samples
 pub const keeper_pid = 2
 pub const leader_pid = 3
 
+// Where a new process goes. With :pipeline it joins its youngest sibling's group, if it can.
+pub type Place = parents_group | own_group | own_session | pipeline
+
 // Something that a running process does. The number picks the process.
-pub type Step = idle | fork(u8) | exit(u8) | exit_and_be_reaped(u8) | notice_signal(u8)
+pub type Step =
+  | idle
+  | fork(u8)
+  | start(u8, Place)
+  | exit(u8)
+  | exit_and_be_reaped(u8)
+  | notice_signal(u8)
 
 // With :hides_thread, the process's thread is missing from each listing for as long as it runs.
 pub type Flaw = stuck_on_disk | other_user | hides_thread
 
 data Entry {
   parent: Int,
+  group: Int,
+  session: Int = 1,
   state: State = :active,
   switches: Int = 0,
   is_stopping: Bool = false,
@@ -42,15 +53,24 @@ pub type Table {
 
   sent: List<(Int, SignalKind)> = [],
   listings: Int = 0,
+
+  // The groups that were hung up on, or would have been if running processes had exited just then.
+  hung_up: Set<Int> = Set(),
 }
 
 pub fn Table.new() -> Table {
-  entries = [(keeper_pid, Entry { parent: 1 }), (leader_pid, Entry { parent: keeper_pid })]
+  entries = [
+    (keeper_pid, Entry { parent: 1, group: keeper_pid }),
+    (leader_pid, Entry { parent: keeper_pid, group: leader_pid }),
+  ]
   Table { entries: Map.of_pairs(entries), next_pid: leader_pid + 1 }
 }
 
 pub shared port World = Table {
   fork,
+  move_to,
+  perform,
+  hang_ups,
   set_state,
   set_flaw,
   plan,
@@ -75,10 +95,31 @@ pub shared port World = Table {
 }
 
 pub fn Table.fork(edit self, parent: Int) -> Int {
-  @entries[@next_pid] = Entry { parent }
+  Entry { group, session, .. } = @entries[parent]
+  @entries[@next_pid] = Entry { parent, group, session }
   @next_pid += 1
   @next_pid - 1
 }
+
+// Returns the pid.
+pub fn Table.move_to(edit self, pid: Int, place: Place) -> Int {
+  Entry { parent, group, session, .. } = @entries[pid]
+  siblings = @entries.filter_map((other, entry) => {
+    is_sibling = other != pid and entry.parent == parent and entry.session == session
+    if is_sibling and entry.state is not :exited { (other, entry.group) } else { none }
+  })
+
+  if place is :own_session { @entries[pid].session = pid }
+  @entries[pid].group = match place {
+    :parents_group => group
+    :own_group | :own_session => pid
+    :pipeline => siblings.max()?.1 else pid
+  }
+
+  pid
+}
+
+pub fn Table.hang_ups(self) -> List<Int> { @hung_up.keys() }
 
 pub fn Table.set_state(edit self, pid: Int, state: State) { @entries[pid].enter(state) }
 pub fn Table.set_flaw(edit self, pid: Int, flaw: Flaw?) { @entries[pid].flaw = flaw }
@@ -152,13 +193,39 @@ fn Entry.notice_signal(edit self) {
   }
 }
 
-fn Table.exit(edit self, pid: Int, is_reaped: Bool) {
-  @entries[pid].state = :exited
-  for _, edit entry in @entries {
-    if entry.parent == pid { entry.parent = keeper_pid }
+// As POSIX has it, these have a live member whose parent is in another group of the same session.
+fn Table.unorphaned_groups(self) -> Set<Int> {
+  Set.of(@entries.filter_map((_, entry) => {
+    parent = try @entries.get(entry.parent)
+    is_tied = parent.group != entry.group and parent.session == entry.session
+    if is_tied and entry.state is not :exited { entry.group } else { none }
+  }))
+}
+
+fn Table.exit_all(edit self, pids: Set<Int>) {
+  earlier = @unorphaned_groups()
+  for pid, edit entry in @entries {
+    if pids.has(pid) { entry.state = :exited }
+    if pids.has(entry.parent) { entry.parent = keeper_pid }
   }
 
+  orphaned = earlier.difference(@unorphaned_groups())
+  for _, entry in @entries {
+    if entry.state is :stopped and orphaned.has(entry.group) { @hung_up.add(entry.group) }
+  }
+}
+
+fn Table.exit(edit self, pid: Int, is_reaped: Bool) {
+  @exit_all(Set.of([pid]))
   if is_reaped { @entries.swap_remove(pid) }
+}
+
+// Tries the worst that could follow a signal: it takes effect, and all that still runs then exits.
+fn Table.note_risk(edit self, signaled: Int) {
+  var trial = Table { entries: @entries, next_pid: @next_pid }
+  trial.entries[signaled].notice_signal()
+  trial.exit_all(Set.of(trial.pids(:active)))
+  @hung_up.add_all(trial.hung_up)
 }
 
 // Takes the next step. Once there are none left, signals take effect at once.
@@ -168,9 +235,14 @@ fn Table.advance(edit self) {
     return
   }
 
+  @perform(step)
+}
+
+pub fn Table.perform(edit self, step: Step) {
   match step {
     :idle => {}
     :fork(choice) => _ = @fork(@pick(choice) else return)
+    :start(choice, place) => _ = @move_to(@fork(@pick(choice) else return), place)
     :exit(choice) => @exit(@pick(choice) else return, false)
     :exit_and_be_reaped(choice) => @exit(@pick(choice) else return, true)
     :notice_signal(choice) => if @pick(choice) is some(pid) { @entries[pid].notice_signal() }
@@ -203,6 +275,7 @@ pub fn Table.send(edit self, pid: Int, kind: SignalKind) -> Bool {
   if kind is :stop | :cont { entry.is_stopping = kind is :stop }
   if kind is :cont and entry.state is :stopped { entry.state = :active }
   @sent.push((pid, kind))
+  @note_risk(pid)
   true
 }
 
