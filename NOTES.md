@@ -1,9 +1,7 @@
 # Notes
 
 ## Open questions
-- What should `extend` do about a file that the frozen job has locked? Rule 2 forbids adding it, so
-  for now the whole call is refused, its hold too. The reason is `paused_for_others`, as a second
-  pause would get, even if the only pause is mine.
+None.
 
 ## Rules that must always hold
 1. When I'm granted a pause, every process of the job has stopped.
@@ -24,6 +22,8 @@
 12. Extending never shortens my pause or takes a file from it.
 13. A pause that has ended never comes back.
 14. However often I extend a pause, one release ends it.
+15. Being paused, checked or gathered doesn't get a process of the job hung up on, or leave it
+    stopped afterward. README.md gives the limits.
 
 ## Other rules
 - Locks conflict whatever their kinds and byte ranges, unless both sides only read. A lease always
@@ -54,8 +54,8 @@
   it's answered withdraws its request, unless its grant is already on its way, which then lasts
   until it expires.
 - Rules 1 and 2 hold for an extension too, even of just the hold. It gets one check, of the pause's
-  files and its own, and changes nothing if it's refused. It takes no place in the room, and is
-  carried out even if its caller hangs up.
+  files and its own, and changes nothing if it's refused, not even the hold. It takes no place in
+  the room, and is carried out even if its caller hangs up.
 - An extension is in time if its pause is held when its check begins, and its hold counts from the
   end of that check. If the pause is over by then even so, the answer is `not_held`.
 - Extensions that arrive together share a check, which comes after any release that arrives with
@@ -90,6 +90,8 @@
 - A check that can't read every process's mappings can't confirm the holders, so it ends a round and
   starts none.
 - After a signal is forwarded, no round starts until the whole job has been let go.
+- A round lets a whole process group run, with its members' descendants, if the exits of processes
+  that it lets run could get that group hung up on. It keeps every other process stopped.
 - A lock's taker isn't a holder if only other processes' descriptors show the lock. If no descriptor
   does, a taker in the job is a holder, along with each process that maps the file.
 - A lock that only mappings keep makes no holders while a descriptor shows one just like it: of the

@@ -76,9 +76,10 @@ workers that each hold a shard for 80 ms in every 100 are paused in about 0.1 s.
 
     lockpause pause -s job.sock --gather 2s --wait 3s shard*
 
-This happens in rounds. Between a round's checks, only the holders and their descendants run. A
-holder is a process with a lock in the way of any waiting request. Meanwhile, `status` begins with a
-line such as `gathering: 7 stopped, 2 running`.
+This happens in rounds. Between a round's checks, only the holders and their descendants run, along
+with any process group that their exits could get hung up on, and its descendants. A holder is a
+process with a lock in the way of any waiting request. Meanwhile, `status` begins with a line such
+as `gathering: 7 stopped, 2 running`.
 
 The time after `--gather` is how long you'll let part of the job stand idle at a stretch. Make it
 longer than a lock lasts, and several times `--slice` or a check. A round's limit is the shortest
@@ -90,9 +91,7 @@ job runs for as long as the round lasted. Requests are checked as usual during t
 that's still waiting then gets another round.
 
 The cost is that a process that's kept stopped does no work, and keeps its locks on files that
-nobody named. Whoever needs one of those has to wait too. Linux also sends SIGHUP to a process group
-that's orphaned while a member is stopped. A holder's exit can cause that, in a job that starts a
-session of its own with several groups in it.
+nobody named. Whoever needs one of those has to wait too.
 
 Another cost is that a round that ends in a grant earns no rest, however short the pause. So a
 stream of brief pauses can keep part of the job idle nearly all the time while a gathering request
@@ -142,6 +141,22 @@ OFD locks, and leases. The kernel needs `CONFIG_PROC_CHILDREN`, as the usual dis
   to 0.2 s, and far longer if several programs are reading it at once.
 - A wrapper that's itself stopped can't end a pause. Under `stty tostop`, a line of its log does that
   to one in the background, so send its standard error to a file.
+
+## What stopping does to the job
+
+Linux sends SIGHUP to a process group that's orphaned while a member is stopped. That can happen in
+a job with a session of its own and several groups in it, as with steps under `timeout` in a script
+under `setsid`. So the wrapper stops such a group only once nothing that still runs can orphan it,
+and continues it first. It can't rule out a hang-up if:
+- Something outside kills or continues a process while others are stopped, or a process can't be
+  continued.
+- A process changes its group during a check, or between two checks of a round, and its child then
+  exits at once. With `timeout 10 step < <(echo)` run 40 times a second, about one pause in 1,000
+  hangs up on the shell.
+- Such a step has left a child in its shell's group, and the shell exits during a check. No order is
+  safe there, so the step is stopped before its shell.
+- /proc leaves a process out of the running job's tree, as it may while its siblings are exiting,
+  and that process then exits during the same check.
 
 ## What's proved, and what's tested
 

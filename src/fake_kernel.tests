@@ -193,23 +193,25 @@ fn Entry.notice_signal(edit self) {
   }
 }
 
-// As POSIX has it, these have a live member whose parent is in another group of the same session.
-fn Table.unorphaned_groups(self) -> Set<Int> {
-  Set.of(@entries.filter_map((_, entry) => {
-    parent = try @entries.get(entry.parent)
-    is_tied = parent.group != entry.group and parent.session == entry.session
-    if is_tied and entry.state is not :exited { entry.group } else { none }
-  }))
+// Whether its parent is in another group of the same session.
+fn Table.is_tie(self, entry: Entry) -> Bool {
+  parent = @entries.get(entry.parent) else return false
+  parent.group != entry.group and parent.session == entry.session
 }
 
+// Linux looks at the group of each tie that exits or loses its parent, even one that has exited.
 fn Table.exit_all(edit self, pids: Set<Int>) {
-  earlier = @unorphaned_groups()
+  affected = Set.of(@entries.filter_map((pid, entry) => {
+    if @is_tie(entry) and (pids.has(pid) or pids.has(entry.parent)) { entry.group } else { none }
+  }))
+
   for pid, edit entry in @entries {
     if pids.has(pid) { entry.state = :exited }
     if pids.has(entry.parent) { entry.parent = keeper_pid }
   }
 
-  orphaned = earlier.difference(@unorphaned_groups())
+  ties = @entries.values().filter(entry => entry.state is not :exited and @is_tie(entry))
+  orphaned = affected.difference(Set.of(ties.map(entry => entry.group)))
   for _, entry in @entries {
     if entry.state is :stopped and orphaned.has(entry.group) { @hung_up.add(entry.group) }
   }
@@ -258,7 +260,16 @@ pub fn Table.look(edit self, pid: Int) -> Process? {
     threads.push(Thread { id: pid, state: entry.state, switches: entry.switches })
   }
 
-  Process { id, parent: entry.parent, name: "job", was_killed: false, thread_count: 1, threads }
+  Process {
+    id,
+    parent: entry.parent,
+    group: entry.group,
+    session: entry.session,
+    name: "job",
+    was_killed: false,
+    thread_count: 1,
+    threads,
+  }
 }
 
 pub fn Table.list(edit self, parent: Int) -> List<Int> {

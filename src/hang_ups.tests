@@ -48,3 +48,69 @@ test "no check, round or thaw can get a process hung up on" (seed: u64, gathers:
   expect World.hang_ups() == []
   expect World.pids(:stopped).is_empty()
 }
+
+fn start(parent: Int, place: Place) -> Int { World.move_to(World.fork(parent), place) }
+
+// Returns a process of the step's group whose parent has exited.
+fn leave_orphan(step: Int) -> Int {
+  subshell = World.fork(step)
+  orphan = World.fork(subshell)
+  World.perform(:exit(u8(World.pids(:active).find(subshell) else panic("it's running"))))
+  orphan
+}
+
+// Returns the processes that a round for file 1 lets run.
+fn gather() -> List<Int> {
+  var job = Job.new(keeper_pid)
+  :frozen(snapshot) = job.inspect([[need(1)]], 1s) else panic("the job freezes")
+  job.thaw(job.split(snapshot, [need(1)])?.kept else panic("there's a holder"))
+  expect World.hang_ups() == []
+  World.pids(:active)
+}
+
+test "a step isn't missed when its ancestor exits at any point of a freeze" {
+  subshell = World.fork(World.move_to(leader_pid, :own_session))
+  _ = leave_orphan(start(World.fork(subshell), :own_group))
+  World.plan(List.filled(each(0..30), Step.idle) + [each(Step.exit(1), Step.exit_and_be_reaped(1))])
+  var job = Job.new(keeper_pid)
+  _ = job.freeze(1s)
+  expect World.hang_ups() == []
+}
+
+test "a round lets a holder's group run only if the holder's exit could orphan it" {
+  is_own_session = each(false, true)
+  if is_own_session { _ = World.move_to(leader_pid, :own_session) }
+  other = start(leader_pid, :own_group)
+  step = start(leader_pid, :own_group)
+  (worker, orphan) = (World.fork(step), leave_orphan(step))
+  daemon = start(orphan, :own_session)
+  _ = leave_orphan(other)
+  match each(0..3) {
+    0 => {
+      World.lock(step, 1)
+      expect gather()
+        == if is_own_session { [step, worker, orphan, daemon] } else { [step, worker] }
+    }
+    1 => {
+      World.lock(worker, 1)
+      expect gather() == [worker]
+    }
+    else => {
+      _ = start(leader_pid, :pipeline)
+      World.lock(step, 1)
+      expect gather() == [step, worker]
+    }
+  }
+}
+
+test "a step that has left a child in its shell's group is stopped before both" {
+  step = World.fork(World.move_to(leader_pid, :own_session))
+  child = World.fork(step)
+  _ = World.move_to(step, :own_group)
+  var job = Job.new(keeper_pid)
+  _ = job.freeze(1s)
+  expect World.signals() == [(step, :stop), (child, :stop), (leader_pid, :stop)]
+
+  // No order is safe. This one only risks the step's group, and only if the shell exits.
+  expect World.hang_ups() == [step]
+}

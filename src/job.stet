@@ -1,6 +1,7 @@
 // Freezes and thaws a tree of processes that may be forking and exiting all the while.
 import tasks
 import unix { SignalKind }
+import ./groups
 import ./holders
 import ./kernel { Kernel, Process, ProcessId }
 import ./lock_lines { LockLine }
@@ -27,7 +28,7 @@ pub type Job {
   // The job is every descendant of this process, which adopts its orphans and is never stopped.
   pub readonly keeper: Int,
 
-  // Parents come first. A process that a freeze found already stopped is left out.
+  // In the order that they were stopped. A process that a freeze found already stopped is left out.
   pub readonly to_continue: Set<ProcessId>,
 
   // Whether the last thaw failed for some process, which has then been logged.
@@ -302,7 +303,8 @@ pub fn Job.freeze(edit self, patience: Duration) -> List<Process> {
 }
 
 // Parents stop before their children are signaled. Otherwise a shell would see its child stop and
-// carry on without it, and a parent in vfork could never stop at all.
+// carry on without it, and a parent in vfork could never stop at all. A process that only the whole
+// tree can show to be safe to stop is left for the end, along with its descendants.
 fn Job.stop_tree(edit self, patience: Duration) -> Pass {
   claim if succeeds and result.is_quiet { is_whole_tree(result.processes, @keeper) }
   claim if succeeds and result.is_quiet {
@@ -312,7 +314,8 @@ fn Job.stop_tree(edit self, patience: Duration) -> Pass {
   claim if succeeds and result.is_quiet { Kernel.signal never called }
   claim every id in old @to_continue { @to_continue.has(id) }
 
-  var pass = Pass {}, generation: List<Process> = [@find_keeper()]
+  keeper = @find_keeper()
+  var pass = Pass {}, generation: List<Process> = [keeper]
   while not generation.is_empty() {
     invariant @keeper == old @keeper
     invariant if pass.is_quiet { Kernel.signal never called }
@@ -331,16 +334,48 @@ fn Job.stop_tree(edit self, patience: Duration) -> Pass {
       }
     }
 
-    generation = children_of(generation, edit pass.is_quiet)
+    parents = generation
+    generation = children_of(parents, edit pass.is_quiet)
     if not generation.all(process => process.is_still()) {
       pass.is_quiet = false
-      generation = @stop_all(generation, patience)
+      generation = @stop(groups.safe_children(generation, parents, keeper), generation, patience)
     }
 
     pass.processes.extend(generation)
   }
 
+  if not pass.is_quiet { @stop_rest(pass.processes, keeper, patience) }
   pass
+}
+
+fn Job.stop_rest(edit self, seen: [Process], keeper: Process, patience: Duration) {
+  claim every id in old @to_continue { @to_continue.has(id) }
+
+  if seen.all(process => process.is_still()) { return }
+  var processes = with_unseen(seen, keeper)
+  while not processes.all(process => process.is_still()) {
+    processes = @stop(groups.next_to_stop(processes, keeper), processes, patience)
+  }
+}
+
+// Adds the keeper's other children and their descendants. It looks again until there are none,
+// since an exit may hand it a part of the tree that hasn't been read yet.
+fn with_unseen(take processes: List<Process>, keeper: Process) -> List<Process> {
+  var is_quiet = true
+  for _ in 0..max_passes {
+    seen = Set.of(processes.map(process => process.id.pid))
+    unseen = kernel.children(keeper).filter(pid => not seen.has(pid))
+    if unseen.is_empty() { break }
+
+    var generation = unseen.filter_map(pid => kernel.process(pid))
+    generation.retain(process => process.parent == keeper.id.pid)
+    while not generation.is_empty() {
+      processes.extend(generation)
+      generation = children_of(generation, edit is_quiet)
+    }
+  }
+
+  processes
 }
 
 fn Job.find_keeper(self) -> Process {
@@ -393,12 +428,15 @@ fn children_of(parents: [Process], edit is_quiet: Bool) -> List<Process> {
   children
 }
 
-// Returns the processes as they are once they've stopped, without any that have gone.
-fn Job.stop_all(edit self, take processes: List<Process>, patience: Duration) -> List<Process> {
+// Stops the processes that have these pids. Returns the list with those as they then are, or
+// without them if they've gone.
+fn Job.stop(edit self, pids: Set<Int>, processes: [Process], patience: Duration) -> List<Process> {
   claim every id in old @to_continue { @to_continue.has(id) }
 
-  for process in processes {
-    if process.is_still() { continue }
+  others = processes.filter(process => not pids.has(process.id.pid))
+  var chosen = processes.filter(process => pids.has(process.id.pid))
+  if chosen.is_empty() { return others }
+  for process in chosen {
     Kernel.signal(process.id, :stop)
     @to_continue.add(process.id)
   }
@@ -407,8 +445,8 @@ fn Job.stop_all(edit self, take processes: List<Process>, patience: Duration) ->
   loop {
     _ = tasks.sleep(poll_interval)
     is_last_look = Clock.monotonic() >= deadline
-    processes = processes.filter_map(process => reread(process.id))
-    running = processes.first_where(process => not process.is_still()) else return processes
+    chosen = chosen.filter_map(process => reread(process.id))
+    running = chosen.first_where(process => not process.is_still()) else return others + chosen
     if is_last_look { fail NotFrozen.wont_stop(running.label()) }
   }
 }
@@ -425,7 +463,7 @@ pub fn Job.deliver(edit self, kind: SignalKind, patience: Duration) {
   // same.
   _ = @freeze(patience) catch _ { [] }
 
-  for process in @list_processes() {
+  for process in with_unseen([], @find_keeper()) {
     Kernel.signal(process.id, kind) catch e {
       Log.line("lockpause: can't signal {e}")
       continue
@@ -433,16 +471,6 @@ pub fn Job.deliver(edit self, kind: SignalKind, patience: Duration) {
 
     @to_continue.add(process.id)
   }
-}
-
-fn Job.list_processes(self) -> List<Process> {
-  var pass = Pass {}, generation: List<Process> = [@find_keeper()]
-  while not generation.is_empty() {
-    generation = children_of(generation, edit pass.is_quiet)
-    pass.processes.extend(generation)
-  }
-
-  pass.processes
 }
 
 // How many live processes are left stopped, and how many are let run.
@@ -458,8 +486,8 @@ pub spec fn Split.frees_holders(self, snapshot: Snapshot, needs: [Need]) -> Bool
   }
 }
 
-// Keeps all but the holders and their descendants. Returns none if there's no holder. The snapshot
-// has to be from the last inspection, with no thaw since.
+// Keeps all but the holders and what depends on them. Returns none if there's no holder. The
+// snapshot has to be from the last inspection, with no thaw since.
 pub fn Job.split(self, snapshot: Snapshot, needs: [Need]) -> Split? {
   claim if succeeds and result is some(split) { split.frees_holders(snapshot, needs) }
 
@@ -467,28 +495,19 @@ pub fn Job.split(self, snapshot: Snapshot, needs: [Need]) -> Split? {
   found = holders.find(processes, snapshot, needs, @suspects)
   if found.is_empty() { return none }
 
-  freed = with_descendants(found, processes)
+  inert = processes.filter(process => not @to_continue.has(process.id)).map(each => each.id.pid)
+  freed = groups.with_dependents(found, processes, @find_keeper(), Set.of(inert))
   kept = Set.of(processes.map(process => process.id).filter(id => not freed.has(id.pid)))
   live = processes.filter(process => not process.has_exited())
   running = live.count(process => @to_continue.has(process.id) and not kept.has(process.id))
   Split { kept, census: Census { stopped: live.size - running, running } }
 }
 
-// `processes` has parents before their children.
-fn with_descendants(take pids: Set<Int>, processes: [Process]) -> Set<Int> {
-  claim every pid in old pids { result.has(pid) }
-
-  for process in processes {
-    if pids.has(process.parent) { pids.add(process.id.pid) }
-  }
-
-  pids
-}
-
 pub fn Job.is_thawed(self) -> Bool { @to_continue.is_empty() }
 
-// Continues all but `kept`, children before their parents, so that no parent finds its child
-// stopped. One that can't be signaled, as when descriptors have run out, is left for the next thaw.
+// Continues all but `kept`, the last to be stopped first. So no parent finds its child stopped, and
+// no tie runs before its group. One that can't be signaled, as when descriptors have run out, is
+// left for the next thaw.
 pub fn Job.thaw(edit self, kept: Set<ProcessId> = Set()) {
   claim every id in old @to_continue { kept.has(id) or Kernel.signal(id, :cont) called }
   claim every id in @to_continue { kept.has(id) or Kernel.signal(id, :cont) failed _ }

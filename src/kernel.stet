@@ -16,6 +16,8 @@ pub data Thread { id: Int, state: State, switches: Int }
 pub data Process {
   id: ProcessId,
   parent: Int,
+  group: Int,
+  session: Int,
   name: Text,
 
   // By SIGKILL, which is the only way for a stopped process to end without running.
@@ -34,6 +36,8 @@ pub fn Process.is_still(self) -> Bool {
 
 // A process lives on while any thread does, even if its first thread has exited.
 pub fn Process.has_exited(self) -> Bool { @threads.all(thread => thread.state is :exited) }
+
+pub fn Process.is_stopped(self) -> Bool { @is_still() and not @has_exited() }
 
 pub fn Process.label(self) -> Text { "{@name} (pid {@id.pid})" }
 

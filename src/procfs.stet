@@ -63,9 +63,10 @@ pub Procfs is Kernel {
 }
 
 fn read_process(pid: Int) -> Process? {
-  Stat { name, parent, thread_count, start_time, was_killed } = try read_stat(pid)
+  Stat { name, parent, group, session, thread_count, start_time, was_killed } = try read_stat(pid)
   threads = numbers_in("/proc/{pid}/task").filter_map(thread => read_thread(pid, thread))
-  Process { id: ProcessId { pid, start_time }, parent, name, was_killed, thread_count, threads }
+  id = ProcessId { pid, start_time }
+  Process { id, parent, group, session, name, was_killed, thread_count, threads }
 }
 
 // A child is listed only under the thread that started it.
@@ -244,7 +245,15 @@ fn numbers_in(folder: Path) -> List<Int> {
   names.map(name => name.to_int() else fail io.error(folder, :invalid))
 }
 
-data Stat { name: Text, parent: Int, thread_count: Int, start_time: Int, was_killed: Bool }
+data Stat {
+  name: Text,
+  parent: Int,
+  group: Int,
+  session: Int,
+  thread_count: Int,
+  start_time: Int,
+  was_killed: Bool,
+}
 
 fn read_stat(pid: Int) -> Stat? {
   path: Path = "/proc/{pid}/task/{pid}/stat"
@@ -262,6 +271,8 @@ fn parse_stat(line: [u8]) -> Stat? {
   Stat {
     name: name.utf8_lossy(),
     parent: try fields[1].to_int(),
+    group: try fields[2].to_int(),
+    session: try fields[3].to_int(),
     thread_count: try fields[17].to_int(),
     start_time: try fields[19].to_int(),
     was_killed: (try fields[49].to_int()) == killed_status,

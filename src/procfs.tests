@@ -1,6 +1,6 @@
 fn stat_line(name: [u8], exit_status: Int = 0) -> List<u8> {
   rest = "{"0 ".repeat(27)}{exit_status}\n"
-  concat(["42 (", name, ") T 7 42 42 0 -1 4194304 90 0 0 0 1 2 0 0 20 0 3 0 5150 56 23 ", rest])
+  concat(["42 (", name, ") T 7 40 30 0 -1 4194304 90 0 0 0 1 2 0 0 20 0 3 0 5150 56 23 ", rest])
 }
 
 fn status(name: [u8], state: Str) -> List<u8> {
@@ -8,10 +8,17 @@ fn status(name: [u8], state: Str) -> List<u8> {
   concat(["Name:\t", name, "\nUmask:\t0022\nState:\t{state} (a word)\nTgid:\t42\n", counts])
 }
 
-test "a stat line gives the parent, the number of threads and the start time, whatever the name" {
+test "a stat line gives each of its fields, whatever the name" {
   name = each("indexer", "a) T 1 (\n")
-  expect parse_stat(stat_line(name))
-    == Stat { name, parent: 7, thread_count: 3, start_time: 5150, was_killed: false }
+  expect parse_stat(stat_line(name)) == Stat {
+    name,
+    parent: 7,
+    group: 40,
+    session: 30,
+    thread_count: 3,
+    start_time: 5150,
+    was_killed: false,
+  }
 }
 
 expect parse_stat(stat_line("indexer", 9))?.was_killed == true

@@ -4,7 +4,16 @@ import ./samples
 fn process(pid: Int, state: State = :stopped, switches: Int = 1) -> Process {
   threads: List<Thread> = [Thread { id: pid, state, switches }]
   id = ProcessId { pid, start_time: 0 }
-  Process { id, parent: pid - 1, name: "job", was_killed: false, thread_count: 1, threads }
+  Process {
+    id,
+    parent: pid - 1,
+    group: 3,
+    session: 1,
+    name: "job",
+    was_killed: false,
+    thread_count: 1,
+    threads,
+  }
 }
 
 // Processes 3 and 4 were frozen, and then a lock appeared.

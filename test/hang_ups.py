@@ -44,3 +44,19 @@ def gathering_loses_no_worker_that_a_holder_has_left_in_its_group():
     with Wrapper(["setsid", "-w", *shell(f"set -m; sh -c '{holder}' & sleep 3")]):
         assert command("pause", "--gather", "3s", "--wait", "3s", "--hold", "50ms", "map")[0] == 0
         eventually(lambda: os.path.exists("done"), seconds=10)
+
+
+@case
+def gathering_loses_no_worker_of_a_step_that_a_holder_never_waits_for():
+    source = """
+        os.setsid()
+        if os.fork() == 0:
+            if (step := os.fork()) == 0:
+                os.setpgid(0, 0); os.system('(sleep 1; touch done) &'); os._exit(0)
+            os.waitid(os.P_PID, step, os.WEXITED | os.WNOWAIT)
+            fcntl.flock(os.open('map', os.O_CREAT), fcntl.LOCK_EX)
+            ready(); time.sleep(0.4); os._exit(0)
+        time.sleep(99)"""
+    with Wrapper(["timeout", "--foreground", "99", *python(source)]):  # A leader can't setsid.
+        assert release(pause("map", gather_ms=3000)) == "released"
+        eventually(lambda: os.path.exists("done"), seconds=10)
