@@ -1,0 +1,55 @@
+#!/usr/bin/env python3
+"""Jobs under util-linux's `script`, which stops itself when it learns that its child has stopped."""
+from harness import *
+
+NUMBERS = [str(number) for number in range(1, 100_001)]
+
+
+def recorded(line, output=">/dev/null"):
+    return Wrapper(shell(f"exec script -qec '{line}' job.log {output}"))
+
+
+def expect_every_number(wrapper):
+    assert wrapper.process.wait(30) == 0
+    assert [line for line in open("job.log").read().splitlines() if line.isdigit()] == NUMBERS
+
+
+# The job ends by itself only when it's told to, so that a slow machine can't end it mid-pause.
+WAIT = "touch ready; until [ -e go ]; do sleep 0.01; done"
+
+
+def go():
+    open("go", "w").close()
+
+
+@case
+def the_job_finishes_after_one_pause_or_many():
+    for count in [1, 20]:
+        os.chdir(tempfile.mkdtemp(dir="."))
+        with recorded(f"{WAIT}; flock map seq 100000") as wrapper:
+            for _ in range(count):
+                assert release(pause("map")) == "released"
+            go()
+            expect_every_number(wrapper)
+        os.chdir("..")
+
+
+@case
+def the_job_finishes_after_a_refused_request():
+    with recorded(f'flock routes sh -c "{WAIT}"; flock map seq 100000') as wrapper:
+        assert pause("routes", wait_ms=0)["reason"] == "timed_out"
+        go()
+        expect_every_number(wrapper)
+
+
+@case
+def only_a_process_that_was_stopped_by_hand_stays_stopped():
+    with recorded("sleep 50 & echo $! >pid; touch ready; sleep 50") as wrapper:
+        by_hand = int(open("pid").read())
+        os.kill(by_hand, signal.SIGSTOP)
+        eventually(lambda: wrapper.threads()[by_hand] == "T")
+        grant = pause("map")
+        time.sleep(1)
+        assert wrapper.is_frozen() and release(grant) == "released"
+        time.sleep(2)
+        assert [pid for pid, state in wrapper.threads().items() if state == "T"] == [by_hand]
