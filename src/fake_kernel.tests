@@ -32,11 +32,10 @@ data Entry {
   switches: Int = 0,
   is_stopping: Bool = false,
   flaw: Flaw? = none,
-}
 
-fn Entry.enter(edit self, state: State) {
-  if @state is :active and state is :stopped { @switches += 1 }
-  @state = state
+  // Whether a child has stopped since the process last read its signals. It's none if the process
+  // takes no notice of that.
+  has_notice: Bool? = none,
 }
 
 pub type Table {
@@ -73,6 +72,8 @@ pub shared port World = Table {
   hang_ups,
   set_state,
   set_flaw,
+  echo_stops,
+  echo,
   plan,
   pids,
   signals,
@@ -121,7 +122,26 @@ pub fn Table.move_to(edit self, pid: Int, place: Place) -> Int {
 
 pub fn Table.hang_ups(self) -> List<Int> { @hung_up.keys() }
 
-pub fn Table.set_state(edit self, pid: Int, state: State) { @entries[pid].enter(state) }
+pub fn Table.set_state(edit self, pid: Int, state: State) {
+  parent = @entries[pid].parent
+  if @entries[pid].state is :active and state is :stopped {
+    @entries[pid].switches += 1
+    if @entries[parent].has_notice is not none { @entries[parent].has_notice = true }
+  }
+
+  @entries[pid].state = state
+}
+
+pub fn Table.echo_stops(edit self, pid: Int) { @entries[pid].has_notice = false }
+
+// As `script` does, a running process that has news of a child's stop stops itself.
+pub fn Table.echo(edit self, pid: Int) {
+  if @entries[pid].state is :active and @entries[pid].has_notice == true {
+    @entries[pid].has_notice = false
+    @set_state(pid, :stopped)
+  }
+}
+
 pub fn Table.set_flaw(edit self, pid: Int, flaw: Flaw?) { @entries[pid].flaw = flaw }
 pub fn Table.plan(edit self, steps: [Step]) { @steps = steps.reversed() }
 pub fn Table.signals(self) -> List<(Int, SignalKind)> { @sent }
@@ -186,10 +206,11 @@ fn Table.pick(self, choice: u8) -> Int? {
   if running.is_empty() { none } else { running[Int(choice) % running.size] }
 }
 
-fn Entry.notice_signal(edit self) {
-  if @is_stopping and @state is :active and @flaw != :stuck_on_disk {
-    @enter(:stopped)
-    @is_stopping = false
+fn Table.notice_signal(edit self, pid: Int) {
+  Entry { is_stopping, state, flaw, .. } = @entries[pid]
+  if is_stopping and state is :active and flaw != :stuck_on_disk {
+    @set_state(pid, :stopped)
+    @entries[pid].is_stopping = false
   }
 }
 
@@ -225,7 +246,7 @@ fn Table.exit(edit self, pid: Int, is_reaped: Bool) {
 // Tries the worst that could follow a signal: it takes effect, and all that still runs then exits.
 fn Table.note_risk(edit self, signaled: Int) {
   var trial = Table { entries: @entries, next_pid: @next_pid }
-  trial.entries[signaled].notice_signal()
+  trial.notice_signal(signaled)
   trial.exit_all(Set.of(trial.pids(:active)))
   @hung_up.add_all(trial.hung_up)
 }
@@ -233,7 +254,7 @@ fn Table.note_risk(edit self, signaled: Int) {
 // Takes the next step. Once there are none left, signals take effect at once.
 fn Table.advance(edit self) {
   step = @steps.pop() else {
-    for _, edit entry in @entries { entry.notice_signal() }
+    for pid in @entries.keys() { @notice_signal(pid) }
     return
   }
 
@@ -247,7 +268,7 @@ pub fn Table.perform(edit self, step: Step) {
     :start(choice, place) => _ = @move_to(@fork(@pick(choice) else return), place)
     :exit(choice) => @exit(@pick(choice) else return, false)
     :exit_and_be_reaped(choice) => @exit(@pick(choice) else return, true)
-    :notice_signal(choice) => if @pick(choice) is some(pid) { @entries[pid].notice_signal() }
+    :notice_signal(choice) => if @pick(choice) is some(pid) { @notice_signal(pid) }
   }
 }
 

@@ -1,0 +1,82 @@
+// Runs the supervisor on drawn jobs in which parents stop themselves, sooner or later, when they
+// learn that a child has stopped.
+import sim
+import tasks
+import ./fake_kernel { FakeKernel, Table, World, keeper_pid, leader_pid }
+import ./job { Job }
+import ./kernel { Kernel }
+import ./requests { Request }
+import ./samples { request }
+import ./supervisor { Supervisor }
+
+with World = Table.new(), Kernel = FakeKernel {}
+
+// The job is a line of four processes, from the leader down, and the leader has one more child.
+type Member = Int where 0 <= it <= 3
+type File = Int where 1 <= it <= 2
+
+type Event =
+  | ask(file: File, wait_ms: u8, hold_ms: u8, gathers: Bool)
+  | echo(Member)
+  | pass(ms: u8)
+  | pass_two_seconds
+
+type Events = List<Event> where it.size <= 40
+
+fn new_supervisor() -> Supervisor {
+  sim.set_max_delay(0ms)  // These tests look at the job just before and after each deadline.
+  Supervisor.new(Job.new(keeper_pid), 20ms, room: 100)
+}
+
+// Steps only when it asks to, as the wrapper's loop does.
+fn Supervisor.pass(edit self, duration: Duration) {
+  end = Clock.monotonic() + duration
+  while @idle_time() <= end - Clock.monotonic() {
+    _ = tasks.sleep(@idle_time())
+    _ = @step()
+    expect not @book.is_paused() or World.pids(:active).is_empty()
+  }
+
+  _ = tasks.sleep(end - Clock.monotonic())
+}
+
+test "in the end, only what was stopped by hand before any request is stopped" (
+  echoers: [Bool; 4],
+  holder: Member,
+  is_stopped_by_hand: Bool,
+  events: Events,
+) {
+  // The one that may be stopped by hand is a parent too.
+  aside = World.fork(leader_pid)
+  _ = World.fork(aside)
+  if is_stopped_by_hand { World.set_state(aside, :stopped) }
+
+  var line: List<Int> = [leader_pid], supervisor = new_supervisor()
+  for at in 0..3 { line.push(World.fork(line[at])) }
+  for at, pid in line {
+    if echoers[at] { World.echo_stops(pid) }
+  }
+
+  World.lock(line[holder], 1)
+  for id, event in events {
+    match event {
+      :ask(file, wait_ms, hold_ms, gathers) => {
+        plain = request(file, 1ms * Int(wait_ms), 10ms * (Int(hold_ms) + 1))
+        supervisor.ask(id, if gathers { Request { ..plain, gather: 100ms } } else { plain })
+        supervisor.pass(0ms)
+      }
+      :echo(member) => World.echo(line[member])
+      :pass(ms) => supervisor.pass(1ms * Int(ms))
+      :pass_two_seconds => supervisor.pass(2s)
+    }
+  }
+
+  supervisor.pass(3s)
+  for pid in line.reversed() {
+    World.echo(pid)
+    supervisor.pass(2s)
+  }
+
+  expect World.pids(:stopped) == if is_stopped_by_hand { [aside] } else { [] }
+  expect supervisor.idle_time() == forever
+}
