@@ -69,8 +69,9 @@ None.
   the whole. The totals count a request once it's answered or withdrawn. The time up to the end of
   a request's first check is charged to no lock. Nor is a lock that no descriptor shows charged
   while other locks already block every request.
-- A process that was already stopped stays stopped after a pause. One that can't be continued is
-  logged, and tried again at least every 100 ms.
+- A process that was already stopped stays stopped after a pause, unless it's a parent that's taken
+  to have stopped itself, by the rule in README.md. One that can't be continued is logged, and tried
+  again at least every 100 ms.
 - The wrapper runs until the job's last process exits, and leaves its socket file for the next run
   to replace. The job's input is /dev/null in place of a terminal.
 - SIGTERM, SIGINT, SIGHUP and SIGQUIT go to every process of the job, and take effect once no pause

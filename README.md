@@ -158,6 +158,18 @@ and continues it first. It can't rule out a hang-up if:
 - /proc leaves a process out of the running job's tree, as it may while its siblings are exiting,
   and that process then exits during the same check.
 
+A parent such as `script` stops itself when it learns that its child was stopped, which is only
+after the pause. /proc doesn't say who stopped a process, so there's one rule: a parent that stops
+within a second of being continued is continued again. That second starts over while a SIGCHLD is
+waiting for it on a signalfd, as when `script` is blocked on its output, and so does its ancestors'.
+- A parent that you stop in that time is continued too, so stop one by hand only when no request has
+  been waiting or held for over a second. A process with no children is never affected.
+- A parent that stops itself later than that stays stopped.
+- If `script`'s command exits within moments of being continued, `script` 2.38 can miss that and wait
+  for good, as it can after any SIGSTOP and SIGCONT. Its output is complete and the command's locks
+  are free, but `run` doesn't exit. When the command's last `sleep` ran out during the pause, that
+  happened about one time in ten, and one in two on an overloaded machine.
+
 ## What's proved, and what's tested
 
 The rules are numbered as in NOTES.md, which gives them in full. A *check* freezes the job and reads

@@ -80,3 +80,33 @@ test "in the end, only what was stopped by hand before any request is stopped" (
   expect World.pids(:stopped) == if is_stopped_by_hand { [aside] } else { [] }
   expect supervisor.idle_time() == forever
 }
+
+test "a stop is taken for an echo only in a parent, and for a second after it's continued" {
+  child = World.fork(leader_pid)
+  var supervisor = new_supervisor()
+  supervisor.ask(1, request(1, hold: 5s))
+  supervisor.pass(5010ms)
+
+  (pid, delay) = (each(leader_pid, child), each(0ms, 990ms, 1110ms))
+  supervisor.pass(delay)
+  World.set_state(pid, :stopped)
+  if each(false, true) { supervisor.ask(2, request(1, hold: 2s)) }
+  supervisor.pass(3s)
+  expect World.pids(:stopped) == if pid == leader_pid and delay < 1s { [] } else { [pid] }
+}
+
+test "an echo that comes long after a pause is still followed up to the top" {
+  recorder = World.fork(leader_pid)
+  _ = World.fork(recorder)
+  World.echo_stops(recorder)
+  var supervisor = new_supervisor()
+  supervisor.ask(1, request(1, hold: 1ms))
+  supervisor.pass(10s)
+
+  // The leader is waiting for its child, as `su` does, so it has no notice to read.
+  World.echo(recorder)
+  World.set_state(leader_pid, :stopped)
+  if each(false, true) { Kernel.process.answer_next(:malformed) }
+  supervisor.pass(200ms)
+  expect World.pids(:stopped).is_empty()
+}

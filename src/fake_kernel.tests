@@ -74,6 +74,7 @@ pub shared port World = Table {
   set_flaw,
   echo_stops,
   echo,
+  has_notice,
   plan,
   pids,
   signals,
@@ -133,6 +134,8 @@ pub fn Table.set_state(edit self, pid: Int, state: State) {
 }
 
 pub fn Table.echo_stops(edit self, pid: Int) { @entries[pid].has_notice = false }
+
+pub fn Table.has_notice(self, pid: Int) -> Bool { @entries.get(pid)?.has_notice == true }
 
 // As `script` does, a running process that has news of a child's stop stops itself.
 pub fn Table.echo(edit self, pid: Int) {
@@ -316,6 +319,10 @@ pub data FakeKernel {}
 pub FakeKernel is Kernel {
   fn process(self, pid: Int) -> Kernel.process { :ok(World.look(pid)) }
   fn children(self, process: Process) -> Kernel.children { :ok(World.list(process.id.pid)) }
+
+  fn has_unread_notice(self, process: Process) -> Kernel.has_unread_notice {
+    :ok(World.has_notice(process.id.pid))
+  }
 
   fn open_locks(self, process: Process) -> Kernel.open_locks {
     :ok(World.open_locks(process.id.pid))

@@ -1,6 +1,7 @@
 // Freezes and thaws a tree of processes that may be forking and exiting all the while.
 import tasks
 import unix { SignalKind }
+import ./echoes { Echoes }
 import ./groups
 import ./holders
 import ./kernel { Kernel, Process, ProcessId }
@@ -28,8 +29,10 @@ pub type Job {
   // The job is every descendant of this process, which adopts its orphans and is never stopped.
   pub readonly keeper: Int,
 
-  // In the order that they were stopped. A process that a freeze found already stopped is left out.
+  // In the order that they were stopped. One that was found already stopped is left out, unless
+  // that was an echo.
   pub readonly to_continue: Set<ProcessId>,
+  pub readonly echoes: Echoes,
 
   // Whether the last thaw failed for some process, which has then been logged.
   has_thaw_failed: Bool = false,
@@ -55,7 +58,9 @@ pub spec fn has_forgotten_none(earlier: Set<ProcessId>, list: Set<ProcessId>) ->
   every id in earlier { list.has(id) or Kernel.signal(id, :cont) returned _ }
 }
 
-pub fn Job.new(keeper: Int) -> Job { Job { keeper, to_continue: Set(), suspects: Suspects.new() } }
+pub fn Job.new(keeper: Int) -> Job {
+  Job { keeper, to_continue: Set(), echoes: Echoes.new(), suspects: Suspects.new() }
+}
 
 // Freezes the job and finds what it has locked. `wanted` has the needs of each request. Whatever
 // the result, the job has to be thawed afterward.
@@ -336,6 +341,7 @@ fn Job.stop_tree(edit self, patience: Duration) -> Pass {
 
     parents = generation
     generation = children_of(parents, edit pass.is_quiet)
+    @to_continue.extend(generation.filter(each => @echoes.has_echoed(each)).map(each => each.id))
     if not generation.all(process => process.is_still()) {
       pass.is_quiet = false
       generation = @stop(groups.safe_children(generation, parents, keeper), generation, patience)
@@ -439,21 +445,17 @@ fn Job.stop(edit self, pids: Set<Int>, processes: [Process], patience: Duration)
   for process in chosen {
     Kernel.signal(process.id, :stop)
     @to_continue.add(process.id)
+    @echoes.note_stop(process)
   }
 
   deadline = Clock.monotonic() + patience
   loop {
     _ = tasks.sleep(poll_interval)
     is_last_look = Clock.monotonic() >= deadline
-    chosen = chosen.filter_map(process => reread(process.id))
+    chosen = chosen.filter_map(process => kernel.find(process.id))
     running = chosen.first_where(process => not process.is_still()) else return others + chosen
     if is_last_look { fail NotFrozen.wont_stop(running.label()) }
   }
-}
-
-fn reread(id: ProcessId) -> Process? {
-  process = try kernel.process(id.pid)
-  if process.id == id { process } else { none }
 }
 
 // Sends a signal to every process, and leaves the job frozen. They act on it at the next thaw, even
@@ -505,6 +507,9 @@ pub fn Job.split(self, snapshot: Snapshot, needs: [Need]) -> Split? {
 
 pub fn Job.is_thawed(self) -> Bool { @to_continue.is_empty() }
 
+// Has the next thaw continue the parents that have stopped themselves since the last one.
+pub fn Job.collect_echoes(edit self) { @to_continue.extend(@echoes.look(@to_continue)) }
+
 // Continues all but `kept`, the last to be stopped first. So no parent finds its child stopped, and
 // no tie runs before its group. One that can't be signaled, as when descriptors have run out, is
 // left for the next thaw.
@@ -531,9 +536,13 @@ pub fn Job.thaw(edit self, kept: Set<ProcessId> = Set()) {
       }
 
       left.push(id)
+      continue
     }
+
+    @echoes.note_continue(id)
   }
 
+  if left.is_empty() { @echoes.note_full_thaw() }
   @to_continue = Set.of(left.reversed())
   @has_thaw_failed = left.any(id => not kept.has(id))
 }

@@ -61,6 +61,9 @@ pub port Kernel {
   children(process: Process) within forever -> ok(List<Int>) | failed(io.Error)
   signal(process: ProcessId, kind: SignalKind) fails io.Error
 
+  // Whether a SIGCHLD is waiting for it on a signalfd, which it may read at any time.
+  has_unread_notice(process: Process) within forever -> ok(Bool) | failed(io.Error)
+
   // The locks on the descriptors of a process's first live thread, which the others nearly always
   // share. That includes those that another process took for it.
   open_locks(process: Process) within forever -> ok(List<Lock>) | failed(io.Error)
@@ -75,6 +78,20 @@ pub port Kernel {
 
 pub fn process(pid: Int) -> Process? {
   match Kernel.process(pid) {
+    :ok(found) => found
+    :failed(e) => fail e
+    :timed_out | :canceled | :malformed => fail NoAnswer {}
+  }
+}
+
+// Returns none if it has gone, even if another process has its pid.
+pub fn find(id: ProcessId) -> Process? {
+  found = try process(id.pid)
+  if found.id == id { found } else { none }
+}
+
+pub fn has_unread_notice(parent: Process) -> Bool {
+  match Kernel.has_unread_notice(parent) {
     :ok(found) => found
     :failed(e) => fail e
     :timed_out | :canceled | :malformed => fail NoAnswer {}

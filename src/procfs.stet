@@ -27,6 +27,10 @@ pub Procfs is Kernel {
     :ok(read_children(process) catch e { return :failed(e) })
   }
 
+  fn has_unread_notice(self, process: Process) -> Kernel.has_unread_notice {
+    :ok(read_unread_notice(process) catch e { return :failed(e) })
+  }
+
   fn open_locks(self, process: Process) -> Kernel.open_locks {
     :ok(read_open_locks(process) catch e { return :failed(e) })
   }
@@ -84,6 +88,22 @@ fn read_children(process: Process) -> List<Int> {
 // The process's own folder shows no descriptors or mappings once its first thread has exited.
 fn first_live_thread(process: Process) -> Thread? {
   process.threads.first_where(thread => thread.state is not :exited)
+}
+
+fn read_unread_notice(process: Process) -> Bool {
+  thread = first_live_thread(process) else return false
+  folder: Path = "/proc/{process.id.pid}/task/{thread.id}"
+  lists_sigchld("{folder}/status", "ShdPnd:")
+    and numbers_in("{folder}/fdinfo")
+      .any(each => lists_sigchld("{folder}/fdinfo/{each}", "sigmask:"))
+}
+
+// Whether the file has a set of signals under this label, and SIGCHLD is one of them.
+fn lists_sigchld(path: Path, label: Str) -> Bool {
+  contents = read_if_present(path) else return false
+  digits = status_field(contents, label) else return false
+  signals = digits.parse_digits(16) else fail io.error(path, :invalid)
+  ((signals >> (SignalKind.chld.number - 1)) & 1) == 1
 }
 
 fn read_open_locks(process: Process) -> List<Lock> {

@@ -528,7 +528,10 @@ fn play(
 
   run.pass(600ms)
   expect run.model.callers.is_empty() and run.model.promises.is_empty()
-  expect World.pids(:stopped).is_empty() and run.supervisor.idle_time() == forever
+  expect World.pids(:stopped).is_empty()
+
+  run.pass(1100ms)  // Parents are watched for a second more.
+  expect run.supervisor.idle_time() == forever
 }
 
 // Each round changes the job's locks, makes a request, and then lets anything happen. A plain list

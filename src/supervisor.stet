@@ -195,8 +195,12 @@ pub fn Supervisor.idle_time(self) -> Duration {
   claim @job.to_continue.is_empty() or result <= 100ms
   claim if @rounds.current is some(round) { ends_by(result, round.deadline) }
 
-  longest: Duration = if @job.is_thawed() { forever } else { watch_interval }
+  var longest: Duration = if @job.is_thawed() { forever } else { watch_interval }
   now = Clock.monotonic()
+  if not @book.is_paused() and @job.echoes.look_due() is some(due) {
+    longest = min(longest, max(due - now, 0s))
+  }
+
   if @rounds.is_over(now) { return 0s }
   if @book.waiters.is_empty() and not @book.is_paused() and @rounds.current is none {
     return longest
@@ -397,6 +401,7 @@ pub fn Supervisor.step(edit self) -> List<Answer> {
     }
 
     check_time = Clock.monotonic() - started
+    @job.collect_echoes()
     let_go(edit @job, edit @rounds)
 
     // A job that's slow to check still gets about half of the time, to reach its unlock.
