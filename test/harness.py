@@ -5,6 +5,7 @@ import json
 import os
 import signal
 import socket
+import struct
 import subprocess
 import sys
 import tempfile
@@ -38,6 +39,14 @@ def can_flock(path):
             return True
         except BlockingIOError:
             return False
+
+
+def take_ofd_lock(file):
+    fcntl.fcntl(file, fcntl.F_OFD_SETLK, struct.pack("h30x", fcntl.F_WRLCK))
+
+
+def take_flock_by_a_child(file):
+    subprocess.run(["flock", "0"], stdin=file, check=True)
 
 
 def connect():
@@ -97,13 +106,15 @@ def command(action, *arguments, input=""):
 class Wrapper:
     """A wrapper around a job, which creates the file `ready` once the test may begin."""
 
-    def __init__(self, job, stderr=None, max_descriptors=None):
+    def __init__(self, job, stderr=None, max_descriptors=None, redirection="", pass_fds=()):
         self.mark = f"JOB_FOLDER={os.getcwd()}"
         with open("log", "w") as log:
             command = [PROGRAM, "run", "--socket", "job.sock", "env", self.mark, *job]
-            if max_descriptors:
-                command = ["sh", "-c", f'ulimit -n {max_descriptors}; exec "$@"', "sh", *command]
-            self.process = subprocess.Popen(command, stdin=subprocess.DEVNULL, stderr=stderr or log)
+            limit = f"ulimit -n {max_descriptors}; " if max_descriptors else ""
+            if limit or redirection:
+                command = ["sh", "-c", f'{limit}exec "$@" {redirection}', "sh", *command]
+            options = dict(stdin=subprocess.DEVNULL, stderr=stderr or log, pass_fds=pass_fds)
+            self.process = subprocess.Popen(command, **options)
 
     def __enter__(self):
         try:

@@ -1,7 +1,5 @@
 #!/usr/bin/env python3
 """Locks with no known holder, on files that the job has or hasn't mapped into memory."""
-import struct
-
 from harness import *
 
 OFD_LOCK = "fcntl.fcntl(fd, fcntl.F_OFD_SETLK, struct.pack('h30x', fcntl.F_WRLCK))"
@@ -26,14 +24,6 @@ def indexer(lock="", then="ready(); time.sleep(99)"):
 def child_of(wrapper):
     lists = [open(f"/proc/{pid}/task/{pid}/children").read() for pid in wrapper.threads()]
     return int("".join(lists))
-
-
-def take_ofd_lock(file):
-    fcntl.fcntl(file, fcntl.F_OFD_SETLK, struct.pack("h30x", fcntl.F_WRLCK))
-
-
-def take_flock_by_a_child(file):
-    subprocess.run(["flock", "0"], stdin=file, check=True)
 
 
 def expect_refusal(reason, kind, mode, holder):
