@@ -1,5 +1,7 @@
 #!/usr/bin/env python3
 """Locks on descriptors that the job was given, of which lockpause's own processes keep copies."""
+import itertools
+
 from harness import *
 
 
@@ -31,3 +33,37 @@ def a_planners_lock_on_a_descriptor_that_the_job_has_closed_costs_it_nothing():
                 assert extend(grant, hold_ms=120_000)["type"] == "granted"
                 assert release(pause("routes")) == release(grant) == "released"
         os.chdir(tempfile.mkdtemp(dir="."))
+
+
+def can_lock_in_every_way(path):
+    try:
+        with open(os.open(path, os.O_RDWR | os.O_NONBLOCK), "w") as file:
+            fcntl.flock(file, fcntl.LOCK_EX | fcntl.LOCK_NB)
+            fcntl.lockf(file, fcntl.LOCK_EX | fcntl.LOCK_NB)
+            return True
+    except BlockingIOError:
+        return False
+
+
+@case
+def a_pause_is_granted_just_if_the_file_is_free_whatever_the_job_did_with_its_descriptor():
+    actions = [
+        "fcntl.flock(fd, fcntl.LOCK_EX)",
+        "fcntl.flock(fd, fcntl.LOCK_SH)",
+        "fcntl.flock(fd, fcntl.LOCK_EX); fcntl.flock(fd, fcntl.LOCK_UN)",
+        "fcntl.lockf(fd, fcntl.LOCK_EX)",
+        "fcntl.fcntl(fd, fcntl.F_OFD_SETLK, struct.pack('h30x', fcntl.F_WRLCK))",
+        "fcntl.fcntl(fd, fcntl.F_SETLEASE, fcntl.F_WRLCK)",
+    ]
+    for fd, action, is_by_a_child in itertools.product([0, 1, 2, 9], actions, [False, True]):
+        source = f"""
+            fd = {fd}; signal.signal(signal.SIGIO, signal.SIG_IGN)
+            if not {is_by_a_child}: {action}
+            elif os.fork() == 0: {action}; os._exit(0)
+            else: os.wait()
+            os.close(fd); ready(); time.sleep(99)"""
+        os.chdir(tempfile.mkdtemp(dir="."))
+        with Wrapper(python(source), redirection=f"{fd}<>map"):
+            reply = pause("map", wait_ms=0)
+            assert (reply["type"] == "granted") == can_lock_in_every_way("map"), (source, reply)
+        os.chdir("..")
