@@ -24,6 +24,7 @@ None.
 14. However often I extend a pause, one release ends it.
 15. Being paused, checked or gathered doesn't get a process of the job hung up on, or leave it
     stopped afterward. README.md gives the limits.
+16. When I'm granted a pause, no lock that the job took blocks me through lockpause's own processes.
 
 ## Other rules
 - Locks conflict whatever their kinds and byte ranges, unless both sides only read. A lease always
@@ -31,6 +32,9 @@ None.
 - A lock with no known holder counts as the job's when a process of the job has that file mapped,
   and is reported as held by the first such process. Otherwise it's ignored. One that appeared
   during a pause, with the job frozen ever since, is never the job's.
+- A lock on a descriptor that the job was given counts as the job's even after the job has closed
+  it, and is reported as held by lockpause. It makes no holder. It's ignored if its taker is outside
+  the job and still has it open, or if it appeared during a pause, with the job frozen ever since.
 - Once any process of the job has run, every such lock counts again, even a planner's own, and so
   does one that appeared before the next check. A process that SIGKILL ends hasn't run, but one
   that has left /proc, as a dead daemon does at once, is taken to have.

@@ -131,6 +131,10 @@ OFD locks, and leases. The kernel needs `CONFIG_PROC_CHILDREN`, as the usual dis
   for as long as the job stays frozen, so lock your files after your grant.
   - An outsider's lock on a mapped file may be blamed on the job.
   - Such a lock is still missed if only a descriptor in flight keeps it, as in a socket's queue.
+- The wrapper keeps a copy of each descriptor that it's given, as by `9>>map`. If the job closes one
+  without unlocking it, that lock lasts as long as `run` does, and is in the way like any other.
+  Your own lock through that descriptor is blamed on the job unless you take it during your pause,
+  or it's an flock whose taker still has it open.
 - That table can skip a line while it's changing, and may give another device on btrfs or overlayfs.
   It names a lock's taker, so a mapped flock passes for an outsider's while that pid belongs to a
   process outside the job. In a container's pid namespace, it leaves out one whose taker has gone.

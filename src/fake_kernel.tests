@@ -6,6 +6,7 @@ import ./lock_lines { LockLine }
 import ./locks { FileId, Lock, Lookup, Mode }
 import ./samples
 
+const wrapper_pid = 1
 pub const keeper_pid = 2
 pub const leader_pid = 3
 
@@ -50,6 +51,9 @@ pub type Table {
   unnamed: Set<Int> = Set(),
   outside_locks: List<LockLine> = [],
 
+  // Those on descriptors that only the wrapper still has.
+  inherited_locks: List<LockLine> = [],
+
   sent: List<(Int, SignalKind)> = [],
   listings: Int = 0,
 
@@ -59,7 +63,7 @@ pub type Table {
 
 pub fn Table.new() -> Table {
   entries = [
-    (keeper_pid, Entry { parent: 1, group: keeper_pid }),
+    (keeper_pid, Entry { parent: wrapper_pid, group: keeper_pid }),
     (leader_pid, Entry { parent: keeper_pid, group: leader_pid }),
   ]
   Table { entries: Map.of_pairs(entries), next_pid: leader_pid + 1 }
@@ -90,6 +94,7 @@ pub shared port World = Table {
   hide_name,
   map_file,
   lock_outside,
+  lock_inherited,
   unlock_outside,
   open_locks,
   read_table,
@@ -171,6 +176,11 @@ pub fn Table.lock_outside(edit self, taker: Int, file: Int, mode: Mode) {
   @outside_locks.push(LockLine { kind: :flock, mode, pid: taker, file: samples.file(file) })
 }
 
+pub fn Table.lock_inherited(edit self, taker: Int, file: Int) {
+  line = LockLine { kind: :flock, mode: :exclusive, pid: taker, file: samples.file(file) }
+  @inherited_locks.push(line)
+}
+
 pub fn Table.unlock_outside(edit self, file: Int) {
   @outside_locks.retain(line => line.file != samples.file(file))
 }
@@ -188,11 +198,12 @@ pub fn Table.open_locks(self, pid: Int) -> List<Lock> {
 }
 
 pub fn Table.read_table(self, job: [Int]) -> Listing {
-  lines = @outside_locks + @locks.map(held => @as_listed(held.1))
+  lines = @outside_locks + @inherited_locks + @locks.map(held => @as_listed(held.1))
   Listing {
     all: Set.of(lines),
     held: lines.filter(line => job.has(line.pid)).map(line => found_with(line.pid, line)),
     unnamed: lines.filter(line => not @entries.has(line.pid)),
+    inherited: @inherited_locks.map(line => found_with(wrapper_pid, line)),
   }
 }
 

@@ -27,7 +27,11 @@ pub fn find(
 
   conflicts = snapshot.conflicts(needs)
   mappings = find_mappings(processes, Set.of(conflicts.map(((file, _)) => file)))
-  var held = snapshot.locks, unnamed = List<LockLine>()
+
+  // No process of the job has to run for a lock that the wrapper keeps.
+  pids = Set.of(processes.map(process => process.id.pid))
+  var held = snapshot.locks.filter(lock => lock.is_open or pids.has(lock.pid))
+  var unnamed = List<LockLine>()
 
   // The slow table would space the checks out, so it's skipped unless a lock could be hidden in a
   // mapping or in a thread's own descriptors.

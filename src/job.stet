@@ -5,7 +5,7 @@ import ./echoes { Echoes }
 import ./groups
 import ./holders
 import ./kernel { Kernel, Process, ProcessId }
-import ./lock_lines { LockLine }
+import ./lock_lines { LockLine, line_of }
 import ./locks { FileId, Inspection, Lock, Lookup, Need, Snapshot }
 import ./suspects { Suspects }
 
@@ -122,6 +122,11 @@ spec fn has_listed_locks(snapshot: Snapshot, processes: [Process], earlier: Susp
     asked == processes
       and needed == snapshot.files.values()
       and (every lock in found.held { snapshot.locks.has(lock) })
+      and (every lock in found.inherited {
+        if found.all.has(line_of(lock)) {
+          earlier.rules_out(line_of(lock), processes) or snapshot.locks.has(lock)
+        }
+      })
       and every line in found.unnamed {
         if found.all.has(line) and needed.has(:found(line.file)) {
           earlier.rules_out(line, processes)
@@ -145,12 +150,12 @@ spec fn is_like(lock: Lock, line: LockLine) -> Bool {
 }
 
 spec fn may_be_blamed(lock: Lock, processes: [Process], earlier: Suspects) -> Bool {
-  was_seen_mapped(lock.file, processes)
-    and any Kernel.listed_locks returned :ok(found) {
-      any line in found.unnamed {
+  any Kernel.listed_locks returned :ok(found) {
+    (found.inherited.has(lock) and not earlier.rules_out(line_of(lock), processes))
+      or (was_seen_mapped(lock.file, processes) and any line in found.unnamed {
         is_like(lock, line) and not earlier.rules_out(line, processes)
-      }
-    }
+      })
+  }
 }
 
 spec fn was_seen_mapped(file: FileId, processes: [Process]) -> Bool {
@@ -200,6 +205,10 @@ fn take_snapshot(processes: [Process], wanted: [List<Need>], edit suspects: Susp
     suspects.update(processes, listing.all)
     suspected = listing.unnamed.filter(line => suspects.lines.has(line))
     snapshot.locks.append(find_mapped_locks(processes, unexplained(suspected, snapshot)))
+
+    // These go first, since a wait names the last holder, and one in the job says more.
+    inherited = listing.inherited.filter(lock => suspects.lines.has(line_of(lock)))
+    snapshot.locks = inherited + snapshot.locks
   }
 
   snapshot

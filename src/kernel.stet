@@ -51,6 +51,10 @@ pub data Listing {
 
   // The locks for which it names no live process, at least on the needed files.
   unnamed: List<LockLine>,
+
+  // The locks on the wrapper's copies of the descriptors that it gave the job, at least on the
+  // needed files, unless an outsider is known to hold them. `all` has each one's line.
+  inherited: List<Lock>,
 }
 
 // A process may go at any time. Then it has no children, locks or mappings, and ignores signals.

@@ -17,7 +17,8 @@ pub data Lock {
   pid: Int,
   holder: Text,
 
-  // Whether a descriptor of that process shows it. If not, it's from the machine's table.
+  // Whether a descriptor of that process shows it. If not, it's from the machine's table, or the
+  // wrapper keeps it.
   is_open: Bool,
 
   // The pid that the kernel lists it under, as in a LockLine.

@@ -60,14 +60,16 @@ Target is cli.Cli { socket as "-s --socket PATH" }
 const wrapper_failed: u8 = 125
 
 fn run(options: Run, program: cli.Setting, arguments: [Text]) -> u8 {
-  with Kernel = Procfs {} {
-    wrapper.run(options.socket.path(), options.slice, program.setting(), arguments) catch e {
-      match e {
-        launch.NotStarted(failure) => {
-          io.report(failure.exit_code, "lockpause: can't run {program.text()}: {failure.reason}")
-        }
-        else => io.report(wrapper_failed, "lockpause: {e}")
+  {
+    with Kernel = Procfs.new() {
+      wrapper.run(options.socket.path(), options.slice, program.setting(), arguments)
+    }
+  } catch e {
+    match e {
+      launch.NotStarted(failure) => {
+        io.report(failure.exit_code, "lockpause: can't run {program.text()}: {failure.reason}")
       }
+      else => io.report(wrapper_failed, "lockpause: {e}")
     }
   }
 }

@@ -5,7 +5,7 @@ import system
 import tasks
 import unix { SignalKind }
 import ./kernel { Kernel, Listing, Process, ProcessId, State, Thread }
-import ./lock_lines { LockLine }
+import ./lock_lines { LockLine, line_of }
 import ./locks { FileId, Lock, Lookup }
 
 const max_table_reads = 8
@@ -16,7 +16,14 @@ const max_links = 40
 // What `wait` gives for a process that SIGKILL ended.
 const killed_status = 9
 
-pub data Procfs {}
+pub type Procfs {
+  // The wrapper's descriptors from before it opened any. It and the keeper keep those open.
+  inherited: List<Int>,
+}
+
+pub fn Procfs.new() -> Procfs {
+  Procfs { inherited: numbers_in("/proc/{unix.Process.pid()}/fd") }
+}
 
 pub Procfs is Kernel {
   fn process(self, pid: Int) -> Kernel.process {
@@ -42,7 +49,7 @@ pub Procfs is Kernel {
         and io.File.read_with never failed
     }
 
-    :ok(read_listed_locks(processes, needed) catch e { return :failed(e) })
+    :ok(read_listed_locks(processes, needed, @inherited) catch e { return :failed(e) })
   }
 
   fn mapped_files(self, process: Process) -> Kernel.mapped_files {
@@ -113,8 +120,12 @@ fn read_open_locks(process: Process) -> List<Lock> {
 
 fn read_thread_locks(process: Process, thread: Thread) -> List<Lock> {
   folder: Path = "/proc/{process.id.pid}/task/{thread.id}"
+  read_locks_on(numbers_in("{folder}/fdinfo"), folder, process.id.pid, process.label())
+}
+
+fn read_locks_on(descriptors: [Int], folder: Path, pid: Int, holder: Str) -> List<Lock> {
   var found = List<Lock>()
-  for descriptor in numbers_in("{folder}/fdinfo") {
+  for descriptor in descriptors {
     path: Path = "{folder}/fdinfo/{descriptor}"
     info = read_if_present(path) else continue
     lines = lock_lines.in_fdinfo(info.utf8_lossy()) else fail io.error(path, :invalid)
@@ -124,15 +135,15 @@ fn read_thread_locks(process: Process, thread: Thread) -> List<Lock> {
     link: Path = "{folder}/fd/{descriptor}"
     file = identify(link.any_links()) else continue
     for line in lines {
-      found.push(Lock { ..line.held_by(process.id.pid, process.label()), file, is_open: true })
+      found.push(Lock { ..line.held_by(pid, holder), file, is_open: true })
     }
   }
 
   found
 }
 
-fn read_listed_locks(processes: [Process], needed: [Lookup]) -> Listing {
-  all = read_lock_table()
+fn read_listed_locks(processes: [Process], needed: [Lookup], descriptors: [Int]) -> Listing {
+  var all = read_lock_table()
   holders = Map.of(processes, process => (process.id.pid, process.label()))
   var held = all.filter_map(line => line.held_by(line.pid, try holders.get(line.pid)))
 
@@ -151,7 +162,32 @@ fn read_listed_locks(processes: [Process], needed: [Lookup]) -> Listing {
     }
   }
 
-  Listing { all, held, unnamed }
+  own = read_own_locks(descriptors)
+  all.extend(own.map(line_of))
+  inherited = own.filter(lock => {
+    needed.has(:found(lock.file)) and (holders.has(lock.taker) or not is_open_in_taker(lock))
+  })
+
+  Listing { all, held, unnamed, inherited }
+}
+
+fn read_own_locks(descriptors: [Int]) -> List<Lock> {
+  pid = unix.Process.pid()
+  read_locks_on(descriptors, "/proc/{pid}", pid, "lockpause (pid {pid})").map(lock => {
+    // The table gives all OFD locks the same taker, so one of these would pass for any other.
+    Lock { ..lock, is_open: false, taker: if lock.kind is :ofd { pid } else { lock.taker } }
+  })
+}
+
+// The taker's pid isn't enough to go by, since it may have been reused.
+fn is_open_in_taker(lock: Lock) -> Bool {
+  if lock.taker == lock.pid { return false }  // That's the wrapper.
+  {
+    taker = read_process(lock.taker) else return false
+    read_open_locks(taker).any(each => line_of(each) == line_of(lock))
+  } catch io.Error { reason: :denied, .. } {
+    true
+  }
 }
 
 fn find_unnamed(lines: [LockLine]) -> List<LockLine> {

@@ -370,3 +370,25 @@ test "a pause that runs out during a check is only kept by a hold that was asked
   expect answers.map(answer => answer is not none) == [is_kept, is_kept]
   expect supervisor.step().is_empty() and is_frozen() == is_kept
 }
+
+test "a lock that only the wrapper keeps is in the way, and starts no round" {
+  World.lock_inherited(100, 1)
+  var supervisor = new_supervisor()
+  supervisor.ask(1, gathering(1, 1s, wait: 100ms))
+  expect supervisor.run_for(50ms).is_empty() and is_running()
+  expect supervisor.run_for(60ms) is [Answer { refusal: some(:timed_out), waits: [wait], .. }]
+    and wait.cause == lock_on(1)
+}
+
+test "a lock that the wrapper gains while the job is frozen only counts once the job has run" {
+  var supervisor = paused_supervisor(1s)
+  World.lock_inherited(100, 1)
+  expect supervisor.extend([Extension { id: 1, hold: 1h }]) is [some(Answer { refusal: none, .. })]
+  supervisor.ask(2, request(2))
+  expect supervisor.run_for(10ms) is [Answer { refusal: none, .. }]
+    and supervisor.book.grants.size == 2
+
+  World.set_state(leader_pid, :active)
+  _ = supervisor.run_for(watch_interval)
+  expect not supervisor.release(1) and supervisor.release(2)
+}

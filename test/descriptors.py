@@ -5,8 +5,8 @@ import itertools
 from harness import *
 
 
-def expect_refusal(kind, **options):
-    reply = pause("map", wait_ms=200, **options)
+def expect_refusal(kind):
+    reply = pause("map", wait_ms=200)
     assert reply.get("reason") == "timed_out", reply
     [wait] = reply["waits"]
     assert (wait["cause"]["path"], wait["cause"]["kind"]) == (os.path.abspath("map"), kind), reply
@@ -33,6 +33,29 @@ def a_planners_lock_on_a_descriptor_that_the_job_has_closed_costs_it_nothing():
                 assert extend(grant, hold_ms=120_000)["type"] == "granted"
                 assert release(pause("routes")) == release(grant) == "released"
         os.chdir(tempfile.mkdtemp(dir="."))
+
+
+@case
+def a_lock_that_an_outsider_took_and_still_has_open_is_ignored():
+    with open("map", "w") as ours:
+        job = python(f"os.close({ours.fileno()}); ready(); time.sleep(99)")
+        with Wrapper(job, pass_fds=[ours.fileno()]):
+            fcntl.flock(ours, fcntl.LOCK_EX)
+            assert release(pause("map", wait_ms=0)) == "released"
+            ours.close()
+            expect_refusal("flock")
+
+
+@case
+def a_planners_ofd_lock_is_not_taken_for_an_outsiders_that_it_waited_for():
+    with open("map", "w") as ours, open("map", "w") as theirs:
+        job = python(f"os.close({ours.fileno()}); ready(); time.sleep(99)")
+        with Wrapper(job, pass_fds=[ours.fileno()]):
+            take_ofd_lock(theirs)
+            grant = pause("map")
+            theirs.close()
+            take_ofd_lock(ours)
+            assert extend(grant, hold_ms=120_000)["type"] == "granted"
 
 
 def can_lock_in_every_way(path):
