@@ -339,6 +339,8 @@ pub FakeKernel is Kernel {
     :ok(World.open_locks(process.id.pid))
   }
 
+  fn thread_locks(self, _process: Process) -> Kernel.thread_locks { :ok([]) }
+
   fn listed_locks(self, processes: [Process], _needed: [Lookup]) -> Kernel.listed_locks {
     :ok(World.read_table(processes.map(process => process.id.pid)))
   }

@@ -117,6 +117,12 @@ spec fn has_open_locks(known: [Lock], process: Process) -> Bool {
   }
 }
 
+spec fn has_thread_locks(known: [Lock], process: Process) -> Bool {
+  any Kernel.thread_locks(asked) returned :ok(found) {
+    asked == process and every lock in found { known.has(lock) }
+  }
+}
+
 spec fn has_listed_locks(snapshot: Snapshot, processes: [Process], earlier: Suspects) -> Bool {
   any Kernel.listed_locks(asked, needed) returned :ok(found) {
     asked == processes
@@ -130,7 +136,8 @@ spec fn has_listed_locks(snapshot: Snapshot, processes: [Process], earlier: Susp
       and every line in found.unnamed {
         if found.all.has(line) and needed.has(:found(line.file)) {
           earlier.rules_out(line, processes)
-            or is_counted_if_mapped(line, snapshot.locks, processes)
+            or (is_counted_if_mapped(line, snapshot.locks, processes)
+              and every process in processes { has_thread_locks(snapshot.locks, process) })
         }
       }
   }
@@ -158,12 +165,20 @@ spec fn may_be_blamed(lock: Lock, processes: [Process], earlier: Suspects) -> Bo
   }
 }
 
+// The table had a lock with no known holder that the job could have taken.
+spec fn has_suspect(processes: [Process], earlier: Suspects) -> Bool {
+  any Kernel.listed_locks returned :ok(found) {
+    any line in found.unnamed { not earlier.rules_out(line, processes) }
+  }
+}
+
 spec fn was_seen_mapped(file: FileId, processes: [Process]) -> Bool {
   any Kernel.mapped_files(asked) returned :ok(files) { processes.has(asked) and files.has(file) }
 }
 
 spec fn was_reported(lock: Lock) -> Bool {
   (any Kernel.open_locks returned :ok(found) { found.has(lock) })
+    or (any Kernel.thread_locks returned :ok(found) { found.has(lock) })
     or any Kernel.listed_locks returned :ok(found) { found.held.has(lock) }
 }
 
@@ -189,6 +204,10 @@ fn take_snapshot(processes: [Process], wanted: [List<Need>], edit suspects: Susp
     }
   }
 
+  // Rule 7: a lock that appeared while the job stayed frozen doesn't set off a slow search.
+  claim before Kernel.thread_locks { has_suspect(processes, old suspects) }
+  claim before Kernel.mapped_files { has_suspect(processes, old suspects) }
+
   var snapshot = Snapshot { locks: [], files: Map() }
   for process in processes { snapshot.locks.append(kernel.open_locks(process)) }
 
@@ -204,6 +223,12 @@ fn take_snapshot(processes: [Process], wanted: [List<Need>], edit suspects: Susp
     snapshot.locks.extend(listing.held)
     suspects.update(processes, listing.all)
     suspected = listing.unnamed.filter(line => suspects.lines.has(line))
+
+    // A thread may have descriptors of its own.
+    if not listing.unnamed.is_empty() {
+      for process in processes { snapshot.locks.append(kernel.thread_locks(process)) }
+    }
+
     snapshot.locks.append(find_mapped_locks(processes, unexplained(suspected, snapshot)))
 
     // These go first, since a wait names the last holder, and one in the job says more.

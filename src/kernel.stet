@@ -45,8 +45,8 @@ pub fn Process.label(self) -> Text { "{@name} (pid {@id.pid})" }
 pub data Listing {
   all: Set<LockLine>,
 
-  // The job's locks that it leads to, at least on the needed files. `open_locks` misses some of
-  // them, such as one that a memory mapping keeps, or a thread with descriptors of its own.
+  // The locks for which it names a process of the job. `open_locks` misses some of them, such as
+  // one that a memory mapping keeps, or a thread with descriptors of its own.
   held: List<Lock>,
 
   // The locks for which it names no live process, at least on the needed files.
@@ -71,6 +71,9 @@ pub port Kernel {
   // The locks on the descriptors of a process's first live thread, which the others nearly always
   // share. That includes those that another process took for it.
   open_locks(process: Process) within forever -> ok(List<Lock>) | failed(io.Error)
+
+  // The locks on its other threads' descriptors. With many of both, this takes many seconds.
+  thread_locks(process: Process) within forever -> ok(List<Lock>) | failed(io.Error)
 
   // Reading the machine's table takes about 10 ms.
   listed_locks(processes: [Process], needed: [Lookup]) within forever
@@ -112,6 +115,14 @@ pub fn children(parent: Process) -> List<Int> {
 
 pub fn open_locks(holder: Process) -> List<Lock> {
   match Kernel.open_locks(holder) {
+    :ok(found) => found
+    :failed(e) => fail e
+    :timed_out | :canceled | :malformed => fail NoAnswer {}
+  }
+}
+
+pub fn thread_locks(holder: Process) -> List<Lock> {
+  match Kernel.thread_locks(holder) {
     :ok(found) => found
     :failed(e) => fail e
     :timed_out | :canceled | :malformed => fail NoAnswer {}

@@ -42,6 +42,10 @@ pub Procfs is Kernel {
     :ok(read_open_locks(process) catch e { return :failed(e) })
   }
 
+  fn thread_locks(self, process: Process) -> Kernel.thread_locks {
+    :ok(read_other_threads_locks(process) catch e { return :failed(e) })
+  }
+
   fn listed_locks(self, processes: [Process], needed: [Lookup]) -> Kernel.listed_locks {
     claim if result is :ok(_) {
       io.File.read_with returned _
@@ -118,6 +122,12 @@ fn read_open_locks(process: Process) -> List<Lock> {
   read_thread_locks(process, thread)
 }
 
+fn read_other_threads_locks(process: Process) -> List<Lock> {
+  first = first_live_thread(process)?.id
+  others = process.threads.filter(thread => thread.state is not :exited and thread.id != first)
+  others.flat_map(thread => read_thread_locks(process, thread))
+}
+
 fn read_thread_locks(process: Process, thread: Thread) -> List<Lock> {
   folder: Path = "/proc/{process.id.pid}/task/{thread.id}"
   read_locks_on(numbers_in("{folder}/fdinfo"), folder, process.id.pid, process.label())
@@ -145,22 +155,12 @@ fn read_locks_on(descriptors: [Int], folder: Path, pid: Int, holder: Str) -> Lis
 fn read_listed_locks(processes: [Process], needed: [Lookup], descriptors: [Int]) -> Listing {
   var all = read_lock_table()
   holders = Map.of(processes, process => (process.id.pid, process.label()))
-  var held = all.filter_map(line => line.held_by(line.pid, try holders.get(line.pid)))
+  held = all.filter_map(line => line.held_by(line.pid, try holders.get(line.pid)))
 
   // The table's devices may differ from stat's.
   inodes = Set.of(needed.filter_map(each => if each is :found(file) { file.inode } else { none }))
   others = all.filter(line => inodes.has(line.file.inode) and not holders.has(line.pid))
   unnamed = find_unnamed(others.keys())
-
-  // A thread may have descriptors of its own. Reading every thread's is slow, so it's only done for
-  // a lock that could be in the way, and whose holder the table doesn't give.
-  if not unnamed.is_empty() {
-    for process in processes {
-      for thread in process.threads {
-        if thread.state is not :exited { held.append(read_thread_locks(process, thread)) }
-      }
-    }
-  }
 
   own = read_own_locks(descriptors)
   all.extend(own.map(line_of))
