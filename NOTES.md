@@ -12,7 +12,8 @@ None.
 5. Every request is answered: granted at the first check that finds nothing in its way, or else
    refused when its wait is over, or after its first check if the room is full.
 6. I'm told which locks kept me waiting, and for how long.
-7. A lock that I take while the job stays frozen never costs me my pause or its extension.
+7. A lock that I take while the job stays frozen never costs me my pause or its extension, whatever
+   the job was doing when it was frozen. Nor does it hold up my extension or my release.
 8. Waiting requests never keep my release or my status call from being answered.
 9. With no pause held, gathering never keeps a process stopped past its round's limit, apart from
    finishing a check. The job then gets its whole rest, however many requests come and go.

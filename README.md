@@ -140,7 +140,9 @@ OFD locks, and leases. The kernel needs `CONFIG_PROC_CHILDREN`, as the usual dis
   process outside the job. In a container's pid namespace, it leaves out one whose taker has gone.
 - A lock in a thread that has unshared its descriptors is also found by way of that table. If it has
   a lock on a needed file, and names no live process for it, as with any OFD lock, every thread's
-  descriptors are read. For 200 threads that share 500 descriptors, that takes about 0.8 s.
+  descriptors are read. That takes about 1 s for 200 threads that share 500 descriptors, and over
+  10 s for 500 that share 4,000. It isn't done for a lock that you take during your pause, unless
+  you still have it once the job has run.
 - The table has every lock on the machine, and is read before each grant. With 5,000 that takes up
   to 0.2 s, and far longer if several programs are reading it at once.
 - A wrapper that's itself stopped can't end a pause. Under `stty tostop`, a line of its log does that

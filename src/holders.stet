@@ -40,7 +40,7 @@ pub fn find(
     held.extend(listing.held)
     suspects.update(processes, listing.all)
     unnamed = listing.unnamed.filter(line => suspects.lines.has(line))
-    if not listing.unnamed.is_empty() { held.append(processes.flat_map(kernel.thread_locks)) }
+    if not unnamed.is_empty() { held.append(processes.flat_map(kernel.thread_locks)) }
   }
 
   holders_of(

@@ -225,7 +225,7 @@ fn take_snapshot(processes: [Process], wanted: [List<Need>], edit suspects: Susp
     suspected = listing.unnamed.filter(line => suspects.lines.has(line))
 
     // A thread may have descriptors of its own.
-    if not listing.unnamed.is_empty() {
+    if not suspected.is_empty() {
       for process in processes { snapshot.locks.append(kernel.thread_locks(process)) }
     }
 
