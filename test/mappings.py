@@ -189,3 +189,29 @@ def a_child_that_is_continued_and_locks_its_parents_mapping_as_it_exits_revokes_
         # The wrapper may freeze the child again before it has locked.
         eventually(lambda: os.kill(pid, signal.SIGCONT) or "revoked" in open("log").read())
         assert release(grant) == "not_held"
+
+
+@case
+def a_planners_lock_is_still_its_own_when_an_orphan_that_had_exited_is_cleared_away():
+    start_orphan = "signal.signal(signal.SIGUSR2, lambda *_: os.system('(true &)'))"
+    with Wrapper(indexer(then=f"{start_orphan}; ready(); time.sleep(99)")) as wrapper:
+        pid = wrapper.process.pid
+        keeper = int(open(f"/proc/{pid}/task/{pid}/children").read())
+
+        def orphan_states():
+            children = open(f"/proc/{keeper}/task/{keeper}/children").read().split()
+            return [open(f"/proc/{child}/stat").read().split()[2] for child in children[1:]]
+
+        # On a busy machine, the keeper is late by itself.
+        os.kill(keeper, signal.SIGSTOP)
+        try:
+            os.kill(*wrapper.threads(), signal.SIGUSR2)
+            eventually(lambda: orphan_states() == ["Z"])
+            grant = expect_grant("map")
+        finally:
+            os.kill(keeper, signal.SIGCONT)
+        with open("map", "r+") as ours:
+            take_ofd_lock(ours)
+            time.sleep(0.3)
+            assert extend(grant, hold_ms=90_000)["type"] == "granted"
+            assert release(grant) == "released"
