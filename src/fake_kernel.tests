@@ -73,6 +73,8 @@ pub shared port World = Table {
   fork,
   move_to,
   perform,
+  leave_remains,
+  clear_remains,
   hang_ups,
   set_state,
   set_flaw,
@@ -125,6 +127,14 @@ pub fn Table.move_to(edit self, pid: Int, place: Place) -> Int {
 
   pid
 }
+
+// An orphan has exited, and the keeper has yet to wait for it.
+pub fn Table.leave_remains(edit self) {
+  orphan = @fork(keeper_pid)
+  @entries[orphan].state = :exited
+}
+
+pub fn Table.clear_remains(edit self) { @entries.retain((_, entry) => entry.state is not :exited) }
 
 pub fn Table.hang_ups(self) -> List<Int> { @hung_up.keys() }
 

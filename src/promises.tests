@@ -44,6 +44,8 @@ type Event =
   | extend(List<Addition>)
   | job_locks(Use)
   | job_unlocks(File)
+  | job_ends_orphan
+  | keeper_clears_orphans
   | planner_locks(Use)
   | planner_unlocks(File)
   | continue_from_outside
@@ -397,6 +399,8 @@ fn Run.apply(edit self, event: Event) {
       World.unlock(@workers[file - 1])
       @model.held.swap_remove(file)
     }
+    :job_ends_orphan => if @can_run(1) { World.leave_remains() }
+    :keeper_clears_orphans => World.clear_remains()
     :planner_locks(use) => {
       World.lock_outside(@next_taker, use.file, use.mode)
       @next_taker += 1
@@ -592,10 +596,17 @@ test "a paused job that has run is checked again, whatever state it's left in" (
 test "a planner's lock on a mapped file is blamed on the job only once the job has run" (
   lock: Use,
   use: Use,
+  before: Event,
   between: Event,
   then: List<Event>,
 ) {
-  start: List<Event> = [:job_locks(lock), :ask([use], 0, 255), :pass(10), :planner_locks(use)]
+  start: List<Event> = [
+    before,
+    :job_locks(lock),
+    :ask([use], 0, 255),
+    :pass(10),
+    :planner_locks(use),
+  ]
   more = Addition { choice: 0, hold_ms: 255, uses: [use] }
   extension: List<Event> = [between, each(Event.ask([use], 0, 255), :extend([more])), :pass(10)]
   play(start + extension + then, [1, 2, 3], [1, 2, 3])

@@ -353,8 +353,10 @@ test "an extension is refused if its check fails, and the pause stays as it was"
 }
 
 test "a lock that the job's descriptor gains while it's frozen costs an extension, not the pause" {
+  if each(false, true) { World.leave_remains() }
   var supervisor = paused_supervisor(1s)
   World.lock(leader_pid, 1)
+  World.clear_remains()
   expect supervisor.extend([Extension { id: 1, hold: 1h }])
     is [some(Answer { refusal: some(_), .. })]
   _ = supervisor.run_for(900ms)

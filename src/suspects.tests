@@ -16,11 +16,11 @@ fn process(pid: Int, state: State = :stopped, switches: Int = 1) -> Process {
   }
 }
 
-// Processes 3 and 4 were frozen, and then a lock appeared.
-fn is_suspected(job: [Process]) -> Bool {
+// The job was frozen as `earlier`, and then a lock appeared.
+fn is_suspected(job: [Process], earlier: List<Process> = job_with([])) -> Bool {
   line = LockLine { kind: :ofd, mode: :exclusive, pid: -1, file: samples.file(1) }
   var suspects = Suspects.new()
-  suspects.update([process(3), process(4)], Set())
+  suspects.update(earlier, Set())
   suspects.update(job, Set.of([line]))
   suspects.lines.has(line)
 }
@@ -37,4 +37,29 @@ test "a job may have taken a lock if a process has run, exited, gone or started"
   expect is_suspected([process(3)])
   expect is_suspected([process(3), process(5)])
   expect is_suspected([process(3), process(4), process(5)])
+}
+
+// What's left of a process or a thread that has exited.
+data Remains { pid: u8, switches: u8, is_thread_of_4: Bool }
+
+fn job_with(all_remains: [Remains]) -> List<Process> {
+  var job: List<Process> = [process(3), process(4)]
+  for Remains { pid, switches, is_thread_of_4 } in all_remains {
+    exited = process(5 + Int(pid), :exited, switches)
+    if is_thread_of_4 {
+      job[1].threads.extend(exited.threads)
+      job[1].thread_count += 1
+    } else {
+      job.push(exited)
+    }
+  }
+
+  job
+}
+
+test "what had already exited can't have taken a lock, whatever becomes of it" (
+  earlier: List<Remains>,
+  later: List<Remains>,
+) {
+  expect not is_suspected(job_with(later), job_with(earlier))
 }
