@@ -38,7 +38,8 @@ None.
   the job and still has it open, or if it appeared during a pause, with the job frozen ever since.
 - Once any process of the job has run, every such lock counts again, even a planner's own, and so
   does one that appeared before the next check. A process that SIGKILL ends hasn't run, but one
-  that has left /proc, as a dead daemon does at once, is taken to have.
+  that was alive at the last check and has left /proc, as a dead daemon does at once, is taken to
+  have.
 - A lock that replaces another of the same kind and mode on the same file between two checks is
   taken for the old one, unless its taker differs.
 - A lock that a descriptor of the job shows is the job's, even if a planner took it during a pause,

@@ -4,7 +4,7 @@ import unix { SignalKind }
 import ./echoes { Echoes }
 import ./groups
 import ./holders
-import ./kernel { Kernel, Process, ProcessId }
+import ./kernel { Footprint, Kernel, Process, ProcessId }
 import ./lock_lines { LockLine, line_of }
 import ./locks { FileId, Inspection, Lock, Lookup, Need, Snapshot }
 import ./suspects { Suspects }
@@ -39,7 +39,7 @@ pub type Job {
 
   // The processes as the last inspection found them, if it succeeded and no other freeze has
   // followed.
-  pub readonly inspected: List<Process>? = none,
+  inspected: List<Process>? = none,
 
   // Unlike `inspected`, this has to outlast a forwarded signal and a check that fails.
   pub readonly suspects: Suspects,
@@ -95,10 +95,13 @@ pub fn Job.inspect(edit self, wanted: [List<Need>], patience: Duration) -> Inspe
   :frozen(snapshot)
 }
 
+// The job as it was last inspected, if that succeeded and no other freeze has followed.
+pub fn Job.footprint(self) -> Footprint? { kernel.footprint_of(try @inspected) }
+
 // Whether the job is known to be just as it was last inspected. Anyone may send it a SIGCONT.
 pub fn Job.is_undisturbed(self) -> Bool {
-  processes = @inspected else return false
-  processes.all(process => kernel.process(process.id.pid) == process) catch _ { false }
+  footprint = @footprint() else return false
+  footprint.all((id, threads) => kernel.find(id)?.live_threads() == threads) catch _ { false }
 }
 
 // The latest freeze found the whole job still, and the snapshot has all that the kernel said of it.

@@ -41,6 +41,19 @@ pub fn Process.is_stopped(self) -> Bool { @is_still() and not @has_exited() }
 
 pub fn Process.label(self) -> Text { "{@name} (pid {@id.pid})" }
 
+pub fn Process.live_threads(self) -> List<Thread> {
+  @threads.filter(thread => thread.state is not :exited)
+}
+
+// What tells whether a frozen job has run: a thread that has run and stopped again has more
+// switches. What has exited is left out, since it can't run, and may leave /proc at any time.
+pub type Footprint = Map<ProcessId, List<Thread>>
+
+pub fn footprint_of(processes: [Process]) -> Footprint {
+  live = processes.filter(process => not process.has_exited())
+  Map.of(live, process => (process.id, process.live_threads()))
+}
+
 // One reading of the machine's table of locks.
 pub data Listing {
   all: Set<LockLine>,

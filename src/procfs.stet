@@ -123,9 +123,9 @@ fn read_open_locks(process: Process) -> List<Lock> {
 }
 
 fn read_other_threads_locks(process: Process) -> List<Lock> {
-  first = first_live_thread(process)?.id
-  others = process.threads.filter(thread => thread.state is not :exited and thread.id != first)
-  others.flat_map(thread => read_thread_locks(process, thread))
+  live = process.live_threads()
+  if live.is_empty() { return [] }
+  live[1..].flat_map(thread => read_thread_locks(process, thread))
 }
 
 fn read_thread_locks(process: Process, thread: Thread) -> List<Lock> {

@@ -632,3 +632,9 @@ test "a request is answered exactly after a long burst of signals" {
   start: List<Event> = [:job_locks(use), :ask([use], 0, 0), :pass(0)]
   play(start + List.filled(each(145..155), Event.forward_signal) + [:ask([use], 0, 0)], [], [])
 }
+
+test "a planner's lock costs it nothing when an orphan from before its pause is cleared away" {
+  use = Use { file: 1, mode: :exclusive }
+  start: List<Event> = [:job_ends_orphan, :ask([use], 0, 255), :pass(10), :planner_locks(use)]
+  play(start + [:keeper_clears_orphans, :ask([use], 0, 0)], [1], [1])
+}

@@ -98,7 +98,7 @@ pub fn Supervisor.extend(edit self, extensions: [Extension]) -> List<Answer?> {
   // Rule 12: a pause is only lost if the job has changed, and locks a file that it already had.
   claim every earlier in old @book.grants {
     (any grant in @book.grants { grant.carries_on(earlier) })
-      or (@job.inspected != old @job.inspected and is_found_blocked(earlier.needs))
+      or (@job.footprint() != (old @job).footprint() and is_found_blocked(earlier.needs))
   }
 
   // Rule 13: there's no new pause, and one whose time was up is left so.
@@ -118,7 +118,7 @@ pub fn Supervisor.extend(edit self, extensions: [Extension]) -> List<Answer?> {
   if timely.is_empty() { return List.filled(extensions.size, none) }
 
   wanted = timely.map(extension => extension.needs) + @book.grants.map(grant => grant.needs)
-  last_seen = @job.inspected
+  last_seen = @job.footprint()
   inspection = @job.inspect(wanted, patience)
   prove every extension in timely { wanted.has(extension.needs) }
   prove every extension in extensions {
@@ -129,12 +129,12 @@ pub fn Supervisor.extend(edit self, extensions: [Extension]) -> List<Answer?> {
 
   // A job that hasn't run can seem to have gained a lock, as when a planner locks a descriptor that
   // the job inherited. Asking for an extension mustn't cost that planner its pause.
-  if @job.inspected != last_seen { revoke_blocked(edit @book, inspection) }
+  if @job.footprint() != last_seen { revoke_blocked(edit @book, inspection) }
 
   spec kept = @book.grants
   prove every grant in kept { (old @book.grants).has(grant) }
   prove every grant in old @book.grants {
-    kept.has(grant) or (@job.inspected != last_seen and is_found_blocked(grant.needs))
+    kept.has(grant) or (@job.footprint() != last_seen and is_found_blocked(grant.needs))
   }
 
   answers = @book.extend_all(extensions, inspection, started, Clock.monotonic())

@@ -30,11 +30,11 @@ pub spec fn Suspects.rules_out(self, line: LockLine, processes: [Process]) -> Bo
   @has_stayed_frozen(processes) and not @lines.has(line)
 }
 
-// A thread that has run and stopped again has more switches. Killing a process moves its children,
-// so parents and order aren't compared. A process that has gone without a trace may have run.
+// A live process that has gone without a trace may have run.
 fn Suspects.has_stayed_frozen(self, processes: [Process]) -> Bool {
-  earlier = Map.of(@processes, process => (process.id, process.threads))
-  processes.size == @processes.size and processes.all(process => {
-    earlier.get(process.id) is some(threads) and (process.threads == threads or process.was_killed)
-  })
+  var earlier = kernel.footprint_of(@processes), now = kernel.footprint_of(processes)
+  killed = Set.of(processes.filter(process => process.was_killed).map(process => process.id))
+  now.retain((id, _) => not (killed.has(id) and earlier.has(id)))
+  earlier.retain((id, _) => not killed.has(id))
+  now == earlier
 }
