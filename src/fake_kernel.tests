@@ -32,6 +32,9 @@ data Entry {
   state: State = :active,
   switches: Int = 0,
   is_stopping: Bool = false,
+
+  // A process shows as stopped before it leaves the CPU, which is when the switch is counted.
+  is_on_cpu: Bool = false,
   flaw: Flaw? = none,
 
   // Whether a child has stopped since the process last read its signals. It's none if the process
@@ -78,6 +81,7 @@ pub shared port World = Table {
   hang_ups,
   set_state,
   set_flaw,
+  leave_cpu,
   echo_stops,
   echo,
   has_notice,
@@ -139,13 +143,22 @@ pub fn Table.clear_remains(edit self) { @entries.retain((_, entry) => entry.stat
 pub fn Table.hang_ups(self) -> List<Int> { @hung_up.keys() }
 
 pub fn Table.set_state(edit self, pid: Int, state: State) {
-  parent = @entries[pid].parent
-  if @entries[pid].state is :active and state is :stopped {
-    @entries[pid].switches += 1
-    if @entries[parent].has_notice is not none { @entries[parent].has_notice = true }
-  }
-
+  if @entries[pid].state is :active and state is :stopped { @begin_stop(pid) }
+  @leave_cpu(pid)
   @entries[pid].state = state
+}
+
+fn Table.begin_stop(edit self, pid: Int) {
+  @leave_cpu(pid)
+  parent = @entries[pid].parent
+  if @entries[parent].has_notice is not none { @entries[parent].has_notice = true }
+  @entries[pid].state = :stopped
+  @entries[pid].is_on_cpu = true
+}
+
+pub fn Table.leave_cpu(edit self, pid: Int) {
+  edit entry = @entries.get(pid) else return
+  if replace(edit entry.is_on_cpu, false) { entry.switches += 1 }
 }
 
 pub fn Table.echo_stops(edit self, pid: Int) { @entries[pid].has_notice = false }
@@ -233,7 +246,7 @@ fn Table.pick(self, choice: u8) -> Int? {
 fn Table.notice_signal(edit self, pid: Int) {
   Entry { is_stopping, state, flaw, .. } = @entries[pid]
   if is_stopping and state is :active and flaw != :stuck_on_disk {
-    @set_state(pid, :stopped)
+    @begin_stop(pid)
     @entries[pid].is_stopping = false
   }
 }

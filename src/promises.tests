@@ -46,6 +46,7 @@ type Event =
   | job_unlocks(File)
   | job_ends_orphan
   | keeper_clears_orphans
+  | worker_leaves_cpu(File)
   | planner_locks(Use)
   | planner_unlocks(File)
   | continue_from_outside
@@ -401,6 +402,7 @@ fn Run.apply(edit self, event: Event) {
     }
     :job_ends_orphan => if @can_run(1) { World.leave_remains() }
     :keeper_clears_orphans => World.clear_remains()
+    :worker_leaves_cpu(file) => World.leave_cpu(@workers[file - 1])
     :planner_locks(use) => {
       World.lock_outside(@next_taker, use.file, use.mode)
       @next_taker += 1
@@ -637,4 +639,10 @@ test "a planner's lock costs it nothing when an orphan from before its pause is 
   use = Use { file: 1, mode: :exclusive }
   start: List<Event> = [:job_ends_orphan, :ask([use], 0, 255), :pass(10), :planner_locks(use)]
   play(start + [:keeper_clears_orphans, :ask([use], 0, 0)], [1], [1])
+}
+
+test "a planner's lock costs it nothing when a stopped process is slow to leave the CPU" {
+  use = Use { file: 1, mode: :exclusive }
+  start: List<Event> = [:ask([use], 0, 255), :pass(10), :planner_locks(use)]
+  play(start + [:worker_leaves_cpu(1), :ask([use], 0, 0)], [1], [1])
 }
