@@ -135,6 +135,8 @@ OFD locks, and leases. The kernel needs `CONFIG_PROC_CHILDREN`, as the usual dis
   without unlocking it, that lock lasts as long as `run` does, and is in the way like any other.
   Your own lock through that descriptor is blamed on the job unless you take it during your pause,
   or it's an flock whose taker still has it open.
+- Telling that the job has stayed frozen needs the right to trace it. Without that, as with a
+  `ptrace_scope` of 2, your lock on a mapped file is blamed on it in about one pause in 15,000.
 - That table can skip a line while it's changing, and may give another device on btrfs or overlayfs.
   It names a lock's taker, so a mapped flock passes for an outsider's while that pid belongs to a
   process outside the job. In a container's pid namespace, it leaves out one whose taker has gone.

@@ -354,6 +354,11 @@ pub FakeKernel is Kernel {
   fn process(self, pid: Int) -> Kernel.process { :ok(World.look(pid)) }
   fn children(self, process: Process) -> Kernel.children { :ok(World.list(process.id.pid)) }
 
+  fn settle(self, process: Process) -> Kernel.settle {
+    World.leave_cpu(process.id.pid)
+    :done
+  }
+
   fn has_unread_notice(self, process: Process) -> Kernel.has_unread_notice {
     :ok(World.has_notice(process.id.pid))
   }

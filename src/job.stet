@@ -338,6 +338,10 @@ pub fn Job.freeze(edit self, patience: Duration) -> List<Process> {
   for _ in 0..max_passes {
     pass = @stop_tree(patience)
     if pass.is_quiet and pass == previous { return pass.processes }
+    if pass.is_quiet {
+      for process in pass.processes { _ = Kernel.settle(process) }
+    }
+
     previous = pass
   }
 

@@ -78,6 +78,10 @@ pub port Kernel {
   children(process: Process) within forever -> ok(List<Int>) | failed(io.Error)
   signal(process: ProcessId, kind: SignalKind) fails io.Error
 
+  // A thread shows as stopped before it leaves the CPU, and only then is that switch counted. This
+  // waits for the process's threads to leave it, if the system allows.
+  settle(process: Process) within forever -> done
+
   // Whether a SIGCHLD is waiting for it on a signalfd, which it may read at any time.
   has_unread_notice(process: Process) within forever -> ok(Bool) | failed(io.Error)
 

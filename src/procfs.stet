@@ -34,6 +34,16 @@ pub Procfs is Kernel {
     :ok(read_children(process) catch e { return :failed(e) })
   }
 
+  // Linux only gives a thread's system call once it's off the CPU. That takes the right to trace
+  // it.
+  fn settle(self, process: Process) -> Kernel.settle {
+    for thread in process.live_threads() {
+      _ = io.read("/proc/{process.id.pid}/task/{thread.id}/syscall") catch _ { break }
+    }
+
+    :done
+  }
+
   fn has_unread_notice(self, process: Process) -> Kernel.has_unread_notice {
     :ok(read_unread_notice(process) catch e { return :failed(e) })
   }
