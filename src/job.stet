@@ -223,23 +223,48 @@ fn take_snapshot(processes: [Process], wanted: [List<Need>], edit suspects: Susp
   // If every request is blocked already, the slow table would only keep the job from unlocking.
   if wanted.any(needs => not snapshot.has_conflict(needs)) {
     listing = kernel.listed_locks(processes, snapshot.files.values())
-    snapshot.locks.extend(listing.held)
     suspects.update(processes, listing.all)
     suspected = listing.unnamed.filter(line => suspects.lines.has(line))
-
-    // A thread may have descriptors of its own.
-    if not suspected.is_empty() {
-      for process in processes { snapshot.locks.append(kernel.thread_locks(process)) }
-    }
-
-    snapshot.locks.append(find_mapped_locks(processes, unexplained(suspected, snapshot)))
-
-    // These go first, since a wait names the last holder, and one in the job says more.
     inherited = listing.inherited.filter(lock => suspects.lines.has(line_of(lock)))
+
+    // A wait names a lock's last holder, and one in the job says more than the wrapper.
     snapshot.locks = inherited + snapshot.locks
+    snapshot.locks.extend(listing.held)
+    spec shown = snapshot.locks
+    if not suspected.is_empty() { add_unnamed_locks(edit snapshot, processes, suspected) }
+    prove every lock in shown { snapshot.locks.has(lock) }
+    prove every lock in listing.held { snapshot.locks.has(lock) }
   }
 
   snapshot
+}
+
+// Looks for the job's share of these locks in its threads' own descriptors, and in its mappings.
+fn add_unnamed_locks(edit snapshot: Snapshot, processes: [Process], lines: [LockLine]) {
+  claim identical(snapshot.files, (old snapshot).files)
+  claim every lock in (old snapshot).locks { snapshot.locks.has(lock) }
+  claim if succeeds {
+    every process in processes { has_thread_locks(snapshot.locks, process) }
+  }
+
+  claim if succeeds {
+    every line in lines {
+      if snapshot.files.values().has(:found(line.file)) {
+        is_counted_if_mapped(line, snapshot.locks, processes)
+      }
+    }
+  }
+
+  claim if succeeds {
+    every lock in snapshot.locks {
+      (old snapshot).locks.has(lock)
+        or was_reported(lock)
+        or (was_seen_mapped(lock.file, processes) and any line in lines { is_like(lock, line) })
+    }
+  }
+
+  for process in processes { snapshot.locks.append(kernel.thread_locks(process)) }
+  snapshot.locks.append(find_mapped_locks(processes, unexplained(lines, snapshot)))
 }
 
 // Keeps the locks that are on needed files, unless the job is already known to hold one like them.
@@ -359,6 +384,7 @@ fn Job.stop_tree(edit self, patience: Duration) -> Pass {
 
   claim if succeeds and result.is_quiet { Kernel.signal never called }
   claim every id in old @to_continue { @to_continue.has(id) }
+  claim Kernel.signal(kind: :cont) never called
 
   keeper = @find_keeper()
   var pass = Pass {}, generation: List<Process> = [keeper]
@@ -397,6 +423,7 @@ fn Job.stop_tree(edit self, patience: Duration) -> Pass {
 
 fn Job.stop_rest(edit self, seen: [Process], keeper: Process, patience: Duration) {
   claim every id in old @to_continue { @to_continue.has(id) }
+  claim Kernel.signal(kind: :cont) never called
 
   if seen.all(process => process.is_still()) { return }
   var processes = with_unseen(seen, keeper)
@@ -479,6 +506,7 @@ fn children_of(parents: [Process], edit is_quiet: Bool) -> List<Process> {
 // without them if they've gone.
 fn Job.stop(edit self, pids: Set<Int>, processes: [Process], patience: Duration) -> List<Process> {
   claim every id in old @to_continue { @to_continue.has(id) }
+  claim Kernel.signal(kind: :cont) never called
 
   others = processes.filter(process => not pids.has(process.id.pid))
   var chosen = processes.filter(process => pids.has(process.id.pid))
@@ -502,11 +530,16 @@ fn Job.stop(edit self, pids: Set<Int>, processes: [Process], patience: Duration)
 // Sends a signal to every process, and leaves the job frozen. They act on it at the next thaw, even
 // those that something else had stopped.
 pub fn Job.deliver(edit self, kind: SignalKind, patience: Duration) {
+  claim Kernel.signal(kind: :cont) never called or kind is :cont
+  claim identical(@suspects, old @suspects)
+
   // This only keeps a new child from being missed. A job that won't freeze is signaled all the
   // same.
   _ = @freeze(patience) catch _ { [] }
 
   for process in with_unseen([], @find_keeper()) {
+    invariant Kernel.signal(kind: :cont) never called or kind is :cont
+
     Kernel.signal(process.id, kind) catch e {
       Log.line("lockpause: can't signal {e}")
       continue

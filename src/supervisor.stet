@@ -194,6 +194,7 @@ pub fn Supervisor.idle_time(self) -> Duration {
 
   claim @job.to_continue.is_empty() or result <= 100ms
   claim if @rounds.current is some(round) { ends_by(result, round.deadline) }
+  claim if @book.grants.is_empty() and @job.echoes.look_due() is some(due) { ends_by(result, due) }
 
   var longest: Duration = if @job.is_thawed() { forever } else { watch_interval }
   now = Clock.monotonic()
@@ -401,7 +402,6 @@ pub fn Supervisor.step(edit self) -> List<Answer> {
     }
 
     check_time = Clock.monotonic() - started
-    @job.collect_echoes()
     let_go(edit @job, edit @rounds)
 
     // A job that's slow to check still gets about half of the time, to reach its unlock.
@@ -534,6 +534,7 @@ fn let_go(edit frozen: Job, edit rounds: Rounds) {
     identical(rounds.current, (old rounds).current) and rounds.rest_ends == (old rounds).rest_ends
   }
 
+  frozen.collect_echoes()
   if rounds.current is some(round) and not rounds.is_interrupted {
     frozen.thaw(round.split.kept)
   } else {
