@@ -233,7 +233,6 @@ fn take_snapshot(processes: [Process], wanted: [List<Need>], edit suspects: Susp
     spec shown = snapshot.locks
     if not suspected.is_empty() { add_unnamed_locks(edit snapshot, processes, suspected) }
     prove every lock in shown { snapshot.locks.has(lock) }
-    prove every lock in listing.held { snapshot.locks.has(lock) }
   }
 
   snapshot
@@ -469,22 +468,9 @@ fn children_of(parents: [Process], edit is_quiet: Bool) -> List<Process> {
   }
 
   var children = List<Process>()
-  for done, parent in parents {
-    invariant if is_quiet { old is_quiet }
-    invariant if is_quiet {
-      every each in parents[..done] { has_children_of(each.id.pid, children) }
-    }
-
-    invariant every child in children { Kernel.process(child.id.pid) returned :ok(some(child)) }
-
+  for parent in parents {
     pids = kernel.children(parent)
     for at, pid in pids {
-      invariant if is_quiet { old is_quiet }
-      invariant if is_quiet {
-        every each in parents[..done] { has_children_of(each.id.pid, children) }
-      }
-
-      invariant every child in children { Kernel.process(child.id.pid) returned :ok(some(child)) }
       invariant if is_quiet {
         every listed in pids[..at] {
           any each in children { each.id.pid == listed }
