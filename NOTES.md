@@ -51,8 +51,8 @@ None.
 - A later request may overtake one that's waiting, and its pause may keep the earlier one waiting
   until that's refused.
 - Every request gets at least one check, even with `--wait 0s`. A check that's under way is finished
-  first, so an answer can come after the wait is over. A check gives each generation of processes
-  up to a second to stop.
+  first, so an answer can come after the wait is over. A check stops processes in batches, parents
+  first, and gives each batch up to a second.
 - Between checks the job runs for half to one and a half times `--slice`, or times the length of the
   last check if that's longer. A new request is checked at once, except that a check that lets the
   job go is followed by at least half of its own length with no other.
@@ -97,8 +97,6 @@ None.
 - A check that can't read every process's mappings can't confirm the holders, so it ends a round and
   starts none.
 - After a signal is forwarded, no round starts until the whole job has been let go.
-- A round lets a whole process group run, with its members' descendants, if the exits of processes
-  that it lets run could get that group hung up on. It keeps every other process stopped.
 - A lock's taker isn't a holder if only other processes' descriptors show the lock. If no descriptor
   does, a taker in the job is a holder, along with each process that maps the file.
 - A lock that only mappings keep makes no holders while a descriptor shows one just like it: of the

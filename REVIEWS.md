@@ -1,5 +1,7 @@
 # Reviews
 
+The four numbered bugs below have since been fixed, and so has the grant that the wrapper blocked.
+
 ## 2027-01-08, of c8a9e73
 
 I found two bugs, both outside the proofs. These gave the right answers in the built program:

@@ -339,7 +339,7 @@ pub spec fn is_whole_tree(processes: [Process], keeper: Int) -> Bool {
 // One pass down the tree. It's quiet if no process was running, and none went or moved.
 data Pass { processes: List<Process> = [], is_quiet: Bool = true }
 
-// Stops the job and returns its processes. Each generation gets `patience` to stop. After a
+// Stops the job and returns its processes. Each batch gets `patience` to stop. After a
 // failure some may be stopped, so the job still has to be thawed.
 //
 // A process that exits during a pass can hand its children to a part of the tree that has already

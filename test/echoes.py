@@ -1,5 +1,5 @@
 #!/usr/bin/env python3
-"""Jobs under util-linux's `script`, which stops itself when it learns that its child has stopped."""
+"""Jobs under util-linux's `script`, which stops itself on learning that its child has stopped."""
 from harness import *
 
 NUMBERS = [str(number) for number in range(1, 100_001)]

@@ -4,7 +4,8 @@ from harness import *
 
 CROWDED = python("""
     import resource
-    resource.setrlimit(resource.RLIMIT_NOFILE, (4096, resource.getrlimit(resource.RLIMIT_NOFILE)[1]))
+    _, most = resource.getrlimit(resource.RLIMIT_NOFILE)
+    resource.setrlimit(resource.RLIMIT_NOFILE, (most, most))
     files = [os.open('/dev/null', os.O_RDONLY) for _ in range(4000)]
     for _ in range(500): threading.Thread(target=time.sleep, args=[99]).start()
     ready()""")
