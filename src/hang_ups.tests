@@ -39,7 +39,7 @@ fn Job.check(edit self, edit rng: Rng, gathers: Bool) {
   @thaw(split?.kept else Set())
 }
 
-test "no check, round or thaw can get a process hung up on" (seed: u64, gathers: [Bool; 3]) {
+fn expect_no_hang_up(seed: u64, gathers: [Bool]) {
   sim.set_max_delay(0ms)  // The steps delay the stops, and mustn't use up the freeze's patience.
   _ = World.move_to(leader_pid, each(Place.own_session, Place.own_group))
   var job = Job.new(keeper_pid), rng = random.new(seed)
@@ -47,6 +47,14 @@ test "no check, round or thaw can get a process hung up on" (seed: u64, gathers:
   job.thaw()
   expect World.hang_ups() == []
   expect World.pids(:stopped).is_empty()
+}
+
+test "no check, round or thaw can get a process hung up on" (seed: u64, gathers: [Bool; 3]) {
+  expect_no_hang_up(seed, gathers)
+}
+
+test "nor can these, in which a group is started and orphaned while the tree is being read" {
+  expect_no_hang_up(39412181749269248, [true, true, false])
 }
 
 fn start(parent: Int, place: Place) -> Int { World.move_to(World.fork(parent), place) }
@@ -113,4 +121,14 @@ test "a step that has left a child in its shell's group is stopped before both" 
 
   // No order is safe. This one only risks the step's group, and only if the shell exits.
   expect World.hang_ups() == [step]
+}
+
+test "a step that starts during a freeze isn't missed, though the orphan that it leaves is seen" {
+  _ = World.move_to(leader_pid, :own_session)
+  steps: List<Step> = [:start(0, :own_group), :fork(1), :fork(2), :exit_and_be_reaped(2)]
+  for _ in 0..each(0, 4) { World.leave_remains() }  // These make the tree slower to read.
+  World.plan(List.filled(each(0..30), Step.idle) + steps)
+  var job = Job.new(keeper_pid)
+  _ = job.freeze(1s)
+  expect World.hang_ups() == []
 }
