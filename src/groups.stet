@@ -36,24 +36,38 @@ pub fn safe_children(children: [Process], parents: [Process], keeper: Process) -
   }))
 }
 
-// The pids of the processes of the whole job to stop next. There are some unless all are still.
-pub fn next_to_stop(processes: [Process], keeper: Process) -> Set<Int> {
+// The groups that nothing can orphan. One that isn't in `seen`, the first reading of the tree, may
+// be newer than that reading, and so have a tie that isn't in `processes`.
+pub fn safe_groups(seen: [Process], processes: [Process], keeper: Process) -> Set<Int> {
   running = processes.filter(process => not process.is_still())
-  running_pids = pids_of(running)
-  topmost = running.filter(process => not running_pids.has(process.parent))
+  groups_of(seen).difference(groups_at_risk(find_ties(processes, keeper), pids_of(running)))
+}
+
+// The pids of the processes of the whole job to stop next. There are none if all are still, or the
+// tree has to be read again first.
+pub fn next_to_stop(processes: [Process], keeper: Process, safe_from_start: Set<Int>) -> Set<Int> {
+  running = processes.filter(process => not process.is_still())
+  running_groups = Map.of(running, process => (process.id.pid, process.group))
+  topmost = running.filter(process => not running_groups.has(process.parent))
 
   ties = find_ties(processes, keeper)
   tie_pids = pids_of(ties)
-  at_risk = groups_at_risk(ties, running_pids)
-  safe = topmost.filter(process => tie_pids.has(process.id.pid) or not at_risk.has(process.group))
+  open = safe_from_start.union(groups_of(processes.filter(process => process.is_stopped())))
+  safe = topmost.filter(process => tie_pids.has(process.id.pid) or open.has(process.group))
   if not safe.is_empty() { return pids_of(safe) }
 
-  // No order is safe, as when a step has moved to a group of its own and left a child in its
-  // shell's. The shell is the least likely of the three to exit, so the step goes first.
-  waiting = groups_of(topmost)
-  steps = Set.of(ties.filter(tie => waiting.has(tie.group)).map(tie => tie.parent))
-  first = running.filter(process => steps.has(process.id.pid) and tie_pids.has(process.id.pid))
-  pids_of(if first.is_empty() { topmost } else { first })
+  // No order is safe if a step has moved to a group of its own, and left a child in its shell's.
+  // The shell is the least likely of the three to exit, so the step goes first.
+  left_behind = Set.of(ties.map(tie => (tie.parent, tie.group)))
+  steps = running.filter(process => {
+    running_groups.get(process.parent) is some(group) and left_behind.has((process.id.pid, group))
+  })
+
+  if not steps.is_empty() { return pids_of(steps) }
+
+  // If they're all waiting for each other in some other way, another reading wouldn't help.
+  is_deadlocked = groups_at_risk(ties, pids_of(running)).has_all(groups_of(topmost))
+  if is_deadlocked { pids_of(topmost) } else { Set() }
 }
 
 // Adds all that has to be let go along with these pids: their descendants, and each group that

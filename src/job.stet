@@ -426,8 +426,11 @@ fn Job.stop_rest(edit self, seen: [Process], keeper: Process, patience: Duration
 
   if seen.all(process => process.is_still()) { return }
   var processes = with_unseen(seen, keeper)
-  while not processes.all(process => process.is_still()) {
-    processes = @stop(groups.next_to_stop(processes, keeper), processes, patience)
+  safe_groups = groups.safe_groups(seen, processes, keeper)
+  loop {
+    pids = groups.next_to_stop(processes, keeper, safe_groups)
+    if pids.is_empty() { return }
+    processes = @stop(pids, processes, patience)
   }
 }
 

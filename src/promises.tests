@@ -19,6 +19,9 @@ const watch_interval = 100ms
 // A simulated sleep takes at least 1ms, and each of the job's three generations needs one to stop.
 const check_time = 3ms
 
+// Each call of the fake kernel goes through every process, so thousands would take minutes.
+const max_remains = 5
+
 type File = Int where 1 <= it <= 3
 type Room = Int where 1 <= it <= 9000
 data Use { file: File, mode: Mode }
@@ -400,7 +403,9 @@ fn Run.apply(edit self, event: Event) {
       World.unlock(@workers[file - 1])
       @model.held.swap_remove(file)
     }
-    :job_ends_orphan => if @can_run(1) { World.leave_remains() }
+    :job_ends_orphan => if @can_run(1) and World.pids(:exited).size < max_remains {
+      World.leave_remains()
+    }
     :keeper_clears_orphans => World.clear_remains()
     :worker_leaves_cpu(file) => World.leave_cpu(@workers[file - 1])
     :planner_locks(use) => {
