@@ -160,8 +160,8 @@ and continues it first. It can't rule out a hang-up if:
 - Something outside kills or continues a process while others are stopped, or a process can't be
   continued.
 - A process changes its group during a check, or between two checks of a round, and it or its child
-  then exits at once. With `timeout 10 step < <(echo)` run 40 times a second, about one pause in
-  1,000 hangs up on the shell.
+  then exits at once. With `timeout 10 step < <(echo)` run 40 times a second, up to one pause in
+  1,000 may hang up on the shell.
 - Such a step has left a child in its shell's group, and the shell exits during a check. No order is
   safe there, so the step is stopped before its shell.
 - /proc leaves a process out of the running job's tree, as it may while its siblings are exiting,
