@@ -198,21 +198,17 @@ where it does. The gaps that REVIEWS.md leaves to the owner include some in rule
 | Rule | Proved | Only tested |
 |-|-|-|
 | 1. The whole job has stopped | Before a grant, the wrapper walked the job's tree of processes, and saw every thread stopped or exited. It saw as many threads as the kernel counted. | That the walk misses nothing while the job forks and exits. |
-| 2. It has no lock in my way | The same check then read each process's locks and /proc/locks, and looked up each of my files. No lock that it found to be the job's is in my way. Unless rule 7 excuses it, a lock with no known holder counts if the job has its file mapped, and has every thread's locks read. | Which lines of /proc/locks are the job's, and which have no known holder. That a name leads to the file that I mean. |
-| 3. My pause lasts | Its hold counts from the end of its check. While the job lasts, it ends only when it's released, its time is up, or the frozen job is found with a lock that blocks it. No step continues a process while a pause is held, and nor does forwarding a signal. | Noticing that something else has continued the job. |
-| 4. The job runs again | A step ends each pause whose time was up when it began, and the wrapper never asks to sleep past an expiry. With no pause left, a step sends SIGCONT to each process that the wrapper stopped, unless a round keeps it. If that fails, it sleeps for at most 100 ms before the next step. A granted `pause` command either writes its output or asks for a release. | Releasing a pause whose caller hung up before the answer. What happens if the wrapper is killed. |
+| 2. It has no lock in my way | The same check then read each process's locks and /proc/locks, and looked up each of my files. No lock that it found to be the job's is in my way. Unless rule 7 excuses it, a lock with no known holder counts if the job has its file mapped, and has every thread's locks read. A lock that a grant's check found on the wrapper's descriptors counts as the job's, unless rule 7 excuses it. | Which lines of /proc/locks are the job's, and which have no known holder. That a name leads to the file that I mean. Finding and listing those locks, telling an outsider's from the job's, and that the helper has no others. |
+| 3. My pause lasts | Its hold counts from the end of its check. While the job lasts, it ends only when it's released, its time is up, or the frozen job is found with a lock that blocks it. No step continues a process while a pause is held, and nor does forwarding a signal. A step that leaves a pause held continues no process, and leaves no round under way. | Noticing that something else has continued the job. |
+| 4. The job runs again | A step ends each pause whose time was up when it began, and the wrapper never asks to sleep past an expiry. With no pause left, a step sends SIGCONT to each process that the wrapper stopped, unless a round keeps it. If that fails, it sleeps for at most 100 ms before the next step. A granted `pause` command either writes its output or asks for a release. With no pause held, the wrapper never asks to sleep past its next look at the parents that it's watching. | Releasing a pause whose caller hung up before the answer. What happens if the wrapper is killed. That no process is hung up on or stays stopped: the order of the stops and continues, what a round lets run, which parents are watched, and that they're continued. |
 | 5. I get an answer | A step's check grants every waiting request that has nothing in its way. No step, and no other caller, drops my request unanswered. It's refused early only if the room is full. Once it has been checked and its wait is over, the next step answers it. The wrapper never asks to sleep past that time, or past the next check. | How often checks come, that the job gets to run between them, the reason for a refusal, and that nobody is answered twice. |
 | 6. I'm told what I waited for | From one step's check to the next, my request is charged for just the locks that were found in its way. Its answer has each of those once, with all of its time. Each answered or withdrawn request is added to the totals once. | That the right times are measured, and reach the reply unchanged. The order of the lists, the holder that a wait names, and the locks that a refused extension names. |
 | 7. My own lock costs me nothing | A lock with no known holder isn't blamed on the job if an earlier check didn't see it, and the job is judged not to have run since. Nor does it make that check read the threads' own descriptors or the mappings. | That judgment, that the right earlier check is used, and how soon I'm answered. |
 | 8. Waiting requests don't keep my release out | After a step's check, no more requests wait than the room holds, and none with a place is refused early. The size that's worked out for the room is less than the limit on connections. | That the wrapper uses those two numbers, frees an answered caller's connection, and answers soon. |
 | 9. A round has a limit, and then a rest | A round's limit is no longer than that of any request waiting when it starts, and never moves. A step ends a round whose limit is up, that a signal has interrupted, or that no gathering request waits for. The wrapper never asks to sleep past the limit. Unless there's a grant, a rest as long as the round is recorded. Nothing shortens that, and no round starts during it. | That a round ever starts, and lasts for its whole limit. That a failed check or one with no holder ends it. That the rest counts from when the job is let go, and the job gets to run in it. The counts in `status`. |
-| 10. Gathering runs nothing during a pause | A step that leaves a pause held continues no process, and leaves no round under way. | |
-| 11. Gathering lets holders run | A round keeps no process stopped whose descriptors showed the last check a lock in a waiting request's way. | That a lock is recorded with the right process. Holders by way of a mapping or a thread's own descriptors. That descendants and groups at risk run, and all others stay stopped. |
-| 12. Extending takes nothing away | An extension is only granted after a check as for rules 1 and 2, of its files and the pause's. No pause loses time or a file, and no file moves or goes back to shared. The exception is that a pause may be revoked, if that check finds the job with a lock on a file that it already had. Extending continues no process, and the command asks for no release. | That I'm granted an extension when nothing is in its way, and that my pause then has the time and files that I asked for. That a refused one changes nothing, and other pauses gain nothing. That nothing is revoked if the job hasn't changed. That a hang-up doesn't release the pause. |
-| 13. An ended pause never comes back | Extending adds no pause, and gives nothing to one whose time was up when the check began. One whose time runs out during the check can still be extended. | That the answer is `not_held`, and the job isn't stopped for it. |
-| 14. One release ends it | An extended pause keeps its id, and a release leaves nothing held under that id. | |
-| 15. Stopping leaves no process hung up on or stopped | With no pause held, the wrapper never asks to sleep past its next look at the parents that it's watching. | All the rest: the order of the stops and continues, what a round lets run, which parents are watched, and that they're continued. |
-| 16. Lockpause itself doesn't block me | A lock that a grant's check found on the wrapper's descriptors counts as the job's, unless rule 7 excuses it. | Finding and listing those locks, telling an outsider's from the job's, and that the helper has no others. |
+| 10. Gathering lets holders run | A round keeps no process stopped whose descriptors showed the last check a lock in a waiting request's way. | That a lock is recorded with the right process. Holders by way of a mapping or a thread's own descriptors. That descendants and groups at risk run, and all others stay stopped. |
+| 11. Extending takes nothing away | An extension is only granted after a check as for rules 1 and 2, of its files and the pause's. No pause loses time or a file, and no file moves or goes back to shared. The exception is that a pause may be revoked, if that check finds the job with a lock on a file that it already had. Extending continues no process, and the command asks for no release. | That I'm granted an extension when nothing is in its way, and that my pause then has the time and files that I asked for. That a refused one changes nothing, and other pauses gain nothing. That nothing is revoked if the job hasn't changed. That a hang-up doesn't release the pause. |
+| 12. An ended pause never comes back | Extending adds no pause, and gives nothing to one whose time was up when the check began. One whose time runs out during the check can still be extended. An extended pause keeps its id, and a release leaves nothing held under that id. | That the answer is `not_held`, and the job isn't stopped for it. |
 
 Three things are checked at run time: a request's form, as it's read, that a check has looked up
 every file that it's asked about, and that holders are only looked for after a check has succeeded.

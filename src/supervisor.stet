@@ -95,13 +95,13 @@ pub fn Supervisor.extend(edit self, extensions: [Extension]) -> List<Answer?> {
     }
   }
 
-  // Rule 12: a pause is only lost if the job has changed, and locks a file that it already had.
+  // Rule 11: a pause is only lost if the job has changed, and locks a file that it already had.
   claim every earlier in old @book.grants {
     (any grant in @book.grants { grant.carries_on(earlier) })
       or (@job.footprint() != (old @job).footprint() and is_found_blocked(earlier.needs))
   }
 
-  // Rule 13: there's no new pause, and one whose time was up is left so.
+  // Rule 12: there's no new pause, and one whose time was up is left so.
   claim every grant in @book.grants {
     any earlier in old @book.grants {
       grant == earlier or (grant.id == earlier.id and is_still_before(earlier.expires))
@@ -281,8 +281,7 @@ pub fn Supervisor.step(edit self) -> List<Answer> {
     }
   }
 
-  // Rules 3 and 10: a grant ends only if its time is up or the job blocks it, and till then nothing
-  // runs.
+  // Rule 3: a grant ends only if its time is up or the job blocks it, and till then nothing runs.
   claim every grant in old @book.grants {
     @book.grants.has(grant) or has_passed(grant.expires) or is_found_blocked(grant.needs)
   }
@@ -369,7 +368,7 @@ pub fn Supervisor.step(edit self) -> List<Answer> {
       and is_fair_start(round, @book.waiters)
   }
 
-  // Rule 11, for the locks that descriptors show.
+  // Rule 10, for the locks that descriptors show.
   claim if @rounds.current is some(round) and last Job.inspect returned found {
     frees_holders(round.split, found, @book.waiters)
   }
