@@ -85,3 +85,22 @@ def a_second_wrapper_on_the_socket_starts_no_job():
     with Wrapper(shell("touch ready; sleep 99")):
         assert command("run", "touch", "started")[0] == 125
         assert not os.path.exists("started") and status()
+
+
+@case
+def the_job_reads_nothing_in_place_of_a_terminal():
+    keyboard, terminal = os.openpty()
+    words = [PROGRAM, "run", "-s", "job.sock", "sh", "-c", "cat; readlink /proc/self/fd/0"]
+    with open(keyboard), open(terminal):
+        done = subprocess.run(words, stdin=terminal, capture_output=True, text=True, timeout=60)
+    assert (done.returncode, done.stdout) == (0, "/dev/null\n"), done
+
+
+@lone_case
+def a_daemon_that_outlives_the_command_can_be_paused_and_is_waited_for():
+    make_files("map", "routes")
+    with Wrapper(shell("(setsid sh -c 'sleep 1; touch done' &); touch ready; exit 7")) as wrapper:
+        time.sleep(0.3)
+        code, output, errors = command("pause", "map")
+        assert code == 0 and command("release", output.strip())[0] == 0, errors
+        assert wrapper.process.wait(30) == 7 and os.path.exists("done")

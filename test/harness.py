@@ -32,6 +32,11 @@ def python(source):
     return [sys.executable, "-c", prelude + textwrap.dedent(source)]
 
 
+def make_files(*paths):
+    for path in paths:
+        open(path, "w").close()
+
+
 def can_flock(path):
     with open(path, "a") as file:
         try:
@@ -106,10 +111,10 @@ def command(action, *arguments, input=""):
 class Wrapper:
     """A wrapper around a job, which creates the file `ready` once the test may begin."""
 
-    def __init__(self, job, stderr=None, max_descriptors=None, redirection="", pass_fds=()):
+    def __init__(self, job, *flags, stderr=None, max_descriptors=None, redirection="", pass_fds=()):
         self.mark = f"JOB_FOLDER={os.getcwd()}"
         with open("log", "w") as log:
-            command = [PROGRAM, "run", "--socket", "job.sock", "env", self.mark, *job]
+            command = [PROGRAM, "run", "--socket", "job.sock", *flags, "env", self.mark, *job]
             limit = f"ulimit -n {max_descriptors}; " if max_descriptors else ""
             if limit or redirection:
                 command = ["sh", "-c", f'{limit}exec "$@" {redirection}', "sh", *command]
@@ -160,5 +165,5 @@ def case(test, turn=fcntl.LOCK_SH):
 
 
 def lone_case(test):
-    """Runs a test while no other script is running one. They all read the same table of locks."""
+    """Runs a test while no other script is running one. They share the cores and the lock table."""
     case(test, fcntl.LOCK_EX)

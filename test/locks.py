@@ -1,6 +1,8 @@
 #!/usr/bin/env python3
 """Each way that a real job can hold a lock, or be hard to stop."""
 import itertools
+import re
+import sqlite3
 import struct
 
 from harness import *
@@ -141,6 +143,38 @@ def each_kind_of_lock_in_each_kind_of_thread():
         os.chdir(tempfile.mkdtemp(dir="."))
         expect_conflict(python(job), kind)
         os.chdir("..")
+
+
+@case
+def sqlite_in_wal_mode():
+    job = """
+        import sqlite3
+        database = sqlite3.connect('map.db')
+        database.executescript('pragma journal_mode = wal; create table aisles (number)')
+        database.execute('insert into aisles values (1)')
+        ready()
+        while not os.path.exists('go'): time.sleep(0.01)
+        database.commit(); open('committed', 'w'); time.sleep(99)"""
+
+    def locks_that_refuse(*files):
+        code, _, errors = command("pause", "--wait", "200ms", *files)
+        assert code == 1, errors
+        return [re.search(r"([^/]*) held by ", line)[1] for line in errors.splitlines()[1:]]
+
+    both = ["--shared", "map.db", "--shared", "map.db-shm"]
+    with Wrapper(python(job)):
+        assert locks_that_refuse(*both) == ["map.db-shm: exclusive posix"]
+        open("go", "w").close()
+        eventually(lambda: os.path.exists("committed"))
+
+        code, output, errors = command("pause", "--wait", "200ms", *both)
+        assert code == 0, errors
+        ours = sqlite3.connect("map.db", timeout=0)
+        ours.execute("insert into aisles values (2)")
+        ours.commit()
+        ours.close()
+        assert command("release", output.strip())[0] == 0
+        assert locks_that_refuse("map.db") == ["map.db: shared posix"]
 
 
 @case

@@ -123,3 +123,40 @@ def the_end_of_the_job_answers_whoever_is_waiting():
         os.killpg(os.getpgid(min(wrapper.threads())), signal.SIGKILL)
         assert receive(waiting)["reason"] == "job_ended"
         assert wrapper.process.wait(30) == 137
+
+
+@lone_case
+def a_long_slice_spaces_the_checks_out():
+    make_files("map", "routes")
+    with Wrapper(shell("flock map sh -c 'touch ready; sleep 0.5'; sleep 99"), "--slice", "2s"):
+        started = time.monotonic()
+        code, _, errors = command("pause", "--wait", "10s", "map")
+        assert code == 0 and 1 <= time.monotonic() - started < 4, errors
+        assert "/map: exclusive flock held by" in errors, errors
+
+
+@lone_case
+def a_file_that_is_created_and_locked_during_the_wait_is_in_the_way():
+    make_files("map", "routes")
+    job = """
+        exec 8<routes; flock 8; touch ready; sleep 0.5
+        exec 9>zones; flock 9; exec 8<&-; sleep 99"""
+    with Wrapper(shell(job)):
+        code, output, errors = command("pause", "--wait", "2s", "routes", "zones")
+        assert (code, output) == (1, "") and "zones doesn't exist" in errors, errors
+        for name in ["routes", "zones"]:
+            assert f"/{name}: exclusive flock held by" in errors, errors
+
+
+@lone_case
+def a_locked_file_that_is_replaced_during_the_wait_is_no_longer_in_the_way():
+    make_files("map", "routes")
+    job = shell("flock map sh -c 'touch ready; sleep 99'")
+    with ThreadPoolExecutor() as pool, Wrapper(job):
+        caller = pool.submit(command, "pause", "--wait", "10s", "map")
+        eventually(lambda: status()["waiting"])
+        time.sleep(0.2)
+        assert not caller.done()
+        os.rename("routes", "map")
+        code, _, errors = caller.result(timeout=1)
+        assert code == 0 and "/map: exclusive flock held by" in errors, errors

@@ -1,6 +1,7 @@
 #!/usr/bin/env python3
 """What becomes of the job when the wrapper is signaled, killed or held up."""
 import resource
+from concurrent.futures import ThreadPoolExecutor
 
 from harness import *
 
@@ -28,6 +29,24 @@ def sigterm_waits_for_the_pause_to_end():
 
 
 @case
+def sigint_and_sigquit_wait_for_the_pause_to_end():
+    make_files("map", "routes")
+    job = "trap 'exit 5' INT; trap 'exit 6' QUIT; touch ready; while :; do sleep 0.1; done"
+    exit_codes = {signal.SIGINT: 5, signal.SIGQUIT: 6}
+    for kind in exit_codes:
+        signal.signal(kind, signal.SIG_DFL)  # A script that's run in the background ignores both.
+    for kind, exit_code in exit_codes.items():
+        with Wrapper(shell(job)) as wrapper:
+            grant = pause("map")
+            wrapper.process.send_signal(kind)
+            time.sleep(0.5)
+            assert command("status")[1].startswith("paused")
+            assert release(grant) == "released"
+            assert wrapper.process.wait(30) == exit_code
+        os.remove("ready")
+
+
+@case
 def ctrl_z_does_not_keep_a_pause_from_expiring():
     with Wrapper(JOB_WITH_DAEMON) as wrapper:
         assert pause("map", hold_ms=300)["type"] == "granted"
@@ -41,6 +60,26 @@ def a_killed_wrapper_leaves_nothing_frozen():
         assert pause("routes")["type"] == "granted"
         wrapper.process.kill()
         eventually(lambda: not wrapper.threads() and can_flock("map"))
+
+
+@case
+def a_killed_wrapper_hangs_up_on_its_callers_and_its_ids_mean_nothing_to_the_next():
+    make_files("map", "routes")
+    job = shell("flock map sh -c 'touch ready; sleep 99'")
+    with ThreadPoolExecutor() as pool, Wrapper(job) as wrapper:
+        old = pause("routes")
+        caller = pool.submit(command, "pause", "--wait", "30s", "map")
+        eventually(lambda: status()["waiting"])
+        wrapper.process.kill()
+        code, output, errors = caller.result()
+        assert (code, output) == (3, "") and "the wrapper hung up" in errors, errors
+        assert command("status")[0] == 3
+
+    os.remove("ready")
+    with Wrapper(job) as wrapper:
+        new = pause("routes")
+        assert command("release", str(old["id"]))[0] == 1
+        assert wrapper.is_frozen() and release(new) == "released"
 
 
 @case
