@@ -2,6 +2,11 @@
 import tasks
 import unix { SignalKind }
 import ./echoes { Echoes }
+import ./evidence {
+  has_children_of, has_forgotten_none, has_listed_locks, has_listed_stops, has_open_locks,
+  has_suspect, has_thread_locks, is_complete, is_counted_if_mapped, is_like, is_whole_tree,
+  may_be_blamed, was_reported, was_seen_mapped, was_seen_still, was_seen_without, were_looked_up,
+}
 import ./groups
 import ./holders
 import ./kernel { Footprint, Kernel, Process, ProcessId }
@@ -48,16 +53,6 @@ pub type Job {
   claim every method { has_listed_stops(@to_continue) }
   claim every method { has_forgotten_none(old @to_continue, @to_continue) }
 
-// Each process that was sent a stop is on the list.
-pub spec fn has_listed_stops(list: Set<ProcessId>) -> Bool {
-  every Kernel.signal(id, kind) returned _ { kind is not :stop or list.has(id) }
-}
-
-// A process has only left the list if it was continued.
-pub spec fn has_forgotten_none(earlier: Set<ProcessId>, list: Set<ProcessId>) -> Bool {
-  every id in earlier { list.has(id) or Kernel.signal(id, :cont) returned _ }
-}
-
 pub fn Job.new(keeper: Int) -> Job {
   Job { keeper, to_continue: Set(), echoes: Echoes.new(), suspects: Suspects.new() }
 }
@@ -65,7 +60,6 @@ pub fn Job.new(keeper: Int) -> Job {
 // Freezes the job and finds what it has locked. `wanted` has the needs of each request. Whatever
 // the result, the job has to be thawed afterward.
 pub fn Job.inspect(edit self, wanted: [List<Need>], patience: Duration) -> Inspection {
-  claim if result is :frozen(_) { Job.freeze returned _ }
   claim before take_snapshot(_, _, _) { last Job.freeze returned _ }
 
   // Whatever could lead to a grant took no shortcut.
@@ -102,91 +96,6 @@ pub fn Job.footprint(self) -> Footprint? { kernel.footprint_of(try @inspected) }
 pub fn Job.is_undisturbed(self) -> Bool {
   footprint = @footprint() else return false
   footprint.all((id, threads) => kernel.find(id)?.live_threads() == threads) catch _ { false }
-}
-
-// The latest freeze found the whole job still, and the snapshot has all that the kernel said of it.
-pub spec fn is_complete(snapshot: Snapshot, keeper: Int, earlier: Suspects) -> Bool {
-  last Job.freeze returned processes
-    and is_whole_tree(processes, keeper)
-    and (every process in processes { was_seen_still(process) })
-    and (every process in processes { has_open_locks(snapshot.locks, process) })
-    and has_listed_locks(snapshot, processes, earlier)
-    and were_looked_up(snapshot.files)
-}
-
-spec fn has_open_locks(known: [Lock], process: Process) -> Bool {
-  any Kernel.open_locks(asked) returned :ok(found) {
-    asked == process and every lock in found { known.has(lock) }
-  }
-}
-
-spec fn has_thread_locks(known: [Lock], process: Process) -> Bool {
-  any Kernel.thread_locks(asked) returned :ok(found) {
-    asked == process and every lock in found { known.has(lock) }
-  }
-}
-
-spec fn has_listed_locks(snapshot: Snapshot, processes: [Process], earlier: Suspects) -> Bool {
-  any Kernel.listed_locks(asked, needed) returned :ok(found) {
-    asked == processes
-      and needed == snapshot.files.values()
-      and (every lock in found.held { snapshot.locks.has(lock) })
-      and (every lock in found.inherited {
-        if found.all.has(line_of(lock)) {
-          earlier.rules_out(line_of(lock), processes) or snapshot.locks.has(lock)
-        }
-      })
-      and every line in found.unnamed {
-        if found.all.has(line) and needed.has(:found(line.file)) {
-          earlier.rules_out(line, processes)
-            or (is_counted_if_mapped(line, snapshot.locks, processes)
-              and every process in processes { has_thread_locks(snapshot.locks, process) })
-        }
-      }
-  }
-}
-
-spec fn is_counted_if_mapped(line: LockLine, known: [Lock], processes: [Process]) -> Bool {
-  (any lock in known { is_like(lock, line) })
-    or every process in processes { was_seen_without(process, line.file) }
-}
-
-spec fn was_seen_without(process: Process, file: FileId) -> Bool {
-  any Kernel.mapped_files(asked) returned :ok(files) { asked == process and not files.has(file) }
-}
-
-spec fn is_like(lock: Lock, line: LockLine) -> Bool {
-  lock.file == line.file and lock.kind == line.kind and lock.mode == line.mode
-}
-
-spec fn may_be_blamed(lock: Lock, processes: [Process], earlier: Suspects) -> Bool {
-  any Kernel.listed_locks returned :ok(found) {
-    (found.inherited.has(lock) and not earlier.rules_out(line_of(lock), processes))
-      or (was_seen_mapped(lock.file, processes) and any line in found.unnamed {
-        is_like(lock, line) and not earlier.rules_out(line, processes)
-      })
-  }
-}
-
-// The table had a lock with no known holder that the job could have taken.
-spec fn has_suspect(processes: [Process], earlier: Suspects) -> Bool {
-  any Kernel.listed_locks returned :ok(found) {
-    any line in found.unnamed { not earlier.rules_out(line, processes) }
-  }
-}
-
-spec fn was_seen_mapped(file: FileId, processes: [Process]) -> Bool {
-  any Kernel.mapped_files(asked) returned :ok(files) { processes.has(asked) and files.has(file) }
-}
-
-spec fn was_reported(lock: Lock) -> Bool {
-  (any Kernel.open_locks returned :ok(found) { found.has(lock) })
-    or (any Kernel.thread_locks returned :ok(found) { found.has(lock) })
-    or any Kernel.listed_locks returned :ok(found) { found.held.has(lock) }
-}
-
-spec fn were_looked_up(files: Map<Text, Lookup>) -> Bool {
-  every path, lookup in files { Kernel.look_up(path) returned lookup }
 }
 
 fn take_snapshot(processes: [Process], wanted: [List<Need>], edit suspects: Suspects) -> Snapshot {
@@ -312,28 +221,6 @@ fn find_mapped_locks(processes: [Process], lines: [LockLine]) -> List<Lock> {
   }
 
   found
-}
-
-// The kernel showed the process like this, with all of its threads, and none of them could run.
-pub spec fn was_seen_still(process: Process) -> Bool {
-  Kernel.process(process.id.pid) returned :ok(some(process))
-    and process.threads.size == process.thread_count
-    and every thread in process.threads { thread.state is :stopped | :exited }
-}
-
-// The kernel listed the children of the process with this pid, and they're all in `processes`.
-spec fn has_children_of(pid: Int, processes: [Process]) -> Bool {
-  any Kernel.children(parent) returned :ok(children) {
-    parent.id.pid == pid and every child in children {
-      any each in processes { each.id.pid == child }
-    }
-  }
-}
-
-// The list has the keeper's children, and their children, and so on down.
-pub spec fn is_whole_tree(processes: [Process], keeper: Int) -> Bool {
-  has_children_of(keeper, processes)
-    and every process in processes { has_children_of(process.id.pid, processes) }
 }
 
 // One pass down the tree. It's quiet if no process was running, and none went or moved.

@@ -1,5 +1,6 @@
 // Decides when the job is checked, kept frozen and let go.
 import unix { SignalKind }
+import ./evidence { has_forgotten_none, has_listed_stops, is_complete }
 import ./job { Job, Split }
 import ./kernel { Kernel }
 import ./locks { Inspection, Need }
@@ -110,8 +111,8 @@ pub fn Supervisor.extend(edit self, extensions: [Extension]) -> List<Answer?> {
 
   claim identical(@book.waiters, old @book.waiters) and identical(@rounds, old @rounds)
   claim Kernel.signal(kind: :cont) never called
-  claim job.has_listed_stops(@job.to_continue)
-  claim job.has_forgotten_none(old @job.to_continue, @job.to_continue)
+  claim has_listed_stops(@job.to_continue)
+  claim has_forgotten_none(old @job.to_continue, @job.to_continue)
 
   started = Clock.monotonic()
   timely = extensions.filter(extension => @book.is_held(extension.id, started))
@@ -154,8 +155,8 @@ pub fn Supervisor.extend(edit self, extensions: [Extension]) -> List<Answer?> {
 // A signal doesn't cut a pause short. The job gets it when `step` next lets it run.
 pub fn Supervisor.forward(edit self, kind: SignalKind) {
   claim Kernel.signal(kind: :cont) never called or kind is :cont
-  claim job.has_listed_stops(@job.to_continue)
-  claim job.has_forgotten_none(old @job.to_continue, @job.to_continue)
+  claim has_listed_stops(@job.to_continue)
+  claim has_forgotten_none(old @job.to_continue, @job.to_continue)
   claim identical(@book, old @book) and identical(@job.suspects, old @job.suspects)
   claim @rounds.is_interrupted and @rounds.is_at_most_interrupted(old @rounds)
 
@@ -216,7 +217,7 @@ spec fn is_confirmed_safe(needs: [Need], keeper: Int, earlier: Suspects) -> Bool
   last Job.inspect returned found
     and locks.is_safe(found, needs)
     and found is :frozen(snapshot)
-    and job.is_complete(snapshot, keeper, earlier)
+    and is_complete(snapshot, keeper, earlier)
 }
 
 // The latest check found the job frozen with a lock that blocks one of these needs.
@@ -298,7 +299,7 @@ pub fn Supervisor.step(edit self) -> List<Answer> {
     kind is not :stop or @job.to_continue.has(id) or Kernel.signal(id, :cont) returned _
   }
 
-  claim job.has_forgotten_none(old @job.to_continue, @job.to_continue)
+  claim has_forgotten_none(old @job.to_continue, @job.to_continue)
   claim if @book.grants.is_empty() {
     every id in @job.to_continue { @rounds.keeps(id) or Kernel.signal(id, :cont) failed _ }
   }
@@ -439,8 +440,8 @@ fn Supervisor.check(edit self) -> Check {
 
   claim every grant in old @book.grants { @book.grants.has(grant) or is_found_blocked(grant.needs) }
   claim Kernel.signal(kind: :cont) never called
-  claim job.has_listed_stops(@job.to_continue)
-  claim job.has_forgotten_none(old @job.to_continue, @job.to_continue)
+  claim has_listed_stops(@job.to_continue)
+  claim has_forgotten_none(old @job.to_continue, @job.to_continue)
   claim every grant in @book.grants {
     (old @book.grants).has(grant) or has_grant(result.answers, grant.id)
   }
@@ -525,7 +526,7 @@ fn Supervisor.split_job(self, inspection: Inspection, started: MonotonicTime) ->
 fn let_go(edit frozen: Job, edit rounds: Rounds) {
   claim frozen.keeper == (old frozen).keeper
   claim Kernel.signal(kind: :stop) never called
-  claim job.has_forgotten_none((old frozen).to_continue, frozen.to_continue)
+  claim has_forgotten_none((old frozen).to_continue, frozen.to_continue)
   claim every id in frozen.to_continue { rounds.keeps(id) or Kernel.signal(id, :cont) failed _ }
   claim if (old rounds).current is some(earlier) and (old rounds).is_interrupted {
     rounds.current is none and has_earned_rest(earlier, rounds.rest_ends)
