@@ -1,0 +1,138 @@
+// Finds what a frozen job has locked, as far as that's needed to answer the requests.
+import ./evidence {
+  has_listed_locks, has_open_locks, has_suspect, has_thread_locks, is_counted_if_mapped, is_like,
+  may_be_blamed, was_reported, was_seen_mapped, was_seen_without, were_looked_up,
+}
+import ./kernel { Kernel, Process }
+import ./lock_lines { LockLine, line_of }
+import ./locks { Lock, Need, Snapshot }
+import ./suspects { Suspects }
+
+pub fn take_snapshot(
+  processes: [Process],
+  wanted: [List<Need>],
+  edit suspects: Suspects,
+) -> Snapshot {
+  claim if succeeds {
+    every process in processes { has_open_locks(result.locks, process) }
+  }
+
+  claim if succeeds {
+    every needs in wanted {
+      if locks.is_safe(:frozen(result), needs) { has_listed_locks(result, processes, old suspects) }
+    }
+  }
+
+  claim if succeeds { were_looked_up(result.files) }
+  claim if succeeds {
+    every lock in result.locks {
+      was_reported(lock) or may_be_blamed(lock, processes, old suspects)
+    }
+  }
+
+  // Rule 7: a lock that appeared while the job stayed frozen doesn't set off a slow search.
+  claim before Kernel.thread_locks { has_suspect(processes, old suspects) }
+  claim before Kernel.mapped_files { has_suspect(processes, old suspects) }
+
+  var snapshot = Snapshot { locks: [], files: Map() }
+  for process in processes { snapshot.locks.append(kernel.open_locks(process)) }
+
+  for needs in wanted {
+    for need in needs {
+      if not snapshot.files.has(need.path) { snapshot.files[need.path] = Kernel.look_up(need.path) }
+    }
+  }
+
+  // If every request is blocked already, the slow table would only keep the job from unlocking.
+  if wanted.any(needs => not snapshot.has_conflict(needs)) {
+    listing = kernel.listed_locks(processes, snapshot.files.values())
+    suspects.update(processes, listing.all)
+    suspected = listing.unnamed.filter(line => suspects.lines.has(line))
+    inherited = listing.inherited.filter(lock => suspects.lines.has(line_of(lock)))
+
+    // A wait names a lock's last holder, and one in the job says more than the wrapper.
+    snapshot.locks = inherited + snapshot.locks
+    snapshot.locks.extend(listing.held)
+    spec shown = snapshot.locks
+    if not suspected.is_empty() { add_unnamed_locks(edit snapshot, processes, suspected) }
+    prove every lock in shown { snapshot.locks.has(lock) }
+  }
+
+  snapshot
+}
+
+// Looks for the job's share of these locks in its threads' own descriptors, and in its mappings.
+fn add_unnamed_locks(edit snapshot: Snapshot, processes: [Process], lines: [LockLine]) {
+  claim identical(snapshot.files, (old snapshot).files)
+  claim every lock in (old snapshot).locks { snapshot.locks.has(lock) }
+  claim if succeeds {
+    every process in processes { has_thread_locks(snapshot.locks, process) }
+  }
+
+  claim if succeeds {
+    every line in lines {
+      if snapshot.files.values().has(:found(line.file)) {
+        is_counted_if_mapped(line, snapshot.locks, processes)
+      }
+    }
+  }
+
+  claim if succeeds {
+    every lock in snapshot.locks {
+      (old snapshot).locks.has(lock)
+        or was_reported(lock)
+        or (was_seen_mapped(lock.file, processes) and any line in lines { is_like(lock, line) })
+    }
+  }
+
+  for process in processes { snapshot.locks.append(kernel.thread_locks(process)) }
+  snapshot.locks.append(find_mapped_locks(processes, unexplained(lines, snapshot)))
+}
+
+// Keeps the locks that are on needed files, unless the job is already known to hold one like them.
+fn unexplained(lines: [LockLine], snapshot: Snapshot) -> List<LockLine> {
+  claim every line in result { lines.has(line) }
+  claim every line in lines {
+    if snapshot.files.values().has(:found(line.file)) {
+      result.has(line) or any lock in snapshot.locks { is_like(lock, line) }
+    }
+  }
+
+  needed = Set.of(snapshot.files.values())
+  known = Set.of(snapshot.locks.map(lock => (lock.file, lock.kind, lock.mode)))
+  lines.filter(line => {
+    needed.has(:found(line.file)) and not known.has((line.file, line.kind, line.mode))
+  })
+}
+
+// A lock with no known holder counts as the job's if one of its processes has the file mapped.
+fn find_mapped_locks(processes: [Process], lines: [LockLine]) -> List<Lock> {
+  claim if succeeds {
+    every line in lines { is_counted_if_mapped(line, result, processes) }
+  }
+
+  claim if succeeds {
+    every lock in result {
+      was_seen_mapped(lock.file, processes) and any line in lines { is_like(lock, line) }
+    }
+  }
+
+  var found = List<Lock>(), left = copy lines
+  for done, process in processes {
+    invariant every line in lines {
+      left.has(line) or any lock in found { is_like(lock, line) }
+    }
+
+    invariant every line in left {
+      lines.has(line) and every each in processes[..done] { was_seen_without(each, line.file) }
+    }
+
+    if left.is_empty() { break }
+    files = kernel.mapped_files(process)
+    mapped = left.filter(line => files.has(line.file))
+    found.append(mapped.map(line => line.held_by(process.id.pid, process.label())))
+    left.retain(line => not files.has(line.file))
+  }
+
+  found
+}
