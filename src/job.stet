@@ -12,6 +12,7 @@ import ./kernel { Footprint, Kernel, Process, ProcessId }
 import ./locks { Inspection, Need, Snapshot }
 import ./snapshots { take_snapshot }
 import ./suspects { Suspects }
+import ./tree
 
 // A tree that's still changing after this many passes is left for the next check.
 const max_passes = 20
@@ -167,8 +168,10 @@ fn Job.stop_tree(edit self, patience: Duration) -> Pass {
     }
 
     parents = generation
-    generation = children_of(parents, edit pass.is_quiet)
-    @to_continue.extend(generation.filter(each => @echoes.has_echoed(each)).map(each => each.id))
+    children = tree.children_of(parents)
+    if not children.is_steady { pass.is_quiet = false }
+    generation = children.processes
+    @adopt_echoes(generation)
     if not generation.all(process => process.is_still()) {
       pass.is_quiet = false
       generation = @stop(groups.safe_children(generation, parents, keeper), generation, patience)
@@ -181,12 +184,19 @@ fn Job.stop_tree(edit self, patience: Duration) -> Pass {
   pass
 }
 
+// A parent that has echoed is found already stopped, so `stop` won't list it. It has to be listed
+// before its children are stopped, or the thaw would continue it first and it could echo again.
+fn Job.adopt_echoes(edit self, processes: [Process]) {
+  echoed = processes.filter(process => @echoes.has_echoed(process))
+  @to_continue.extend(echoed.map(process => process.id))
+}
+
 fn Job.stop_rest(edit self, seen: [Process], keeper: Process, patience: Duration) {
   claim every id in old @to_continue { @to_continue.has(id) }
   claim Kernel.signal(kind: :cont) never called
 
   if seen.all(process => process.is_still()) { return }
-  var processes = with_unseen(seen, keeper)
+  var processes = seen + tree.missed_by(seen, keeper)
   safe_groups = groups.safe_groups(seen, processes, keeper)
   loop {
     pids = groups.next_to_stop(processes, keeper, safe_groups)
@@ -195,61 +205,10 @@ fn Job.stop_rest(edit self, seen: [Process], keeper: Process, patience: Duration
   }
 }
 
-// Adds the keeper's other children and their descendants. It looks again until there are none,
-// since an exit may hand it a part of the tree that hasn't been read yet.
-fn with_unseen(take processes: List<Process>, keeper: Process) -> List<Process> {
-  var is_quiet = true
-  for _ in 0..max_passes {
-    seen = Set.of(processes.map(process => process.id.pid))
-    unseen = kernel.children(keeper).filter(pid => not seen.has(pid))
-    if unseen.is_empty() { break }
-
-    var generation = unseen.filter_map(pid => kernel.process(pid))
-    generation.retain(process => process.parent == keeper.id.pid)
-    while not generation.is_empty() {
-      processes.extend(generation)
-      generation = children_of(generation, edit is_quiet)
-    }
-  }
-
-  processes
-}
-
 fn Job.find_keeper(self) -> Process {
   keeper = kernel.process(@keeper) else fail NotFrozen.ended
   if keeper.has_exited() { fail NotFrozen.ended }
   keeper
-}
-
-fn children_of(parents: [Process], edit is_quiet: Bool) -> List<Process> {
-  claim if is_quiet { old is_quiet }
-  claim if succeeds and is_quiet {
-    every parent in parents { has_children_of(parent.id.pid, result) }
-  }
-
-  claim if succeeds {
-    every child in result { Kernel.process(child.id.pid) returned :ok(some(child)) }
-  }
-
-  var children = List<Process>()
-  for parent in parents {
-    pids = kernel.children(parent)
-    for at, pid in pids {
-      invariant if is_quiet {
-        every listed in pids[..at] {
-          any each in children { each.id.pid == listed }
-        }
-      }
-
-      if kernel.process(pid) is some(child) and child.parent == parent.id.pid {
-        children.push(child)
-      } else {
-        is_quiet = false
-      }
-    }
-  }
-
-  children
 }
 
 // Stops the processes that have these pids. Returns the list with those as they then are, or
@@ -287,7 +246,7 @@ pub fn Job.deliver(edit self, kind: SignalKind, patience: Duration) {
   // same.
   _ = @freeze(patience) catch _ { [] }
 
-  for process in with_unseen([], @find_keeper()) {
+  for process in tree.list_all(@find_keeper()) {
     invariant Kernel.signal(kind: :cont) never called or kind is :cont
 
     Kernel.signal(process.id, kind) catch e {

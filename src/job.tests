@@ -25,6 +25,19 @@ test "a process that was already stopped stays stopped" {
   expect World.pids(:stopped) == [child]
 }
 
+test "a parent that has echoed is still continued after its child" {
+  child = World.fork(leader_pid)
+  var job = new_job()
+  _ = job.freeze(1s)
+  job.thaw()
+
+  World.set_state(leader_pid, :stopped)
+  _ = job.freeze(1s)
+  job.collect_echoes()
+  job.thaw()
+  expect World.signals().last_items(3) == [(child, :stop), (child, :cont), (leader_pid, :cont)]
+}
+
 test "a process that doesn't stop is named, and the rest can be thawed" {
   World.set_flaw(World.fork(leader_pid), :stuck_on_disk)
   var job = new_job()
