@@ -6,6 +6,7 @@ import ./fake_kernel { FakeKernel, Place, Step, Table, World, keeper_pid, leader
 import ./job { Job }
 import ./kernel { Kernel }
 import ./samples { need }
+import ./splits { split_job }
 
 with World = Table.new(), Kernel = FakeKernel {}
 
@@ -35,7 +36,7 @@ fn Job.check(edit self, edit rng: Rng, gathers: Bool) {
   expect World.pids(:active).is_empty()
 
   :frozen(snapshot) = inspection else return @thaw()
-  split = if gathers { @split(snapshot, [need(1)]) } else { none }
+  split = if gathers { split_job(self, snapshot, [need(1)]) } else { none }
   @thaw(split?.kept else Set())
 }
 
@@ -71,7 +72,7 @@ fn leave_orphan(step: Int) -> Int {
 fn gather() -> List<Int> {
   var job = Job.new(keeper_pid)
   :frozen(snapshot) = job.inspect([[need(1)]], 1s) else panic("the job freezes")
-  job.thaw(job.split(snapshot, [need(1)])?.kept else panic("there's a holder"))
+  job.thaw(split_job(job, snapshot, [need(1)])?.kept else panic("there's a holder"))
   expect World.hang_ups() == []
   World.pids(:active)
 }

@@ -7,9 +7,8 @@ import ./evidence {
   was_reported, was_seen_still,
 }
 import ./groups
-import ./holders
 import ./kernel { Footprint, Kernel, Process, ProcessId }
-import ./locks { Inspection, Need, Snapshot }
+import ./locks { Inspection, Need }
 import ./snapshots { take_snapshot }
 import ./suspects { Suspects }
 import ./tree
@@ -44,7 +43,7 @@ pub type Job {
 
   // The processes as the last inspection found them, if it succeeded and no other freeze has
   // followed.
-  inspected: List<Process>? = none,
+  pub readonly inspected: List<Process>? = none,
 
   // Unlike `inspected`, this has to outlast a forwarded signal and a check that fails.
   pub readonly suspects: Suspects,
@@ -205,7 +204,7 @@ fn Job.stop_rest(edit self, seen: [Process], keeper: Process, patience: Duration
   }
 }
 
-fn Job.find_keeper(self) -> Process {
+pub fn Job.find_keeper(self) -> Process {
   keeper = kernel.process(@keeper) else fail NotFrozen.ended
   if keeper.has_exited() { fail NotFrozen.ended }
   keeper
@@ -256,36 +255,6 @@ pub fn Job.deliver(edit self, kind: SignalKind, patience: Duration) {
 
     @to_continue.add(process.id)
   }
-}
-
-// How many live processes are left stopped, and how many are let run.
-pub data Census { stopped: Int, running: Int }
-
-// The part of a frozen job to keep stopped while the rest runs.
-pub data Split { kept: Set<ProcessId>, census: Census }
-
-// No process is kept whose descriptors show a lock that's in the way.
-pub spec fn Split.frees_holders(self, snapshot: Snapshot, needs: [Need]) -> Bool {
-  every need in needs {
-    every id in @kept { not locks.has_open_conflict(snapshot, id.pid, need) }
-  }
-}
-
-// Keeps all but the holders and what depends on them. Returns none if there's no holder. The
-// snapshot has to be from the last inspection, with no thaw since.
-pub fn Job.split(self, snapshot: Snapshot, needs: [Need]) -> Split? {
-  claim if succeeds and result is some(split) { split.frees_holders(snapshot, needs) }
-
-  processes = @inspected else panic("the job has just been inspected")
-  found = holders.find(processes, snapshot, needs, @suspects)
-  if found.is_empty() { return none }
-
-  inert = processes.filter(process => not @to_continue.has(process.id)).map(each => each.id.pid)
-  freed = groups.with_dependents(found, processes, @find_keeper(), Set.of(inert))
-  kept = Set.of(processes.map(process => process.id).filter(id => not freed.has(id.pid)))
-  live = processes.filter(process => not process.has_exited())
-  running = live.count(process => @to_continue.has(process.id) and not kept.has(process.id))
-  Split { kept, census: Census { stopped: live.size - running, running } }
 }
 
 pub fn Job.is_thawed(self) -> Bool { @to_continue.is_empty() }

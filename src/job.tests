@@ -106,37 +106,3 @@ test "an inspection says why the job isn't frozen" {
   var job = new_job()
   expect job.inspect([[need(1)]], 10ms) == :unconfirmed("job (pid 3) hasn't stopped")
 }
-
-// Leaves just the holders of file 1 running, with their descendants.
-fn Job.gather(edit self) -> Census? {
-  :frozen(snapshot) = @inspect([[need(1)]], 1s) else panic("the job freezes")
-  split = try @split(snapshot, [need(1)])
-  @thaw(split.kept)
-  split.census
-}
-
-test "a split lets a holder and its descendants run, and counts only the living" {
-  (holder, sibling) = (World.fork(leader_pid), World.fork(leader_pid))
-  child = World.fork(holder)
-  grandchild = World.fork(child)
-  for parent in [holder, sibling] { World.set_state(World.fork(parent), :exited) }
-  World.lock(holder, 1)
-  var job = new_job()
-  expect job.gather() == Census { stopped: 2, running: 3 }
-  expect World.pids(:active) == [holder, child, grandchild]
-
-  World.unlock(holder)
-  expect job.gather() is none
-  job.thaw()
-  expect World.signals().last_items(5)
-    == [grandchild, child, holder, sibling, leader_pid].map(pid => (pid, SignalKind.cont))
-}
-
-test "a holder that was already stopped stays stopped, but its child runs" {
-  child = World.fork(leader_pid)
-  World.lock(leader_pid, 1)
-  World.set_state(leader_pid, :stopped)
-  var job = new_job()
-  expect job.gather() == Census { stopped: 1, running: 1 }
-  expect World.pids(:active) == [child]
-}

@@ -3,10 +3,11 @@
 import sim
 import tasks
 import ./fake_kernel { FakeKernel, Table, World, keeper_pid, leader_pid }
-import ./job { Census, Job }
+import ./job { Job }
 import ./locks { Cause, Mode, Need }
 import ./requests { Answer, Extension, Grant, Id, Period, Refusal, Request }
 import ./samples { lock_on, need }
+import ./splits { Census }
 import ./supervisor { Supervisor }
 import ./waits { Wait }
 import ./kernel { Kernel }

@@ -2,10 +2,10 @@
 // JSON.
 import json { Json }
 import time
-import ./job { Census }
 import ./locks { Need }
 import ./requests { Answer, Book, Extension, Id, Refusal, Request }
 import ./rounds { Rounds }
+import ./splits { Census }
 import ./waits { Total, Wait }
 
 pub type Call = pause(Request) | extend(Extension) | release(Release) | status

@@ -1,5 +1,5 @@
-import ./job { Split }
 import ./samples { at, frozen, lock, need, request, wait_on }
+import ./splits { Split }
 
 test "each call is read" {
   files = `[{"path":"/1"},{"path":"/2","mode":"shared"}]`

@@ -1,7 +1,7 @@
 // When part of the job may be kept stopped with no pause held, and when it's owed a rest. It uses
 // no ports.
-import ./job { Split }
 import ./kernel { ProcessId }
+import ./splits { Split }
 
 pub data Round { started: MonotonicTime, deadline: MonotonicTime, split: Split }
 

@@ -1,11 +1,12 @@
 // Decides when the job is checked, kept frozen and let go.
 import unix { SignalKind }
 import ./evidence { has_forgotten_none, has_listed_stops, is_complete }
-import ./job { Job, Split }
+import ./job { Job }
 import ./kernel { Kernel }
 import ./locks { Inspection, Need }
 import ./requests { Answer, Book, Extension, Grant, Id, Request, Waiter }
 import ./rounds { Round, Rounds }
+import ./splits { Split }
 import ./suspects { Suspects }
 
 // How often a paused job is looked at again, and a thaw that failed is retried.
@@ -519,7 +520,8 @@ fn Supervisor.split_job(self, inspection: Inspection, started: MonotonicTime) ->
 
   :frozen(snapshot) = inspection else return none
   if not @rounds.may_gather(started) { return none }
-  @job.split(snapshot, @book.waiters.flat_map(waiter => waiter.request.needs)) catch _ { none }
+  needs = @book.waiters.flat_map(waiter => waiter.request.needs)
+  splits.split_job(@job, snapshot, needs) catch _ { none }
 }
 
 // Continues each process that no round keeps stopped.
