@@ -64,7 +64,7 @@ pub spec fn has_listed_locks(snapshot: Snapshot, processes: [Process], earlier: 
     asked == processes
       and needed == snapshot.files.values()
       and (every lock in found.held { snapshot.locks.has(lock) })
-      and (every lock in found.inherited {
+      and (every lock in found.in_wrapper {
         if found.all.has(line_of(lock)) {
           earlier.rules_out(line_of(lock), processes) or snapshot.locks.has(lock)
         }
@@ -94,7 +94,7 @@ pub spec fn is_like(lock: Lock, line: LockLine) -> Bool {
 
 pub spec fn may_be_blamed(lock: Lock, processes: [Process], earlier: Suspects) -> Bool {
   any Kernel.listed_locks returned :ok(found) {
-    (found.inherited.has(lock) and not earlier.rules_out(line_of(lock), processes))
+    (found.in_wrapper.has(lock) and not earlier.rules_out(line_of(lock), processes))
       or (was_seen_mapped(lock.file, processes) and any line in found.unnamed {
         is_like(lock, line) and not earlier.rules_out(line, processes)
       })

@@ -55,7 +55,7 @@ pub type Table {
   outside_locks: List<LockLine> = [],
 
   // Those on descriptors that only the wrapper still has.
-  inherited_locks: List<LockLine> = [],
+  wrapper_locks: List<LockLine> = [],
 
   sent: List<(Int, SignalKind)> = [],
   listings: Int = 0,
@@ -100,7 +100,7 @@ pub shared port World = Table {
   hide_name,
   map_file,
   lock_outside,
-  lock_inherited,
+  lock_in_wrapper,
   unlock_outside,
   open_locks,
   read_table,
@@ -181,7 +181,7 @@ pub fn Table.listing_count(self) -> Int { @listings }
 pub fn Table.lock(edit self, pid: Int, file: Int) { @lock_as(pid, file, :exclusive) }
 
 pub fn Table.lock_as(edit self, pid: Int, file: Int, mode: Mode) {
-  @locks.push((pid, LockLine { kind: :flock, mode, pid, file: samples.file(file) }))
+  @locks.push((pid, LockLine { kind: :flock, mode, taker: pid, file: samples.file(file) }))
 }
 
 // `heir` gets a share in each of the process's locks, as by inheriting its descriptors.
@@ -196,12 +196,12 @@ pub fn Table.map_file(edit self, pid: Int, file: Int) { @mappings.push((pid, sam
 
 // `taker` is a process that has since exited.
 pub fn Table.lock_outside(edit self, taker: Int, file: Int, mode: Mode) {
-  @outside_locks.push(LockLine { kind: :flock, mode, pid: taker, file: samples.file(file) })
+  @outside_locks.push(LockLine { kind: :flock, mode, taker, file: samples.file(file) })
 }
 
-pub fn Table.lock_inherited(edit self, taker: Int, file: Int) {
-  line = LockLine { kind: :flock, mode: :exclusive, pid: taker, file: samples.file(file) }
-  @inherited_locks.push(line)
+pub fn Table.lock_in_wrapper(edit self, taker: Int, file: Int) {
+  line = LockLine { kind: :flock, mode: :exclusive, taker, file: samples.file(file) }
+  @wrapper_locks.push(line)
 }
 
 pub fn Table.unlock_outside(edit self, file: Int) {
@@ -209,7 +209,7 @@ pub fn Table.unlock_outside(edit self, file: Int) {
 }
 
 fn Table.as_listed(self, line: LockLine) -> LockLine {
-  LockLine { ..line, pid: if @unnamed.has(line.pid) { -1 } else { line.pid } }
+  LockLine { ..line, taker: if @unnamed.has(line.taker) { -1 } else { line.taker } }
 }
 
 fn found_with(pid: Int, line: LockLine) -> Lock { line.held_by(pid, "job (pid {pid})") }
@@ -221,12 +221,12 @@ pub fn Table.open_locks(self, pid: Int) -> List<Lock> {
 }
 
 pub fn Table.read_table(self, job: [Int]) -> Listing {
-  lines = @outside_locks + @inherited_locks + @locks.map(held => @as_listed(held.1))
+  lines = @outside_locks + @wrapper_locks + @locks.map(held => @as_listed(held.1))
   Listing {
     all: Set.of(lines),
-    held: lines.filter(line => job.has(line.pid)).map(line => found_with(line.pid, line)),
-    unnamed: lines.filter(line => not @entries.has(line.pid)),
-    inherited: @inherited_locks.map(line => found_with(wrapper_pid, line)),
+    held: lines.filter(line => job.has(line.taker)).map(line => found_with(line.taker, line)),
+    unnamed: lines.filter(line => not @entries.has(line.taker)),
+    in_wrapper: @wrapper_locks.map(line => found_with(wrapper_pid, line)),
   }
 }
 

@@ -30,7 +30,7 @@ pub fn find(
 
   // No process of the job has to run for a lock that the wrapper keeps.
   pids = Set.of(processes.map(process => process.id.pid))
-  var held = snapshot.locks.filter(lock => lock.is_open or pids.has(lock.pid))
+  var held = snapshot.locks.filter(lock => lock.is_open or pids.has(lock.holder_pid))
   var unnamed = List<LockLine>()
 
   // The slow table would space the checks out, so it's skipped unless a lock could be hidden in a
@@ -60,12 +60,12 @@ fn find_mappings(processes: [Process], files: Set<FileId>) -> List<Mapping> {
 // The table goes on naming a lock's taker after it has handed its descriptor on. So a lock that any
 // descriptor shows is held by just the processes that have one.
 fn holders_of(held: [Lock], unnamed: [LockLine], mappings: [Mapping]) -> Set<Int> {
-  claim every lock in held { result.has(lock.pid) or not lock.is_open }
+  claim every lock in held { result.has(lock.holder_pid) or not lock.is_open }
 
   open = Set.of(held.filter(lock => lock.is_open).map(line_of))
   hidden = (held.map(line_of) + unnamed).filter(line => not open.has(line))
   hidden_files = Set.of(hidden.map(line => line.file))
   named = held.filter(lock => lock.is_open or not open.has(line_of(lock)))
   mappers = mappings.filter(mapping => hidden_files.has(mapping.file))
-  Set.of(named.map(lock => lock.pid) + mappers.map(mapping => mapping.pid))
+  Set.of(named.map(lock => lock.holder_pid) + mappers.map(mapping => mapping.pid))
 }

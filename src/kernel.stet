@@ -67,7 +67,7 @@ pub data Listing {
 
   // The locks on the wrapper's copies of the descriptors that it gave the job, at least on the
   // needed files, unless an outsider is known to hold them. `all` has each one's line.
-  inherited: List<Lock>,
+  in_wrapper: List<Lock>,
 }
 
 // A process may go at any time. Then it has no children, locks or mappings, and ignores signals.

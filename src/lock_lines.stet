@@ -3,17 +3,17 @@
 // skipping it could hide a lock.
 import ./locks { FileId, Kind, Lock, Mode }
 
-// `pid` took the lock, and may have exited since. It's -1 for an OFD lock.
-pub data LockLine { kind: Kind, mode: Mode, pid: Int, file: FileId }
+// `taker` is the pid that took the lock, and may have exited since. It's -1 for an OFD lock.
+pub data LockLine { kind: Kind, mode: Mode, taker: Int, file: FileId }
 
-pub fn LockLine.held_by(self, pid: Int, holder: Str) -> Lock {
+pub fn LockLine.held_by(self, holder_pid: Int, holder: Str) -> Lock {
   claim result.file == @file and result.kind == @kind and result.mode == @mode
 
-  Lock { file: @file, kind: @kind, mode: @mode, pid, holder, is_open: false, taker: @pid }
+  Lock { file: @file, kind: @kind, mode: @mode, holder_pid, holder, is_open: false, taker: @taker }
 }
 
 pub fn line_of(lock: Lock) -> LockLine {
-  LockLine { kind: lock.kind, mode: lock.mode, pid: lock.taker, file: lock.file }
+  LockLine { kind: lock.kind, mode: lock.mode, taker: lock.taker, file: lock.file }
 }
 
 pub fn in_table(text: Str) -> List<LockLine>? { parse_all(text.lines()) }
@@ -45,12 +45,12 @@ fn parse_all(lines: [Str]) -> List<LockLine>? {
 
 // Reads a line such as "1: POSIX  ADVISORY  WRITE 2008 fe:00:9977917 0 EOF".
 fn parse(line: Str) -> LockLine? {
-  [_, class, _, access, pid, file, ..] = line.words().list() else return none
+  [_, class, _, access, taker, file, ..] = line.words().list() else return none
   kind = try kind_of(class)
 
   // Even a read lease blocks someone who opens the file for writing, whatever lock they then take.
   mode: Mode = if access == "READ" and kind is not :lease { :shared } else { :exclusive }
-  LockLine { kind, mode, pid: try pid.to_int(), file: try parse_file(file) }
+  LockLine { kind, mode, taker: try taker.to_int(), file: try parse_file(file) }
 }
 
 table kind_of(class: Str) -> Kind? {

@@ -10,11 +10,11 @@ test "the table gives every kind of lock, and leaves out those who are waiting" 
     5: LEASE  BREAKING  UNLCK 24 fe:00:77 0 EOF
     """
   expect in_table(listing) == [
-    LockLine { kind: :flock, mode: :exclusive, pid: 20, file },
-    LockLine { kind: :posix, mode: :shared, pid: 22, file },
-    LockLine { kind: :ofd, mode: :exclusive, pid: -1, file },
-    LockLine { kind: :lease, mode: :exclusive, pid: 23, file },
-    LockLine { kind: :lease, mode: :exclusive, pid: 24, file },
+    LockLine { kind: :flock, mode: :exclusive, taker: 20, file },
+    LockLine { kind: :posix, mode: :shared, taker: 22, file },
+    LockLine { kind: :ofd, mode: :exclusive, taker: -1, file },
+    LockLine { kind: :lease, mode: :exclusive, taker: 23, file },
+    LockLine { kind: :lease, mode: :exclusive, taker: 24, file },
   ]
 }
 
@@ -22,7 +22,7 @@ test "a descriptor's locks follow its other details" {
   details = "pos:\t0\nflags:\t0100000\nmnt_id:\t32\nino:\t77\n"
   expect in_fdinfo(details) == []
   expect in_fdinfo("{details}lock:\t1: FLOCK  ADVISORY  READ 20 fe:00:77 0 EOF\n")
-    == [LockLine { kind: :flock, mode: :shared, pid: 20, file }]
+    == [LockLine { kind: :flock, mode: :shared, taker: 20, file }]
 }
 
 expect in_table("") == []

@@ -14,7 +14,7 @@ pub data Lock {
   mode: Mode,
 
   // The process that it was found with, and how reports describe that process.
-  pid: Int,
+  holder_pid: Int,
   holder: Text,
 
   // Whether a descriptor of that process shows it. If not, it's from the machine's table, or the
@@ -115,7 +115,7 @@ spec fn is_in_the_way(snapshot: Snapshot, lock: Lock, need: Need) -> Bool {
 // A descriptor of the process with this pid shows a lock that's in the need's way.
 pub spec fn has_open_conflict(snapshot: Snapshot, pid: Int, need: Need) -> Bool {
   any lock in snapshot.locks {
-    lock.pid == pid and lock.is_open and is_in_the_way(snapshot, lock, need)
+    lock.holder_pid == pid and lock.is_open and is_in_the_way(snapshot, lock, need)
   }
 }
 

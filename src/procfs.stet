@@ -18,11 +18,11 @@ const killed_status = 9
 
 pub type Procfs {
   // The wrapper's descriptors from before it opened any. It and the keeper keep those open.
-  inherited: List<Int>,
+  given_descriptors: List<Int>,
 }
 
 pub fn Procfs.new() -> Procfs {
-  Procfs { inherited: numbers_in("/proc/{unix.Process.pid()}/fd") }
+  Procfs { given_descriptors: numbers_in("/proc/{unix.Process.pid()}/fd") }
 }
 
 pub Procfs is Kernel {
@@ -53,7 +53,7 @@ pub Procfs is Kernel {
   }
 
   fn thread_locks(self, process: Process) -> Kernel.thread_locks {
-    :ok(read_other_threads_locks(process) catch e { return :failed(e) })
+    :ok(read_thread_locks(process) catch e { return :failed(e) })
   }
 
   fn listed_locks(self, processes: [Process], needed: [Lookup]) -> Kernel.listed_locks {
@@ -63,7 +63,7 @@ pub Procfs is Kernel {
         and io.File.read_with never failed
     }
 
-    :ok(read_listed_locks(processes, needed, @inherited) catch e { return :failed(e) })
+    :ok(read_listed_locks(processes, needed, @given_descriptors) catch e { return :failed(e) })
   }
 
   fn mapped_files(self, process: Process) -> Kernel.mapped_files {
@@ -129,16 +129,16 @@ fn lists_sigchld(path: Path, label: Str) -> Bool {
 
 fn read_open_locks(process: Process) -> List<Lock> {
   thread = first_live_thread(process) else return []
-  read_thread_locks(process, thread)
+  read_locks_of(process, thread)
 }
 
-fn read_other_threads_locks(process: Process) -> List<Lock> {
+fn read_thread_locks(process: Process) -> List<Lock> {
   live = process.live_threads()
   if live.is_empty() { return [] }
-  live[1..].flat_map(thread => read_thread_locks(process, thread))
+  live[1..].flat_map(thread => read_locks_of(process, thread))
 }
 
-fn read_thread_locks(process: Process, thread: Thread) -> List<Lock> {
+fn read_locks_of(process: Process, thread: Thread) -> List<Lock> {
   folder: Path = "/proc/{process.id.pid}/task/{thread.id}"
   read_locks_on(numbers_in("{folder}/fdinfo"), folder, process.id.pid, process.label())
 }
@@ -165,23 +165,23 @@ fn read_locks_on(descriptors: [Int], folder: Path, pid: Int, holder: Str) -> Lis
 fn read_listed_locks(processes: [Process], needed: [Lookup], descriptors: [Int]) -> Listing {
   var all = read_lock_table()
   holders = Map.of(processes, process => (process.id.pid, process.label()))
-  held = all.filter_map(line => line.held_by(line.pid, try holders.get(line.pid)))
+  held = all.filter_map(line => line.held_by(line.taker, try holders.get(line.taker)))
 
   // The table's devices may differ from stat's.
   inodes = Set.of(needed.filter_map(each => if each is :found(file) { file.inode } else { none }))
-  others = all.filter(line => inodes.has(line.file.inode) and not holders.has(line.pid))
+  others = all.filter(line => inodes.has(line.file.inode) and not holders.has(line.taker))
   unnamed = find_unnamed(others.keys())
 
-  own = read_own_locks(descriptors)
+  own = read_wrapper_locks(descriptors)
   all.extend(own.map(line_of))
-  inherited = own.filter(lock => {
+  in_wrapper = own.filter(lock => {
     needed.has(:found(lock.file)) and (holders.has(lock.taker) or not is_open_in_taker(lock))
   })
 
-  Listing { all, held, unnamed, inherited }
+  Listing { all, held, unnamed, in_wrapper }
 }
 
-fn read_own_locks(descriptors: [Int]) -> List<Lock> {
+fn read_wrapper_locks(descriptors: [Int]) -> List<Lock> {
   pid = unix.Process.pid()
   read_locks_on(descriptors, "/proc/{pid}", pid, "lockpause (pid {pid})").map(lock => {
     // The table gives all OFD locks the same taker, so one of these would pass for any other.
@@ -191,7 +191,7 @@ fn read_own_locks(descriptors: [Int]) -> List<Lock> {
 
 // The taker's pid isn't enough to go by, since it may have been reused.
 fn is_open_in_taker(lock: Lock) -> Bool {
-  if lock.taker == lock.pid { return false }  // That's the wrapper.
+  if lock.taker == lock.holder_pid { return false }  // That's the wrapper.
   {
     taker = read_process(lock.taker) else return false
     read_open_locks(taker).any(each => line_of(each) == line_of(lock))
@@ -201,8 +201,8 @@ fn is_open_in_taker(lock: Lock) -> Bool {
 }
 
 fn find_unnamed(lines: [LockLine]) -> List<LockLine> {
-  gone = Set.of(lines.map(line => line.pid)).filter(pid => not is_alive(pid))
-  unnamed = lines.filter(line => gone.has(line.pid))
+  gone = Set.of(lines.map(line => line.taker)).filter(pid => not is_alive(pid))
+  unnamed = lines.filter(line => gone.has(line.taker))
   if unnamed.all(line => line.kind is :ofd) { return unnamed }
 
   // A taker that has exited since the table was read has usually taken its lock with it.

@@ -12,7 +12,7 @@ pub fn lock(number: Int, mode: Mode = :exclusive) -> Lock {
     file: file(number),
     kind: :flock,
     mode,
-    pid: 3,
+    holder_pid: 3,
     holder: "indexer",
     is_open: true,
     taker: 3,

@@ -48,10 +48,10 @@ pub fn take_snapshot(
     listing = kernel.listed_locks(processes, snapshot.files.values())
     suspects.update(processes, listing.all)
     suspected = listing.unnamed.filter(line => suspects.lines.has(line))
-    inherited = listing.inherited.filter(lock => suspects.lines.has(line_of(lock)))
+    in_wrapper = listing.in_wrapper.filter(lock => suspects.lines.has(line_of(lock)))
 
     // A wait names a lock's last holder, and one in the job says more than the wrapper.
-    snapshot.locks = inherited + snapshot.locks
+    snapshot.locks = in_wrapper + snapshot.locks
     snapshot.locks.extend(listing.held)
     spec shown = snapshot.locks
     if not suspected.is_empty() { add_unnamed_locks(edit snapshot, processes, suspected) }

@@ -374,7 +374,7 @@ test "a pause that runs out during a check is only kept by a hold that was asked
 }
 
 test "a lock that only the wrapper keeps is in the way, and starts no round" {
-  World.lock_inherited(100, 1)
+  World.lock_in_wrapper(100, 1)
   var supervisor = new_supervisor()
   supervisor.ask(1, gathering(1, 1s, wait: 100ms))
   expect supervisor.run_for(50ms).is_empty() and is_running()
@@ -384,7 +384,7 @@ test "a lock that only the wrapper keeps is in the way, and starts no round" {
 
 test "a lock that the wrapper gains while the job is frozen only counts once the job has run" {
   var supervisor = paused_supervisor(1s)
-  World.lock_inherited(100, 1)
+  World.lock_in_wrapper(100, 1)
   expect supervisor.extend([Extension { id: 1, hold: 1h }]) is [some(Answer { refusal: none, .. })]
   supervisor.ask(2, request(2))
   expect supervisor.run_for(10ms) is [Answer { refusal: none, .. }]

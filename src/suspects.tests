@@ -18,7 +18,7 @@ fn process(pid: Int, state: State = :stopped, switches: Int = 1) -> Process {
 
 // The job was frozen as `earlier`, and then a lock appeared.
 fn is_suspected(job: [Process], earlier: List<Process> = job_with([])) -> Bool {
-  line = LockLine { kind: :ofd, mode: :exclusive, pid: -1, file: samples.file(1) }
+  line = LockLine { kind: :ofd, mode: :exclusive, taker: -1, file: samples.file(1) }
   var suspects = Suspects.new()
   suspects.update(earlier, Set())
   suspects.update(job, Set.of([line]))
