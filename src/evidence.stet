@@ -1,7 +1,7 @@
 // The terms that claims use for what the kernel was asked, and what it said. No code runs them.
 import ./job { Job }
 import ./kernel { Kernel, Process, ProcessId }
-import ./lock_lines { LockLine, line_of }
+import ./lock_lines { LockLine, mark_of }
 import ./locks { FileId, Lock, Lookup, Snapshot }
 import ./suspects { Suspects }
 
@@ -65,13 +65,13 @@ pub spec fn has_listed_locks(snapshot: Snapshot, processes: [Process], earlier: 
       and needed == snapshot.files.values()
       and (every lock in found.held { snapshot.locks.has(lock) })
       and (every lock in found.in_wrapper {
-        if found.all.has(line_of(lock)) {
-          earlier.rules_out(line_of(lock), processes) or snapshot.locks.has(lock)
+        if found.all.has(mark_of(lock)) {
+          earlier.rules_out(mark_of(lock), processes) or snapshot.locks.has(lock)
         }
       })
       and every line in found.unnamed {
-        if found.all.has(line) and needed.has(:found(line.file)) {
-          earlier.rules_out(line, processes)
+        if found.all.has(:line(line)) and needed.has(:found(line.file)) {
+          earlier.rules_out(:line(line), processes)
             or (is_counted_if_mapped(line, snapshot.locks, processes)
               and every process in processes { has_thread_locks(snapshot.locks, process) })
         }
@@ -94,9 +94,9 @@ pub spec fn is_like(lock: Lock, line: LockLine) -> Bool {
 
 pub spec fn may_be_blamed(lock: Lock, processes: [Process], earlier: Suspects) -> Bool {
   any Kernel.listed_locks returned :ok(found) {
-    (found.in_wrapper.has(lock) and not earlier.rules_out(line_of(lock), processes))
+    (found.in_wrapper.has(lock) and not earlier.rules_out(mark_of(lock), processes))
       or (was_seen_mapped(lock.file, processes) and any line in found.unnamed {
-        is_like(lock, line) and not earlier.rules_out(line, processes)
+        is_like(lock, line) and not earlier.rules_out(:line(line), processes)
       })
   }
 }
@@ -104,7 +104,7 @@ pub spec fn may_be_blamed(lock: Lock, processes: [Process], earlier: Suspects) -
 // The table had a lock with no known holder that the job could have taken.
 pub spec fn has_suspect(processes: [Process], earlier: Suspects) -> Bool {
   any Kernel.listed_locks returned :ok(found) {
-    any line in found.unnamed { not earlier.rules_out(line, processes) }
+    any line in found.unnamed { not earlier.rules_out(:line(line), processes) }
   }
 }
 

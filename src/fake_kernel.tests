@@ -2,8 +2,8 @@
 import io
 import unix { SignalKind }
 import ./kernel { Kernel, Listing, Process, ProcessId, State, Thread }
-import ./lock_lines { LockLine }
-import ./locks { FileId, Lock, Lookup, Mode }
+import ./lock_lines { LockLine, Mark }
+import ./locks { FileId, Lock, Lookup, Mode, Source }
 import ./samples
 
 const wrapper_pid = 1
@@ -212,21 +212,24 @@ fn Table.as_listed(self, line: LockLine) -> LockLine {
   LockLine { ..line, taker: if @unnamed.has(line.taker) { -1 } else { line.taker } }
 }
 
-fn found_with(pid: Int, line: LockLine) -> Lock { line.held_by(pid, "job (pid {pid})") }
+fn found_with(pid: Int, line: LockLine, source: Source) -> Lock {
+  line.held_by(pid, "job (pid {pid})", source)
+}
 
 pub fn Table.open_locks(self, pid: Int) -> List<Lock> {
   if @without_descriptors.has(pid) { return [] }
   lines = @locks.filter(held => held.0 == pid).map(held => @as_listed(held.1))
-  lines.map(line => Lock { ..found_with(pid, line), is_open: true })
+  lines.map(line => found_with(pid, line, :descriptor))
 }
 
 pub fn Table.read_table(self, job: [Int]) -> Listing {
   lines = @outside_locks + @wrapper_locks + @locks.map(held => @as_listed(held.1))
+  named = lines.filter(line => job.has(line.taker))
   Listing {
-    all: Set.of(lines),
-    held: lines.filter(line => job.has(line.taker)).map(line => found_with(line.taker, line)),
+    all: Set.of(lines.map(line => Mark.line(line))),
+    held: named.map(line => found_with(line.taker, line, :lock_table)),
     unnamed: lines.filter(line => not @entries.has(line.taker)),
-    in_wrapper: @wrapper_locks.map(line => found_with(wrapper_pid, line)),
+    in_wrapper: @wrapper_locks.map(line => found_with(wrapper_pid, line, :wrapper)),
   }
 }
 

@@ -27,10 +27,7 @@ pub fn find(
 
   conflicts = snapshot.conflicts(needs)
   mappings = find_mappings(processes, Set.of(conflicts.map(((file, _)) => file)))
-
-  // No process of the job has to run for a lock that the wrapper keeps.
-  pids = Set.of(processes.map(process => process.id.pid))
-  var held = snapshot.locks.filter(lock => lock.is_open or pids.has(lock.holder_pid))
+  var held = copy snapshot.locks
   var unnamed = List<LockLine>()
 
   // The slow table would space the checks out, so it's skipped unless a lock could be hidden in a
@@ -39,7 +36,7 @@ pub fn find(
     listing = kernel.listed_locks(processes, snapshot.files.values())
     held.extend(listing.held)
     suspects.update(processes, listing.all)
-    unnamed = listing.unnamed.filter(line => suspects.lines.has(line))
+    unnamed = listing.unnamed.filter(line => suspects.marks.has(:line(line)))
     if not unnamed.is_empty() { held.append(processes.flat_map(kernel.thread_locks)) }
   }
 
@@ -60,12 +57,24 @@ fn find_mappings(processes: [Process], files: Set<FileId>) -> List<Mapping> {
 // The table goes on naming a lock's taker after it has handed its descriptor on. So a lock that any
 // descriptor shows is held by just the processes that have one.
 fn holders_of(held: [Lock], unnamed: [LockLine], mappings: [Mapping]) -> Set<Int> {
-  claim every lock in held { result.has(lock.holder_pid) or not lock.is_open }
+  claim every lock in held {
+    result.has(lock.holder_pid) or lock.source is not :descriptor
+  }
 
-  open = Set.of(held.filter(lock => lock.is_open).map(line_of))
-  hidden = (held.map(line_of) + unnamed).filter(line => not open.has(line))
-  hidden_files = Set.of(hidden.map(line => line.file))
-  named = held.filter(lock => lock.is_open or not open.has(line_of(lock)))
+  open = Set.of(held.filter(lock => lock.source is :descriptor).map(line_of))
+  var pids = Set<Int>()
+  var hidden_files = Set.of(unnamed.filter(line => not open.has(line)).map(line => line.file))
+  for lock in held {
+    match lock.source {
+      :descriptor => pids.add(lock.holder_pid)
+      :lock_table | :mapping => if not open.has(line_of(lock)) {
+        pids.add(lock.holder_pid)
+        hidden_files.add(lock.file)
+      }
+      :wrapper => {}  // Running the job wouldn't free it.
+    }
+  }
+
   mappers = mappings.filter(mapping => hidden_files.has(mapping.file))
-  Set.of(named.map(lock => lock.holder_pid) + mappers.map(mapping => mapping.pid))
+  pids.union(Set.of(mappers.map(mapping => mapping.pid)))
 }

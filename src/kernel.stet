@@ -1,7 +1,7 @@
 // All that the wrapper asks of the operating system about the job. src/procfs provides it.
 import io
 import unix { SignalKind }
-import ./lock_lines { LockLine }
+import ./lock_lines { LockLine, Mark }
 import ./locks { FileId, Lock, Lookup }
 
 // A pid may be reused, but not along with its start time.
@@ -54,19 +54,19 @@ pub fn footprint_of(processes: [Process]) -> Footprint {
   Map.of(live, process => (process.id, process.live_threads()))
 }
 
-// One reading of the machine's table of locks.
+// One reading of the machine's table of locks, and of the wrapper's descriptors.
 pub data Listing {
-  all: Set<LockLine>,
+  all: Set<Mark>,
 
-  // The locks for which it names a process of the job. `open_locks` misses some of them, such as
-  // one that a memory mapping keeps, or a thread with descriptors of its own.
+  // The locks for which the table names a process of the job. `open_locks` misses some of them,
+  // such as one that a memory mapping keeps, or a thread with descriptors of its own.
   held: List<Lock>,
 
   // The locks for which it names no live process, at least on the needed files.
   unnamed: List<LockLine>,
 
   // The locks on the wrapper's copies of the descriptors that it gave the job, at least on the
-  // needed files, unless an outsider is known to hold them. `all` has each one's line.
+  // needed files, unless an outsider is known to hold them.
   in_wrapper: List<Lock>,
 }
 

@@ -1,19 +1,28 @@
 // Parses the lines that describe locks, in /proc/locks and /proc/PID/fdinfo, and the mappings that
 // can keep them, in /proc/PID/maps. A line that isn't understood spoils the whole listing, since
 // skipping it could hide a lock.
-import ./locks { FileId, Kind, Lock, Mode }
+import ./locks { FileId, Kind, Lock, Mode, Source }
 
 // `taker` is the pid that took the lock, and may have exited since. It's -1 for an OFD lock.
 pub data LockLine { kind: Kind, mode: Mode, taker: Int, file: FileId }
 
-pub fn LockLine.held_by(self, holder_pid: Int, holder: Str) -> Lock {
+pub fn LockLine.held_by(self, holder_pid: Int, holder: Str, source: Source) -> Lock {
   claim result.file == @file and result.kind == @kind and result.mode == @mode
 
-  Lock { file: @file, kind: @kind, mode: @mode, holder_pid, holder, is_open: false, taker: @taker }
+  Lock { file: @file, kind: @kind, mode: @mode, holder_pid, holder, source, taker: @taker }
 }
 
 pub fn line_of(lock: Lock) -> LockLine {
   LockLine { kind: lock.kind, mode: lock.mode, taker: lock.taker, file: lock.file }
+}
+
+// What a lock is known by, from one reading to the next. All OFD locks have the same taker, so one
+// that the wrapper keeps would pass for any other if it went by its line alone.
+pub type Mark = line(LockLine) | wrappers_ofd(LockLine)
+
+pub fn mark_of(lock: Lock) -> Mark {
+  line = line_of(lock)
+  if lock.source is :wrapper and lock.kind is :ofd { :wrappers_ofd(line) } else { :line(line) }
 }
 
 pub fn in_table(text: Str) -> List<LockLine>? { parse_all(text.lines()) }

@@ -7,6 +7,13 @@ pub type Kind = flock | posix | ofd | lease
 // Files are compared by this and never by name, since links give one file many names.
 pub data FileId { device: Int, inode: Int }
 
+// How a lock was found to be the job's.
+pub type Source =
+  | descriptor  // A descriptor of its holder shows it.
+  | lock_table  // The machine's table names its holder as the taker.
+  | mapping     // The table names no live process, and its holder has the file mapped.
+  | wrapper     // Its holder is the wrapper, by a copy of a descriptor that it gave the job.
+
 // A lock that the job holds. One that several processes share is found once for each.
 pub data Lock {
   file: FileId,
@@ -16,10 +23,7 @@ pub data Lock {
   // The process that it was found with, and how reports describe that process.
   holder_pid: Int,
   holder: Text,
-
-  // Whether a descriptor of that process shows it. If not, it's from the machine's table, or the
-  // wrapper keeps it.
-  is_open: Bool,
+  source: Source,
 
   // The pid that the kernel lists it under, as in a LockLine.
   taker: Int,
@@ -115,7 +119,7 @@ spec fn is_in_the_way(snapshot: Snapshot, lock: Lock, need: Need) -> Bool {
 // A descriptor of the process with this pid shows a lock that's in the need's way.
 pub spec fn has_open_conflict(snapshot: Snapshot, pid: Int, need: Need) -> Bool {
   any lock in snapshot.locks {
-    lock.holder_pid == pid and lock.is_open and is_in_the_way(snapshot, lock, need)
+    lock.holder_pid == pid and lock.source is :descriptor and is_in_the_way(snapshot, lock, need)
   }
 }
 

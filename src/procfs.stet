@@ -5,8 +5,8 @@ import system
 import tasks
 import unix { SignalKind }
 import ./kernel { Kernel, Listing, Process, ProcessId, State, Thread }
-import ./lock_lines { LockLine, line_of }
-import ./locks { FileId, Lock, Lookup }
+import ./lock_lines { LockLine, Mark, line_of, mark_of }
+import ./locks { FileId, Lock, Lookup, Source }
 
 const max_table_reads = 8
 
@@ -140,10 +140,16 @@ fn read_thread_locks(process: Process) -> List<Lock> {
 
 fn read_locks_of(process: Process, thread: Thread) -> List<Lock> {
   folder: Path = "/proc/{process.id.pid}/task/{thread.id}"
-  read_locks_on(numbers_in("{folder}/fdinfo"), folder, process.id.pid, process.label())
+  read_locks_on(numbers_in("{folder}/fdinfo"), folder, process.id.pid, process.label(), :descriptor)
 }
 
-fn read_locks_on(descriptors: [Int], folder: Path, pid: Int, holder: Str) -> List<Lock> {
+fn read_locks_on(
+  descriptors: [Int],
+  folder: Path,
+  pid: Int,
+  holder: Str,
+  source: Source,
+) -> List<Lock> {
   var found = List<Lock>()
   for descriptor in descriptors {
     path: Path = "{folder}/fdinfo/{descriptor}"
@@ -155,7 +161,7 @@ fn read_locks_on(descriptors: [Int], folder: Path, pid: Int, holder: Str) -> Lis
     link: Path = "{folder}/fd/{descriptor}"
     file = identify(link.any_links()) else continue
     for line in lines {
-      found.push(Lock { ..line.held_by(pid, holder), file, is_open: true })
+      found.push(Lock { ..line.held_by(pid, holder, source), file })
     }
   }
 
@@ -163,35 +169,34 @@ fn read_locks_on(descriptors: [Int], folder: Path, pid: Int, holder: Str) -> Lis
 }
 
 fn read_listed_locks(processes: [Process], needed: [Lookup], descriptors: [Int]) -> Listing {
-  var all = read_lock_table()
+  lines = read_lock_table()
   holders = Map.of(processes, process => (process.id.pid, process.label()))
-  held = all.filter_map(line => line.held_by(line.taker, try holders.get(line.taker)))
+  held =
+    lines.filter_map(line => line.held_by(line.taker, try holders.get(line.taker), :lock_table))
 
   // The table's devices may differ from stat's.
   inodes = Set.of(needed.filter_map(each => if each is :found(file) { file.inode } else { none }))
-  others = all.filter(line => inodes.has(line.file.inode) and not holders.has(line.taker))
+  others = lines.filter(line => inodes.has(line.file.inode) and not holders.has(line.taker))
   unnamed = find_unnamed(others.keys())
 
   own = read_wrapper_locks(descriptors)
-  all.extend(own.map(line_of))
   in_wrapper = own.filter(lock => {
     needed.has(:found(lock.file)) and (holders.has(lock.taker) or not is_open_in_taker(lock))
   })
 
+  all = Set.of(lines.map(line => Mark.line(line)) + own.map(mark_of))
   Listing { all, held, unnamed, in_wrapper }
 }
 
 fn read_wrapper_locks(descriptors: [Int]) -> List<Lock> {
   pid = unix.Process.pid()
-  read_locks_on(descriptors, "/proc/{pid}", pid, "lockpause (pid {pid})").map(lock => {
-    // The table gives all OFD locks the same taker, so one of these would pass for any other.
-    Lock { ..lock, is_open: false, taker: if lock.kind is :ofd { pid } else { lock.taker } }
-  })
+  read_locks_on(descriptors, "/proc/{pid}", pid, "lockpause (pid {pid})", :wrapper)
 }
 
 // The taker's pid isn't enough to go by, since it may have been reused.
 fn is_open_in_taker(lock: Lock) -> Bool {
-  if lock.taker == lock.holder_pid { return false }  // That's the wrapper.
+  is_taken_by_wrapper = lock.taker == lock.holder_pid
+  if is_taken_by_wrapper or lock.kind is :ofd { return false }  // An OFD lock names no taker.
   {
     taker = read_process(lock.taker) else return false
     read_open_locks(taker).any(each => line_of(each) == line_of(lock))

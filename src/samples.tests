@@ -14,7 +14,7 @@ pub fn lock(number: Int, mode: Mode = :exclusive) -> Lock {
     mode,
     holder_pid: 3,
     holder: "indexer",
-    is_open: true,
+    source: :descriptor,
     taker: 3,
   }
 }

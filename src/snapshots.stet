@@ -4,7 +4,7 @@ import ./evidence {
   may_be_blamed, was_reported, was_seen_mapped, was_seen_without, were_looked_up,
 }
 import ./kernel { Kernel, Process }
-import ./lock_lines { LockLine, line_of }
+import ./lock_lines { LockLine, mark_of }
 import ./locks { Lock, Need, Snapshot }
 import ./suspects { Suspects }
 
@@ -47,8 +47,8 @@ pub fn take_snapshot(
   if wanted.any(needs => not snapshot.has_conflict(needs)) {
     listing = kernel.listed_locks(processes, snapshot.files.values())
     suspects.update(processes, listing.all)
-    suspected = listing.unnamed.filter(line => suspects.lines.has(line))
-    in_wrapper = listing.in_wrapper.filter(lock => suspects.lines.has(line_of(lock)))
+    suspected = listing.unnamed.filter(line => suspects.marks.has(:line(line)))
+    in_wrapper = listing.in_wrapper.filter(lock => suspects.marks.has(mark_of(lock)))
 
     // A wait names a lock's last holder, and one in the job says more than the wrapper.
     snapshot.locks = in_wrapper + snapshot.locks
@@ -130,7 +130,7 @@ fn find_mapped_locks(processes: [Process], lines: [LockLine]) -> List<Lock> {
     if left.is_empty() { break }
     files = kernel.mapped_files(process)
     mapped = left.filter(line => files.has(line.file))
-    found.append(mapped.map(line => line.held_by(process.id.pid, process.label())))
+    found.append(mapped.map(line => line.held_by(process.id.pid, process.label(), :mapping)))
     left.retain(line => not files.has(line.file))
   }
 

@@ -1,6 +1,6 @@
 // Tells the locks that the job may have taken from those that appeared while it was frozen.
 import ./kernel { Process }
-import ./lock_lines { LockLine }
+import ./lock_lines { Mark }
 
 pub type Suspects {
   // The job as it was at the last reading of the machine's table.
@@ -8,26 +8,26 @@ pub type Suspects {
 
   // The locks that every reading has had since the job last ran. That's on any file and with any
   // holder, since a later request may name the file, and the holder may exit.
-  pub readonly lines: Set<LockLine>,
+  pub readonly marks: Set<Mark>,
 }
 
-pub fn Suspects.new() -> Suspects { Suspects { processes: [], lines: Set() } }
+pub fn Suspects.new() -> Suspects { Suspects { processes: [], marks: Set() } }
 
-// `lines` is the machine's table, as it was read after a freeze had returned `processes`.
-pub fn Suspects.update(edit self, processes: [Process], lines: Set<LockLine>) {
-  claim every line: LockLine {
-    @lines.has(line) == (lines.has(line) and not (old self).rules_out(line, processes))
+// `marks` has every lock on the machine, as read after a freeze had returned `processes`.
+pub fn Suspects.update(edit self, processes: [Process], marks: Set<Mark>) {
+  claim every mark: Mark {
+    @marks.has(mark) == (marks.has(mark) and not (old self).rules_out(mark, processes))
   }
 
   claim @processes == processes
 
-  @lines = if @has_stayed_frozen(processes) { lines.intersection(@lines) } else { lines }
+  @marks = if @has_stayed_frozen(processes) { marks.intersection(@marks) } else { marks }
   @processes = processes
 }
 
 // The lock was missing from a reading, and the job hasn't run since.
-pub spec fn Suspects.rules_out(self, line: LockLine, processes: [Process]) -> Bool {
-  @has_stayed_frozen(processes) and not @lines.has(line)
+pub spec fn Suspects.rules_out(self, mark: Mark, processes: [Process]) -> Bool {
+  @has_stayed_frozen(processes) and not @marks.has(mark)
 }
 
 // A live process that has gone without a trace may have run.

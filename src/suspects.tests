@@ -1,4 +1,5 @@
 import ./kernel { ProcessId, State, Thread }
+import ./lock_lines { LockLine }
 import ./samples
 
 fn process(pid: Int, state: State = :stopped, switches: Int = 1) -> Process {
@@ -21,8 +22,8 @@ fn is_suspected(job: [Process], earlier: List<Process> = job_with([])) -> Bool {
   line = LockLine { kind: :ofd, mode: :exclusive, taker: -1, file: samples.file(1) }
   var suspects = Suspects.new()
   suspects.update(earlier, Set())
-  suspects.update(job, Set.of([line]))
-  suspects.lines.has(line)
+  suspects.update(job, Set.of([Mark.line(line)]))
+  suspects.marks.has(:line(line))
 }
 
 test "a job that's unchanged, or has had a process killed, can't have taken a lock" {
