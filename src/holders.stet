@@ -1,16 +1,16 @@
 // Finds the processes that have to run before the waiting requests can be granted.
 import ./kernel { Process }
 import ./lock_lines { LockLine, line_of }
-import ./locks { FileId, Lock, Need, Snapshot }
+import ./locks { Lock, Need, Snapshot }
+import ./ownership { Mapping }
 import ./suspects { Suspects }
-
-data Mapping { pid: Int, file: FileId }
 
 // Returns the pids of the processes with a lock in the way of these needs. The job has to be frozen
 // still, as it was for the snapshot.
 //
 // A snapshot has only enough to answer the requests. It may leave out the locks that no descriptor
-// shows, and names just one process for each of those. So this looks further.
+// shows, and names just one process for each of those. So this looks further. It works on a copy of
+// the suspects, so that gathering can't change which locks a later check blames on the job.
 pub fn find(
   processes: [Process],
   snapshot: Snapshot,
@@ -26,18 +26,15 @@ pub fn find(
   }
 
   conflicts = snapshot.conflicts(needs)
-  mappings = find_mappings(processes, Set.of(conflicts.map(((file, _)) => file)))
+  mappings = ownership.find_mappings(processes, Set.of(conflicts.map(((file, _)) => file)))
   var held = copy snapshot.locks
   var unnamed = List<LockLine>()
 
   // The slow table would space the checks out, so it's skipped unless a lock could be hidden in a
   // mapping or in a thread's own descriptors.
   if not mappings.is_empty() or processes.any(process => process.thread_count > 1) {
-    listing = kernel.listed_locks(processes, snapshot.files.values())
-    held.extend(listing.held)
-    suspects.update(processes, listing.all)
-    unnamed = listing.unnamed.filter(line => suspects.marks.has(:line(line)))
-    if not unnamed.is_empty() { held.append(processes.flat_map(kernel.thread_locks)) }
+    unnamed =
+      ownership.add_hidden_locks(edit held, processes, snapshot.files.values(), edit suspects)
   }
 
   holders_of(
@@ -45,13 +42,6 @@ pub fn find(
     unnamed.filter(line => conflicts.has((line.file, line.mode))),
     mappings,
   )
-}
-
-fn find_mappings(processes: [Process], files: Set<FileId>) -> List<Mapping> {
-  processes.flat_map(process => {
-    mapped = kernel.mapped_files(process).filter(file => files.has(file))
-    mapped.map(file => Mapping { pid: process.id.pid, file })
-  })
 }
 
 // The table goes on naming a lock's taker after it has handed its descriptor on. So a lock that any

@@ -1,11 +1,12 @@
 // Finds what a frozen job has locked, as far as that's needed to answer the requests.
 import ./evidence {
-  has_listed_locks, has_open_locks, has_suspect, has_thread_locks, is_counted_if_mapped, is_like,
-  may_be_blamed, was_reported, was_seen_mapped, was_seen_without, were_looked_up,
+  has_listed_locks, has_open_locks, has_suspect, is_counted_if_mapped, is_like, may_be_blamed,
+  was_reported, was_seen_mapped, were_looked_up,
 }
 import ./kernel { Kernel, Process }
-import ./lock_lines { LockLine, mark_of }
-import ./locks { Lock, Need, Snapshot }
+import ./lock_lines { LockLine }
+import ./locks { Need, Snapshot }
+import ./ownership
 import ./suspects { Suspects }
 
 pub fn take_snapshot(
@@ -44,31 +45,17 @@ pub fn take_snapshot(
   }
 
   // If every request is blocked already, the slow table would only keep the job from unlocking.
-  if wanted.any(needs => not snapshot.has_conflict(needs)) {
-    listing = kernel.listed_locks(processes, snapshot.files.values())
-    suspects.update(processes, listing.all)
-    suspected = listing.unnamed.filter(line => suspects.marks.has(:line(line)))
-    in_wrapper = listing.in_wrapper.filter(lock => suspects.marks.has(mark_of(lock)))
+  if wanted.all(needs => snapshot.has_conflict(needs)) { return snapshot }
 
-    // A wait names a lock's last holder, and one in the job says more than the wrapper.
-    snapshot.locks = in_wrapper + snapshot.locks
-    snapshot.locks.extend(listing.held)
-    spec shown = snapshot.locks
-    if not suspected.is_empty() { add_unnamed_locks(edit snapshot, processes, suspected) }
-    prove every lock in shown { snapshot.locks.has(lock) }
-  }
-
+  needed = snapshot.files.values()
+  unnamed = ownership.add_hidden_locks(edit snapshot.locks, processes, needed, edit suspects)
+  if not unnamed.is_empty() { add_mapped_locks(edit snapshot, processes, unnamed) }
   snapshot
 }
 
-// Looks for the job's share of these locks in its threads' own descriptors, and in its mappings.
-fn add_unnamed_locks(edit snapshot: Snapshot, processes: [Process], lines: [LockLine]) {
+fn add_mapped_locks(edit snapshot: Snapshot, processes: [Process], lines: [LockLine]) {
   claim identical(snapshot.files, (old snapshot).files)
   claim every lock in (old snapshot).locks { snapshot.locks.has(lock) }
-  claim if succeeds {
-    every process in processes { has_thread_locks(snapshot.locks, process) }
-  }
-
   claim if succeeds {
     every line in lines {
       if snapshot.files.values().has(:found(line.file)) {
@@ -80,13 +67,11 @@ fn add_unnamed_locks(edit snapshot: Snapshot, processes: [Process], lines: [Lock
   claim if succeeds {
     every lock in snapshot.locks {
       (old snapshot).locks.has(lock)
-        or was_reported(lock)
         or (was_seen_mapped(lock.file, processes) and any line in lines { is_like(lock, line) })
     }
   }
 
-  for process in processes { snapshot.locks.append(kernel.thread_locks(process)) }
-  snapshot.locks.append(find_mapped_locks(processes, unexplained(lines, snapshot)))
+  snapshot.locks.append(ownership.blame_first_mappers(processes, unexplained(lines, snapshot)))
 }
 
 // Keeps the locks that are on needed files, unless the job is already known to hold one like them.
@@ -103,36 +88,4 @@ fn unexplained(lines: [LockLine], snapshot: Snapshot) -> List<LockLine> {
   lines.filter(line => {
     needed.has(:found(line.file)) and not known.has((line.file, line.kind, line.mode))
   })
-}
-
-// A lock with no known holder counts as the job's if one of its processes has the file mapped.
-fn find_mapped_locks(processes: [Process], lines: [LockLine]) -> List<Lock> {
-  claim if succeeds {
-    every line in lines { is_counted_if_mapped(line, result, processes) }
-  }
-
-  claim if succeeds {
-    every lock in result {
-      was_seen_mapped(lock.file, processes) and any line in lines { is_like(lock, line) }
-    }
-  }
-
-  var found = List<Lock>(), left = copy lines
-  for done, process in processes {
-    invariant every line in lines {
-      left.has(line) or any lock in found { is_like(lock, line) }
-    }
-
-    invariant every line in left {
-      lines.has(line) and every each in processes[..done] { was_seen_without(each, line.file) }
-    }
-
-    if left.is_empty() { break }
-    files = kernel.mapped_files(process)
-    mapped = left.filter(line => files.has(line.file))
-    found.append(mapped.map(line => line.held_by(process.id.pid, process.label(), :mapping)))
-    left.retain(line => not files.has(line.file))
-  }
-
-  found
 }
