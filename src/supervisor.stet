@@ -6,39 +6,24 @@ import ./kernel { Kernel }
 import ./locks { Inspection, Need }
 import ./requests { Answer, Book, Extension, Grant, Id, Request, Waiter }
 import ./rounds { Round, Rounds }
+import ./schedule { Schedule, watch_interval }
 import ./splits { Split }
 import ./suspects { Suspects }
-
-// How often a paused job is looked at again, and a thaw that failed is retried.
-const watch_interval = 100ms
 
 // How long a check waits for a process to stop. No request is handled meanwhile. A process needs
 // the CPU to stop, which on a busy machine can take some hundreds of milliseconds.
 const patience = 1s
 
-// `slice` is about how long the job runs between checks while requests wait.
 pub type Supervisor {
   pub readonly book: Book,
   pub readonly rounds: Rounds,
   job: Job,
-  slice: Duration,
-  next_check: MonotonicTime,
-
-  // After a check that lets the job go, not even a new request brings another before this.
-  earliest_check: MonotonicTime = MonotonicTime.distant_past(),
-
-  // Whether the last step ended with a grant in force.
-  was_paused: Bool = false,
+  schedule: Schedule,
 }
 
 pub fn Supervisor.new(take job: Job, slice: Duration, room: Size) -> Supervisor {
-  Supervisor {
-    book: Book.new(room),
-    rounds: Rounds.new(),
-    job,
-    slice,
-    next_check: Clock.monotonic(),
-  }
+  schedule = Schedule.new(slice, Clock.monotonic())
+  Supervisor { book: Book.new(room), rounds: Rounds.new(), job, schedule }
 }
 
 pub fn Supervisor.ask(edit self, id: Id, request: Request) {
@@ -48,11 +33,11 @@ pub fn Supervisor.ask(edit self, id: Id, request: Request) {
     and added.id == id
     and added.request == request
     and Clock.monotonic returned added.arrived
-  claim has_passed(@next_check) or @next_check == @earliest_check
+  claim has_passed(@schedule.next_check) or @schedule.next_check == @schedule.earliest_check
   claim identical(@rounds, old @rounds)
 
   now = Clock.monotonic()
-  @next_check = max(now, @earliest_check)
+  @schedule.note_request(now)
   @book.add(id, request, now)
 }
 
@@ -191,7 +176,7 @@ pub fn Supervisor.idle_time(self) -> Duration {
   }
 
   claim if not @book.waiters.is_empty() or not @book.grants.is_empty() {
-    ends_by(result, @next_check)
+    ends_by(result, @schedule.next_check)
   }
 
   claim @job.to_continue.is_empty() or result <= 100ms
@@ -209,8 +194,11 @@ pub fn Supervisor.idle_time(self) -> Duration {
     return longest
   }
 
-  deadline = min(@book.next_deadline() else @next_check, @rounds.current?.deadline else @next_check)
-  min(max(min(deadline, @next_check) - now, 0s), longest)
+  deadline = min(
+    @book.next_deadline() else @schedule.next_check,
+    @rounds.current?.deadline else @schedule.next_check,
+  )
+  min(max(min(deadline, @schedule.next_check) - now, 0s), longest)
 }
 
 // The latest check found the whole job still, read all its locks, and none of them is in the way.
@@ -310,7 +298,7 @@ pub fn Supervisor.step(edit self) -> List<Answer> {
   // only put off to end a round.
   claim (old @book.waiters).is_empty()
     or Job.inspect called
-    or is_still_before(old @next_check)
+    or is_still_before(old @schedule.next_check)
     or (was_over(old @rounds) and @rounds.current is none)
   claim every waiter in old @book.waiters {
     if is_found_safe(waiter.request.needs) { has_grant(result, waiter.id) }
@@ -380,7 +368,7 @@ pub fn Supervisor.step(edit self) -> List<Answer> {
 
   // A check would keep the job stopped for longer, so the end of a round comes first.
   @rounds.expire(started)
-  is_check_due = started >= @next_check and not @rounds.is_over(started)
+  is_check_due = started >= @schedule.next_check and not @rounds.is_over(started)
   check = if is_check_due { @check() } else { Check {} }
   var answers = take check.answers
   now = Clock.monotonic()
@@ -390,7 +378,7 @@ pub fn Supervisor.step(edit self) -> List<Answer> {
 
   if @book.is_paused() {
     @rounds.note_pause()
-    if is_check_due { @next_check = now + watch_interval }
+    @schedule.note_pause(is_check_due, now)
   } else {
     @rounds.expire(now)
     @gather(check.inspection, started)
@@ -404,16 +392,9 @@ pub fn Supervisor.step(edit self) -> List<Answer> {
 
     check_time = Clock.monotonic() - started
     let_go(edit @job, edit @rounds)
-
-    // A job that's slow to check still gets about half of the time, to reach its unlock.
-    if is_check_due or @was_paused {
-      thawed = Clock.monotonic()
-      @earliest_check = thawed + check_time / 2
-      @next_check = thawed + jittered(max(@slice, check_time))
-    }
+    @schedule.note_thaw(is_check_due, check_time, Clock.monotonic())
   }
 
-  @was_paused = @book.is_paused()
   answers
 }
 
@@ -544,6 +525,3 @@ fn let_go(edit frozen: Job, edit rounds: Rounds) {
     rounds.note_thaw(Clock.monotonic())
   }
 }
-
-// A fixed slice could fall in step with the job's own rhythm, and always find the lock held.
-fn jittered(slice: Duration) -> Duration { slice / 100 * (50 + Random.below(101)) }
