@@ -1,3 +1,4 @@
+import ./rounds { Round }
 import ./samples { at, frozen, lock, need, request, wait_on }
 import ./splits { Split }
 
@@ -58,7 +59,8 @@ test "the status lists who is granted and who is waiting" {
 
 test "the status has a round's counts only until it ends" {
   var rounds = Rounds.new()
-  rounds.gather(Split { kept: Set(), census: Census { stopped: 7, running: 2 } }, 1s, at(0s))
+  split = Split { kept: Set(), census: Census { stopped: 7, running: 2 } }
+  rounds.note_partial_thaw(Round { started: at(0s), deadline: at(1s), split })
   book = Book.new(room: 1)
   start = `{"type":"status","granted":[],"waiting":[],"totals":[]`
   expect json.encode(Reply.status(status_of(book, rounds, at(999ms))))

@@ -4,10 +4,9 @@ import ./evidence { has_forgotten_none, has_listed_stops, is_complete }
 import ./job { Job }
 import ./kernel { Kernel }
 import ./locks { Inspection, Need }
-import ./requests { Answer, Book, Extension, Grant, Id, Request, Waiter }
-import ./rounds { Round, Rounds }
+import ./requests { Answer, Book, Extension, Grant, Id, Request }
+import ./rounds { Round, Rounds, frees_holders, is_fair_start }
 import ./schedule { Schedule, watch_interval }
-import ./splits { Split }
 import ./suspects { Suspects }
 
 // How long a check waits for a process to stop. No request is handled meanwhile. A process needs
@@ -51,12 +50,10 @@ pub fn Supervisor.withdraw(edit self, id: Id) {
     @book.waiters.size == (old @book.waiters).size - 1
   }
 
-  claim @rounds.is_at_most_interrupted(old @rounds)
+  claim @rounds.is_at_most_abandoned(old @rounds)
 
   @book.withdraw(id, Clock.monotonic())
-
-  // The round has ended, even if another gathering request comes before the next step.
-  if @rounds.current is not none and @book.gather_limit() is none { @rounds.interrupt() }
+  @rounds.note_withdrawal(@book)
 }
 
 pub fn Supervisor.release(edit self, id: Id) -> Bool {
@@ -144,9 +141,9 @@ pub fn Supervisor.forward(edit self, kind: SignalKind) {
   claim has_listed_stops(@job.to_continue)
   claim has_forgotten_none(old @job.to_continue, @job.to_continue)
   claim identical(@book, old @book) and identical(@job.suspects, old @job.suspects)
-  claim @rounds.is_interrupted and @rounds.is_at_most_interrupted(old @rounds)
+  claim @rounds.is_signaled(old @rounds)
 
-  @rounds.interrupt()
+  @rounds.note_signal()
   @job.deliver(kind, patience) catch e { return Log.line("lockpause: can't signal the job: {e}") }
 
   if @book.is_paused() {
@@ -232,24 +229,12 @@ spec fn is_still_before(time: MonotonicTime) -> Bool {
 }
 
 spec fn was_over(earlier: Rounds) -> Bool {
-  earlier.current is some(round) and (earlier.is_interrupted or has_passed(round.deadline))
-}
-
-// The round has just started, and is within each waiting request's limit.
-spec fn is_fair_start(round: Round, waiters: [Waiter]) -> Bool {
-  Clock.monotonic returned round.started and every waiter in waiters {
-    if waiter.request.gather is some(limit) { round.deadline <= round.started + limit }
-  }
+  earlier.current is some(round) and (earlier.is_cut_short() or has_passed(round.deadline))
 }
 
 // The rest counts from a time just read, and is as long as the round had lasted by then.
 spec fn has_earned_rest(round: Round, rest_ends: MonotonicTime) -> Bool {
   any Clock.monotonic returned now { rest_ends == now + (now - round.started) }
-}
-
-spec fn frees_holders(split: Split, found: Inspection, waiters: [Waiter]) -> Bool {
-  found is :frozen(snapshot)
-    and every waiter in waiters { split.frees_holders(snapshot, waiter.request.needs) }
 }
 
 spec fn is_found_safe(needs: [Need]) -> Bool {
@@ -345,7 +330,7 @@ pub fn Supervisor.step(edit self) -> List<Answer> {
     match @rounds.current {
       some(round) => round.carries_on(earlier)
         and is_still_before(round.deadline)
-        and not (old @rounds).is_interrupted
+        and not (old @rounds).is_cut_short()
       none => not @book.grants.is_empty() or has_earned_rest(earlier, @rounds.rest_ends)
     }
   }
@@ -353,7 +338,7 @@ pub fn Supervisor.step(edit self) -> List<Answer> {
   // Nothing shortens a rest. The next round starts after it, within each waiting request's limit.
   claim (old @rounds).current is not none or @rounds.rest_ends == (old @rounds).rest_ends
   claim if (old @rounds).current is none and @rounds.current is some(round) {
-    not (old @rounds).is_interrupted
+    not (old @rounds).is_cut_short()
       and has_passed(@rounds.rest_ends)
       and is_fair_start(round, @book.waiters)
   }
@@ -367,7 +352,6 @@ pub fn Supervisor.step(edit self) -> List<Answer> {
   for id in @book.expire(started) { Log.line("lockpause: pause {id} expired") }
 
   // A check would keep the job stopped for longer, so the end of a round comes first.
-  @rounds.expire(started)
   is_check_due = started >= @schedule.next_check and not @rounds.is_over(started)
   check = if is_check_due { @check() } else { Check {} }
   var answers = take check.answers
@@ -380,18 +364,9 @@ pub fn Supervisor.step(edit self) -> List<Answer> {
     @rounds.note_pause()
     @schedule.note_pause(is_check_due, now)
   } else {
-    @rounds.expire(now)
-    @gather(check.inspection, started)
-    prove @rounds.rest_ends == (old @rounds).rest_ends
-    prove (old @rounds).current is not none or @rounds.current is none or not @rounds.is_interrupted
-    prove if (old @rounds).current is some(earlier) {
-      @rounds.current is some(round)
-        and round.carries_on(earlier)
-        and (@rounds.is_interrupted or now < earlier.deadline)
-    }
-
+    round = @rounds.next(@job, @book, check.inspection, started, now)
     check_time = Clock.monotonic() - started
-    let_go(edit @job, edit @rounds)
+    let_go(edit @job, edit @rounds, round)
     @schedule.note_thaw(is_check_due, check_time, Clock.monotonic())
   }
 
@@ -469,59 +444,28 @@ fn revoke_blocked(edit book: Book, inspection: Inspection) {
   }
 }
 
-// Starts a round, carries it on or ends it, for the requests that a step has left waiting.
-fn Supervisor.gather(edit self, inspection: Inspection?, started: MonotonicTime) {
-  claim identical(self, Supervisor { ..old self, rounds: @rounds })
-  claim @rounds.rest_ends == (old @rounds).rest_ends
-  claim @rounds.is_interrupted or not (old @rounds).is_interrupted
-  claim @rounds.is_interrupted or any waiter in @book.waiters { waiter.request.gather is not none }
-  claim match (old @rounds).current {
-    some(earlier) => @rounds.current is some(round) and round.carries_on(earlier)
-    none => if @rounds.current is some(round) {
-      not @rounds.is_interrupted
-        and started >= @rounds.rest_ends
-        and is_fair_start(round, @book.waiters)
-    }
-  }
-
-  claim if inspection is some(found) and not @rounds.is_interrupted {
-    @rounds.current is some(round) and frees_holders(round.split, found, @book.waiters)
-  }
-
-  limit = @book.gather_limit() else return @rounds.interrupt()
-  found = inspection else return
-  split = @split_job(found, started) else return @rounds.interrupt()
-  @rounds.gather(split, limit, Clock.monotonic())
-}
-
-// Returns none if the whole job has to be let go, as it does if its holders can't be confirmed.
-fn Supervisor.split_job(self, inspection: Inspection, started: MonotonicTime) -> Split? {
-  claim if result is some(split) { frees_holders(split, inspection, @book.waiters) }
-  claim result is none or started >= @rounds.rest_ends
-
-  :frozen(snapshot) = inspection else return none
-  if not @rounds.may_gather(started) { return none }
-  needs = @book.waiters.flat_map(waiter => waiter.request.needs)
-  splits.split_job(@job, snapshot, needs) catch _ { none }
-}
-
-// Continues each process that no round keeps stopped.
-fn let_go(edit frozen: Job, edit rounds: Rounds) {
+// Continues each process that the round doesn't keep stopped, or the whole job if there's none.
+fn let_go(edit frozen: Job, edit rounds: Rounds, take next: Round?) {
   claim frozen.keeper == (old frozen).keeper
   claim Kernel.signal(kind: :stop) never called
   claim has_forgotten_none((old frozen).to_continue, frozen.to_continue)
   claim every id in frozen.to_continue { rounds.keeps(id) or Kernel.signal(id, :cont) failed _ }
-  claim if (old rounds).current is some(earlier) and (old rounds).is_interrupted {
-    rounds.current is none and has_earned_rest(earlier, rounds.rest_ends)
+  claim identical(rounds.current, old next)
+  claim if (old rounds).current is some(earlier) and rounds.current is none {
+    has_earned_rest(earlier, rounds.rest_ends)
   } else {
-    identical(rounds.current, (old rounds).current) and rounds.rest_ends == (old rounds).rest_ends
+    rounds.rest_ends == (old rounds).rest_ends
   }
 
   frozen.collect_echoes()
-  if rounds.current is some(round) and not rounds.is_interrupted {
-    frozen.thaw(round.split.kept)
-  } else {
-    frozen.thaw()
-    rounds.note_thaw(Clock.monotonic())
+  match take next {
+    some(round) => {
+      frozen.thaw(round.split.kept)
+      rounds.note_partial_thaw(round)
+    }
+    none => {
+      frozen.thaw()
+      rounds.note_full_thaw(Clock.monotonic())
+    }
   }
 }
