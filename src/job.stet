@@ -16,6 +16,7 @@ import ./tree
 // A tree that's still changing after this many passes is left for the next check.
 const max_passes = 20
 const poll_interval = 200us
+const retry_interval = 100ms
 
 pub type NotFrozen = wont_stop(Text) | keeps_changing | ended
 
@@ -257,7 +258,10 @@ pub fn Job.deliver(edit self, kind: SignalKind, patience: Duration) {
   }
 }
 
-pub fn Job.is_thawed(self) -> Bool { @to_continue.is_empty() }
+// While any process is stopped, this is when to see again whether it can be continued.
+pub fn Job.retry_due(self, now: MonotonicTime) -> MonotonicTime? {
+  if @to_continue.is_empty() { none } else { now + retry_interval }
+}
 
 // Has the next thaw continue the parents that have stopped themselves since the last one.
 pub fn Job.collect_echoes(edit self) { @to_continue.extend(@echoes.look(@to_continue)) }

@@ -120,6 +120,8 @@ pub type Book {
 
 pub fn Book.new(room: Size) -> Book { Book { room, totals: Totals.new() } }
 
+pub fn Book.is_empty(self) -> Bool { @waiters.is_empty() and @grants.is_empty() }
+
 pub fn Book.is_paused(self) -> Bool { not @grants.is_empty() }
 
 pub fn Book.is_held(self, id: Id, now: MonotonicTime) -> Bool {

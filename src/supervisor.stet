@@ -6,7 +6,7 @@ import ./kernel { Kernel }
 import ./locks { Inspection, Need }
 import ./requests { Answer, Book, Extension, Grant, Id, Request }
 import ./rounds { Round, Rounds, frees_holders, is_fair_start }
-import ./schedule { Schedule, watch_interval }
+import ./schedule { Schedule }
 import ./suspects { Suspects }
 
 // How long a check waits for a process to stop. No request is handled meanwhile. A process needs
@@ -180,22 +180,20 @@ pub fn Supervisor.idle_time(self) -> Duration {
   claim if @rounds.current is some(round) { ends_by(result, round.deadline) }
   claim if @book.grants.is_empty() and @job.echoes.look_due() is some(due) { ends_by(result, due) }
 
-  var longest: Duration = if @job.is_thawed() { forever } else { watch_interval }
   now = Clock.monotonic()
-  if not @book.is_paused() and @job.echoes.look_due() is some(due) {
-    longest = min(longest, max(due - now, 0s))
-  }
+  soonest = @deadlines(now).filter_map(deadline => deadline).min() else return forever
+  max(soonest - now, 0s)
+}
 
-  if @rounds.is_over(now) { return 0s }
-  if @book.waiters.is_empty() and not @book.is_paused() and @rounds.current is none {
-    return longest
-  }
-
-  deadline = min(
-    @book.next_deadline() else @schedule.next_check,
-    @rounds.current?.deadline else @schedule.next_check,
-  )
-  min(max(min(deadline, @schedule.next_check) - now, 0s), longest)
+// Each time at which `step` has something to do.
+fn Supervisor.deadlines(self, now: MonotonicTime) -> List<MonotonicTime?> {
+  [
+    @book.next_deadline(),
+    if @book.is_empty() { none } else { @schedule.next_check },
+    @rounds.end_due(),
+    @job.retry_due(now),
+    if @book.is_paused() { none } else { @job.echoes.look_due() },
+  ]
 }
 
 // The latest check found the whole job still, read all its locks, and none of them is in the way.

@@ -2,6 +2,7 @@ import sim
 import tasks
 import ./fake_kernel { FakeKernel, Table, World, keeper_pid, leader_pid }
 import ./samples { lock_on, need, request }
+import ./schedule { watch_interval }
 
 with World = Table.new(), Kernel = FakeKernel {}
 
