@@ -1,6 +1,6 @@
 // The terms that claims use for what the kernel was asked, and what it said. No code runs them.
 import ./job { Job }
-import ./kernel { Kernel, Process, ProcessId }
+import ./kernel { Kernel, Listing, Process, ProcessId }
 import ./lock_lines { LockLine, mark_of }
 import ./locks { FileId, Lock, Lookup, Snapshot }
 import ./suspects { Suspects }
@@ -63,12 +63,7 @@ pub spec fn has_listed_locks(snapshot: Snapshot, processes: [Process], earlier: 
   any Kernel.listed_locks(asked, needed) returned :ok(found) {
     asked == processes
       and needed == snapshot.files.values()
-      and (every lock in found.held { snapshot.locks.has(lock) })
-      and (every lock in found.in_wrapper {
-        if found.all.has(mark_of(lock)) {
-          earlier.rules_out(mark_of(lock), processes) or snapshot.locks.has(lock)
-        }
-      })
+      and has_named_locks(snapshot.locks, found, processes, earlier)
       and every line in found.unnamed {
         if found.all.has(:line(line)) and needed.has(:found(line.file)) {
           earlier.rules_out(:line(line), processes)
@@ -76,6 +71,20 @@ pub spec fn has_listed_locks(snapshot: Snapshot, processes: [Process], earlier: 
               and every process in processes { has_thread_locks(snapshot.locks, process) })
         }
       }
+  }
+}
+
+// It has the listing's locks whose holder is known to be in the job, or to be the wrapper.
+pub spec fn has_named_locks(
+  known: [Lock],
+  found: Listing,
+  processes: [Process],
+  earlier: Suspects,
+) -> Bool {
+  (every lock in found.held { known.has(lock) }) and every lock in found.in_wrapper {
+    if found.all.has(mark_of(lock)) {
+      earlier.rules_out(mark_of(lock), processes) or known.has(lock)
+    }
   }
 }
 

@@ -2,7 +2,8 @@
 // snapshot and for finding holders. Those two differ only in when the slow table is worth reading,
 // and in whether they need one of a file's mappers or all of them.
 import ./evidence {
-  has_suspect, has_thread_locks, is_counted_if_mapped, is_like, was_seen_mapped, was_seen_without,
+  has_named_locks, has_suspect, has_thread_locks, is_counted_if_mapped, is_like, may_be_blamed,
+  was_reported, was_seen_mapped, was_seen_without,
 }
 import ./kernel { Kernel, Process }
 import ./lock_lines { LockLine, mark_of }
@@ -19,6 +20,25 @@ pub fn add_hidden_locks(
   edit suspects: Suspects,
 ) -> List<LockLine> {
   claim every lock in old known { known.has(lock) }
+  claim if succeeds {
+    any Kernel.listed_locks(asked, files) returned :ok(found) {
+      asked == processes
+        and files == needed
+        and has_named_locks(known, found, processes, old suspects)
+        and (every line in found.unnamed {
+          result.has(line)
+            == (found.all.has(:line(line)) and not (old suspects).rules_out(:line(line), processes))
+        })
+        and every line in result { found.unnamed.has(line) }
+    }
+  }
+
+  claim if succeeds {
+    every lock in known {
+      (old known).has(lock) or was_reported(lock) or may_be_blamed(lock, processes, old suspects)
+    }
+  }
+
   claim if succeeds and not result.is_empty() {
     every process in processes { has_thread_locks(known, process) }
   }

@@ -58,7 +58,7 @@ pub fn Rounds.next(
   claim result is none or any waiter in book.waiters { waiter.request.gather is not none }
   claim if result is some(round) {
     not @is_cut_short() and not round.is_abandoned and match @current {
-      some(earlier) => round.carries_on(earlier) and now < round.deadline
+      some(earlier) => round.carries_on(earlier) and max(started, now) < round.deadline
       none => started >= @rest_ends and is_fair_start(round, book.waiters)
     }
   }
@@ -67,7 +67,8 @@ pub fn Rounds.next(
     frees_holders(round.split, found, book.waiters)
   }
 
-  if @is_over(now) { return none }
+  // The proofs don't assume that the clock only goes forward.
+  if @is_over(max(started, now)) { return none }
   limit = book.gather_limit() else return none  // Nobody is gathering.
   found = inspection else return @current
   if @has_pending_signal or started < @rest_ends { return none }
