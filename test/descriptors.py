@@ -71,12 +71,12 @@ def can_lock_in_every_way(path):
 @case
 def a_pause_is_granted_just_if_the_file_is_free_whatever_the_job_did_with_its_descriptor():
     actions = [
-        "fcntl.flock(fd, fcntl.LOCK_EX)",
+        "take_flock(fd)",
         "fcntl.flock(fd, fcntl.LOCK_SH)",
-        "fcntl.flock(fd, fcntl.LOCK_EX); fcntl.flock(fd, fcntl.LOCK_UN)",
-        "fcntl.lockf(fd, fcntl.LOCK_EX)",
-        "fcntl.fcntl(fd, fcntl.F_OFD_SETLK, struct.pack('h30x', fcntl.F_WRLCK))",
-        "fcntl.fcntl(fd, fcntl.F_SETLEASE, fcntl.F_WRLCK)",
+        "take_flock(fd); fcntl.flock(fd, fcntl.LOCK_UN)",
+        "take_posix_lock(fd)",
+        "take_ofd_lock(fd)",
+        "take_lease(fd)",
     ]
     for fd, action, is_by_a_child in itertools.product([0, 1, 2, 9], actions, [False, True]):
         source = f"""

@@ -2,21 +2,6 @@
 """Requests that gather: which processes run during a round, and when rounds and rests end."""
 from harness import *
 
-HELPERS = """
-import random
-def spawn(work, *arguments):
-    if os.fork() == 0:
-        work(*arguments); time.sleep(99); os._exit(0)
-def sign(name): os.symlink(str(os.getpid()), f'{name}.pid')
-def wait_for(*paths):
-    while not all(map(os.path.lexists, paths)): time.sleep(0.005)
-def lock(path):
-    fd = os.open(path, os.O_CREAT | os.O_RDWR); fcntl.flock(fd, fcntl.LOCK_EX); return fd
-def hold(path): lock(path); sign(path)
-def tick():
-    ticks = os.open('ticks', os.O_CREAT | os.O_WRONLY); sign('ticker')
-    while True: os.write(ticks, b'%f ' % time.monotonic()); time.sleep(0.01)
-"""
 SHARDS = [f"shard{number}" for number in range(8)]
 
 
@@ -24,7 +9,7 @@ def job(source, *names):
     """A job that's ready once a process has signed each of these names."""
     signed = [f"{name}.pid" for name in names]
     ending = f"\nwait_for(*{signed}); ready(); time.sleep(99)"
-    return Wrapper(python(HELPERS + textwrap.dedent(source) + ending))
+    return Wrapper(python(textwrap.dedent(source) + ending))
 
 
 def stuck_job():
@@ -217,12 +202,10 @@ def each_process_that_shares_a_descriptor_runs_but_not_the_taker_that_closed_it(
 @case
 def locks_in_mappings_and_in_a_threads_own_descriptors_make_holders_beside_a_plain_one():
     source = """
-        libc = ctypes.CDLL(None)
         def map_routes():
-            fd = lock('routes')
-            libc.mmap(None, ctypes.c_size_t(1), 1, 1, fd, ctypes.c_long(0)); os.close(fd)
+            keep_by_mapping(lock('routes'))
             spawn(sign, 'first'); spawn(sign, 'second'); os._exit(0)
-        def hold_apart(): assert libc.unshare(0x400) == 0; hold('index'); time.sleep(99)
+        def hold_apart(): unshare_descriptors(); hold('index'); time.sleep(99)
         spawn(map_routes); os.wait()
         spawn(hold, 'map'); spawn(lambda: threading.Thread(target=hold_apart).start())"""
     with job(source, "first", "second", "map", "index"):

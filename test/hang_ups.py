@@ -54,7 +54,7 @@ def gathering_loses_no_worker_of_a_step_that_a_holder_never_waits_for():
             if (step := os.fork()) == 0:
                 os.setpgid(0, 0); os.system('(sleep 1; touch done) &'); os._exit(0)
             os.waitid(os.P_PID, step, os.WEXITED | os.WNOWAIT)
-            fcntl.flock(os.open('map', os.O_CREAT), fcntl.LOCK_EX)
+            lock('map')
             ready(); time.sleep(0.4); os._exit(0)
         time.sleep(99)"""
     with Wrapper(["timeout", "--foreground", "99", *python(source)]):  # A leader can't setsid.

@@ -5,14 +5,16 @@ import json
 import os
 import signal
 import socket
-import struct
 import subprocess
 import sys
 import tempfile
 import textwrap
 import time
 
+from job_helpers import make_files, take_flock_by_a_child, take_ofd_lock
+
 PROGRAM = os.environ["PROGRAM"]
+TEST_FOLDER = os.path.dirname(os.path.abspath(__file__))
 
 
 def eventually(condition, seconds=30):
@@ -27,14 +29,8 @@ def shell(line):
 
 
 def python(source):
-    prelude = "import ctypes, fcntl, os, signal, struct, threading, time\n"
-    prelude += "def ready(): open('ready', 'w').close()\n"
+    prelude = f"import sys; sys.path.append({TEST_FOLDER!r}); from job_helpers import *\n"
     return [sys.executable, "-c", prelude + textwrap.dedent(source)]
-
-
-def make_files(*paths):
-    for path in paths:
-        open(path, "w").close()
 
 
 def can_flock(path):
@@ -44,14 +40,6 @@ def can_flock(path):
             return True
         except BlockingIOError:
             return False
-
-
-def take_ofd_lock(file):
-    fcntl.fcntl(file, fcntl.F_OFD_SETLK, struct.pack("h30x", fcntl.F_WRLCK))
-
-
-def take_flock_by_a_child(file):
-    subprocess.run(["flock", "0"], stdin=file, check=True)
 
 
 def connect():

@@ -3,7 +3,6 @@
 import itertools
 import re
 import sqlite3
-import struct
 
 from harness import *
 
@@ -31,19 +30,17 @@ def a_posix_lock_on_a_few_bytes():
 
 @case
 def an_ofd_lock_which_has_no_pid():
-    whole_file = "struct.pack('hhqqq', fcntl.F_WRLCK, 0, 0, 0, 0)"
-    expect_conflict(holding(f"fcntl.fcntl(fd, fcntl.F_OFD_SETLK, {whole_file})"), "ofd")
+    expect_conflict(holding("take_ofd_lock(fd)"), "ofd")
 
 
 @case
 def a_lease_which_the_check_must_not_break():
-    expect_conflict(holding("fcntl.fcntl(fd, fcntl.F_SETLEASE, fcntl.F_WRLCK)"), "lease")
+    expect_conflict(holding("take_lease(fd)"), "lease")
 
 
 @case
 def a_lock_that_only_a_mapping_keeps():
-    map_it = "ctypes.CDLL(None).mmap(None, ctypes.c_size_t(6), 1, 1, fd, ctypes.c_long(0))"
-    expect_conflict(holding(f"fcntl.flock(fd, fcntl.LOCK_EX); {map_it}; os.close(fd)"), "flock")
+    expect_conflict(holding("take_flock(fd); keep_by_mapping(fd)"), "flock")
 
 
 @case
@@ -103,10 +100,9 @@ def a_lock_in_the_child_of_a_second_thread():
 @case
 def a_lock_in_a_process_whose_first_thread_has_exited():
     job = """
-        fd = os.open('map', os.O_RDWR)
-        fcntl.fcntl(fd, fcntl.F_OFD_SETLK, struct.pack('hhqqq', fcntl.F_WRLCK, 0, 0, 0, 0))
+        lock('map', 'ofd')
         threading.Thread(target=lambda: (time.sleep(0.1), ready(), time.sleep(99))).start()
-        ctypes.CDLL(None).pthread_exit(None)"""
+        exit_thread()"""
     expect_conflict(python(job), "ofd")
 
 
@@ -114,9 +110,8 @@ def a_lock_in_a_process_whose_first_thread_has_exited():
 def an_ofd_lock_in_a_thread_with_descriptors_of_its_own():
     job = """
         def work():
-            assert ctypes.CDLL(None).unshare(0x400) == 0  # CLONE_FILES
-            fd = os.open('map', os.O_RDWR)
-            fcntl.fcntl(fd, fcntl.F_OFD_SETLK, struct.pack('hhqqq', fcntl.F_WRLCK, 0, 0, 0, 0))
+            unshare_descriptors()
+            lock('map', 'ofd')
             ready(); time.sleep(99)
         threading.Thread(target=work).start()"""
     expect_conflict(python(job), "ofd")
@@ -124,22 +119,16 @@ def an_ofd_lock_in_a_thread_with_descriptors_of_its_own():
 
 @case
 def each_kind_of_lock_in_each_kind_of_thread():
-    ways_to_lock = {
-        "flock": "fcntl.flock(fd, fcntl.LOCK_EX)",
-        "posix": "fcntl.lockf(fd, fcntl.LOCK_EX)",
-        "lease": "fcntl.fcntl(fd, fcntl.F_SETLEASE, fcntl.F_WRLCK)",
-        "ofd": "fcntl.fcntl(fd, fcntl.F_OFD_SETLK, struct.pack('h30x', fcntl.F_WRLCK))",
-    }
-    for kind, unshares, first_exits in itertools.product(ways_to_lock, *[[False, True]] * 2):
+    kinds = ["flock", "posix", "lease", "ofd"]
+    for kind, unshares, first_exits in itertools.product(kinds, *[[False, True]] * 2):
         job = f"""
             def work():
-                if {unshares}: assert ctypes.CDLL(None).unshare(0x400) == 0
-                fd = os.open('map', os.O_RDWR)
-                {ways_to_lock[kind]}
+                if {unshares}: unshare_descriptors()
+                lock('map', '{kind}')
                 ready(); time.sleep(99)
             threading.Thread(target=time.sleep, args=[99]).start()
             threading.Thread(target=work).start()
-            if {first_exits}: ctypes.CDLL(None).pthread_exit(None)"""
+            if {first_exits}: exit_thread()"""
         os.chdir(tempfile.mkdtemp(dir="."))
         expect_conflict(python(job), kind)
         os.chdir("..")
@@ -153,7 +142,7 @@ def sqlite_in_wal_mode():
         database.executescript('pragma journal_mode = wal; create table aisles (number)')
         database.execute('insert into aisles values (1)')
         ready()
-        while not os.path.exists('go'): time.sleep(0.01)
+        wait_for('go')
         database.commit(); open('committed', 'w'); time.sleep(99)"""
 
     def locks_that_refuse(*files):
@@ -180,7 +169,7 @@ def sqlite_in_wal_mode():
 @case
 def a_lock_outside_the_job_is_ignored_even_if_it_has_no_pid():
     with open("map", "w") as ours, Wrapper(holding("")):
-        fcntl.fcntl(ours, fcntl.F_OFD_SETLK, struct.pack("h30x", fcntl.F_WRLCK))
+        take_ofd_lock(ours)
         assert pause("map", wait_ms=5000)["type"] == "granted"
 
 
@@ -221,7 +210,7 @@ def a_process_whose_only_live_thread_keeps_being_replaced():
         beats = os.open('beats', os.O_CREAT | os.O_WRONLY)
         def hand_over(): os.write(beats, b'.'); _thread.start_new_thread(hand_over, ())
         hand_over(); ready()
-        ctypes.CDLL(None).pthread_exit(None)"""
+        exit_thread()"""
     with Wrapper(python(job)):
         for _ in range(100):
             beats = os.path.getsize("beats")
@@ -247,7 +236,7 @@ def a_lock_taken_in_a_moment_between_two_stops_revokes_the_pause():
     job = """
         def lock_and_stop(*_):
             signal.signal(signal.SIGCONT, signal.SIG_DFL)
-            fcntl.flock(os.open('map', os.O_CREAT), fcntl.LOCK_EX)
+            lock('map')
             os.kill(os.getpid(), signal.SIGSTOP)
         signal.signal(signal.SIGCONT, lock_and_stop); ready()
         while True: time.sleep(0.01)"""

@@ -2,22 +2,19 @@
 """Locks with no known holder, on files that the job has or hasn't mapped into memory."""
 from harness import *
 
-OFD_LOCK = "fcntl.fcntl(fd, fcntl.F_OFD_SETLK, struct.pack('h30x', fcntl.F_WRLCK))"
-CHILD_FLOCK = "os.set_inheritable(fd, True); assert os.system(f'flock -s {fd}') == 0"
+OFD_LOCK = "take_ofd_lock(fd)"
+CHILD_FLOCK = "take_flock_by_a_child(fd, '--shared')"
 
 
 def indexer(lock="", then="ready(); time.sleep(99)"):
-    """A job that keeps `map` by a mapping alone. Python's own mmap would keep a descriptor."""
+    """A job that keeps `map` by a mapping alone."""
     with open("map", "w") as file:
         file.write("aisles")
     return python(f"""
-        libc, size = ctypes.CDLL(None), ctypes.c_size_t(6)
-        libc.mmap.restype = ctypes.c_void_p
         fd = os.open('map', os.O_RDWR)
         {lock}
-        address = ctypes.c_void_p(libc.mmap(None, size, 1, 1, fd, ctypes.c_long(0)))
-        os.close(fd)
-        signal.signal(signal.SIGUSR1, lambda *_: libc.munmap(address, size))
+        unmap = keep_by_mapping(fd)
+        signal.signal(signal.SIGUSR1, lambda *_: unmap())
         {then}""")
 
 
@@ -112,9 +109,9 @@ def a_lock_on_a_file_that_the_job_has_not_mapped_is_ignored():
 
 @case
 def the_mapping_may_be_in_a_child_or_outlive_the_first_thread():
-    in_a_child = "os.fork() and libc.munmap(address, size) == 0 and ready(); time.sleep(99)"
+    in_a_child = "os.fork() and (unmap(), ready()); time.sleep(99)"
     start_thread = "threading.Timer(0.1, lambda: (ready(), time.sleep(99))).start()"
-    for then in [in_a_child, f"{start_thread}; libc.pthread_exit(None)"]:
+    for then in [in_a_child, f"{start_thread}; exit_thread()"]:
         with Wrapper(indexer(OFD_LOCK, then)):
             reply = pause("map", wait_ms=200)
             assert [wait["cause"].get("kind") for wait in reply["waits"]] == ["ofd"], reply
@@ -125,7 +122,7 @@ def the_mapping_may_be_in_a_child_or_outlive_the_first_thread():
 @case
 def an_outsiders_flock_is_ignored_until_its_taker_exits():
     with Wrapper(indexer()) as wrapper, open("map") as ours:
-        source = f"fcntl.flock({ours.fileno()}, fcntl.LOCK_EX); os.read(0, 1)"
+        source = f"take_flock({ours.fileno()}); os.read(0, 1)"
         options = dict(stdin=subprocess.PIPE, pass_fds=[ours.fileno()])
         with subprocess.Popen(python(source), **options) as taker:
             eventually(lambda: "FLOCK" in open(f"/proc/self/fdinfo/{ours.fileno()}").read())
@@ -178,7 +175,7 @@ def a_planners_lock_is_still_its_own_when_a_frozen_process_is_killed():
 @case
 def a_child_that_is_continued_and_locks_its_parents_mapping_as_it_exits_revokes_the_pause():
     child = """if os.fork() == 0:
-            signal.signal(signal.SIGCONT, lambda *_: (fcntl.flock(fd, fcntl.LOCK_EX), os._exit(0)))
+            signal.signal(signal.SIGCONT, lambda *_: (take_flock(fd), os._exit(0)))
             ready()
             while True: time.sleep(0.01)"""
     with Wrapper(indexer(child, then="open('mapped', 'w'); time.sleep(99)")) as wrapper:

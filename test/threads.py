@@ -33,9 +33,8 @@ def a_planners_own_lock_holds_up_neither_its_extension_nor_its_release():
 def a_threads_own_ofd_lock_is_still_in_the_way_of_an_extension_and_makes_a_holder():
     job = """
         def work():
-            assert ctypes.CDLL(None).unshare(0x400) == 0  # CLONE_FILES
-            fd = os.open('routes', os.O_RDWR | os.O_CREAT)
-            fcntl.fcntl(fd, fcntl.F_OFD_SETLK, struct.pack('h30x', fcntl.F_WRLCK))
+            unshare_descriptors()
+            lock('routes', 'ofd')
             ready(); time.sleep(99)
         if os.fork() == 0: threading.Thread(target=work).start()
         else: time.sleep(99)"""
