@@ -7,7 +7,7 @@ from harness import *
 
 @case
 def pause_status_and_release():
-    job = "flock -s map sh -c 'touch ready; until [ -e go ]; do sleep 0.01; done'"
+    job = f"flock -s map sh -c '{WAIT_FOR_GO}'"
     with Wrapper(shell(job)) as wrapper:
         assert command("status") == (0, "running\n", "")
         code, output, errors = command("pause", "--wait", "100ms", "map")
@@ -22,7 +22,7 @@ def pause_status_and_release():
         assert command("release", pause_id) == (0, "", "")
         assert command("release", pause_id)[0] == 1
 
-        open("go", "w").close()
+        go()
         assert wrapper.process.wait(30) == 0
         assert re.fullmatch(r"lockpause: waiting caused:\n.*/map.* 1 request\n", open("log").read())
 

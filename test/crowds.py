@@ -7,7 +7,7 @@ import resource
 
 from harness import *
 
-JOB = shell("flock map sh -c 'touch ready; until [ -e go ]; do sleep 0.01; done'; sleep 99")
+JOB = shell(f"flock map sh -c '{WAIT_FOR_GO}'; sleep 99")
 
 
 @contextlib.contextmanager
@@ -15,7 +15,7 @@ def paused_with_map_locked(max_descriptors):
     """Gives a pause on `routes`. The job unlocks `map` as soon as that's released."""
     with Wrapper(JOB, max_descriptors=max_descriptors):
         grant = pause("routes")
-        open("go", "w").close()
+        go()
         yield grant
 
 
@@ -60,10 +60,9 @@ def a_crowd_with_nothing_in_its_way_is_all_granted():
 @case
 def no_crowd_holds_up_a_call_or_costs_a_waiting_request_its_place():
     for max_descriptors, room in [(64, 29), (101, 45), (256, 116)]:
-        os.chdir(tempfile.mkdtemp(dir="."))
         draw, waiting, answered = random.Random(room), [], []
         actions = draw.choices(["map", "routes", "leave", "status"], [40, 8, 1, 1], k=room * 4)
-        with paused_with_map_locked(max_descriptors) as grant:
+        with fresh_folder(), paused_with_map_locked(max_descriptors) as grant:
             # Nobody reads a reply until the end, or closes the connection that it came on.
             for action in actions:
                 if action == "map" and len(waiting) < room:
@@ -82,7 +81,6 @@ def no_crowd_holds_up_a_call_or_costs_a_waiting_request_its_place():
             assert promptly(release, grant) == "released"
             for caller, reason in answered + [(caller, None) for caller in waiting]:
                 assert receive(caller).get("reason") == reason
-        os.chdir("..")
 
 
 @case

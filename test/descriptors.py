@@ -5,19 +5,11 @@ import itertools
 from harness import *
 
 
-def expect_refusal(kind):
-    reply = pause("map", wait_ms=200)
-    assert reply.get("reason") == "timed_out", reply
-    [wait] = reply["waits"]
-    assert (wait["cause"]["path"], wait["cause"]["kind"]) == (os.path.abspath("map"), kind), reply
-    return wait["detail"]
-
-
 @case
 def a_lock_that_the_job_took_before_closing_its_copy_is_in_the_way():
     job = shell("flock 9; exec 9>&-; touch ready; sleep 99")
     with Wrapper(job, redirection="9>>map") as wrapper:
-        assert expect_refusal("flock").endswith(f" (pid {wrapper.process.pid})")
+        expect_refusal("timed_out", "flock", "exclusive", wrapper.process.pid)
         assert not can_flock("map")
         assert release(pause("routes")) == "released"
 
@@ -25,25 +17,24 @@ def a_lock_that_the_job_took_before_closing_its_copy_is_in_the_way():
 @case
 def a_planners_lock_on_a_descriptor_that_the_job_has_closed_costs_it_nothing():
     for take_lock in [take_flock_by_a_child, take_ofd_lock]:
-        with open("map", "w") as ours:
+        with fresh_folder(), open("map", "w") as ours:
             job = python(f"os.close({ours.fileno()}); ready(); time.sleep(99)")
             with Wrapper(job, pass_fds=[ours.fileno()]):
                 grant = pause("map")
                 take_lock(ours)
                 assert extend(grant, hold_ms=120_000)["type"] == "granted"
                 assert release(pause("routes")) == release(grant) == "released"
-        os.chdir(tempfile.mkdtemp(dir="."))
 
 
 @case
 def a_lock_that_an_outsider_took_and_still_has_open_is_ignored():
     with open("map", "w") as ours:
         job = python(f"os.close({ours.fileno()}); ready(); time.sleep(99)")
-        with Wrapper(job, pass_fds=[ours.fileno()]):
+        with Wrapper(job, pass_fds=[ours.fileno()]) as wrapper:
             fcntl.flock(ours, fcntl.LOCK_EX)
             assert release(pause("map", wait_ms=0)) == "released"
             ours.close()
-            expect_refusal("flock")
+            expect_refusal("timed_out", "flock", "exclusive", wrapper.process.pid)
 
 
 @case
@@ -85,8 +76,6 @@ def a_pause_is_granted_just_if_the_file_is_free_whatever_the_job_did_with_its_de
             elif os.fork() == 0: {action}; os._exit(0)
             else: os.wait()
             os.close(fd); ready(); time.sleep(99)"""
-        os.chdir(tempfile.mkdtemp(dir="."))
-        with Wrapper(python(source), redirection=f"{fd}<>map"):
+        with fresh_folder(), Wrapper(python(source), redirection=f"{fd}<>map"):
             reply = pause("map", wait_ms=0)
             assert (reply["type"] == "granted") == can_lock_in_every_way("map"), (source, reply)
-        os.chdir("..")

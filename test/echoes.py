@@ -1,5 +1,7 @@
 #!/usr/bin/env python3
-"""Jobs under util-linux's `script`, which stops itself on learning that its child has stopped."""
+"""Jobs under util-linux's `script`, which stops itself on learning that its child has stopped.
+
+Most of them wait for `go` before they end, so that a slow machine can't end one mid-pause."""
 from harness import *
 
 NUMBERS = [str(number) for number in range(1, 100_001)]
@@ -14,29 +16,19 @@ def expect_every_number(wrapper):
     assert [line for line in open("job.log").read().splitlines() if line.isdigit()] == NUMBERS
 
 
-# The job ends by itself only when it's told to, so that a slow machine can't end it mid-pause.
-WAIT = "touch ready; until [ -e go ]; do sleep 0.01; done"
-
-
-def go():
-    open("go", "w").close()
-
-
 @case
 def the_job_finishes_after_one_pause_or_many():
     for count in [1, 20]:
-        os.chdir(tempfile.mkdtemp(dir="."))
-        with recorded(f"{WAIT}; flock map seq 100000") as wrapper:
+        with fresh_folder(), recorded(f"{WAIT_FOR_GO}; flock map seq 100000") as wrapper:
             for _ in range(count):
                 assert release(pause("map")) == "released"
             go()
             expect_every_number(wrapper)
-        os.chdir("..")
 
 
 @case
 def the_job_finishes_after_a_refused_request():
-    with recorded(f'flock routes sh -c "{WAIT}"; flock map seq 100000') as wrapper:
+    with recorded(f'flock routes sh -c "{WAIT_FOR_GO}"; flock map seq 100000') as wrapper:
         assert pause("routes", wait_ms=0)["reason"] == "timed_out"
         go()
         expect_every_number(wrapper)
@@ -73,7 +65,7 @@ def the_job_finishes_though_script_was_blocked_on_its_output_until_long_after_th
 
 @case
 def the_job_finishes_under_one_script_inside_another():
-    with recorded(f'script -qec "{WAIT}; seq 100000" /dev/null') as wrapper:
+    with recorded(f'script -qec "{WAIT_FOR_GO}; seq 100000" /dev/null') as wrapper:
         for _ in range(5):
             assert release(pause("map")) == "released"
         time.sleep(1)

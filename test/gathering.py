@@ -123,7 +123,7 @@ def wait_for_a_worker_that_reads_a_pipe(is_writer_its_child):
     with job(source, "worker", "writer"):
         caller = ask("map", gather_ms=1000, wait_ms=5000)
         eventually(lambda: "gathering" in status())
-        open("go", "w").close()
+        go()
         grant = receive(caller)
         assert release(grant) == "released"
         return grant["waited_ms"]
@@ -147,7 +147,7 @@ def a_stopped_process_runs_again_for_a_plain_request_whose_grant_ends_the_round(
     with job(source, "map", "routes") as wrapper:
         caller = ask("map", gather_ms=5000, wait_ms=3000)
         expect_round(stopped=2, running=1)
-        open("go", "w").close()
+        go()
         time.sleep(0.2)
         assert pid_of("routes") not in running(wrapper) and not can_flock("routes")
 

@@ -1,4 +1,5 @@
 """Runs the built wrapper on real jobs, and checks it without using its own ways of looking."""
+import contextlib
 import fcntl
 import glob
 import json
@@ -15,6 +16,13 @@ from job_helpers import make_files, take_flock_by_a_child, take_ofd_lock
 
 PROGRAM = os.environ["PROGRAM"]
 TEST_FOLDER = os.path.dirname(os.path.abspath(__file__))
+
+# A shell's line that makes the job ready, and then goes on only once the test calls `go`.
+WAIT_FOR_GO = "touch ready; until [ -e go ]; do sleep 0.01; done"
+
+
+def go():
+    make_files("go")
 
 
 def eventually(condition, seconds=30):
@@ -90,6 +98,15 @@ def status():
     return receive(send(type="status"))
 
 
+def expect_refusal(reason, kind, mode, holder):
+    """Asks for `map`, which just one lock has to be in the way of. `holder` is a pid."""
+    reply = pause("map", wait_ms=200)
+    assert reply.get("reason") == reason, reply
+    [wait] = reply["waits"]
+    assert wait["cause"] == dict(type="lock", path=os.path.abspath("map"), kind=kind, mode=mode)
+    assert wait["detail"].endswith(f" (pid {holder})"), reply
+
+
 def command(action, *arguments, input=""):
     words = [PROGRAM, action, "-s", "job.sock", *arguments]
     done = subprocess.run(words, input=input, capture_output=True, text=True, timeout=60)
@@ -141,14 +158,20 @@ class Wrapper:
         return len(states) > 0 and "T" not in states
 
 
+@contextlib.contextmanager
+def fresh_folder():
+    top = os.getcwd()
+    with tempfile.TemporaryDirectory(dir=top) as folder:
+        os.chdir(folder)
+        yield
+        os.chdir(top)
+
+
 def case(test, turn=fcntl.LOCK_SH):
     """Runs a test at once, in a folder of its own."""
-    top = os.getcwd()
-    with open(__file__) as turns, tempfile.TemporaryDirectory(dir=top) as folder:
+    with open(__file__) as turns, fresh_folder():
         fcntl.flock(turns, turn)
-        os.chdir(folder)
         test()
-        os.chdir(top)
     print("ok", test.__name__, flush=True)
 
 

@@ -129,9 +129,8 @@ def each_kind_of_lock_in_each_kind_of_thread():
             threading.Thread(target=time.sleep, args=[99]).start()
             threading.Thread(target=work).start()
             if {first_exits}: exit_thread()"""
-        os.chdir(tempfile.mkdtemp(dir="."))
-        expect_conflict(python(job), kind)
-        os.chdir("..")
+        with fresh_folder():
+            expect_conflict(python(job), kind)
 
 
 @case
@@ -153,7 +152,7 @@ def sqlite_in_wal_mode():
     both = ["--shared", "map.db", "--shared", "map.db-shm"]
     with Wrapper(python(job)):
         assert locks_that_refuse(*both) == ["map.db-shm: exclusive posix"]
-        open("go", "w").close()
+        go()
         eventually(lambda: os.path.exists("committed"))
 
         code, output, errors = command("pause", "--wait", "200ms", *both)

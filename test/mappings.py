@@ -23,14 +23,6 @@ def child_of(wrapper):
     return int("".join(lists))
 
 
-def expect_refusal(reason, kind, mode, holder):
-    reply = pause("map", wait_ms=200)
-    assert reply.get("reason") == reason, reply
-    [wait] = reply["waits"]
-    assert wait["cause"] == dict(type="lock", path=os.path.abspath("map"), kind=kind, mode=mode)
-    assert wait["detail"].endswith(f" (pid {holder})"), reply
-
-
 def expect_grant(path, **options):
     reply = pause(path, wait_ms=200, **options)
     assert reply["type"] == "granted" and reply["waits"] == [], reply
@@ -112,11 +104,9 @@ def the_mapping_may_be_in_a_child_or_outlive_the_first_thread():
     in_a_child = "os.fork() and (unmap(), ready()); time.sleep(99)"
     start_thread = "threading.Timer(0.1, lambda: (ready(), time.sleep(99))).start()"
     for then in [in_a_child, f"{start_thread}; exit_thread()"]:
-        with Wrapper(indexer(OFD_LOCK, then)):
+        with fresh_folder(), Wrapper(indexer(OFD_LOCK, then)):
             reply = pause("map", wait_ms=200)
             assert [wait["cause"].get("kind") for wait in reply["waits"]] == ["ofd"], reply
-        os.remove("ready")
-        os.remove("map")
 
 
 @case

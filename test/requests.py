@@ -21,10 +21,10 @@ def a_pause_lasts_until_every_grant_has_ended():
 
 @case
 def a_conflict_with_the_frozen_job_waits_or_is_refused():
-    job = "flock map sh -c 'touch ready; until [ -e go ]; do sleep 0.01; done'; sleep 99"
+    job = f"flock map sh -c '{WAIT_FOR_GO}'; sleep 99"
     with Wrapper(shell(job)) as wrapper:
         first, patient = pause("routes"), ask("map")
-        open("go", "w").close()
+        go()
         assert pause("map", wait_ms=300)["reason"] == "paused_for_others"
         assert wrapper.is_frozen() and not can_flock("map")
 

@@ -30,20 +30,19 @@ def sigterm_waits_for_the_pause_to_end():
 
 @case
 def sigint_and_sigquit_wait_for_the_pause_to_end():
-    make_files("map", "routes")
     job = "trap 'exit 5' INT; trap 'exit 6' QUIT; touch ready; while :; do sleep 0.1; done"
     exit_codes = {signal.SIGINT: 5, signal.SIGQUIT: 6}
     for kind in exit_codes:
         signal.signal(kind, signal.SIG_DFL)  # A script that's run in the background ignores both.
     for kind, exit_code in exit_codes.items():
-        with Wrapper(shell(job)) as wrapper:
+        with fresh_folder(), Wrapper(shell(job)) as wrapper:
+            make_files("map", "routes")
             grant = pause("map")
             wrapper.process.send_signal(kind)
             time.sleep(0.5)
             assert command("status")[1].startswith("paused")
             assert release(grant) == "released"
             assert wrapper.process.wait(30) == exit_code
-        os.remove("ready")
 
 
 @case
