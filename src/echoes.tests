@@ -1,9 +1,7 @@
 // Runs the supervisor on drawn jobs in which parents stop themselves, sooner or later, when they
 // learn that a child has stopped.
-import sim
-import tasks
-import ./fake_kernel { FakeKernel, Table, World, keeper_pid, leader_pid }
-import ./job { Job }
+import ./drivers { new_supervisor, run_until }
+import ./fake_kernel { FakeKernel, Table, World, leader_pid }
 import ./kernel { Kernel }
 import ./requests { Request }
 import ./samples { request }
@@ -23,21 +21,13 @@ type Event =
 
 type Events = List<Event> where it.size <= 40
 
-fn new_supervisor() -> Supervisor {
-  sim.set_max_delay(0ms)  // These tests look at the job just before and after each deadline.
-  Supervisor.new(Job.new(keeper_pid), 20ms, room: 100)
-}
+const slice = 20ms
+const room = 100
 
-// Steps only when it asks to, as the wrapper's loop does.
 fn Supervisor.pass(edit self, duration: Duration) {
-  end = Clock.monotonic() + duration
-  while @idle_time() <= end - Clock.monotonic() {
-    _ = tasks.sleep(@idle_time())
-    _ = @step()
-    expect not @book.is_paused() or World.pids(:active).is_empty()
-  }
-
-  _ = tasks.sleep(end - Clock.monotonic())
+  _ = run_until(edit self, Clock.monotonic() + duration, book => {
+    expect not book.is_paused() or World.pids(:active).is_empty()
+  })
 }
 
 test "in the end, only what was stopped by hand before any request is stopped" (
@@ -51,7 +41,7 @@ test "in the end, only what was stopped by hand before any request is stopped" (
   _ = World.fork(aside)
   if is_stopped_by_hand { World.set_state(aside, :stopped) }
 
-  var line: List<Int> = [leader_pid], supervisor = new_supervisor()
+  var line: List<Int> = [leader_pid], supervisor = new_supervisor(slice, room)
   for at in 0..3 { line.push(World.fork(line[at])) }
   for at, pid in line {
     if echoers[at] { World.echo_stops(pid) }
@@ -83,7 +73,7 @@ test "in the end, only what was stopped by hand before any request is stopped" (
 
 test "a stop is taken for an echo only in a parent, and for a second after it's continued" {
   child = World.fork(leader_pid)
-  var supervisor = new_supervisor()
+  var supervisor = new_supervisor(slice, room)
   supervisor.ask(1, request(1, hold: 5s))
   supervisor.pass(5010ms)
 
@@ -99,7 +89,7 @@ test "an echo that comes long after a pause is still followed up to the top" {
   recorder = World.fork(leader_pid)
   _ = World.fork(recorder)
   World.echo_stops(recorder)
-  var supervisor = new_supervisor()
+  var supervisor = new_supervisor(slice, room)
   supervisor.ask(1, request(1, hold: 1ms))
   supervisor.pass(10s)
 

@@ -2,11 +2,10 @@
 // the fake kernel works out whether any exit could now get a process hung up on.
 import random { Rng }
 import sim
+import ./drivers { check_once }
 import ./fake_kernel { FakeKernel, Place, Step, Table, World, keeper_pid, leader_pid }
 import ./job { Job }
 import ./kernel { Kernel }
-import ./samples { need }
-import ./splits { split_job }
 
 with World = Table.new(), Kernel = FakeKernel {}
 
@@ -32,12 +31,7 @@ fn Job.check(edit self, edit rng: Rng, gathers: Bool) {
   }
 
   World.plan(List.filled(rng.below(30), Step.idle) + draw_steps(edit rng, rng.below(20)))
-  inspection = @inspect([[need(1)]], 1s)
-  expect World.pids(:active).is_empty()
-
-  :frozen(snapshot) = inspection else return @thaw()
-  split = if gathers { split_job(self, snapshot, [need(1)]) } else { none }
-  @thaw(split?.kept else Set())
+  _ = check_once(edit self, gathers)
 }
 
 fn expect_no_hang_up(seed: u64, gathers: [Bool]) {
@@ -71,8 +65,7 @@ fn leave_orphan(step: Int) -> Int {
 // Returns the processes that a round for file 1 lets run.
 fn gather() -> List<Int> {
   var job = Job.new(keeper_pid)
-  :frozen(snapshot) = job.inspect([[need(1)]], 1s) else panic("the job freezes")
-  job.thaw(split_job(job, snapshot, [need(1)])?.kept else panic("there's a holder"))
+  expect check_once(edit job, gathers: true) is :round(_)
   expect World.hang_ups() == []
   World.pids(:active)
 }

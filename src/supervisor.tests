@@ -1,31 +1,20 @@
-import sim
 import tasks
-import ./fake_kernel { FakeKernel, Table, World, keeper_pid, leader_pid }
+import ./drivers { new_supervisor, run_until }
+import ./fake_kernel { FakeKernel, Table, World, leader_pid }
 import ./samples { lock_on, need, request }
 import ./schedule { watch_interval }
 
 with World = Table.new(), Kernel = FakeKernel {}
 
-fn new_supervisor() -> Supervisor {
-  sim.set_max_delay(0ms)  // These tests look at the job just before and after each deadline.
-  Supervisor.new(Job.new(keeper_pid), 5ms, room: 10)
-}
-
 fn is_running() -> Bool { World.pids(:stopped).is_empty() }
 
 fn is_frozen() -> Bool { World.pids(:active).is_empty() }
 
-// Steps only when it asks to, as the wrapper's loop does.
+// Starts with a step, as the wrapper's loop does after a call.
 fn Supervisor.run_for(edit self, duration: Duration) -> List<Answer> {
   end = Clock.monotonic() + duration
-  var answers = @step()
-  while @idle_time() <= end - Clock.monotonic() {
-    _ = tasks.sleep(@idle_time())
-    answers.append(@step())
-  }
-
-  _ = tasks.sleep(end - Clock.monotonic())
-  answers
+  answers = @step()
+  answers + run_until(edit self, end, _ => {})
 }
 
 test "the job keeps running until it lets go of the lock" {
