@@ -94,7 +94,7 @@ fn Promise.add(edit self, added: Use) {
 data OutsideLock { use: Use, is_job_frozen_since: Bool }
 
 // A round of gathering. Its last check found locks on these files in somebody's way.
-data Gathering { since: MonotonicTime, until: MonotonicTime, files: List<File> = [] }
+data Round { since: MonotonicTime, until: MonotonicTime, files: List<File> = [] }
 
 data Outcome { refusal: Refusal?, waited: Duration, waits: Map<Cause, Duration> }
 
@@ -142,7 +142,7 @@ type Model {
   // When something else continued the paused job, if it hasn't been checked since.
   continued: MonotonicTime? = none,
 
-  gathering: Gathering? = none,
+  round: Round? = none,
   rest_until: MonotonicTime = MonotonicTime.distant_past(),
   has_pending_signal: Bool = false,
 }
@@ -192,7 +192,7 @@ fn Model.due(self) -> MonotonicTime {
   var times = @promises.map(promise => promise.until) + checked.map(caller => caller.deadline)
   if not @callers.is_empty() { times.push(@check_by) }
   if @continued is some(since) { times.push(since + watch_interval) }
-  if @gathering is some(round) { times.push(round.until) }
+  if @round is some(round) { times.push(round.until) }
   times.min() else MonotonicTime.distant_future()
 }
 
@@ -272,12 +272,12 @@ fn Model.extend(
 }
 
 fn Model.end_round(edit self, now: MonotonicTime) {
-  if edit @gathering is some(round) { round.until = min(round.until, now) }
+  if edit @round is some(round) { round.until = min(round.until, now) }
 }
 
 fn Model.update_round(edit self, started: MonotonicTime, now: MonotonicTime, has_checked: Bool) {
   if not @promises.is_empty() {
-    @gathering = none
+    @round = none
     return
   }
 
@@ -285,18 +285,18 @@ fn Model.update_round(edit self, started: MonotonicTime, now: MonotonicTime, has
   if has_checked {
     uses = @callers.flat_map(caller => caller.uses)
     files = uses.filter(use => not @blockers([use]).is_empty()).map(use => use.file)
-    may_start = @gathering is none and started >= @rest_until and not @has_pending_signal
+    may_start = @round is none and started >= @rest_until and not @has_pending_signal
     if may_start and not files.is_empty() and limits is [shortest, ..] {
-      @gathering = Gathering { since: now, until: now + shortest }
+      @round = Round { since: now, until: now + shortest }
     }
 
-    if edit @gathering is some(round) { round.files = files }
+    if edit @round is some(round) { round.files = files }
   }
 
-  round = @gathering else return
+  round = @round else return
   if now >= round.until or limits.is_empty() or round.files.is_empty() {
     @rest_until = now + (now - round.since)
-    @gathering = none
+    @round = none
   }
 }
 
@@ -457,7 +457,7 @@ fn Run.step(edit self) {
   answers = @supervisor.step()
   (now, has_checked) = (Clock.monotonic(), World.listing_count() > listings)
   expect now - started <= check_time
-  if @model.gathering is some(round) and started >= round.until {
+  if @model.round is some(round) and started >= round.until {
     expect not has_checked
   } else {
     expect has_checked or @model.callers.is_empty() or started < @model.check_by
@@ -476,7 +476,7 @@ fn Run.step(edit self) {
   @expect_totals()
 
   kept = @kept_workers()
-  census = @model.gathering.map(_ => Census { stopped: kept.size, running: 3 - kept.size })
+  census = @model.round.map(_ => Census { stopped: kept.size, running: 3 - kept.size })
   expect @supervisor.rounds.under_way(now)?.split.census == census
 
   is_paused = not @model.promises.is_empty()
@@ -505,7 +505,7 @@ fn Run.step(edit self) {
 
 // The workers that a round keeps stopped: neither they nor their ancestors are holders.
 fn Run.kept_workers(self) -> List<Int> {
-  round = @model.gathering else return []
+  round = @model.round else return []
   lineages: List<List<File>> = [[1], [2, 1], if @has_siblings { [3, 1] } else { [3, 2, 1] }]
   clear = lineages.filter(lineage => not lineage.any(file => round.files.has(file)))
   clear.map(lineage => @workers[lineage[0] - 1])
@@ -546,49 +546,49 @@ fn play(
   expect run.supervisor.idle_time() == forever
 }
 
-// Each round changes the job's locks, makes a request, and then lets anything happen. A plain list
+// Each scene changes the job's locks, makes a request, and then lets anything happen. A plain list
 // of events seldom has a request that waits.
-data Round { lock: Use, uses: Uses, wait_ms: u8, hold_ms: u8, pause_ms: u8, then: List<Event> }
+data Scene { lock: Use, uses: Uses, wait_ms: u8, hold_ms: u8, pause_ms: u8, then: List<Event> }
 
-fn events_of(round: Round, gather_ms: u8?) -> List<Event> {
+fn events_of(scene: Scene, gather_ms: u8?) -> List<Event> {
   start: List<Event> = [
-    :job_locks(round.lock),
+    :job_locks(scene.lock),
     match gather_ms {
-      none => :ask(round.uses, round.wait_ms, round.hold_ms)
-      some(ms) => :gather(round.uses, round.wait_ms, round.hold_ms, ms)
+      none => :ask(scene.uses, scene.wait_ms, scene.hold_ms)
+      some(ms) => :gather(scene.uses, scene.wait_ms, scene.hold_ms, ms)
     },
-    :pass(round.pause_ms),
+    :pass(scene.pause_ms),
   ]
-  start + round.then
+  start + scene.then
 }
 
 test "every promise is kept, whatever the callers and the job do" (
-  rounds: List<Round>,
+  scenes: List<Scene>,
   mapped: List<File>,
   unnamed: List<File>,
 ) {
-  play(rounds.flat_map(round => events_of(round, none)), mapped, unnamed)
+  play(scenes.flat_map(scene => events_of(scene, none)), mapped, unnamed)
 }
 
 test "every promise is kept when the room is small" (
-  rounds: List<Round>,
+  scenes: List<Scene>,
   mapped: List<File>,
   unnamed: List<File>,
 ) {
-  play(rounds.flat_map(round => events_of(round, none)), mapped, unnamed, room: each(1, 2))
+  play(scenes.flat_map(scene => events_of(scene, none)), mapped, unnamed, room: each(1, 2))
 }
 
 test "every promise is kept when most requests gather" (
-  rounds: List<(Round, u8?)>,
+  scenes: List<(Scene, u8?)>,
   mapped: List<File>,
   unnamed: List<File>,
   has_siblings: Bool,
 ) {
-  events = rounds.flat_map(((round, gather_ms)) => events_of(round, gather_ms))
+  events = scenes.flat_map(((scene, gather_ms)) => events_of(scene, gather_ms))
   play(events, mapped, unnamed, each(1, 9000), has_siblings)
 }
 
-// The rounds above seldom disturb a pause that then lasts until the job is next looked at.
+// The scenes above seldom disturb a pause that then lasts until the job is next looked at.
 test "a paused job that has run is checked again, whatever state it's left in" (
   uses: Uses,
   lock: Use,
@@ -620,7 +620,7 @@ test "a planner's lock on a mapped file is blamed on the job only once the job h
   play(start + extension + then, [1, 2, 3], [1, 2, 3])
 }
 
-// Drawn rounds seldom extend a pause that's still held.
+// Drawn scenes seldom extend a pause that's still held.
 test "every promise is kept when two pauses are extended again and again" (
   lock: Use,
   first: Use,
