@@ -7,4 +7,4 @@ limits src/main.stet
   may listen on $--socket
   may connect to $--socket, args
   only src/launch may use exec.any_program
-  only src/procfs may use system.any_path
+  only src/lookups may use system.any_path

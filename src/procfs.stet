@@ -1,17 +1,13 @@
 // The real kernel, as /proc shows it.
-import file_details
 import io
-import system
 import tasks
 import unix { SignalKind }
 import ./kernel { Kernel, Listing, Process, ProcessId, State, Thread }
 import ./lock_lines { LockLine, Mark, line_of, mark_of }
 import ./locks { FileId, Lock, Lookup, Source }
+import ./lookups
 
 const max_table_reads = 8
-
-// Linux follows no more links than this in one path.
-const max_links = 40
 
 // What `wait` gives for a process that SIGKILL ended.
 const killed_status = 9
@@ -83,7 +79,7 @@ pub Procfs is Kernel {
   }
 
   fn look_up(self, path: Str) -> Lookup {
-    find_file(path) catch e { :failed("{e.reason}") }
+    lookups.find_file(path) catch e { :failed("{e.reason}") }
   }
 }
 
@@ -159,7 +155,7 @@ fn read_locks_on(
 
     // On btrfs and overlayfs, the device in a lock's line isn't the one that stat gives.
     link: Path = "{folder}/fd/{descriptor}"
-    file = identify(link.any_links()) else continue
+    file = lookups.identify(link.any_links()) else continue
     for line in lines {
       found.push(Lock { ..line.held_by(pid, holder, source), file })
     }
@@ -253,48 +249,6 @@ fn read_slow_file(path: Path) -> Text {
   })
 
   contents.into_text() else fail io.error(path, :not_utf8)
-}
-
-fn find_file(path: Str) -> Lookup {
-  file = identify(system.any_path(path))
-  if leads_through_proc_self(path) {
-    return :failed("it leads through /proc/self, which differs for each process")
-  }
-
-  :found(file else return :missing)
-}
-
-// Such a path, as /dev/fd/9 is, doesn't lead the wrapper to the file that its caller means.
-fn leads_through_proc_self(path: Str) -> Bool {
-  var folder = "/", rest: Text? = path, links = 0
-  while rest.take() is some(names) {
-    (name, below) = names.cut('/')
-    place = system.any_path("{folder}{name}")
-    metadata = file_details.metadata(place, false) else break
-    is_proc_link = metadata.kind is :link and identify("/proc")?.device == metadata.device
-    if is_proc_link and name is "self" | "thread-self" { return true }
-
-    // A link such as /proc/42/cwd goes straight to its file, whatever its text says.
-    if is_proc_link or metadata.kind is not :link {
-      folder = "{folder}{name}/"
-      rest = below
-      continue
-    }
-
-    if links == max_links { fail io.error(place, :link) }
-    links += 1
-    target = system.decode_file_name(file_details.link_target(place))
-    if target.starts_with("/") { folder = "/" }
-    rest = "{target}/{below else ""}"
-  }
-
-  false
-}
-
-// This never opens the file, which could block or break a lease.
-fn identify(path: Path) -> FileId? {
-  metadata = try file_details.metadata(path, true)
-  FileId { device: metadata.device, inode: metadata.inode }
 }
 
 // Returns none if the thread has gone. If it goes during the read, the error is ESRCH, which has
