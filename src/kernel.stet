@@ -1,4 +1,4 @@
-// All that the wrapper asks of the operating system about the job. src/procfs provides it.
+// All that the wrapper asks of the operating system about the job. src/real_kernel provides it.
 import io
 import unix { SignalKind }
 import ./lock_lines { LockLine, Mark }

@@ -6,8 +6,8 @@ import ./client
 import ./kernel { Kernel }
 import ./launch
 import ./locks { Mode, Need }
-import ./procfs { Procfs }
 import ./protocol { Release }
+import ./real_kernel { RealKernel }
 import ./requests { Extension, Id, Request }
 import ./wrapper
 
@@ -61,7 +61,7 @@ const wrapper_failed: u8 = 125
 
 fn run(options: Run, program: cli.Setting, arguments: [Text]) -> u8 {
   {
-    with Kernel = Procfs.new() {
+    with Kernel = RealKernel.new() {
       wrapper.run(options.socket.path(), options.slice, program.setting(), arguments)
     }
   } catch e {

@@ -1,10 +1,10 @@
-// The real kernel, as /proc shows it.
+// Reads processes, their locks and their mappings from /proc.
 import io
 import tasks
 import unix { SignalKind }
-import ./kernel { Kernel, Listing, Process, ProcessId, State, Thread }
-import ./lock_lines { LockLine, Mark, line_of, mark_of }
-import ./locks { FileId, Lock, Lookup, Source }
+import ./kernel { Process, ProcessId, State, Thread }
+import ./lock_lines { LockLine }
+import ./locks { FileId, Lock, Source }
 import ./lookups
 
 const max_table_reads = 8
@@ -12,86 +12,22 @@ const max_table_reads = 8
 // What `wait` gives for a process that SIGKILL ended.
 const killed_status = 9
 
-pub type Procfs {
-  // The wrapper's descriptors from before it opened any. It and the keeper keep those open.
-  given_descriptors: List<Int>,
-}
-
-pub fn Procfs.new() -> Procfs {
-  Procfs { given_descriptors: numbers_in("/proc/{unix.Process.pid()}/fd") }
-}
-
-pub Procfs is Kernel {
-  fn process(self, pid: Int) -> Kernel.process {
-    :ok(read_process(pid) catch e { return :failed(e) })
-  }
-
-  fn children(self, process: Process) -> Kernel.children {
-    :ok(read_children(process) catch e { return :failed(e) })
-  }
-
-  // Linux only gives a thread's system call once it's off the CPU. That takes the right to trace
-  // it.
-  fn settle(self, process: Process) -> Kernel.settle {
-    for thread in process.live_threads() {
-      _ = io.read("/proc/{process.id.pid}/task/{thread.id}/syscall") catch _ { break }
-    }
-
-    :done
-  }
-
-  fn has_unread_notice(self, process: Process) -> Kernel.has_unread_notice {
-    :ok(read_unread_notice(process) catch e { return :failed(e) })
-  }
-
-  fn open_locks(self, process: Process) -> Kernel.open_locks {
-    :ok(read_open_locks(process) catch e { return :failed(e) })
-  }
-
-  fn thread_locks(self, process: Process) -> Kernel.thread_locks {
-    :ok(read_thread_locks(process) catch e { return :failed(e) })
-  }
-
-  fn listed_locks(self, processes: [Process], needed: [Lookup]) -> Kernel.listed_locks {
-    claim if result is :ok(_) {
-      io.File.read_with returned _
-        and read_slow_file never failed
-        and io.File.read_with never failed
-    }
-
-    :ok(read_listed_locks(processes, needed, @given_descriptors) catch e { return :failed(e) })
-  }
-
-  fn mapped_files(self, process: Process) -> Kernel.mapped_files {
-    :ok(read_mapped_files(process) catch e { return :failed(e) })
-  }
-
-  fn signal(self, process: ProcessId, kind: SignalKind) {
-    claim if succeeds {
-      ProcessControl.signal_exact(process.pid, process.start_time, kind) returned :done
-        | :failed(:missing)
-    }
-
-    match ProcessControl.signal_exact(process.pid, process.start_time, kind) {
-      :done | :failed(:missing) => {}
-      :failed(reason) => fail io.Error { path: "pid {process.pid}", reason }
-    }
-  }
-
-  fn look_up(self, path: Str) -> Lookup {
-    lookups.find_file(path) catch e { :failed("{e.reason}") }
-  }
-}
-
-fn read_process(pid: Int) -> Process? {
+pub fn read_process(pid: Int) -> Process? {
   Stat { name, parent, group, session, thread_count, start_time, was_killed } = try read_stat(pid)
   threads = numbers_in("/proc/{pid}/task").filter_map(thread => read_thread(pid, thread))
   id = ProcessId { pid, start_time }
   Process { id, parent, group, session, name, was_killed, thread_count, threads }
 }
 
+// Linux only gives a thread's system call once it's off the CPU. That takes the right to trace it.
+pub fn wait_until_off_cpu(process: Process) {
+  for thread in process.live_threads() {
+    _ = io.read("/proc/{process.id.pid}/task/{thread.id}/syscall") catch _ { break }
+  }
+}
+
 // A child is listed only under the thread that started it.
-fn read_children(process: Process) -> List<Int> {
+pub fn read_children(process: Process) -> List<Int> {
   var pids = List<Int>()
   for thread in process.threads {
     path: Path = "/proc/{process.id.pid}/task/{thread.id}/children"
@@ -107,7 +43,7 @@ fn first_live_thread(process: Process) -> Thread? {
   process.threads.first_where(thread => thread.state is not :exited)
 }
 
-fn read_unread_notice(process: Process) -> Bool {
+pub fn read_unread_notice(process: Process) -> Bool {
   thread = first_live_thread(process) else return false
   folder: Path = "/proc/{process.id.pid}/task/{thread.id}"
   lists_sigchld("{folder}/status", "ShdPnd:")
@@ -123,12 +59,12 @@ fn lists_sigchld(path: Path, label: Str) -> Bool {
   ((signals >> (SignalKind.chld.number - 1)) & 1) == 1
 }
 
-fn read_open_locks(process: Process) -> List<Lock> {
+pub fn read_open_locks(process: Process) -> List<Lock> {
   thread = first_live_thread(process) else return []
   read_locks_of(process, thread)
 }
 
-fn read_thread_locks(process: Process) -> List<Lock> {
+pub fn read_thread_locks(process: Process) -> List<Lock> {
   live = process.live_threads()
   if live.is_empty() { return [] }
   live[1..].flat_map(thread => read_locks_of(process, thread))
@@ -164,61 +100,21 @@ fn read_locks_on(
   found
 }
 
-fn read_listed_locks(processes: [Process], needed: [Lookup], descriptors: [Int]) -> Listing {
-  lines = read_lock_table()
-  holders = Map.of(processes, process => (process.id.pid, process.label()))
-  held =
-    lines.filter_map(line => line.held_by(line.taker, try holders.get(line.taker), :lock_table))
+pub fn list_wrapper_descriptors() -> List<Int> { numbers_in("/proc/{unix.Process.pid()}/fd") }
 
-  // The table's devices may differ from stat's.
-  inodes = Set.of(needed.filter_map(each => if each is :found(file) { file.inode } else { none }))
-  others = lines.filter(line => inodes.has(line.file.inode) and not holders.has(line.taker))
-  unnamed = find_unnamed(others.keys())
-
-  own = read_wrapper_locks(descriptors)
-  in_wrapper = own.filter(lock => {
-    needed.has(:found(lock.file)) and (holders.has(lock.taker) or not is_open_in_taker(lock))
-  })
-
-  all = Set.of(lines.map(line => Mark.line(line)) + own.map(mark_of))
-  Listing { all, held, unnamed, in_wrapper }
-}
-
-fn read_wrapper_locks(descriptors: [Int]) -> List<Lock> {
+pub fn read_wrapper_locks(descriptors: [Int]) -> List<Lock> {
   pid = unix.Process.pid()
   read_locks_on(descriptors, "/proc/{pid}", pid, "lockpause (pid {pid})", :wrapper)
 }
 
-// The taker's pid isn't enough to go by, since it may have been reused.
-fn is_open_in_taker(lock: Lock) -> Bool {
-  is_taken_by_wrapper = lock.taker == lock.holder_pid
-  if is_taken_by_wrapper or lock.kind is :ofd { return false }  // An OFD lock names no taker.
-  {
-    taker = read_process(lock.taker) else return false
-    read_open_locks(taker).any(each => line_of(each) == line_of(lock))
-  } catch io.Error { reason: :denied, .. } {
-    true
-  }
-}
-
-fn find_unnamed(lines: [LockLine]) -> List<LockLine> {
-  gone = Set.of(lines.map(line => line.taker)).filter(pid => not is_alive(pid))
-  unnamed = lines.filter(line => gone.has(line.taker))
-  if unnamed.all(line => line.kind is :ofd) { return unnamed }
-
-  // A taker that has exited since the table was read has usually taken its lock with it.
-  remaining = read_lock_table()
-  unnamed.filter(line => remaining.has(line))
-}
-
 // A process that has exited stays in /proc until its parent waits for it.
-fn is_alive(pid: Int) -> Bool {
+pub fn is_alive(pid: Int) -> Bool {
   first = read_thread(pid, pid) catch io.Error { reason: :denied, .. } { return true }
   if first is some(thread) and thread.state is not :exited { return true }
   read_stat(pid) is some(stat) and stat.thread_count > 1
 }
 
-fn read_mapped_files(process: Process) -> Set<FileId> {
+pub fn read_mapped_files(process: Process) -> Set<FileId> {
   thread = first_live_thread(process) else return Set()
   path: Path = "/proc/{process.id.pid}/task/{thread.id}/maps"
   maps = read_if_present(path) else return Set()
@@ -227,7 +123,7 @@ fn read_mapped_files(process: Process) -> Set<FileId> {
 
 // The table comes a page at a time, and a line is skipped if another program unlocks an earlier one
 // between pages. So read it until it repeats, and keep all that any reading had.
-fn read_lock_table() -> Set<LockLine> {
+pub fn read_lock_table() -> Set<LockLine> {
   path: Path = "/proc/locks"
   var lines = Set<LockLine>(), previous = ""
   for _ in 0..max_table_reads {
