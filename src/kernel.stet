@@ -100,6 +100,11 @@ pub port Kernel {
   look_up(path: Str) -> Lookup
 }
 
+// Each function below turns an operation's answer into a value or a failure. They can't share their
+// `match`: an operation that waits can't declare `fails`, and its answer is a variant of its own,
+// which no generic function can take apart. One operation for every question would need just one,
+// but claims and tests name these one by one.
+
 pub fn process(pid: Int) -> Process? {
   match Kernel.process(pid) {
     :ok(found) => found

@@ -10,8 +10,8 @@ import ./kernel
 pub data NotStarted { exit_code: u8, reason: LogLine }
 
 // The runtime puts a keeper process between this one and the job. It adopts the job's orphans,
-// lives until the last of them exits, and kills them all if this program is killed. So a frozen job
-// is never left behind.
+// lives until the last of them exits, and kills them all if this program is killed. If both are
+// killed during a pause, nothing is left to do that, and a daemon of the job stays frozen.
 pub fn start(program: Setting, arguments: [Text]) -> (exec.Child, Job) {
   options = exec.Start {
     // The job is in the background, where reading the terminal would stop it for good.
