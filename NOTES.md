@@ -4,7 +4,7 @@
 None.
 
 ## Rules that must always hold
-README.md gives their limits.
+README.md gives their limits, and explains the terms.
 
 1. When I'm granted a pause or an extension, every process of the job has stopped.
 2. When I'm granted a pause or an extension, the job holds no lock that would block me on a file
@@ -33,17 +33,14 @@ README.md gives their limits.
 ### Which locks are in the way
 - Locks conflict whatever their kinds and byte ranges, unless both sides only read. A lease always
   counts as exclusive.
-- A lock that a descriptor of the job shows is the job's, even if a planner took it during a pause,
-  through a descriptor that the job inherited. It can outlive that planner, so rule 2 outranks 7.
+- A lock that a descriptor of the job shows is the job's, whoever took it. A planner's can outlive
+  that planner, so rule 2 outranks rule 7.
 - A lock with a known holder outside the job is ignored. So is one with no known holder, unless the
   job has its file mapped. It's then reported as held by the first process that does.
 - A lock that the wrapper keeps, on its copy of a descriptor, is reported as held by lockpause.
-- The excuse for a lock that appeared during a pause ends once any process of the job has run, even
-  for one that appears between then and the next check. A process that SIGKILL ends hasn't run, but
-  one that was alive at the last check and has left /proc, as a dead daemon does at once, is taken
-  to have.
-- A lock that replaces another of the same kind and mode on the same file between two checks is
-  taken for the old one, unless its taker differs.
+- Once any process of the job has run, no lock is excused for having appeared during a pause, even
+  one that appears between then and the next check. A process that SIGKILL ends hasn't run, for as
+  long as /proc still shows it.
 - A file's name is looked up by the wrapper at each check, with its own rights and mounts. One that
   it can't look up is in the request's way, and so is one that leads through /proc/self, such as
   /dev/fd/9. One that doesn't exist counts as unlocked, with a warning from `pause` or `extend`.
@@ -63,24 +60,22 @@ README.md gives their limits.
 ### Requests
 - A later request may overtake one that's waiting, and its pause may keep the earlier one waiting
   until that's refused.
-- A hold counts from the grant, and outlives the caller's connection. A caller that hangs up before
-  it's answered withdraws its request, unless its grant is already on its way, which then lasts
-  until it expires.
+- A hold outlives the caller's connection. A caller that hangs up before it's answered withdraws its
+  request, unless its grant is already on its way, which then lasts until it expires.
 - Places in the room go by order of arrival, and are counted after a check's grants and timeouts. A
   request with no place whose wait is over anyway gets the usual reason, not `too_many_waiting`.
 - A call on the socket may be up to 16 MiB, and callers beyond 10,000 at once, or half of the
-  wrapper's limit on open files, wait to be accepted. Connections that send nothing may hold others
-  up, and so may those that leave unread a reply that's too long for the socket's buffer.
+  wrapper's limit on open files, wait to be accepted.
 - Locks that are held together are each charged all of that time, so waits can add up to more than
   the whole. The totals count a request once it's answered or withdrawn. The time up to the end of
   a request's first check is charged to no lock. Nor is a lock that no descriptor shows charged
   while other locks already block every request.
 
 ### Extensions
-- An extension's check covers the pause's files as well as its own, even if it only asks for time.
-  It takes no place in the room, and is carried out even if its caller hangs up.
-- An extension is in time if its pause is held when its check begins, and its hold counts from the
-  end of that check. If the pause is over by then even so, the answer is `not_held`.
+- An extension gets its check even if it only asks for time. It takes no place in the room, and is
+  carried out even if its caller hangs up.
+- An extension's hold counts from the end of its check. If the pause is over by then even so, the
+  answer is `not_held`.
 - Extensions that arrive together share a check, which comes after any release that arrives with
   them. It answers no waiting request, and revokes nothing if the job is as the last check left it.
 - An extension adds a path once, however often it names it. A path that `pause` listed twice becomes
@@ -98,14 +93,13 @@ README.md gives their limits.
   does, a taker in the job is a holder, along with each process that maps the file. A lock that only
   the wrapper keeps makes no holder.
 - A lock that only mappings keep makes no holders while a descriptor shows one just like it: of the
-  same kind, mode and taker, on the same file. OFD locks all count as having the same taker.
+  same kind, mode and taker, on the same file.
 
 ### The job
 - The wrapper only continues a process that it stopped or signaled, or a parent that's taken to have
   stopped itself. That includes one that something else stops while a round or a pause has it
   stopped. One that can't be continued is logged, and tried again at least every 100 ms.
 - The wrapper runs until the job's last process exits, and leaves its socket file for the next run
-  to replace. The job's input is /dev/null in place of a terminal.
+  to replace.
 - SIGTERM, SIGINT, SIGHUP and SIGQUIT go to every process of the job, and take effect once no pause
-  is held. SIGTSTP is ignored. If the wrapper is killed, its helper kills the job, unless the helper
-  is killed too.
+  is held. SIGTSTP is ignored.
