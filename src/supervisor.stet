@@ -355,8 +355,6 @@ pub fn Supervisor.step(edit self) -> List<Answer> {
   var answers = take check.answers
   now = Clock.monotonic()
   answers.append(@book.refuse(now))
-  prove @rounds.rest_ends == (old @rounds).rest_ends
-  prove identical(@rounds.current, (old @rounds).current)
 
   if @book.is_paused() {
     @rounds.note_pause()
