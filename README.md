@@ -254,8 +254,8 @@ Each promise below has its number from NOTES.md, which comments in the code use 
 2. **It has no lock in your way.** It's proved that the same check looked up each of your files,
    read each process's locks and the machine's table, and found no lock of the job's in your way. A
    lock that it found on the wrapper's descriptors counts as the job's. So does one with no known
-   holder if the job has its file mapped, and every thread's locks are read for it. Only a lock that's
-   judged to have appeared while the job stayed frozen is excused from those two rules.
+   holder if the job has its file mapped, and every thread's locks are read for it. Only a lock
+   that's judged to have appeared while the job stayed frozen is excused from those two rules.
 
    It's only tested that the locks in the table and on the wrapper's descriptors are rightly told
    from outsiders', that the keeper has no others, and that a name leads to the file that you mean.
